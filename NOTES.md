@@ -1,0 +1,20 @@
+# Notes
+
+## Open questions
+- **Where does a gap of several lost interrupts go?** Fixed memory can't keep a stamp for each. So
+  a core's unbroken run of losses is one gap, in the place of the first, with their count and the
+  stamp of the last. Other cores' events from within that span come after the gap.
+- **What if a core never runs again?** Everything after its watermark waits, and the other cores
+  overflow. There's no timeout, since one would break rule 2.
+- **Do the cores share a clock?** The spec doesn't say. They do, and it has no skew.
+
+## Rules that must always hold
+1. The first press comes first: events arrive in the order of their stamps, and a tie goes by the
+   rule that I declared, however far a core falls behind.
+2. I'm given nothing while any core still holds, or could still capture, something earlier.
+3. No press vanishes or comes twice. It arrives, or is counted in a gap that arrives ahead of every
+   later press.
+4. An idle core doesn't hold up the sale: if time passes and the cores answer, everything arrives.
+5. A layer takes no more memory after it's made.
+6. The delay that's blamed on ordering is the time that a processed event waited for other cores,
+   and none of the time that its own core or I took.
