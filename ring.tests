@@ -1,0 +1,50 @@
+type Letters = Ring<Int, Char>
+
+fn Ring.release_and_remove(edit self) -> Slot<Raw, Value> {
+  @release(0)
+  @remove()
+}
+
+test "an interrupt passes through each stage, lap after lap" {
+  var ring = Letters.new(2)
+  for lap in 0..20 {
+    expect ring.capture(lap, 10)
+    expect ring.oldest_deferred()?.content == :raw(lap) and ring.oldest_held() is none
+    ring.finish('a', 20)
+    expect ring.oldest_deferred() is none and ring.oldest_held()?.captured_at == 10
+    ring.release(30)
+    expect ring.oldest_held() is none
+    expect ring.remove()
+      == Slot { content: :processed('a'), captured_at: 10, processed_at: 20, released_at: 30 }
+  }
+}
+
+test "a run of losses is one gap, stamped by the first" {
+  var ring = Letters.new(1)
+  expect ring.capture(0, 1)
+  for now in 2..=4 { expect not ring.capture(0, now) }
+  ring.finish('a', 5)
+  expect ring.release_and_remove().content == :processed('a')
+  expect ring.release_and_remove()
+    == Slot { content: :lost(Losses { count: 3, last_at: 4 }), captured_at: 2 }
+}
+
+test "a gap fits on each side of every interrupt" {
+  depth = each(1..=4)
+  var ring = Letters.new(depth), now = 0, accounted_for = 0
+  for _ in 0..5 * depth {
+    // This fills the ring and loses one more, with one interrupt to a tick.
+    while ring.capture(0, now) {
+      ring.finish('a', now)
+      now += 1
+    }
+
+    now += 1
+    loop {
+      slot = ring.release_and_remove()
+      expect slot.captured_at == accounted_for
+      accounted_for += 1
+      if slot.content is :processed(_) { break }
+    }
+  }
+}
