@@ -7,3 +7,31 @@ pub type Ticks = Int where 0 <= it
 pub data Place { time: Ticks, rank: Size }
 
 Place is Ordered
+
+// Says which core's event comes first when two have the same stamp. One core's own events always
+// keep the order in which it captured them.
+//
+// `ranked` lists each core once, starting with the one that wins every tie.
+pub type TieRule = lowest_core_first | ranked(List<Int>)
+
+// A `ranked` rule didn't list each core exactly once.
+pub data BadRanking { core_count: Size }
+
+pub BadRanking is Shown {
+  fn text(self) -> Text {
+    "the tie rule has to list each of the {@core_count} cores once"
+  }
+}
+
+// Returns the cores in the order that they win ties.
+pub fn cores_by_rank(rule: TieRule, core_count: Size) -> List<Int> fails BadRanking {
+  every_core = List.filled_by(core_count, core => core)
+  match rule {
+    :lowest_core_first => every_core
+    :ranked(cores) => if cores.sorted() == every_core {
+      cores
+    } else {
+      fail BadRanking { core_count }
+    }
+  }
+}

@@ -29,13 +29,15 @@ pub type Ring<Raw: Plain, Value: Plain> {
   free: Size = 0,
 }
 
+// An entry is an interrupt or a gap. Two gaps are never adjacent, so there are at most depth + 1.
+pub fn max_entries(depth: Size) -> Size { 2 * depth + 1 }
+
 // Returns a ring with room for `depth` interrupts.
 pub fn Ring.new(depth: Size) -> Ring<Raw, Value> {
   require depth >= 1
 
-  // Two gaps are never adjacent, so there are at most depth + 1 of them. One more slot is always
-  // free, so that equal cursors always mean an empty stage.
-  size = 2 * depth + 2
+  // One slot is always free, so that equal cursors mean an empty stage.
+  size = max_entries(depth) + 1
   Ring { slots: List.filled(size, Slot<Raw, Value> { content: :unused }), room: depth }
 }
 

@@ -1,0 +1,21 @@
+// What the waiting task receives.
+
+import ./order { Ticks }
+
+pub type Delivery<Value: Plain> = event(Event<Value>) | gap(Gap)
+
+// An interrupt that has been processed, and can't be overtaken.
+pub data Event<Value: Plain> {
+  core: Int,
+  value: Value,
+  captured_at: Ticks,
+  processed_at: Ticks,
+  released_at: Ticks,  // This is when it became safe, even if it was received later.
+}
+
+// Returns how long the event waited for other cores after its own had processed it.
+pub fn Event.ordering_delay(self) -> Ticks { @released_at - @processed_at }
+
+// An unbroken run of interrupts that a core had no room for. It takes the place of the first, so an
+// event that follows it with a stamp up to `last_at` may have been beaten by any of them.
+pub data Gap { core: Int, lost: Int, first_at: Ticks, last_at: Ticks }

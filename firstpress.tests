@@ -1,0 +1,103 @@
+type Letters = Layer<Char, Char>
+
+// Captures an interrupt and processes it at once.
+fn press(edit layer: Letters, time: Ticks, core: Int, letter: Char) {
+  layer.advance_to(time)
+  layer.capture(core, letter)
+  layer.finish(core, letter)
+}
+
+fn publish_all(edit layer: Letters, time: Ticks) {
+  layer.advance_to(time)
+  for core in 0..layer.core_count() { layer.publish(core) }
+}
+
+// Receives all that has been released. A gap is shown as its count.
+fn drain(edit layer: Letters) -> Text {
+  var text = ""
+  while layer.receive() is some(next) {
+    match next {
+      :event(event) => text.push_char(event.value)
+      :gap(gap) => text.add_int(gap.lost)
+    }
+  }
+
+  text
+}
+
+test "the first press wins, though its core is busy" {
+  var layer = Letters.new(2, 4, :lowest_core_first)
+  layer.advance_to(10)
+  layer.capture(1, 'a')
+  press(edit layer, 11, 0, 'b')
+  publish_all(edit layer, 400)
+  expect layer.watermark(0) == 400 and layer.watermark(1) == 10
+  expect drain(edit layer) == ""
+
+  layer.finish(1, 'A')
+  expect drain(edit layer) == "Ab"
+}
+
+test "a tie goes by the declared rule, and one core's events keep their order" {
+  (ties, expected) = each((TieRule.lowest_core_first, "abBc"), (TieRule.ranked([2, 0, 1]), "cabB"))
+  var layer = Letters.new(3, 4, ties)
+  for (core, letter) in [(1, 'b'), (2, 'c'), (1, 'B'), (0, 'a')] {
+    press(edit layer, 5, core, letter)
+  }
+
+  publish_all(edit layer, 6)
+  expect drain(edit layer) == expected
+}
+
+test "an event waits while a core that would win the tie can still capture in that tick" {
+  var layer = Letters.new(2, 4, :lowest_core_first)
+  press(edit layer, 5, 1, 'b')
+  publish_all(edit layer, 5)
+  expect drain(edit layer) == ""
+  press(edit layer, 5, 0, 'a')
+  expect drain(edit layer) == "a"
+  publish_all(edit layer, 6)
+  expect drain(edit layer) == "b"
+}
+
+test "a ranking has to list each core once" {
+  rankings: List<List<Int>> = [[], [0], [0, 0], [1, 2], [-1, 0], [0, 1, 2]]
+  for cores in rankings {
+    expect Letters.new(2, 1, :ranked(cores)) fails BadRanking { core_count: 2 }
+  }
+}
+
+test "a gap takes the place of its first loss among the other cores' events" {
+  var layer = Letters.new(3, 1, :lowest_core_first)
+  press(edit layer, 1, 0, 'a')
+  press(edit layer, 2, 1, 'b')
+  layer.advance_to(3)
+  layer.capture(0, 'x')
+  press(edit layer, 4, 2, 'c')
+  layer.advance_to(5)
+  layer.capture(0, 'y')
+  publish_all(edit layer, 6)
+  expect drain(edit layer) == "ab2c"
+}
+
+test "a gap arrives though nothing follows it" {
+  var layer = Letters.new(1, 1, :lowest_core_first)
+  press(edit layer, 1, 0, 'a')
+  for time in [7, 9] {
+    layer.advance_to(time)
+    layer.capture(0, 'x')
+  }
+
+  expect layer.receive() is some(:event(_))
+  expect layer.receive() == :gap(Gap { core: 0, lost: 2, first_at: 7, last_at: 9 })
+  expect layer.receive() is none
+}
+
+test "the order holds at the end of the clock's range" {
+  last = Int.max_value()
+  var layer = Letters.new(2, 2, :lowest_core_first)
+  press(edit layer, last - 1, 1, 'b')
+  press(edit layer, last - 1, 0, 'a')
+  publish_all(edit layer, last)
+  expect drain(edit layer) == "ab"
+}
