@@ -3,7 +3,8 @@
 //
 // A core calls `capture` when an interrupt arrives, and `finish` once it has processed it. It
 // publishes a *watermark*, a time before which it has nothing left to process. An event is released
-// to `receive` when every other core's watermark has passed it.
+// to `receive` when every other core's watermark has passed it. An idle core would hold that up
+// forever, so `duty` prods it to `publish`. `run_core` does all that `duty` asks for.
 
 pub module
 
@@ -20,6 +21,15 @@ pub type Delivery<Value: Plain> = delivery.Delivery<Value>
 pub type Event<Value: Plain> = delivery.Event<Value>
 pub type Gap = delivery.Gap
 
+// What a core should do next.
+//
+// - `prodded`: its watermark is out of date and holds something back, so call `publish`.
+// - `process`: work on its oldest deferred interrupt, for as long as that takes, and call `finish`.
+// - `await_tick`: it holds something back only because it could still win a tie in this tick. It
+//   will be prodded when the clock moves.
+// - `idle`: nothing.
+pub type Duty<Raw: Plain> = prodded | process(Raw) | await_tick | idle
+
 // `Raw` is what an interrupt carries when it's captured, and `Value` is what processing makes of
 // it. Cores are numbered from 0, and a method panics if it's given one that doesn't exist.
 pub type Layer<Raw: Plain, Value: Plain> {
@@ -28,6 +38,7 @@ pub type Layer<Raw: Plain, Value: Plain> {
   rank_of_core: List<Size>,
   fronts: Tournament,
   released: RankQueue,
+  last_ready: Place = Place { time: 0, rank: 0 },  // No entry that's held comes after this.
 }
 
 type Lane<Raw: Plain, Value: Plain> { core: Int, ring: Ring<Raw, Value>, watermark: Ticks = 0 }
@@ -74,6 +85,36 @@ pub fn Layer.capture(edit self, core: Int, raw: Raw) {
   @publish(core)
 }
 
+// Returns what the core should do next. A prod is like a level-triggered interrupt: it stays raised
+// until the core publishes, so it can't be missed, and every core that's in the way gets it at
+// once.
+pub fn Layer.duty(self, core: Int) -> Duty<Raw> {
+  rank = @rank_of_core[core]
+  lane = @lanes[rank]
+  is_in_the_way = Place { time: lane.watermark, rank } < @last_ready
+
+  // A prod comes first, since it's quick to answer and processing may be slow.
+  if is_in_the_way and lane.watermark < lane.horizon(@now) { return :prodded }
+  if lane.ring.oldest_deferred()?.content is some(:raw(raw)) { return :process(raw) }
+  if is_in_the_way { :await_tick } else { :idle }
+}
+
+// Does the core's duties until it has none, in no simulated time. If `process` fails, its interrupt
+// stays deferred. To let processing take time, use `duty`, `finish` and `publish` instead.
+pub fn Layer.run_core<Raw: Plain, Value: Plain, E>(
+  edit self,
+  core: Int,
+  process: fn(Raw) -> Value fails E,
+) fails E {
+  loop {
+    match @duty(core) {
+      :prodded => @publish(core)
+      :process(raw) => @finish(core, process(raw))
+      :await_tick | :idle => return
+    }
+  }
+}
+
 // Ends the processing of the core's oldest deferred interrupt, with `value` as the result, and
 // publishes the core's watermark. It panics if the core has nothing deferred.
 pub fn Layer.finish(edit self, core: Int, value: Value) {
@@ -87,12 +128,24 @@ pub fn Layer.publish(edit self, core: Int) {
   rank = @rank_of_core[core]
   edit lane = @lanes[rank]
   lane.watermark = lane.horizon(@now)
+  if lane.ring.newest_held() is some(slot) {
+    place = Place { time: slot.captured_at, rank }
+    if @last_ready < place { @last_ready = place }
+  }
+
   @fronts.enter(Place { time: lane.front(), rank })
   @release_safe_entries()
 }
 
 // Returns the core's published watermark. It has processed all that it captured before that time.
 pub fn Layer.watermark(self, core: Int) -> Ticks { @lanes[@rank_of_core[core]].watermark }
+
+// Returns the core that's furthest behind, or none if nothing is being held back. There's no
+// timeout, so this is how to find a core that has stopped.
+pub fn Layer.laggard(self) -> Int? {
+  earliest = @fronts.winner()
+  if earliest < @last_ready { @lanes[earliest.rank].core } else { none }
+}
 
 // Returns the next event or gap in the sequence, or none if it hasn't been released yet.
 pub fn Layer.receive(edit self) -> Delivery<Value>? {

@@ -101,3 +101,45 @@ test "the order holds at the end of the clock's range" {
   publish_all(edit layer, last)
   expect drain(edit layer) == "ab"
 }
+
+test "idle cores are prodded together, and only while they hold something back" {
+  var layer = Letters.new(3, 4, :lowest_core_first)
+  layer.advance_to(9)
+  for core in 0..3 { expect layer.duty(core) == :idle }
+
+  press(edit layer, 10, 1, 'a')
+  expect layer.duty(0) == :prodded and layer.duty(1) == :idle and layer.duty(2) == :prodded
+  publish_all(edit layer, 10)
+  expect layer.duty(0) == :await_tick and layer.duty(2) == :idle and layer.laggard() == 0
+
+  layer.advance_to(11)
+  expect layer.duty(0) == :prodded
+  layer.publish(0)
+  expect drain(edit layer) == "a" and layer.laggard() is none
+  for core in 0..3 { expect layer.duty(core) == :idle }
+}
+
+test "a core's later interrupt needn't be processed for an earlier event to go" {
+  var layer = Letters.new(2, 4, :lowest_core_first)
+  press(edit layer, 10, 1, 'a')
+  layer.advance_to(11)
+  layer.capture(0, 'b')
+  expect layer.duty(0) == :prodded
+  layer.publish(0)
+  expect drain(edit layer) == "a" and layer.duty(0) == :process('b')
+}
+
+data Jammed {}
+
+fn jam_on_b(letter: Char) -> Char {
+  if letter == 'b' { fail Jammed {} } else { letter }
+}
+
+test "an interrupt whose processing fails keeps its place" {
+  var layer = Letters.new(1, 4, :lowest_core_first)
+  for letter in "abc".chars { layer.capture(0, letter) }
+  expect layer.run_core(0, jam_on_b) fails Jammed {}
+  expect drain(edit layer) == "a"
+  layer.run_core(0, letter => letter)
+  expect drain(edit layer) == "bc"
+}

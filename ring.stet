@@ -71,6 +71,10 @@ pub fn Ring.oldest_held(self) -> read Slot<Raw, Value>? {
   if @held == @deferred { none } else { @slots[@held] }
 }
 
+pub fn Ring.newest_held(self) -> read Slot<Raw, Value>? {
+  if @held == @deferred { none } else { @slots[@before(@deferred)] }
+}
+
 // Releases the oldest held slot.
 pub fn Ring.release(edit self, now: Ticks) {
   if @held == @deferred { panic("only a held slot can be released") }
@@ -89,8 +93,7 @@ pub fn Ring.remove(edit self) -> Slot<Raw, Value> {
 
 // There's no room, so the newest slot is in use. If it's a gap, this loss continues it.
 fn Ring.record_loss(edit self, now: Ticks) {
-  newest = if @free == 0 { @slots.size - 1 } else { @free - 1 }
-  if edit @slots[newest].content is :lost(losses) {
+  if edit @slots[@before(@free)].content is :lost(losses) {
     losses.count += 1
     losses.last_at = now
     return
@@ -111,4 +114,8 @@ fn Ring.pass_gap(edit self) {
 
 fn Ring.after(self, at: Size) -> Size {
   if at + 1 == @slots.size { 0 } else { at + 1 }
+}
+
+fn Ring.before(self, at: Size) -> Size {
+  if at == 0 { @slots.size - 1 } else { at - 1 }
 }
