@@ -11,7 +11,8 @@ pub module
 import ./delivery
 import ./order { Place }
 import ./rank_queue { RankQueue }
-import ./ring { Ring }
+import ./results
+import ./ring { Ring, Slot }
 import ./tournament { Tournament }
 
 pub type Ticks = order.Ticks
@@ -20,6 +21,8 @@ pub type BadRanking = order.BadRanking
 pub type Delivery<Value: Plain> = delivery.Delivery<Value>
 pub type Event<Value: Plain> = delivery.Event<Value>
 pub type Gap = delivery.Gap
+pub type Results = results.Results
+pub type Delays = results.Delays
 
 // What a core should do next.
 //
@@ -34,6 +37,7 @@ pub type Duty<Raw: Plain> = prodded | process(Raw) | await_tick | idle
 // it. Cores are numbered from 0, and a method panics if it's given one that doesn't exist.
 pub type Layer<Raw: Plain, Value: Plain> {
   pub readonly now: Ticks = 0,
+  pub readonly results: Results = Results.new(),
   lanes: List<Lane<Raw, Value>>,  // These are in order of rank.
   rank_of_core: List<Size>,
   fronts: Tournament,
@@ -151,21 +155,22 @@ pub fn Layer.laggard(self) -> Int? {
 pub fn Layer.receive(edit self) -> Delivery<Value>? {
   rank = try @released.pop()
   edit lane = @lanes[rank]
-  slot = lane.ring.remove()
+  next = delivery_of(lane.ring.remove(), lane.core)
+  @results.record(next, @now)
+  next
+}
+
+fn delivery_of<Raw: Plain, Value: Plain>(slot: Slot<Raw, Value>, core: Int) -> Delivery<Value> {
   match slot.content {
     :processed(value) => :event(Event {
-      core: lane.core,
+      core,
       value,
       captured_at: slot.captured_at,
       processed_at: slot.processed_at,
       released_at: slot.released_at,
     })
-    :lost(losses) => :gap(Gap {
-      core: lane.core,
-      lost: losses.count,
-      first_at: slot.captured_at,
-      last_at: losses.last_at,
-    })
+    :lost(losses) =>
+      :gap(Gap { core, lost: losses.count, first_at: slot.captured_at, last_at: losses.last_at })
     :raw(_) | :unused => panic("only an event or a gap is ever released")
   }
 }

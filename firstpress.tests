@@ -143,3 +143,26 @@ test "an interrupt whose processing fails keeps its place" {
   layer.run_core(0, letter => letter)
   expect drain(edit layer) == "bc"
 }
+
+test "ordering isn't blamed for a slow core's own work, or for a late receiver" {
+  var layer = Letters.new(2, 4, :lowest_core_first)
+  expect "{layer.results.ordering}" == "no events"
+  layer.advance_to(10)
+  layer.capture(1, 'a')
+  press(edit layer, 15, 0, 'b')
+  layer.advance_to(100)
+  layer.finish(1, 'a')
+  layer.advance_to(1100)
+  expect drain(edit layer) == "ab"
+  expect "{layer.results.deferral}" == "mean 45.0, longest 90"
+  expect "{layer.results.ordering}" == "mean 42.5, longest 85"
+  expect "{layer.results.pickup}" == "mean 1000.0, longest 1000"
+}
+
+test "the longest possible delays add up exactly" {
+  var layer = Letters.new(2, 4, :lowest_core_first)
+  for letter in "abc".chars { press(edit layer, 0, 1, letter) }
+  publish_all(edit layer, Int.max_value())
+  expect drain(edit layer) == "abc"
+  expect layer.results.ordering.total == 3 * i128(Int.max_value())
+}
