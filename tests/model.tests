@@ -1,0 +1,117 @@
+// A plain version of the layer, with one sorted list and no rings or tree. It calls none of the
+// package's code.
+
+import firstpress { Delivery, Duty, Event, Gap }
+
+// An interrupt, or a gap if `lost` isn't 0.
+data Entry {
+  core: Int,
+  stamp: Int,
+  value: Int = 0,
+  lost: Int = 0,
+  last_at: Int = 0,
+  processed_at: Int? = none,
+  released_at: Int? = none,
+}
+
+fn Entry.is_deferred(self) -> Bool { @lost == 0 and @processed_at is none }
+
+pub type Model {
+  ranking: List<Int>,
+  depth: Int,
+  pub watermarks: List<Int>,
+  pub now: Int = 0,
+  entries: List<Entry> = [],
+}
+
+pub fn Model.new(ranking: [Int], depth: Int) -> Model {
+  Model { ranking, depth, watermarks: List.filled(ranking.size, 0) }
+}
+
+pub fn Model.capture(edit self, core: Int, value: Int) {
+  is_full = @entries.count(entry => entry.core == core and entry.lost == 0) == @depth
+  if not is_full {
+    @insert(Entry { core, stamp: @now, value })
+    return
+  }
+
+  if @entries.find_last_where(entry => entry.core == core) is some(at) and @entries[at].lost > 0 {
+    @entries[at].lost += 1
+    @entries[at].last_at = @now
+  } else {
+    @insert(Entry { core, stamp: @now, lost: 1, last_at: @now })
+  }
+
+  @publish(core)
+}
+
+pub fn Model.duty(self, core: Int) -> Duty<Int> {
+  is_in_the_way = @is_in_the_way(core)
+  if is_in_the_way and @watermarks[core] < @true_watermark(core) { return :prodded }
+  if @first_deferred(core) is some(at) { return :process(@entries[at].value) }
+  if is_in_the_way { :await_tick } else { :idle }
+}
+
+pub fn Model.finish(edit self, core: Int, value: Int) {
+  at = @first_deferred(core) else panic("nothing is deferred")
+  @entries[at].value = value
+  @entries[at].processed_at = @now
+  @publish(core)
+}
+
+pub fn Model.publish(edit self, core: Int) {
+  @watermarks[core] = @true_watermark(core)
+  for at in 0..@entries.size {
+    if @is_held(at) and not @ranking.any(other => @is_behind(other, at)) {
+      @entries[at].released_at = @now
+    }
+  }
+}
+
+pub fn Model.laggard(self) -> Int? {
+  in_the_way = @ranking.filter(core => @is_in_the_way(core))
+  in_the_way[try in_the_way.find_min_by(core => @place(core, @watermarks[core]))]
+}
+
+pub fn Model.receive(edit self) -> Delivery<Int>? {
+  released_at = try (try @entries.first()).released_at
+  Entry { core, stamp, value, lost, last_at, processed_at, .. } = @entries.remove(0)
+  match processed_at {
+    some(time) => :event(Event { core, value, captured_at: stamp, processed_at: time, released_at })
+    none => :gap(Gap { core, lost, first_at: stamp, last_at })
+  }
+}
+
+fn Model.insert(edit self, entry: Entry) {
+  at = @entries.count(other => @place(other.core, other.stamp) <= @place(entry.core, entry.stamp))
+  @entries.insert(at, entry)
+}
+
+fn Model.place(self, core: Int, time: Int) -> (Int, Int) {
+  (time, @ranking.find(core) else panic("every core is ranked"))
+}
+
+fn Model.first_deferred(self, core: Int) -> Int? {
+  @entries.find_where(entry => entry.core == core and entry.is_deferred())
+}
+
+fn Model.true_watermark(self, core: Int) -> Int {
+  if @first_deferred(core) is some(at) { @entries[at].stamp } else { @now }
+}
+
+fn Model.is_held(self, at: Int) -> Bool {
+  entry = @entries[at]
+  entry.released_at is none and at < (@first_deferred(entry.core) else @entries.size)
+}
+
+fn Model.is_behind(self, core: Int, at: Int) -> Bool {
+  @place(core, @watermarks[core]) < @place(@entries[at].core, @entries[at].stamp)
+}
+
+fn Model.is_in_the_way(self, core: Int) -> Bool {
+  for at in 0..@entries.size {
+    if @is_held(at) and @is_behind(core, at) { return true }
+  }
+
+  false
+}

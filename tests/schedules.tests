@@ -1,0 +1,133 @@
+// Runs the layer through many schedules. Each is compared with the plain model after every step,
+// and is also judged against a record of the presses, which knows nothing of watermarks.
+
+import firstpress { Delivery, Layer }
+import random
+import ./model { Model }
+
+type Step = tick | receive | capture(Int) | do_duty(Int) | publish(Int)
+
+// A press's number is its position in the record, and is what its interrupt carries.
+data Press { number: Int, core: Int, time: Int, rank: Int, is_accounted_for: Bool = false }
+
+type Trial { layer: Layer<Int, Int>, model: Model, ranking: List<Int>, presses: List<Press> = [] }
+
+fn Trial.new(ranking: [Int], depth: Size) -> Trial {
+  layer = Layer<Int, Int>.new(ranking.size, depth, :ranked(ranking))
+  Trial { layer, model: Model.new(ranking, depth), ranking }
+}
+
+fn Trial.run(edit self, step: Step) {
+  match step {
+    :tick => {
+      @model.now += 1
+      @layer.advance_to(@model.now)
+    }
+    :receive => {
+      next = @layer.receive()
+      expect next == @model.receive()
+      if next is some(delivery) { @judge(delivery) }
+    }
+    :capture(core) => {
+      number = @presses.size
+      rank = @ranking.find(core) else panic("every core is ranked")
+      @presses.push(Press { number, core, time: @model.now, rank })
+      @layer.capture(core, number)
+      @model.capture(core, number)
+    }
+    :do_duty(core) => match @layer.duty(core) {
+      :prodded => @run(:publish(core))
+      :process(number) => {
+        @layer.finish(core, -number)
+        @model.finish(core, -number)
+      }
+      :await_tick | :idle => {}
+    }
+    :publish(core) => {
+      @layer.publish(core)
+      @model.publish(core)
+    }
+  }
+
+  expect @layer.laggard() == @model.laggard()
+  for core in @ranking {
+    expect @layer.duty(core) == @model.duty(core)
+    expect @layer.watermark(core) == @model.watermarks[core]
+  }
+}
+
+// A delivery has to start with the first press that the receiver hasn't heard of.
+fn Trial.judge(edit self, delivery: Delivery<Int>) {
+  unheard = @presses.filter(press => not press.is_accounted_for)
+  first = unheard.sorted_by(press => (press.time, press.rank, press.number))[0]
+  expect first.time < @model.now or first.rank == 0  // No press that's yet to come can beat it.
+
+  match delivery {
+    :event(event) => {
+      expect (event.core, event.captured_at, event.value) == (first.core, first.time, -first.number)
+      @presses[first.number].is_accounted_for = true
+    }
+    :gap(gap) => {
+      lost = unheard.filter(press => press.core == gap.core)[..gap.lost]
+      expect lost[0] == first and gap.first_at == first.time and lost.last()?.time == gap.last_at
+      for press in lost { @presses[press.number].is_accounted_for = true }
+    }
+  }
+}
+
+// After one more tick, everything has to arrive if each core does just what it's asked to.
+fn Trial.settle(edit self) {
+  @run(:tick)
+  while @ranking.find_where(core => @layer.duty(core) != :idle) is some(rank) {
+    @run(:do_duty(@ranking[rank]))
+  }
+
+  for _ in 0..=@presses.count(press => not press.is_accounted_for) { @run(:receive) }
+  expect @presses.all(press => press.is_accounted_for)
+  expect @layer.results.events + @layer.results.lost == @presses.size
+}
+
+test "random schedules, with fast, slow and stopped cores" (seed: u32) {
+  var rng = random.new(seed)
+  var ranking = List.filled_by(1 + rng.below(7), core => core)
+  rng.shuffle(edit ranking)
+  var trial = Trial.new(ranking, 1 + rng.below(4))
+
+  // Each phase gives every kind of step a new weight, which may be 0.
+  for _ in 0..4 {
+    var steps: List<Step> = [:tick]
+    steps.grow_by(rng.below(4 * ranking.size), :receive)
+    for core in ranking {
+      steps.grow_by(rng.below(3), :tick)
+      steps.grow_by(rng.below(3), :capture(core))
+      steps.grow_by(rng.below(6), :do_duty(core))
+      steps.grow_by(rng.below(2), :publish(core))
+    }
+
+    for _ in 0..100 { trial.run(steps[rng.below(steps.size)]) }
+  }
+
+  trial.settle()
+}
+
+const small_steps: List<Step> = [
+  :tick,
+  :receive,
+  :capture(0),
+  :capture(1),
+  :do_duty(0),
+  :do_duty(1),
+]
+
+fn explore(take trial: Trial, steps_left: Int) {
+  if steps_left == 0 { return trial.settle() }
+  for step in small_steps {
+    var next = trial
+    next.run(step)
+    explore(next, steps_left - 1)
+  }
+}
+
+test "every schedule of six steps on two cores with room for one interrupt" {
+  explore(Trial.new([1, 0], 1), 6)
+}
