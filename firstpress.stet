@@ -151,6 +151,9 @@ pub fn Layer.laggard(self) -> Int? {
   if earliest < @last_ready { @lanes[earliest.rank].core } else { none }
 }
 
+// Returns whether `receive` would return something.
+pub fn Layer.can_receive(self) -> Bool { not @released.is_empty() }
+
 // Returns the next event or gap in the sequence, or none if it hasn't been released yet.
 pub fn Layer.receive(edit self) -> Delivery<Value>? {
   rank = try @released.pop()

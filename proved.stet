@@ -12,6 +12,6 @@ pub fn call_every_method(edit layer: Layer<Int, Int>, core: Int, time: Ticks, pa
   layer.finish(core, payload)
   layer.publish(core)
   layer.run_core(core, raw => raw)
-  _ = layer.receive()
+  if layer.can_receive() { _ = layer.receive() }
   _ = (layer.duty(core), layer.watermark(core), layer.laggard(), layer.core_count())
 }

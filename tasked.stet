@@ -1,0 +1,140 @@
+// A layer that tasks share. Each simulated core is a task or a thread that calls `run_core`, and
+// sleeps until it has an interrupt or a prod. The waiting task sleeps in `receive`.
+//
+//     locked port Buttons = tasked.SharedLayer<Int, Bid>
+//
+// A tick is a microsecond of the monotonic clock, counted from `new`.
+
+pub module
+
+import tasks { Notify }
+import ./firstpress { BadRanking, Delivery, Duty, Layer, Results, TieRule }
+
+pub port type SharedLayer<Raw: Plain, Value: Plain> {
+  layer: Layer<Raw, Value>,
+  started: MonotonicTime,
+  core_wakers: List<Notify>,
+  receiver_waker: Notify,
+  is_closed: Bool = false,
+}
+
+// `closed` is for a capture after `close`, and `canceled` for a wait that a cancel or a deadline
+// ended. Neither loses anything that had been captured.
+pub type Stopped = closed | canceled
+
+// The arguments are those of `Layer.new`.
+pub fn SharedLayer.new(core_count: Size, depth: Size, ties: TieRule) -> SharedLayer<Raw, Value>
+    fails BadRanking uses Clock, tasks {
+  SharedLayer {
+    layer: Layer<Raw, Value>.new(core_count, depth, ties),
+    started: Clock.monotonic(),
+    core_wakers: List.filled_by(core_count, _ => Notify.new()),
+    receiver_waker: Notify.new(),
+  }
+}
+
+// Stamps an interrupt and wakes its core. Any task may call it, even while the core is busy.
+pub fn SharedLayer.capture(edit self, core: Int, raw: Raw) fails Stopped uses Clock, tasks {
+  if @is_closed { fail :closed }
+  @read_clock()
+  @layer.capture(core, raw)
+
+  // The core can't answer a prod while it's processing, so its watermark is brought up to date now.
+  @layer.publish(core)
+  @wake_waiters()
+}
+
+// Refuses further interrupts. Those that were captured are still processed and delivered.
+pub fn SharedLayer.close(edit self) uses tasks {
+  @is_closed = true
+  @wake_waiters()
+}
+
+pub fn SharedLayer.results(self) -> Results { @layer.results }
+
+pub fn SharedLayer.laggard(self) -> Int? { @layer.laggard() }
+
+// Acts as `core` until the layer is closed and everything has been released. Exactly one task has
+// to run each core. `process` runs outside the layer's lock, and may wait. If it fails, its
+// interrupt stays deferred for the next call.
+pub fn run_core<Raw: Plain, Value: Plain, E>(
+  layer: port SharedLayer<Raw, Value>,
+  core: Int,
+  process: fn(Raw) -> Value fails E,
+) fails Stopped | E uses tasks {
+  waker = layer.waker_of_core(core)
+  loop {
+    :ok(duty) = waker.wait_for_item(() => layer.poll_duty(core)) else fail Stopped.canceled
+    match duty {
+      :prodded => layer.publish(core)
+      :process(raw) => layer.finish(core, process(raw))
+      :await_tick => if tasks.sleep(1us) is not :woke { fail Stopped.canceled }
+      :idle => return
+    }
+  }
+}
+
+// Waits for the next event or gap. Returns none once the layer is closed and has delivered all.
+pub fn receive<Raw: Plain, Value: Plain>(layer: port SharedLayer<Raw, Value>) -> Delivery<Value>?
+    fails Stopped uses tasks {
+  waker = layer.waker_of_receiver()
+  :ok(receipt) = waker.wait_for_item(() => layer.poll_receipt()) else fail Stopped.canceled
+  match receipt {
+    :next(delivery) => delivery
+    :end => none
+  }
+}
+
+internal type Receipt<Value: Plain> = next(Delivery<Value>) | end
+
+// Returns none if the receiver should sleep.
+internal fn SharedLayer.poll_receipt(edit self) -> Receipt<Value>? uses Clock {
+  @read_clock()
+  if @layer.receive() is some(delivery) { return :next(delivery) }
+  if @has_ended() { :end } else { none }
+}
+
+// Returns none if the core should sleep, and :idle only if it will never be needed again.
+internal fn SharedLayer.poll_duty(edit self, core: Int) -> Duty<Raw>? uses Clock {
+  @read_clock()
+  duty = @layer.duty(core)
+  if duty is :idle and not @has_ended() { none } else { duty }
+}
+
+internal fn SharedLayer.finish(edit self, core: Int, value: Value) uses Clock, tasks {
+  @read_clock()
+  @layer.finish(core, value)
+  @wake_waiters()
+}
+
+internal fn SharedLayer.publish(edit self, core: Int) uses Clock, tasks {
+  @read_clock()
+  @layer.publish(core)
+  @wake_waiters()
+}
+
+internal fn SharedLayer.waker_of_core(self, core: Int) -> Notify { @core_wakers[core] }
+
+internal fn SharedLayer.waker_of_receiver(self) -> Notify { @receiver_waker }
+
+// The clock has to be read under the same lock as the change that uses it. Otherwise a watermark
+// could pass an interrupt that had been stamped but not yet stored.
+fn SharedLayer.read_clock(edit self) { @layer.advance_to((Clock.monotonic() - @started).micros()) }
+
+// Anything that's deferred or held gives some core a duty.
+fn SharedLayer.has_ended(self) -> Bool {
+  if not @is_closed { return false }
+  for core in 0..@layer.core_count() {
+    if @layer.duty(core) is not :idle { return false }
+  }
+
+  true
+}
+
+fn SharedLayer.wake_waiters(self) {
+  has_ended = @has_ended()
+  if has_ended or @layer.can_receive() { @receiver_waker.wake_all() }
+  for core, waker in @core_wakers {
+    if has_ended or @layer.duty(core) is not :idle { waker.wake_all() }
+  }
+}
