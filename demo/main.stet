@@ -1,0 +1,102 @@
+// A flower auction with a falling price. Each buyer's button is wired to one of four cores, which
+// are sometimes busy with other work. A tick is a microsecond.
+
+import firstpress { Delivery, Layer, Results, Ticks }
+
+const core_count = 4
+const depth = 3
+const ticks_per_lot = 2000
+const ticks_per_duty = 5
+const opening_cents = 300
+const ticks_per_cent = 10
+
+table Buyer | core: Int {
+  anke      | 0
+  bram      | 1
+  cees      | 2
+  daan      | 3
+}
+
+data Lot { title: Text, presses: List<(Ticks, Buyer)>, busy_until: [Ticks; core_count] }
+
+const lots: List<Lot> = [
+  Lot {
+    title: "Tulips: one press, and three idle cores to prod",
+    presses: [(402, :cees)],
+    busy_until: [0, 0, 0, 0],
+  },
+  Lot {
+    title: "Roses: the first press is on a core that's busy until 900",
+    presses: [(300, :bram), (312, :daan), (340, :anke)],
+    busy_until: [0, 900, 0, 0],
+  },
+  Lot {
+    title: "Peonies: a tie, which the lowest core wins",
+    presses: [(250, :daan), (250, :bram)],
+    busy_until: [0, 260, 0, 0],
+  },
+  Lot {
+    title: "Lilies: a button chatters on a core that's busy until 700",
+    presses: [
+      (500, :cees),
+      (502, :cees),
+      (504, :cees),
+      (505, :anke),
+      (506, :cees),
+      (508, :cees),
+      (530, :daan),
+    ],
+    busy_until: [0, 0, 700, 0],
+  },
+]
+
+fn sell(lot: Lot) -> (List<Delivery<Buyer>>, Results) {
+  var layer = Layer<Buyer, Buyer>.new(core_count, depth, :lowest_core_first)
+  var busy_until = lot.busy_until, received = List<Delivery<Buyer>>()
+  for now in 0..ticks_per_lot {
+    layer.advance_to(now)
+    for (time, buyer) in lot.presses {
+      if time == now { layer.capture(buyer.core, buyer) }
+    }
+
+    for core in 0..core_count {
+      if now < busy_until[core] { continue }
+      match layer.duty(core) {
+        :prodded => layer.publish(core)
+        :process(buyer) => layer.finish(core, buyer)
+        :await_tick | :idle => {}
+      }
+
+      busy_until[core] = now + ticks_per_duty
+    }
+
+    while layer.receive() is some(delivery) { received.push(delivery) }
+  }
+
+  (received, layer.results)
+}
+
+fn describe(delivery: Delivery<Buyer>) -> Text {
+  match delivery {
+    :event(event) => "{event.captured_at}  {event.value}, processed at {event.processed_at}, held for {event.ordering_delay()}"
+    :gap(gap) => "{gap.first_at}  GAP: core {gap.core} lost {gap.lost}, the last at {gap.last_at}"
+  }
+}
+
+fn verdict(received: [Delivery<Buyer>]) -> Text {
+  match received {
+    [] => "Not sold."
+    [:gap(_), ..] => "The first press was lost, so the lot has to be offered again."
+    [:event(first), ..] =>
+      "Sold to {first.value} for {opening_cents - first.captured_at / ticks_per_cent} cents."
+  }
+}
+
+fn main() {
+  for lot in lots {
+    (received, results) = sell(lot)
+    Console.print(lot.title)
+    for delivery in received { Console.print("  {describe(delivery)}") }
+    Console.print("  {verdict(received)} Delay added by ordering: {results.ordering}.\n")
+  }
+}
