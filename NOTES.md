@@ -18,3 +18,11 @@
 5. A layer takes no more memory after it's made.
 6. The delay that's blamed on ordering is the time that a processed event waited for other cores,
    and none of the time that its own core or I took.
+
+## Other rules
+- A capture that's lost also publishes its core's watermark, so that the gap can be released.
+- A gap takes none of a core's `depth`, and is left out of the delays in `results`.
+- A core is asked to answer a prod before it's asked to process an interrupt.
+- An interrupt whose processing fails stays deferred, and holds its place.
+- In `tasked`, exactly one task runs each core, which isn't checked. A capture after `close` fails,
+  and everything from before it is still delivered.
