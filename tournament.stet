@@ -23,7 +23,7 @@ pub fn Tournament.winner(self) -> Place {
   claim every entrant in @entrants() { result <= entrant }
   claim @entrants().has(result)
 
-  prove every at in 1..@nodes.size { @nodes[1] <= @nodes[at] } by { winner_is_no_later(self, at) }
+  prove every at in 1..@nodes.size { @nodes[1] <= @nodes[at] }
   proof is_an_entrant(self, 1)
   @nodes[1]
 }
@@ -57,13 +57,6 @@ spec fn Tournament.entrants(self) -> [Place] { @nodes[@nodes.size / 2..] }
 
 spec fn is_decided(nodes: [Place], at: Int) -> Bool {
   nodes[at] == earlier(nodes[2 * at], nodes[2 * at + 1])
-}
-
-proof fn winner_is_no_later(tree: Tournament, at: Int) {
-  require 1 <= at < tree.nodes.size
-  claim tree.nodes[1] <= tree.nodes[at]
-
-  if at > 1 { winner_is_no_later(tree, at / 2) }
 }
 
 proof fn is_an_entrant(tree: Tournament, at: Int) {
