@@ -166,3 +166,11 @@ test "the longest possible delays add up exactly" {
   expect drain(edit layer) == "abc"
   expect layer.results.ordering.total == 3 * i128(Int.max_value())
 }
+
+test "running an idle core answers its prod" {
+  var layer = Letters.new(2, 4, :lowest_core_first)
+  press(edit layer, 10, 0, 'a')
+  expect not layer.can_receive()
+  layer.run_core(1, letter => letter)
+  expect layer.can_receive() and drain(edit layer) == "a"
+}

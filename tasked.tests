@@ -96,3 +96,15 @@ test "order and counts hold however the tasks are scheduled" {
     expect Buttons.results().gaps == received.count(delivery => delivery is :gap(_))
   }
 }
+
+test "an idle core that could win a tie lets an event go once the clock has moved" {
+  sim.set_max_delay(0ms)
+  with Buttons = new_layer(4) {
+    Buttons.capture(2, 7)
+    Buttons.close()
+    run_cores()
+
+    // The core sleeps for one tick, but the simulator rounds each sleep up to a millisecond.
+    expect receive(Buttons) is some(:event(event)) and event.ordering_delay() == 1000
+  }
+}
