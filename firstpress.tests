@@ -1,3 +1,6 @@
+import sim
+import tasks
+
 type Letters = Layer<Char, Char>
 
 // Captures an interrupt and processes it at once.
@@ -173,4 +176,37 @@ test "running an idle core answers its prod" {
   expect not layer.can_receive()
   layer.run_core(1, letter => letter)
   expect layer.can_receive() and drain(edit layer) == "a"
+}
+
+type Misuse = set_clock_back | finish_nothing | finish_twice | use_core(Int) | no_cores | no_depth
+
+fn commit(misuse: Misuse) {
+  var layer = Letters.new(2, 1, :lowest_core_first)
+  layer.advance_to(10)
+  match misuse {
+    :set_clock_back => layer.advance_to(9)
+    :finish_nothing => layer.finish(0, 'a')
+    :finish_twice => {
+      press(edit layer, 10, 1, 'a')
+      layer.capture(1, 'x')  // This leaves a gap, which isn't something to finish.
+      layer.finish(1, 'x')
+    }
+    :use_core(core) => layer.capture(core, 'a')
+    :no_cores => _ = Letters.new(0, 1, :lowest_core_first)
+    :no_depth => _ = Letters.new(1, 0, :lowest_core_first)
+  }
+}
+
+test "a misuse is a panic" {
+  misuse = each(
+    Misuse.set_clock_back,
+    :finish_nothing,
+    :finish_twice,
+    :use_core(-1),
+    :use_core(2),
+    :no_cores,
+    :no_depth,
+  )
+  sim.allow_panics(1)
+  expect tasks.isolated(() => commit(misuse)) fails tasks.StopReport { reason: :panic, .. }
 }

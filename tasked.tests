@@ -1,4 +1,5 @@
 import sim
+import ./firstpress { Event }
 
 locked port Buttons = SharedLayer<Int, Int>
 
@@ -18,6 +19,10 @@ fn receive_all() -> List<Delivery<Int>> {
   var received = List<Delivery<Int>>()
   while receive(Buttons) is some(delivery) { received.push(delivery) }
   received
+}
+
+fn receive_events() -> List<Event<Int>> {
+  receive_all().map(delivery => if delivery is :event(event) { event } else { panic("a gap") })
 }
 
 test "the waiting task wakes with the first press, past a slow core and an idle one" {
@@ -106,5 +111,75 @@ test "an idle core that could win a tie lets an event go once the clock has move
 
     // The core sleeps for one tick, but the simulator rounds each sleep up to a millisecond.
     expect receive(Buttons) is some(:event(event)) and event.ordering_delay() == 1000
+  }
+}
+
+test "a press is stamped when it's captured, though nothing else has read the clock" {
+  sim.set_max_delay(0ms)
+  with Buttons = new_layer(4) {
+    for core in [2, 0] {
+      _ = tasks.sleep(3ms)
+      Buttons.capture(core, core)
+    }
+
+    Buttons.close()
+    run_cores()
+    expect receive_events().map(event => (event.core, event.captured_at)) == [(2, 3000), (0, 6000)]
+  }
+}
+
+test "a shared layer settles a tie by the rule that it was given" {
+  sim.set_max_delay(0ms)
+  with Buttons = SharedLayer<Int, Int>.new(3, 4, :ranked([2, 0, 1])) {
+    for core in 0..3 { Buttons.capture(core, core) }
+    Buttons.close()
+    run_cores()
+    expect receive_events().map(event => event.core) == [2, 0, 1]
+  }
+
+  expect SharedLayer<Int, Int>.new(2, 4, :ranked([1, 1])) fails BadRanking { core_count: 2 }
+}
+
+test "a shared layer's core has room for exactly its depth" {
+  depth = each(1..=3)
+  with Buttons = new_layer(depth) {
+    for number in 0..10 { Buttons.capture(0, number) }
+    Buttons.close()
+    run_cores()
+    expect receive_all().size == depth + 1
+    expect Buttons.results().events == depth and Buttons.results().lost == 10 - depth
+  }
+}
+
+// On a thread, time can pass between any two of a core's steps, so this takes them one at a time.
+test "each delay is measured up to the moment that it ends" {
+  sim.set_max_delay(0ms)
+  with Buttons = SharedLayer<Int, Int>.new(2, 4, :lowest_core_first) {
+    Buttons.capture(1, 7)
+    _ = tasks.sleep(2ms)
+    Buttons.finish(1, 7)
+    expect Buttons.poll_duty(0) == :prodded
+    _ = tasks.sleep(3ms)
+    Buttons.publish(0)
+    _ = tasks.sleep(4ms)
+
+    expect receive(Buttons)
+      == :event(Event { core: 1, value: 7, captured_at: 0, processed_at: 2000, released_at: 5000 })
+    results = Buttons.results()
+    expect [results.deferral, results.ordering, results.pickup].map(delays => delays.longest)
+      == [2000, 3000, 4000]
+  }
+}
+
+test "a core that's canceled while it waits out a tie doesn't look as if it had finished" {
+  sim.set_max_delay(0ms)
+  with Buttons = new_layer(4) {
+    Buttons.capture(2, 7)
+    Buttons.finish(2, 7)
+    expect Buttons.poll_duty(0) == :await_tick
+    _ = tasks.cancel_when(
+      () => { expect run_core(Buttons, 0, raw => raw) fails :canceled },
+      () => { _ = tasks.sleep(0ms) },
+    )
   }
 }
