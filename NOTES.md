@@ -24,5 +24,4 @@
 - A gap takes none of a core's `depth`, and is left out of the delays in `results`.
 - A core is asked to answer a prod before it's asked to process an interrupt.
 - An interrupt whose processing fails stays deferred, and holds its place.
-- In `tasked`, exactly one task runs each core, which isn't checked. A capture after `close` fails,
-  and everything from before it is still delivered.
+- In `tasked`, a capture after `close` fails, and everything from before it is still delivered.

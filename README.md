@@ -71,6 +71,8 @@ waits, and each core whose stale watermark is in the way is prodded.
 ## With tasks or threads
 `firstpress/tasked` shares a layer between tasks, and stamps by the monotonic clock in microseconds.
 A core sleeps until it has an interrupt or a prod, and the waiting task until there's a delivery.
+One task runs each core at a time. A second `run_core` for it panics, and changes nothing, but a new
+one can take over once the first has returned, failed or been stopped.
 To use it, put `may use Clock, tasks` below this package's entry in your package.stet.
 
 ```stet

@@ -7,6 +7,7 @@
 
 pub module
 
+import semaphore { Semaphore }
 import tasks { Notify }
 import ./firstpress { BadRanking, Delivery, Duty, Layer, Results, TieRule }
 
@@ -15,6 +16,7 @@ pub port type SharedLayer<Raw: Plain, Value: Plain> {
   started: MonotonicTime,
   core_wakers: List<Notify>,
   receiver_waker: Notify,
+  runners: List<Semaphore>,  // The task that's running a core holds its one permit.
   is_closed: Bool = false,
 }
 
@@ -30,6 +32,7 @@ pub fn SharedLayer.new(core_count: Size, depth: Size, ties: TieRule) -> SharedLa
     started: Clock.monotonic(),
     core_wakers: List.filled_by(core_count, _ => Notify.new()),
     receiver_waker: Notify.new(),
+    runners: List.filled_by(core_count, _ => Semaphore.new(1)),
   }
 }
 
@@ -54,15 +57,34 @@ pub fn SharedLayer.results(self) -> Results { @layer.results }
 
 pub fn SharedLayer.laggard(self) -> Int? { @layer.laggard() }
 
-// Acts as `core` until the layer is closed and everything has been released. Exactly one task has
-// to run each core. `process` runs outside the layer's lock, and may wait. If it fails, its
-// interrupt stays deferred for the next call.
+// Acts as `core` until the layer is closed and everything has been released. `process` runs outside
+// the layer's lock, and may wait. If it fails, its interrupt stays deferred for the next call.
+//
+// It panics, and changes nothing, if another task is still running that core. Both would process
+// the same interrupt, and the second result would replace the next press.
 pub fn run_core<Raw: Plain, Value: Plain, E>(
   layer: port SharedLayer<Raw, Value>,
   core: Int,
   process: fn(Raw) -> Value fails E,
 ) fails Stopped | E uses tasks {
+  // This comes first, since a bad core number would end the process in a method that edits.
   waker = layer.waker_of_core(core)
+  semaphore.with_permit_from(
+    request => layer.handle_runner(core, request),
+    timeout: 0s,
+    () => do_duties(layer, core, waker, process),
+  ) catch tasks.CancelReason(_) {
+    if tasks.is_canceled() { fail Stopped.canceled }
+    panic("another task is already running this core")
+  }
+}
+
+fn do_duties<Raw: Plain, Value: Plain, E>(
+  layer: port SharedLayer<Raw, Value>,
+  core: Int,
+  waker: Notify,
+  process: fn(Raw) -> Value fails E,
+) fails Stopped | E uses tasks {
   loop {
     :ok(duty) = waker.wait_for_item(() => layer.poll_duty(core)) else fail Stopped.canceled
     match duty {
@@ -111,6 +133,14 @@ internal fn SharedLayer.publish(edit self, core: Int) uses Clock, tasks {
   @read_clock()
   @layer.publish(core)
   @wake_waiters()
+}
+
+internal fn SharedLayer.handle_runner(
+  edit self,
+  core: Int,
+  request: semaphore.Request,
+) -> semaphore.Response uses tasks {
+  @runners[core].handle(request)
 }
 
 internal fn SharedLayer.waker_of_core(self, core: Int) -> Notify { @core_wakers[core] }

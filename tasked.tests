@@ -183,3 +183,62 @@ test "a core that's canceled while it waits out a tie doesn't look as if it had 
     )
   }
 }
+
+// Returns false if it panicked.
+fn run_slow_core() -> Bool {
+  tasks.isolated(() => run_core(Buttons, 0, raw => {
+    _ = tasks.sleep(5ms)
+    raw
+  })) catch tasks.StopReport(_) {
+    return false
+  }
+
+  true
+}
+
+test "a second task for a core is refused, and no press is repeated or lost" {
+  sim.allow_panics(1)
+  with Buttons = SharedLayer<Int, Int>.new(1, 4, :lowest_core_first) {
+    for number in [7, 9] { Buttons.capture(0, number) }
+    (ran, _) = simulate(
+      only: [],
+      () => tasks.all(
+        () => tasks.map_index(2, _ => run_slow_core()),
+        () => {
+          _ = tasks.sleep(1h)
+          Buttons.close()
+        },
+      ),
+    )
+
+    expect ran.sorted() == [false, true]
+    expect receive_events().map(event => event.value) == [7, 9]
+  }
+}
+
+test "another task can take over a core whose processing has failed or panicked" {
+  sim.allow_panics(1)
+  with Buttons = SharedLayer<Int, Int>.new(1, 4, :lowest_core_first) {
+    for number in [7, 9] { Buttons.capture(0, number) }
+    Buttons.close()
+
+    // This is also how the core's permit is refused, and mustn't be mistaken for that.
+    expect run_core(Buttons, 0, _ => fail tasks.CancelReason.timed_out) fails :timed_out
+    expect tasks.isolated(() => run_core(Buttons, 0, _ => panic("jammed"))) fails tasks.StopReport {
+      reason: :panic,
+      ..,
+    }
+
+    run_core(Buttons, 0, raw => raw)
+    expect receive_events().map(event => event.value) == [7, 9]
+  }
+}
+
+test "a task that's past its deadline is told so, and isn't taken for a second runner" {
+  with Buttons = new_layer(4) {
+    _ = tasks.within(1ms, () => {
+      _ = tasks.sleep(1s)
+      expect run_core(Buttons, 0, raw => raw) fails :canceled
+    })
+  }
+}
