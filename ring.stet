@@ -1,4 +1,6 @@
 // One core's fixed memory. An interrupt stays in one slot from its capture until it's received.
+//
+// The claims describe it as a plain list, `entries`, which has no cursors and never wraps around.
 
 import ./order { Ticks }
 
@@ -22,12 +24,37 @@ pub data Slot<Raw: Plain, Value: Plain> {
 // `deferred` never rests on one.
 pub type Ring<Raw: Plain, Value: Plain> {
   slots: List<Slot<Raw, Value>>,
-  room: Size,  // This counts interrupts. A gap doesn't use any.
+  pub readonly room: Size,  // This counts interrupts. A gap doesn't use any.
   released: Size = 0,
   held: Size = 0,
   deferred: Size = 0,
   free: Size = 0,
+  pub readonly depth: ProofOnly<Size>,
+  // The slots that are in use, oldest first, and where the held and the deferred ones start.
+  pub readonly entries: ProofOnly<List<Slot<Raw, Value>>> = proof_only([]),
+  pub readonly held_from: ProofOnly<Int> = proof_only(0),
+  pub readonly deferred_from: ProofOnly<Int> = proof_only(0),
 }
+  claim @depth >= 1 and @slots.size == 2 * @depth + 2
+  claim 0 <= @held_from <= @deferred_from <= @entries.size <= 2 * @depth + 1
+  // The real slots and cursors agree with the list.
+  claim @released < @slots.size
+  claim @held == wrapped(@released + @held_from, @slots.size)
+  claim @deferred == wrapped(@released + @deferred_from, @slots.size)
+  claim @free == wrapped(@released + @entries.size, @slots.size)
+  claim every at, entry in @entries {
+    identical(entry, @slots[wrapped(@released + at, @slots.size)])
+  }
+  claim every at, entry in @entries {
+    match entry.content {
+      :raw(_) => at >= @deferred_from
+      :processed(_) => at < @deferred_from
+      :lost(_) => at != @deferred_from
+      :unused => false
+    }
+  }
+  claim has_no_adjacent_gaps(@entries)
+  claim @room == @depth - interrupt_count(@entries)
 
 // An entry is an interrupt or a gap. Two gaps are never adjacent, so there are at most depth + 1.
 pub fn max_entries(depth: Size) -> Size { 2 * depth + 1 }
@@ -35,21 +62,40 @@ pub fn max_entries(depth: Size) -> Size { 2 * depth + 1 }
 // Returns a ring with room for `depth` interrupts.
 pub fn Ring.new(depth: Size) -> Ring<Raw, Value> {
   require depth >= 1
+  claim result.depth == depth and result.entries.is_empty()
 
   // One slot is always free, so that equal cursors mean an empty stage.
   size = max_entries(depth) + 1
-  Ring { slots: List.filled(size, Slot<Raw, Value> { content: :unused }), room: depth }
+  Ring {
+    slots: List.filled(size, Slot<Raw, Value> { content: :unused }),
+    room: depth,
+    depth: proof_only(depth),
+  }
 }
 
 // Stores an interrupt, or counts it in a gap and returns false.
 pub fn Ring.capture(edit self, raw: Raw, now: Ticks) -> Bool {
+  claim result == (old @room > 0)
+  claim @depth == old @depth and @held_from == old @held_from
+  claim if result {
+    identical(@entries, old @entries + [Slot<Raw, Value> { content: :raw(raw), captured_at: now }])
+      and @deferred_from == old @deferred_from
+      and @room == old @room - 1
+  } else {
+    has_one_more_loss(self, old self, now)
+  }
+
   if @room == 0 {
     @record_loss(now)
     return false
   }
 
+  slot = Slot<Raw, Value> { content: :raw(raw), captured_at: now }
   @room -= 1
-  @append(:raw(raw), now)
+  @slots[@free] = slot
+  @free = after(@free, @slots.size)
+  @entries = proof_only(@entries + [slot])
+  proof gaps_fit(@entries)
   true
 }
 
@@ -59,12 +105,29 @@ pub fn Ring.oldest_deferred(self) -> read Slot<Raw, Value>? {
 
 // Replaces the oldest deferred interrupt with the result of processing it, and holds that.
 pub fn Ring.finish(edit self, value: Value, now: Ticks) {
+  spec at = old @deferred_from
+  claim at < old @entries.size
+  claim identical(@entries, (old @entries).with_item_at(at, Slot {
+    ..(old @entries)[at],
+    content: :processed(value),
+    processed_at: now,
+  }))
+
+  claim @deferred_from
+    == if at + 1 < @entries.size and is_gap(@entries[at + 1]) { at + 2 } else { at + 1 }
+  claim @depth == old @depth and @held_from == old @held_from and @room == old @room
+
   if @deferred == @free { panic("the core has no deferred interrupt to finish") }
   edit slot = @slots[@deferred]
   slot.content = :processed(value)
   slot.processed_at = now
-  @deferred = @after(@deferred)
-  @pass_gap()
+  @entries = proof_only(@entries.with_item_at(@deferred_from, @slots[@deferred]))
+  @deferred = after(@deferred, @slots.size)
+  @deferred_from = proof_only(@deferred_from + 1)
+  if @deferred != @free and @slots[@deferred].content is :lost(_) {
+    @deferred = after(@deferred, @slots.size)
+    @deferred_from = proof_only(@deferred_from + 1)
+  }
 }
 
 pub fn Ring.oldest_held(self) -> read Slot<Raw, Value>? {
@@ -72,50 +135,124 @@ pub fn Ring.oldest_held(self) -> read Slot<Raw, Value>? {
 }
 
 pub fn Ring.newest_held(self) -> read Slot<Raw, Value>? {
-  if @held == @deferred { none } else { @slots[@before(@deferred)] }
+  if @held == @deferred { none } else { @slots[before(@deferred, @slots.size)] }
 }
 
 // Releases the oldest held slot.
 pub fn Ring.release(edit self, now: Ticks) {
+  spec at = old @held_from
+  claim at < old @deferred_from
+  claim identical(@entries, (old @entries).with_item_at(at, Slot {
+    ..(old @entries)[at],
+    released_at: now,
+  }))
+
+  claim @held_from == at + 1
+  claim @depth == old @depth and @deferred_from == old @deferred_from and @room == old @room
+
   if @held == @deferred { panic("only a held slot can be released") }
   @slots[@held].released_at = now
-  @held = @after(@held)
+  @entries = proof_only(@entries.with_item_at(@held_from, @slots[@held]))
+  @held = after(@held, @slots.size)
+  @held_from = proof_only(@held_from + 1)
 }
 
 // Frees the oldest released slot, and returns what it had.
 pub fn Ring.remove(edit self) -> Slot<Raw, Value> {
+  claim old @held_from > 0
+  claim identical(result, (old @entries)[0]) and identical(@entries, (old @entries)[1..])
+  claim @held_from == old @held_from - 1 and @deferred_from == old @deferred_from - 1
+  claim @depth == old @depth and @room == old @room + if is_gap(result) { 0 } else { 1 }
+
   if @released == @held { panic("only a released slot can be removed") }
   slot = @slots[@released]
-  @released = @after(@released)
+  @released = after(@released, @slots.size)
   if slot.content is not :lost(_) { @room += 1 }
+  @entries = proof_only(@entries[1..])
+  @held_from = proof_only(@held_from - 1)
+  @deferred_from = proof_only(@deferred_from - 1)
   slot
 }
 
 // There's no room, so the newest slot is in use. If it's a gap, this loss continues it.
 fn Ring.record_loss(edit self, now: Ticks) {
-  if edit @slots[@before(@free)].content is :lost(losses) {
+  proved require @room == 0
+  claim @depth == old @depth and @held_from == old @held_from
+  claim has_one_more_loss(self, old self, now)
+
+  newest = before(@free, @slots.size)
+  if edit @slots[newest].content is :lost(losses) {
     losses.count += 1
     losses.last_at = now
+    @entries = proof_only(@entries.with_item_at(@entries.size - 1, @slots[newest]))
     return
   }
 
-  @append(:lost(Losses { count: 1, last_at: now }), now)
-  @pass_gap()
+  slot = Slot<Raw, Value> { content: :lost(Losses { count: 1, last_at: now }), captured_at: now }
+  has_deferred = @deferred != @free
+  @slots[@free] = slot
+  @free = after(@free, @slots.size)
+  @entries = proof_only(@entries + [slot])
+  proof gaps_fit(@entries)
+  if not has_deferred {
+    @deferred = @free
+    @deferred_from = proof_only(@entries.size)
+  }
 }
 
-fn Ring.append(edit self, content: Content<Raw, Value>, now: Ticks) {
-  @slots[@free] = Slot { content, captured_at: now }
-  @free = @after(@free)
+fn after(at: Size, size: Size) -> Size {
+  if at + 1 == size { 0 } else { at + 1 }
 }
 
-fn Ring.pass_gap(edit self) {
-  if @deferred != @free and @slots[@deferred].content is :lost(_) { @deferred = @after(@deferred) }
+fn before(at: Size, size: Size) -> Size {
+  if at == 0 { size - 1 } else { at - 1 }
 }
 
-fn Ring.after(self, at: Size) -> Size {
-  if at + 1 == @slots.size { 0 } else { at + 1 }
+pub spec fn has_one_more_loss<Raw: Plain, Value: Plain>(
+  ring: Ring<Raw, Value>,
+  earlier: Ring<Raw, Value>,
+  now: Int,
+) -> Bool {
+  size = earlier.entries.size
+  if size == 0 or ring.room != 0 or ring.entries.is_empty() { return false }
+  newest = ring.entries[ring.entries.size - 1]
+  :lost(losses) = newest.content else return false
+  if losses.last_at != now { return false }
+  if earlier.entries[size - 1].content is :lost(earlier_losses) {
+    identical(ring.entries, earlier.entries.with_item_at(size - 1, newest))
+      and newest.captured_at == earlier.entries[size - 1].captured_at
+      and losses.count == earlier_losses.count + 1
+      and ring.deferred_from == earlier.deferred_from
+  } else {
+    identical(ring.entries, earlier.entries + [newest])
+      and newest.captured_at == now
+      and losses.count == 1
+      and ring.deferred_from
+        == if earlier.deferred_from == size { size + 1 } else { earlier.deferred_from }
+  }
 }
 
-fn Ring.before(self, at: Size) -> Size {
-  if at == 0 { @slots.size - 1 } else { at - 1 }
+pub spec fn is_gap<Raw: Plain, Value: Plain>(entry: Slot<Raw, Value>) -> Bool {
+  entry.content is :lost(_)
+}
+
+spec fn wrapped(at: Int, size: Int) -> Int {
+  if at < size { at } else { at - size }
+}
+
+spec fn interrupt_count<Raw: Plain, Value: Plain>(entries: [Slot<Raw, Value>]) -> Int {
+  entries.count(entry => not is_gap(entry))
+}
+
+pub spec fn has_no_adjacent_gaps<Raw: Plain, Value: Plain>(entries: [Slot<Raw, Value>]) -> Bool {
+  every at in 1..entries.size { not (is_gap(entries[at - 1]) and is_gap(entries[at])) }
+}
+
+// This is why a ring can't overrun.
+proof fn gaps_fit<Raw: Plain, Value: Plain>(entries: [Slot<Raw, Value>]) {
+  require has_no_adjacent_gaps(entries)
+  claim entries.size <= 2 * interrupt_count(entries) + 1
+  decreases entries.size
+
+  if entries.size >= 2 { gaps_fit(entries[2..]) }
 }
