@@ -9,10 +9,11 @@
 pub module
 
 import ./delivery
+import ./lane { Lane }
 import ./order { Place }
 import ./rank_queue { RankQueue }
 import ./results
-import ./ring { Ring, Slot }
+import ./ring
 import ./tournament { Tournament }
 
 pub type Ticks = order.Ticks
@@ -44,14 +45,7 @@ pub type Layer<Raw: Plain, Value: Plain> {
   released: RankQueue,
   last_ready: Place = Place { time: 0, rank: 0 },  // No entry that's held comes after this.
 }
-
-type Lane<Raw: Plain, Value: Plain> { core: Int, ring: Ring<Raw, Value>, watermark: Ticks = 0 }
-
-// Returns the earliest stamp that this core's next release could have.
-fn Lane.front(self) -> Ticks { @ring.oldest_held()?.captured_at else @watermark }
-
-// Returns the latest watermark that would be true. The core may still capture something at `now`.
-fn Lane.horizon(self, now: Ticks) -> Ticks { @ring.oldest_deferred()?.captured_at else now }
+  claim every lane in @lanes { lane.clock <= @now }
 
 // Returns a layer at time 0, with all the memory that it will ever use. Each core has room for
 // `depth` interrupts, and one takes up room from its capture until it's received.
@@ -64,7 +58,7 @@ pub fn Layer.new(core_count: Size, depth: Size, ties: TieRule) -> Layer<Raw, Val
   for rank, core in cores { rank_of_core[core] = rank }
 
   Layer {
-    lanes: cores.map(core => Lane { core, ring: Ring<Raw, Value>.new(depth) }),
+    lanes: cores.map(core => Lane<Raw, Value>.new(core, depth)),
     rank_of_core,
     fronts: Tournament.new(core_count),
     released: RankQueue.new(core_count * ring.max_entries(depth)),
@@ -83,7 +77,7 @@ pub fn Layer.advance_to(edit self, time: Ticks) {
 // Stamps an interrupt with the time, and defers it. If the core has no room, the interrupt is lost,
 // and is counted in a gap.
 pub fn Layer.capture(edit self, core: Int, raw: Raw) {
-  if @lanes[@rank_of_core[core]].ring.capture(raw, @now) { return }
+  if @lanes[@rank_of_core[core]].capture(raw, @now) { return }
 
   // No call of `finish` will follow a lost interrupt, so its gap has to be offered here.
   @publish(core)
@@ -122,7 +116,7 @@ pub fn Layer.run_core<Raw: Plain, Value: Plain, E>(
 // Ends the processing of the core's oldest deferred interrupt, with `value` as the result, and
 // publishes the core's watermark. It panics if the core has nothing deferred.
 pub fn Layer.finish(edit self, core: Int, value: Value) {
-  @lanes[@rank_of_core[core]].ring.finish(value, @now)
+  @lanes[@rank_of_core[core]].finish(value, @now)
   @publish(core)
 }
 
@@ -131,7 +125,7 @@ pub fn Layer.finish(edit self, core: Int, value: Value) {
 pub fn Layer.publish(edit self, core: Int) {
   rank = @rank_of_core[core]
   edit lane = @lanes[rank]
-  lane.watermark = lane.horizon(@now)
+  lane.publish(@now)
   if lane.ring.newest_held() is some(slot) {
     place = Place { time: slot.captured_at, rank }
     if @last_ready < place { @last_ready = place }
@@ -158,24 +152,9 @@ pub fn Layer.can_receive(self) -> Bool { not @released.is_empty() }
 pub fn Layer.receive(edit self) -> Delivery<Value>? {
   rank = try @released.pop()
   edit lane = @lanes[rank]
-  next = delivery_of(lane.ring.remove(), lane.core)
+  next = lane.receive()
   @results.record(next, @now)
   next
-}
-
-fn delivery_of<Raw: Plain, Value: Plain>(slot: Slot<Raw, Value>, core: Int) -> Delivery<Value> {
-  match slot.content {
-    :processed(value) => :event(Event {
-      core,
-      value,
-      captured_at: slot.captured_at,
-      processed_at: slot.processed_at,
-      released_at: slot.released_at,
-    })
-    :lost(losses) =>
-      :gap(Gap { core, lost: losses.count, first_at: slot.captured_at, last_at: losses.last_at })
-    :raw(_) | :unused => panic("only an event or a gap is ever released")
-  }
 }
 
 // If the earliest front is an entry, no core can come before it. If it's only a watermark, that
@@ -185,7 +164,7 @@ fn Layer.release_safe_entries(edit self) {
     rank = @fronts.winner().rank
     edit lane = @lanes[rank]
     if lane.ring.oldest_held() is none { return }
-    lane.ring.release(@now)
+    lane.release(@now)
     @released.push(rank)
     @fronts.enter(Place { time: lane.front(), rank })
   }

@@ -1,0 +1,190 @@
+// One core's ring and its watermark.
+
+import ./delivery { Delivery, Event, Gap }
+import ./order { Ticks }
+import ./press {
+  Press, first_deferred, kept_count, press_count, reports, with_capture, with_finish, core_of,
+  stamp_of,
+}
+import ./ring { Ring, Slot }
+
+pub type Lane<Raw: Plain, Value: Plain> {
+  pub readonly core: Int,
+  pub readonly ring: Ring<Raw, Value>,
+  pub readonly watermark: Ticks = 0,
+  // Every press that the receiver hasn't heard of, oldest first.
+  pub readonly waiting: ProofOnly<List<Press<Raw, Value>>> = proof_only([]),
+  spans: ProofOnly<Spans> = proof_only(Spans { starts: [0] }),
+  // The latest time that it has been given.
+  pub readonly clock: ProofOnly<Ticks> = proof_only(0),
+}
+  // The watermark is true: nothing from before it is still to be processed.
+  claim @watermark <= @clock
+  claim every press in @waiting {
+    if press.fate is :deferred(_) { @watermark <= press.captured_at }
+  }
+  // The presses are in order of time.
+  claim every press in @waiting { 0 <= press.captured_at <= @clock }
+  claim every j in 0..@waiting.size {
+    every i in 0..j { @waiting[i].captured_at <= @waiting[j].captured_at }
+  }
+  // The ring has all of them, and nothing else.
+  claim @spans.starts.size == @ring.entries.size + 1
+  claim @spans.starts[0] == 0 and @spans.starts[@ring.entries.size] == @waiting.size
+  claim every j in 0..@spans.starts.size {
+    every i in 0..j { @spans.starts[i] < @spans.starts[j] }
+  }
+  claim every at, entry in @ring.entries {
+    stands_for(entry, @waiting, @spans.starts[at], @spans.starts[at + 1])
+  }
+  claim @ring.room == @ring.depth - kept_count(@waiting)
+  // What has been processed is ahead of what hasn't, and the watermark has reached it.
+  claim every at, press in @waiting {
+    if at < @spans.starts[@ring.deferred_from] { press.fate is not :deferred(_) }
+  }
+  claim every at in 0..@ring.deferred_from { @ring.entries[at].captured_at <= @watermark }
+
+// The ring's entry i stands for `waiting[starts[i]..starts[i + 1]]`.
+spec data Spans { starts: List<Int> }
+
+pub fn Lane.new(core: Int, depth: Size) -> Lane<Raw, Value> {
+  require depth >= 1
+  claim result.core == core and result.ring.depth == depth
+  claim result.waiting.is_empty()
+    and result.ring.entries.is_empty()
+    and result.watermark == 0
+    and result.clock == 0
+
+  Lane { core, ring: Ring<Raw, Value>.new(depth) }
+}
+
+// Returns the earliest stamp that this core's next release could have.
+pub fn Lane.front(self) -> Ticks { @ring.oldest_held()?.captured_at else @watermark }
+
+// Returns the latest watermark that would be true. The core may still capture something at `now`.
+pub fn Lane.horizon(self, now: Ticks) -> Ticks { horizon_of(@ring, now) }
+
+// Returns false if the interrupt was lost. No call of `finish` will follow then, so it publishes.
+pub fn Lane.capture(edit self, raw: Raw, now: Ticks) -> Bool {
+  proved require now >= @clock
+  claim identical(@waiting, with_capture(old @waiting, @ring.depth, raw, now))
+  claim @clock == now
+  claim if result {
+    @front() == (old self).front()
+      and @watermark == old @watermark
+      and identical(@held_stamps(), (old self).held_stamps())
+  }
+
+  claim @released_stamps() == (old self).released_stamps()
+
+  is_kept = @ring.capture(raw, now)
+  @waiting = proof_only(with_capture(@waiting, @ring.depth, raw, now))
+  @spans = proof_only(Spans { starts: @spans.starts[..@ring.entries.size] + [@waiting.size] })
+  @clock = proof_only(now)
+  if not is_kept { @watermark = horizon_of(@ring, now) }
+  is_kept
+}
+
+// Ends the processing of the oldest deferred interrupt, and publishes.
+pub fn Lane.finish(edit self, value: Value, now: Ticks) {
+  proved require now >= @clock
+  claim first_deferred(old @waiting) is not none
+  claim identical(@waiting, with_finish(old @waiting, value, now))
+  claim @clock == now
+  claim @released_stamps() == (old self).released_stamps()
+
+  proof finds_first_deferred(self)
+  @ring.finish(value, now)
+  @waiting = proof_only(with_finish(@waiting, value, now))
+  @clock = proof_only(now)
+  @watermark = horizon_of(@ring, now)
+}
+
+pub fn Lane.publish(edit self, now: Ticks) {
+  proved require now >= @clock
+  claim identical(@waiting, old @waiting) and identical(@ring, old @ring)
+  claim @clock == now and @watermark == @horizon(now)
+
+  @watermark = horizon_of(@ring, now)
+  @clock = proof_only(now)
+}
+
+// Releases the oldest held entry.
+pub fn Lane.release(edit self, now: Ticks) {
+  proved require now >= @clock
+  claim identical(@waiting, old @waiting)
+  claim @clock == now
+  claim @released_stamps() == (old self).released_stamps() + [(old self).front()]
+
+  @ring.release(now)
+  @clock = proof_only(now)
+}
+
+// Removes the oldest released entry.
+pub fn Lane.receive(edit self) -> Delivery<Value> {
+  claim core_of(result) == @core and reports(result, old @waiting)
+  claim identical(@waiting, (old @waiting)[press_count(result)..])
+  claim [stamp_of(result)] + @released_stamps() == (old self).released_stamps()
+
+  slot = @ring.remove()
+  @waiting = proof_only(@waiting[@spans.starts[1]..])
+  @spans = proof_only(Spans { starts: @spans.starts[1..].map(start => start - @spans.starts[1]) })
+  delivery_of(slot, @core)
+}
+
+fn horizon_of<Raw: Plain, Value: Plain>(ring: Ring<Raw, Value>, now: Ticks) -> Ticks {
+  ring.oldest_deferred()?.captured_at else now
+}
+
+fn delivery_of<Raw: Plain, Value: Plain>(slot: Slot<Raw, Value>, core: Int) -> Delivery<Value> {
+  match slot.content {
+    :processed(value) => :event(Event {
+      core,
+      value,
+      captured_at: slot.captured_at,
+      processed_at: slot.processed_at,
+      released_at: slot.released_at,
+    })
+    :lost(losses) =>
+      :gap(Gap { core, lost: losses.count, first_at: slot.captured_at, last_at: losses.last_at })
+    :raw(_) | :unused => panic("only an event or a gap is ever released")
+  }
+}
+
+pub spec fn Lane.released_stamps(self) -> [Int] {
+  @ring.entries[..@ring.held_from].map(entry => entry.captured_at)
+}
+
+pub spec fn Lane.held_stamps(self) -> [Int] {
+  @ring.entries[@ring.held_from..@ring.deferred_from].map(entry => entry.captured_at)
+}
+
+// Whether the entry stands for exactly `presses[from..to]`.
+spec fn stands_for<Raw: Plain, Value: Plain>(
+  entry: Slot<Raw, Value>,
+  presses: [Press<Raw, Value>],
+  from: Int,
+  to: Int,
+) -> Bool {
+  if not 0 <= from < to <= presses.size or presses[from].captured_at != entry.captured_at {
+    return false
+  }
+
+  match entry.content {
+    :raw(raw) => to == from + 1 and identical(presses[from].fate, :deferred(raw))
+    :processed(value) =>
+      to == from + 1 and identical(presses[from].fate, :processed(value, entry.processed_at))
+    :lost(losses) => to == from + losses.count
+      and presses[to - 1].captured_at == losses.last_at
+      and every at in from..to { presses[at].fate is :lost }
+    :unused => false
+  }
+}
+
+proof fn finds_first_deferred<Raw: Plain, Value: Plain>(lane: Lane<Raw, Value>) {
+  claim if lane.ring.deferred_from < lane.ring.entries.size {
+    first_deferred(lane.waiting) == lane.spans.starts[lane.ring.deferred_from]
+  } else {
+    first_deferred(lane.waiting) is none
+  }
+}

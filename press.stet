@@ -1,0 +1,82 @@
+// The words that the claims use. They describe what has been pressed, and know nothing of rings,
+// watermarks or the tree. None of this is built into a program.
+
+import ./delivery { Delivery }
+
+// One call of `capture`, whether or not there was room for it.
+pub spec data Press<Raw: Plain, Value: Plain> { captured_at: Int, fate: Fate<Raw, Value> }
+
+// `processed` has the result, and the time at which it was ready.
+pub spec type Fate<Raw: Plain, Value: Plain> = deferred(Raw) | processed(Value, Int) | lost
+
+// Returns how much of a core's room these presses take up.
+pub spec fn kept_count<Raw: Plain, Value: Plain>(presses: [Press<Raw, Value>]) -> Int {
+  presses.count(press => press.fate is not :lost)
+}
+
+// Returns a core's presses after one more, which is lost only if the core is full.
+pub spec fn with_capture<Raw: Plain, Value: Plain>(
+  presses: [Press<Raw, Value>],
+  depth: Int,
+  raw: Raw,
+  now: Int,
+) -> [Press<Raw, Value>] {
+  fate: Fate<Raw, Value> = if kept_count(presses) < depth { :deferred(raw) } else { :lost }
+  presses + [Press { captured_at: now, fate }]
+}
+
+// Returns the position of the oldest press that's still to be processed.
+pub spec fn first_deferred<Raw: Plain, Value: Plain>(presses: [Press<Raw, Value>]) -> Int? {
+  presses.find_where(press => press.fate is :deferred(_))
+}
+
+// Returns a core's presses once the oldest deferred one has been processed.
+pub spec fn with_finish<Raw: Plain, Value: Plain>(
+  presses: [Press<Raw, Value>],
+  value: Value,
+  now: Int,
+) -> [Press<Raw, Value>] {
+  at = first_deferred(presses) else return presses
+  presses.with_item_at(at, Press { ..presses[at], fate: :processed(value, now) })
+}
+
+// Whether the delivery tells the truth about the start of its core's presses. An event is the first
+// one. A gap is the whole run of losses that they start with.
+pub spec fn reports<Raw: Plain, Value: Plain>(
+  delivery: Delivery<Value>,
+  presses: [Press<Raw, Value>],
+) -> Bool {
+  match delivery {
+    :event(event) => presses.size >= 1
+      and presses[0].captured_at == event.captured_at
+      and presses[0].fate is :processed(value, processed_at)
+      and identical(value, event.value)
+      and processed_at == event.processed_at
+    :gap(gap) => 1 <= gap.lost <= presses.size
+      and presses[0].captured_at == gap.first_at
+      and presses[gap.lost - 1].captured_at == gap.last_at
+      and (every at in 0..gap.lost { presses[at].fate is :lost })
+      and (gap.lost == presses.size or presses[gap.lost].fate is not :lost)
+  }
+}
+
+pub spec fn core_of<Value: Plain>(delivery: Delivery<Value>) -> Int {
+  match delivery {
+    :event(event) => event.core
+    :gap(gap) => gap.core
+  }
+}
+
+pub spec fn stamp_of<Value: Plain>(delivery: Delivery<Value>) -> Int {
+  match delivery {
+    :event(event) => event.captured_at
+    :gap(gap) => gap.first_at
+  }
+}
+
+pub spec fn press_count<Value: Plain>(delivery: Delivery<Value>) -> Int {
+  match delivery {
+    :event(_) => 1
+    :gap(gap) => gap.lost
+  }
+}
