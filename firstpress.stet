@@ -9,12 +9,9 @@
 pub module
 
 import ./delivery
-import ./lane { Lane }
-import ./order { Place }
-import ./rank_queue { RankQueue }
+import ./merge { Merge }
+import ./order
 import ./results
-import ./ring
-import ./tournament { Tournament }
 
 pub type Ticks = order.Ticks
 pub type TieRule = order.TieRule
@@ -39,13 +36,10 @@ pub type Duty<Raw: Plain> = prodded | process(Raw) | await_tick | idle
 pub type Layer<Raw: Plain, Value: Plain> {
   pub readonly now: Ticks = 0,
   pub readonly results: Results = Results.new(),
-  lanes: List<Lane<Raw, Value>>,  // These are in order of rank.
   rank_of_core: List<Size>,
-  fronts: Tournament,
-  released: RankQueue,
-  last_ready: Place = Place { time: 0, rank: 0 },  // No entry that's held comes after this.
+  merge: Merge<Raw, Value>,
 }
-  claim every lane in @lanes { lane.clock <= @now }
+  claim @merge.is_as_of(@now)
 
 // Returns a layer at time 0, with all the memory that it will ever use. Each core has room for
 // `depth` interrupts, and one takes up room from its capture until it's received.
@@ -57,15 +51,10 @@ pub fn Layer.new(core_count: Size, depth: Size, ties: TieRule) -> Layer<Raw, Val
   var rank_of_core = List<Size>.filled(core_count, 0)
   for rank, core in cores { rank_of_core[core] = rank }
 
-  Layer {
-    lanes: cores.map(core => Lane<Raw, Value>.new(core, depth)),
-    rank_of_core,
-    fronts: Tournament.new(core_count),
-    released: RankQueue.new(core_count * ring.max_entries(depth)),
-  }
+  Layer { rank_of_core, merge: Merge<Raw, Value>.new(cores, depth) }
 }
 
-pub fn Layer.core_count(self) -> Size { @lanes.size }
+pub fn Layer.core_count(self) -> Size { @rank_of_core.size }
 
 // Sets the clock that all the cores share. It can't go back.
 pub fn Layer.advance_to(edit self, time: Ticks) {
@@ -77,10 +66,7 @@ pub fn Layer.advance_to(edit self, time: Ticks) {
 // Stamps an interrupt with the time, and defers it. If the core has no room, the interrupt is lost,
 // and is counted in a gap.
 pub fn Layer.capture(edit self, core: Int, raw: Raw) {
-  if @lanes[@rank_of_core[core]].capture(raw, @now) { return }
-
-  // No call of `finish` will follow a lost interrupt, so its gap has to be offered here.
-  @publish(core)
+  @merge.capture(@rank_of_core[core], raw, @now)
 }
 
 // Returns what the core should do next. A prod is like a level-triggered interrupt: it stays raised
@@ -88,8 +74,8 @@ pub fn Layer.capture(edit self, core: Int, raw: Raw) {
 // once.
 pub fn Layer.duty(self, core: Int) -> Duty<Raw> {
   rank = @rank_of_core[core]
-  lane = @lanes[rank]
-  is_in_the_way = Place { time: lane.watermark, rank } < @last_ready
+  lane = @merge.lanes[rank]
+  is_in_the_way = @merge.is_in_the_way(rank)
 
   // A prod comes first, since it's quick to answer and processing may be slow.
   if is_in_the_way and lane.watermark < lane.horizon(@now) { return :prodded }
@@ -116,56 +102,26 @@ pub fn Layer.run_core<Raw: Plain, Value: Plain, E>(
 // Ends the processing of the core's oldest deferred interrupt, with `value` as the result, and
 // publishes the core's watermark. It panics if the core has nothing deferred.
 pub fn Layer.finish(edit self, core: Int, value: Value) {
-  @lanes[@rank_of_core[core]].finish(value, @now)
-  @publish(core)
+  @merge.finish(@rank_of_core[core], value, @now)
 }
 
 // Moves the core's watermark up to its oldest deferred interrupt, or to now if it has none, and
 // releases whatever that makes safe. A core may call it at any time.
-pub fn Layer.publish(edit self, core: Int) {
-  rank = @rank_of_core[core]
-  edit lane = @lanes[rank]
-  lane.publish(@now)
-  if lane.ring.newest_held() is some(slot) {
-    place = Place { time: slot.captured_at, rank }
-    if @last_ready < place { @last_ready = place }
-  }
-
-  @fronts.enter(Place { time: lane.front(), rank })
-  @release_safe_entries()
-}
+pub fn Layer.publish(edit self, core: Int) { @merge.publish(@rank_of_core[core], @now) }
 
 // Returns the core's published watermark. It has processed all that it captured before that time.
-pub fn Layer.watermark(self, core: Int) -> Ticks { @lanes[@rank_of_core[core]].watermark }
+pub fn Layer.watermark(self, core: Int) -> Ticks { @merge.lanes[@rank_of_core[core]].watermark }
 
 // Returns the core that's furthest behind, or none if nothing is being held back. There's no
 // timeout, so this is how to find a core that has stopped.
-pub fn Layer.laggard(self) -> Int? {
-  earliest = @fronts.winner()
-  if earliest < @last_ready { @lanes[earliest.rank].core } else { none }
-}
+pub fn Layer.laggard(self) -> Int? { @merge.laggard() }
 
 // Returns whether `receive` would return something.
-pub fn Layer.can_receive(self) -> Bool { not @released.is_empty() }
+pub fn Layer.can_receive(self) -> Bool { @merge.can_receive() }
 
 // Returns the next event or gap in the sequence, or none if it hasn't been released yet.
 pub fn Layer.receive(edit self) -> Delivery<Value>? {
-  rank = try @released.pop()
-  edit lane = @lanes[rank]
-  next = lane.receive()
+  next = try @merge.receive()
   @results.record(next, @now)
   next
-}
-
-// If the earliest front is an entry, no core can come before it. If it's only a watermark, that
-// core still might, and everything waits.
-fn Layer.release_safe_entries(edit self) {
-  loop {
-    rank = @fronts.winner().rank
-    edit lane = @lanes[rank]
-    if lane.ring.oldest_held() is none { return }
-    lane.release(@now)
-    @released.push(rank)
-    @fronts.enter(Place { time: lane.front(), rank })
-  }
 }
