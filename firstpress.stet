@@ -39,7 +39,7 @@ pub type Layer<Raw: Plain, Value: Plain> {
   rank_of_core: List<Size>,
   merge: Merge<Raw, Value>,
 }
-  claim @merge.is_as_of(@now)
+  claim @merge.is_settled(@now)
 
 // Returns a layer at time 0, with all the memory that it will ever use. Each core has room for
 // `depth` interrupts, and one takes up room from its capture until it's received.
@@ -121,7 +121,7 @@ pub fn Layer.can_receive(self) -> Bool { @merge.can_receive() }
 
 // Returns the next event or gap in the sequence, or none if it hasn't been released yet.
 pub fn Layer.receive(edit self) -> Delivery<Value>? {
-  next = try @merge.receive()
+  next = try @merge.receive(proof_only(@now))
   @results.record(next, @now)
   next
 }

@@ -6,7 +6,7 @@ import ./press {
   Press, first_deferred, kept_count, press_count, reports, with_capture, with_finish, core_of,
   stamp_of,
 }
-import ./ring { Ring, Slot }
+import ./ring { Depth, Ring, Slot }
 
 pub type Lane<Raw: Plain, Value: Plain> {
   pub readonly core: Int,
@@ -37,19 +37,21 @@ pub type Lane<Raw: Plain, Value: Plain> {
   claim every at, entry in @ring.entries {
     stands_for(entry, @waiting, @spans.starts[at], @spans.starts[at + 1])
   }
-  claim @ring.room == @ring.depth - kept_count(@waiting)
+  claim @ring.room == @ring.depth() - kept_count(@waiting)
   // What has been processed is ahead of what hasn't, and the watermark has reached it.
   claim every at, press in @waiting {
     if at < @spans.starts[@ring.deferred_from] { press.fate is not :deferred(_) }
   }
   claim every at in 0..@ring.deferred_from { @ring.entries[at].captured_at <= @watermark }
+  claim every method {
+    @core == old @core and @ring.depth() == (old @ring).depth() and @front() >= (old self).front()
+  }
 
 // The ring's entry i stands for `waiting[starts[i]..starts[i + 1]]`.
 spec data Spans { starts: List<Int> }
 
-pub fn Lane.new(core: Int, depth: Size) -> Lane<Raw, Value> {
-  require depth >= 1
-  claim result.core == core and result.ring.depth == depth
+pub fn Lane.new(core: Int, depth: Depth) -> Lane<Raw, Value> {
+  claim result.core == core and result.ring.depth() == depth
   claim result.waiting.is_empty()
     and result.ring.entries.is_empty()
     and result.watermark == 0
@@ -67,7 +69,7 @@ pub fn Lane.horizon(self, now: Ticks) -> Ticks { horizon_of(@ring, now) }
 // Returns false if the interrupt was lost. No call of `finish` will follow then, so it publishes.
 pub fn Lane.capture(edit self, raw: Raw, now: Ticks) -> Bool {
   proved require now >= @clock
-  claim identical(@waiting, with_capture(old @waiting, @ring.depth, raw, now))
+  claim identical(@waiting, with_capture(old @waiting, @ring.depth(), raw, now))
   claim @clock == now
   claim if result {
     @front() == (old self).front()
@@ -78,7 +80,7 @@ pub fn Lane.capture(edit self, raw: Raw, now: Ticks) -> Bool {
   claim @released_stamps() == (old self).released_stamps()
 
   is_kept = @ring.capture(raw, now)
-  @waiting = proof_only(with_capture(@waiting, @ring.depth, raw, now))
+  @waiting = proof_only(with_capture(@waiting, @ring.depth(), raw, now))
   @spans = proof_only(Spans { starts: @spans.starts[..@ring.entries.size] + [@waiting.size] })
   @clock = proof_only(now)
   if not is_kept { @watermark = horizon_of(@ring, now) }
@@ -112,8 +114,9 @@ pub fn Lane.publish(edit self, now: Ticks) {
 // Releases the oldest held entry.
 pub fn Lane.release(edit self, now: Ticks) {
   proved require now >= @clock
-  claim identical(@waiting, old @waiting)
+  claim identical(@waiting, old @waiting) and @watermark == old @watermark
   claim @clock == now
+  claim @held_stamps() == (old self).held_stamps()[1..]
   claim @released_stamps() == (old self).released_stamps() + [(old self).front()]
 
   @ring.release(now)
@@ -125,6 +128,8 @@ pub fn Lane.receive(edit self) -> Delivery<Value> {
   claim core_of(result) == @core and reports(result, old @waiting)
   claim identical(@waiting, (old @waiting)[press_count(result)..])
   claim [stamp_of(result)] + @released_stamps() == (old self).released_stamps()
+  claim @held_stamps() == (old self).held_stamps() and @front() == (old self).front()
+  claim @watermark == old @watermark and @clock == old @clock
 
   slot = @ring.remove()
   @waiting = proof_only(@waiting[@spans.starts[1]..])
@@ -187,4 +192,11 @@ proof fn finds_first_deferred<Raw: Plain, Value: Plain>(lane: Lane<Raw, Value>) 
   } else {
     first_deferred(lane.waiting) is none
   }
+}
+
+// No press is earlier than what the lane will deliver next, and nor is any that's yet to come.
+pub proof fn next_is_earliest<Raw: Plain, Value: Plain>(lane: Lane<Raw, Value>) {
+  spec next = lane.released_stamps().first() else lane.front()
+  claim every press in lane.waiting { next <= press.captured_at }
+  claim lane.front() <= lane.clock
 }

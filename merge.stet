@@ -1,10 +1,14 @@
 // Merges the cores' lanes into one sequence. Here a core is known by its rank.
 
 import ./delivery { Delivery }
-import ./lane { Lane }
+import ./lane { Lane, next_is_earliest }
 import ./order { Place, Ticks }
+import ./press {
+  beats, is_ahead, core_of, press_count, reports, stamp_of, with_capture, with_finish,
+  first_deferred,
+}
 import ./rank_queue { RankQueue }
-import ./ring
+import ./ring { Depth }
 import ./tournament { Tournament }
 
 pub type Merge<Raw: Plain, Value: Plain> {
@@ -12,11 +16,32 @@ pub type Merge<Raw: Plain, Value: Plain> {
   fronts: Tournament,
   released: RankQueue,
   last_ready: Place = Place { time: 0, rank: 0 },  // No entry that's held comes after this.
+  line: ProofOnly<List<Place>> = proof_only([]),   // The places of the entries in `released`.
 }
+  claim @lanes.size == @fronts.entrants().size
+  claim every lane in @lanes { lane.ring.depth() == @depth() }
+  claim @released.capacity() == @lanes.size * (2 * @depth() + 1)
+  // The queue lists exactly the lanes' released entries.
+  claim @line.size == @released.items.size
+  claim every at, place in @line {
+    place.rank == @released.items[at] and place.rank < @lanes.size
+  }
+  claim every rank, lane in @lanes { stamps_in(@line, rank) == lane.released_stamps() }
+  // They're in order, and ahead of all that any core still holds or could capture.
+  claim every j in 0..@line.size {
+    every i in 0..j { @line[i] <= @line[j] }
+  }
+  claim every place in @line {
+    every rank in 0..@lanes.size { place <= @front(rank) }
+  }
 
 // `cores` are in the order that they win ties.
-pub fn Merge.new(cores: [Int], depth: Size) -> Merge<Raw, Value> {
-  require cores.size >= 1, depth >= 1
+pub fn Merge.new(cores: [Int], depth: Depth) -> Merge<Raw, Value> {
+  require cores.size >= 1
+  claim result.is_settled(0) and result.depth() == depth and result.lanes.size == cores.size
+  claim every rank, lane in result.lanes {
+    lane.core == cores[rank] and lane.waiting.is_empty() and lane.watermark == 0
+  }
 
   Merge {
     lanes: cores.map(core => Lane<Raw, Value>.new(core, depth)),
@@ -26,7 +51,12 @@ pub fn Merge.new(cores: [Int], depth: Size) -> Merge<Raw, Value> {
 }
 
 pub fn Merge.capture(edit self, rank: Size, raw: Raw, now: Ticks) {
-  proved require @is_as_of(now)
+  proved require @is_settled(now)
+  claim @is_settled(now) and @only_changed(old self, rank)
+  claim identical(
+    @lanes[rank].waiting,
+    with_capture((old @lanes)[rank].waiting, @depth(), raw, now),
+  )
 
   if @lanes[rank].capture(raw, now) { return }
 
@@ -35,14 +65,19 @@ pub fn Merge.capture(edit self, rank: Size, raw: Raw, now: Ticks) {
 }
 
 pub fn Merge.finish(edit self, rank: Size, value: Value, now: Ticks) {
-  proved require @is_as_of(now)
+  proved require @is_settled(now)
+  claim @is_settled(now) and @only_changed(old self, rank)
+  claim first_deferred((old @lanes)[rank].waiting) is not none
+  claim identical(@lanes[rank].waiting, with_finish((old @lanes)[rank].waiting, value, now))
 
   @lanes[rank].finish(value, now)
   @offer(rank, now)
 }
 
 pub fn Merge.publish(edit self, rank: Size, now: Ticks) {
-  proved require @is_as_of(now)
+  proved require @is_settled(now)
+  claim @is_settled(now) and @only_changed(old self, rank)
+  claim identical(@lanes[rank].waiting, (old @lanes)[rank].waiting)
 
   @lanes[rank].publish(now)
   @offer(rank, now)
@@ -60,14 +95,43 @@ pub fn Merge.laggard(self) -> Int? {
 
 pub fn Merge.can_receive(self) -> Bool { not @released.is_empty() }
 
-pub fn Merge.receive(edit self) -> Delivery<Value>? {
+pub fn Merge.receive(edit self, now: ProofOnly<Ticks>) -> Delivery<Value>? {
+  spec before = old self
+  proved require @is_settled(now)
+  claim @is_settled(now)
+  claim (result is not none) == before.can_receive()
+  claim if result is some(delivery) {
+    rank = before.next_rank()
+    waiting = before.lanes[rank].waiting
+    0 <= rank < @lanes.size
+      and @only_changed(before, rank)
+      and core_of(delivery) == @lanes[rank].core
+      and reports(delivery, waiting)
+      and identical(@lanes[rank].waiting, waiting[press_count(delivery)..])
+      and every other, lane in before.lanes {
+        is_ahead(stamp_of(delivery), rank, lane.waiting, other, now)
+      }
+  } else {
+    @only_changed(before, -1)
+  }
+
+  if @released.is_empty() { return none }
+  proof head_is_earliest(self, now)
   rank = try @released.pop()
+  prove every other in 0..@lanes.size {
+    stamps_in(@line, other)
+      == (if other == rank { [@line[0].time] } else { [] }) + stamps_in(@line[1..], other)
+  }
+
+  @line = proof_only(@line[1..])
   @lanes[rank].receive()
 }
 
 // Tells the tree that a lane has changed, and releases whatever that makes safe.
 fn Merge.offer(edit self, rank: Size, now: Ticks) {
-  proved require @is_as_of(now)
+  proved require rank < @lanes.size and @is_as_of(now)
+  proved require every other in 0..@lanes.size { other == rank or @is_offered(other) }
+  claim @is_settled(now) and @only_changed(old self, -1)
 
   if @lanes[rank].ring.newest_held() is some(slot) {
     place = Place { time: slot.captured_at, rank }
@@ -78,19 +142,109 @@ fn Merge.offer(edit self, rank: Size, now: Ticks) {
 
   // If the earliest front is an entry, no core can come before it. If it's only a watermark, that
   // core still might, and everything waits.
-  while @lanes[@fronts.winner().rank].ring.oldest_held() is not none { @release_winner(now) }
+  while @lanes[@fronts.winner().rank].ring.oldest_held() is not none {
+    invariant @is_up_to_date(now) and @only_changed(old self, -1)
+
+    @release_winner(now)
+  }
 }
 
 fn Merge.release_winner(edit self, now: Ticks) {
-  proved require @is_as_of(now)
+  proved require @is_up_to_date(now)
+  proved require not @lanes[@fronts.winner().rank].held_stamps().is_empty()
+  claim @is_up_to_date(now) and @only_changed(old self, -1)
 
   rank = @fronts.winner().rank
+  proof queue_has_room(self, rank)
+  @line = proof_only(@line + [@front(rank)])
   edit lane = @lanes[rank]
   lane.release(now)
   @released.push(rank)
   @fronts.enter(Place { time: lane.front(), rank })
 }
 
-pub spec fn Merge.is_as_of(self, now: Int) -> Bool {
-  every lane in @lanes { lane.clock <= now }
+// This holds between calls: the tree is up to date, and all that's safe has been released.
+pub spec fn Merge.is_settled(self, now: Int) -> Bool {
+  @is_up_to_date(now) and @lanes[@fronts.winner().rank].held_stamps().is_empty()
+}
+
+spec fn Merge.is_up_to_date(self, now: Int) -> Bool {
+  @is_as_of(now) and every rank in 0..@lanes.size { @is_offered(rank) }
+}
+
+spec fn Merge.is_as_of(self, now: Int) -> Bool {
+  @last_ready.time <= now and every lane in @lanes { lane.clock <= now }
+}
+
+// Whether the tree has this lane's front, and `last_ready` covers all that it holds.
+spec fn Merge.is_offered(self, rank: Int) -> Bool {
+  require 0 <= rank < @lanes.size
+
+  @fronts.entrants()[rank] == @front(rank) and every stamp in @lanes[rank].held_stamps() {
+    not beats(@last_ready.time, @last_ready.rank, stamp, rank)
+  }
+}
+
+pub spec fn Merge.depth(self) -> Int { @lanes.first()?.ring.depth() else 0 }
+
+spec fn Merge.front(self, rank: Int) -> Place {
+  require 0 <= rank < @lanes.size
+
+  Place { time: @lanes[rank].front(), rank }
+}
+
+// Returns the rank of the lane that has the next delivery, if there is one.
+pub spec fn Merge.next_rank(self) -> Int { @released.items.first() else -1 }
+
+// Whether every other lane has the same presses and watermark as it had.
+pub spec fn Merge.only_changed(self, before: Merge<Raw, Value>, rank: Int) -> Bool {
+  @depth() == before.depth() and @lanes.size == before.lanes.size and every other, lane in @lanes {
+    was = before.lanes[other]
+    lane.core == was.core
+      and (other == rank
+        or (identical(lane.waiting, was.waiting) and lane.watermark == was.watermark))
+  }
+}
+
+spec fn stamps_in(line: [Place], rank: Int) -> [Int] {
+  line.filter(place => place.rank == rank).map(place => place.time)
+}
+
+proof fn head_is_earliest<Raw: Plain, Value: Plain>(merge: Merge<Raw, Value>, now: Int) {
+  require merge.is_as_of(now), merge.line.size > 0
+
+  spec head = merge.line[0]
+  claim every rank, lane in merge.lanes {
+    is_ahead(head.time, head.rank, lane.waiting, rank, now)
+  } by {
+    next_is_earliest(lane)
+    stamp_is_in_line(merge.line, rank)
+  }
+}
+
+proof fn stamp_is_in_line(line: [Place], rank: Int) {
+  claim if stamps_in(line, rank).first() is some(stamp) {
+    any place in line { place.rank == rank and place.time == stamp }
+  }
+}
+
+// This is why the queue can't overrun.
+proof fn queue_has_room<Raw: Plain, Value: Plain>(merge: Merge<Raw, Value>, rank: Int) {
+  require 0 <= rank < merge.lanes.size, not merge.lanes[rank].held_stamps().is_empty()
+  claim merge.line.size < merge.released.capacity()
+
+  line = merge.line + [merge.front(rank)]
+  line_fits(line, merge.lanes.size, 2 * merge.depth() + 1)
+}
+
+proof fn line_fits(line: [Place], rank_count: Int, most: Int) {
+  require rank_count >= 0, every rank in 0..rank_count { stamps_in(line, rank).size <= most }
+  claim line.count(place => place.rank < rank_count) <= rank_count * most
+  decreases rank_count
+
+  if rank_count > 0 {
+    line_fits(line, rank_count - 1, most)
+    prove line.count(place => place.rank < rank_count)
+      == line.count(place => place.rank < rank_count - 1) + stamps_in(line, rank_count - 1).size
+  }
 }

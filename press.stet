@@ -80,3 +80,20 @@ pub spec fn press_count<Value: Plain>(delivery: Delivery<Value>) -> Int {
     :gap(gap) => gap.lost
   }
 }
+
+// The order that's promised: the earlier time, and in a tie the lower rank.
+pub spec fn beats(time: Int, rank: Int, other_time: Int, other_rank: Int) -> Bool {
+  time < other_time or (time == other_time and rank < other_rank)
+}
+
+// Whether it's beaten by none of a core's presses, and by none that the core could make from `now`.
+pub spec fn is_ahead<Raw: Plain, Value: Plain>(
+  time: Int,
+  rank: Int,
+  presses: [Press<Raw, Value>],
+  their_rank: Int,
+  now: Int,
+) -> Bool {
+  not beats(now, their_rank, time, rank)
+    and every press in presses { not beats(press.captured_at, their_rank, time, rank) }
+}

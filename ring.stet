@@ -2,6 +2,7 @@
 //
 // The claims describe it as a plain list, `entries`, which has no cursors and never wraps around.
 
+import ./circle { after, before, wrapped }
 import ./order { Ticks }
 
 // A slot's contents stay behind when it's freed, so only a slot that was never used is `unused`.
@@ -29,14 +30,13 @@ pub type Ring<Raw: Plain, Value: Plain> {
   held: Size = 0,
   deferred: Size = 0,
   free: Size = 0,
-  pub readonly depth: ProofOnly<Size>,
   // The slots that are in use, oldest first, and where the held and the deferred ones start.
   pub readonly entries: ProofOnly<List<Slot<Raw, Value>>> = proof_only([]),
   pub readonly held_from: ProofOnly<Int> = proof_only(0),
   pub readonly deferred_from: ProofOnly<Int> = proof_only(0),
-}
-  claim @depth >= 1 and @slots.size == 2 * @depth + 2
-  claim 0 <= @held_from <= @deferred_from <= @entries.size <= 2 * @depth + 1
+} where slots.size >= 4
+  claim @slots.size == 2 * @depth() + 2
+  claim 0 <= @held_from <= @deferred_from <= @entries.size <= 2 * @depth() + 1
   // The real slots and cursors agree with the list.
   claim @released < @slots.size
   claim @held == wrapped(@released + @held_from, @slots.size)
@@ -54,29 +54,26 @@ pub type Ring<Raw: Plain, Value: Plain> {
     }
   }
   claim has_no_adjacent_gaps(@entries)
-  claim @room == @depth - interrupt_count(@entries)
+  claim @room == @depth() - interrupt_count(@entries)
+
+pub type Depth = Size where it >= 1
 
 // An entry is an interrupt or a gap. Two gaps are never adjacent, so there are at most depth + 1.
 pub fn max_entries(depth: Size) -> Size { 2 * depth + 1 }
 
 // Returns a ring with room for `depth` interrupts.
-pub fn Ring.new(depth: Size) -> Ring<Raw, Value> {
-  require depth >= 1
-  claim result.depth == depth and result.entries.is_empty()
+pub fn Ring.new(depth: Depth) -> Ring<Raw, Value> {
+  claim result.depth() == depth and result.entries.is_empty()
 
   // One slot is always free, so that equal cursors mean an empty stage.
   size = max_entries(depth) + 1
-  Ring {
-    slots: List.filled(size, Slot<Raw, Value> { content: :unused }),
-    room: depth,
-    depth: proof_only(depth),
-  }
+  Ring { slots: List.filled(size, Slot<Raw, Value> { content: :unused }), room: depth }
 }
 
 // Stores an interrupt, or counts it in a gap and returns false.
 pub fn Ring.capture(edit self, raw: Raw, now: Ticks) -> Bool {
   claim result == (old @room > 0)
-  claim @depth == old @depth and @held_from == old @held_from
+  claim @depth() == (old self).depth() and @held_from == old @held_from
   claim if result {
     identical(@entries, old @entries + [Slot<Raw, Value> { content: :raw(raw), captured_at: now }])
       and @deferred_from == old @deferred_from
@@ -115,7 +112,7 @@ pub fn Ring.finish(edit self, value: Value, now: Ticks) {
 
   claim @deferred_from
     == if at + 1 < @entries.size and is_gap(@entries[at + 1]) { at + 2 } else { at + 1 }
-  claim @depth == old @depth and @held_from == old @held_from and @room == old @room
+  claim @depth() == (old self).depth() and @held_from == old @held_from and @room == old @room
 
   if @deferred == @free { panic("the core has no deferred interrupt to finish") }
   edit slot = @slots[@deferred]
@@ -148,7 +145,9 @@ pub fn Ring.release(edit self, now: Ticks) {
   }))
 
   claim @held_from == at + 1
-  claim @depth == old @depth and @deferred_from == old @deferred_from and @room == old @room
+  claim @depth() == (old self).depth()
+    and @deferred_from == old @deferred_from
+    and @room == old @room
 
   if @held == @deferred { panic("only a held slot can be released") }
   @slots[@held].released_at = now
@@ -162,7 +161,7 @@ pub fn Ring.remove(edit self) -> Slot<Raw, Value> {
   claim old @held_from > 0
   claim identical(result, (old @entries)[0]) and identical(@entries, (old @entries)[1..])
   claim @held_from == old @held_from - 1 and @deferred_from == old @deferred_from - 1
-  claim @depth == old @depth and @room == old @room + if is_gap(result) { 0 } else { 1 }
+  claim @depth() == (old self).depth() and @room == old @room + if is_gap(result) { 0 } else { 1 }
 
   if @released == @held { panic("only a released slot can be removed") }
   slot = @slots[@released]
@@ -177,7 +176,7 @@ pub fn Ring.remove(edit self) -> Slot<Raw, Value> {
 // There's no room, so the newest slot is in use. If it's a gap, this loss continues it.
 fn Ring.record_loss(edit self, now: Ticks) {
   proved require @room == 0
-  claim @depth == old @depth and @held_from == old @held_from
+  claim @depth() == (old self).depth() and @held_from == old @held_from
   claim has_one_more_loss(self, old self, now)
 
   newest = before(@free, @slots.size)
@@ -200,13 +199,7 @@ fn Ring.record_loss(edit self, now: Ticks) {
   }
 }
 
-fn after(at: Size, size: Size) -> Size {
-  if at + 1 == size { 0 } else { at + 1 }
-}
-
-fn before(at: Size, size: Size) -> Size {
-  if at == 0 { size - 1 } else { at - 1 }
-}
+pub spec fn Ring.depth(self) -> Int { @slots.size / 2 - 1 }
 
 pub spec fn has_one_more_loss<Raw: Plain, Value: Plain>(
   ring: Ring<Raw, Value>,
@@ -234,10 +227,6 @@ pub spec fn has_one_more_loss<Raw: Plain, Value: Plain>(
 
 pub spec fn is_gap<Raw: Plain, Value: Plain>(entry: Slot<Raw, Value>) -> Bool {
   entry.content is :lost(_)
-}
-
-spec fn wrapped(at: Int, size: Int) -> Int {
-  if at < size { at } else { at - size }
 }
 
 spec fn interrupt_count<Raw: Plain, Value: Plain>(entries: [Slot<Raw, Value>]) -> Int {

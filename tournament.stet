@@ -12,6 +12,8 @@ pub type Tournament { nodes: List<Place> } where nodes.size >= 2 and nodes.size 
 // Returns a tournament in which every entrant is at time 0.
 pub fn Tournament.new(size: Size) -> Tournament {
   require size >= 1
+  claim result.entrants().size == size
+  claim every rank, entrant in result.entrants() { entrant == Place { time: 0, rank } }
 
   var nodes = List.filled(2 * size, Place { time: 0, rank: 0 })
   for rank in 0..size { nodes[size + rank].rank = rank }
@@ -53,7 +55,7 @@ fn earlier(a: Place, b: Place) -> Place {
   if b < a { b } else { a }
 }
 
-spec fn Tournament.entrants(self) -> [Place] { @nodes[@nodes.size / 2..] }
+pub spec fn Tournament.entrants(self) -> [Place] { @nodes[@nodes.size / 2..] }
 
 spec fn is_decided(nodes: [Place], at: Int) -> Bool {
   nodes[at] == earlier(nodes[2 * at], nodes[2 * at + 1])
