@@ -5,12 +5,19 @@
 // publishes a *watermark*, a time before which it has nothing left to process. An event is released
 // to `receive` when every other core's watermark has passed it. An idle core would hold that up
 // forever, so `duty` prods it to `publish`. `run_core` does all that `duty` asks for.
+//
+// The claims are about `waiting(core)`, a core's presses that the receiver hasn't heard of. Only
+// `capture` adds one, and only `receive` takes any away. press.stet defines their other words.
 
 pub module
 
 import ./delivery
 import ./merge { Merge }
 import ./order
+import ./press {
+  core_of, first_deferred, is_ahead, is_only_processed, press_count, reports, stamp_of,
+  with_capture, with_finish,
+}
 import ./results
 
 pub type Ticks = order.Ticks
@@ -21,6 +28,10 @@ pub type Event<Value: Plain> = delivery.Event<Value>
 pub type Gap = delivery.Gap
 pub type Results = results.Results
 pub type Delays = results.Delays
+
+// These two are only for claims.
+pub type Press<Raw: Plain, Value: Plain> = press.Press<Raw, Value>
+pub type Fate<Raw: Plain, Value: Plain> = press.Fate<Raw, Value>
 
 // What a core should do next.
 //
@@ -40,16 +51,41 @@ pub type Layer<Raw: Plain, Value: Plain> {
   merge: Merge<Raw, Value>,
 }
   claim @merge.is_settled(@now)
+  claim @rank_of_core.size == @merge.lanes.size
+  claim every core, rank in @rank_of_core {
+    rank < @merge.lanes.size and @merge.lanes[rank].core == core
+  }
+  claim every rank, lane in @merge.lanes {
+    0 <= lane.core < @rank_of_core.size and @rank_of_core[lane.core] == rank
+  }
+  claim every method {
+    @rank_of_core == old @rank_of_core and @depth() == (old self).depth()
+  }
+  claim every method except [advance_to] { @now == old @now }
+  claim every method except [capture, finish, receive, run_core] { @has_same_presses(old self) }
 
 // Returns a layer at time 0, with all the memory that it will ever use. Each core has room for
 // `depth` interrupts, and one takes up room from its capture until it's received.
 pub fn Layer.new(core_count: Size, depth: Size, ties: TieRule) -> Layer<Raw, Value>
     fails BadRanking {
   require core_count >= 1, depth >= 1
+  claim succeeds == order.is_valid_rule(ties, core_count)
+  claim if succeeds {
+    result.now == 0
+      and result.core_count() == core_count
+      and result.depth() == depth
+      and every core in 0..core_count {
+        result.waiting(core).is_empty() and order.has_rank(ties, core, result.rank(core))
+      }
+  }
 
   cores = order.cores_by_rank(ties, core_count)
   var rank_of_core = List<Size>.filled(core_count, 0)
-  for rank, core in cores { rank_of_core[core] = rank }
+  for rank, core in cores {
+    invariant every earlier in 0..rank { rank_of_core[cores[earlier]] == earlier }
+
+    rank_of_core[core] = rank
+  }
 
   Layer { rank_of_core, merge: Merge<Raw, Value>.new(cores, depth) }
 }
@@ -59,6 +95,7 @@ pub fn Layer.core_count(self) -> Size { @rank_of_core.size }
 // Sets the clock that all the cores share. It can't go back.
 pub fn Layer.advance_to(edit self, time: Ticks) {
   require time >= @now
+  claim old @now <= @now == time
 
   @now = time
 }
@@ -66,6 +103,9 @@ pub fn Layer.advance_to(edit self, time: Ticks) {
 // Stamps an interrupt with the time, and defers it. If the core has no room, the interrupt is lost,
 // and is counted in a gap.
 pub fn Layer.capture(edit self, core: Int, raw: Raw) {
+  claim identical(@waiting(core), with_capture((old self).waiting(core), @depth(), raw, @now))
+  claim @others_have_same_presses(old self, core)
+
   @merge.capture(@rank_of_core[core], raw, @now)
 }
 
@@ -73,6 +113,13 @@ pub fn Layer.capture(edit self, core: Int, raw: Raw) {
 // until the core publishes, so it can't be missed, and every core that's in the way gets it at
 // once.
 pub fn Layer.duty(self, core: Int) -> Duty<Raw> {
+  // A core is given its oldest deferred interrupt, which is the one that `finish` will end.
+  claim match first_deferred(@waiting(core)) {
+    some(at) => result is :prodded
+      or (result is :process(raw) and identical(@waiting(core)[at].fate, :deferred(raw)))
+    none => result is not :process(_)
+  }
+
   rank = @rank_of_core[core]
   lane = @merge.lanes[rank]
   is_in_the_way = @merge.is_in_the_way(rank)
@@ -90,7 +137,15 @@ pub fn Layer.run_core<Raw: Plain, Value: Plain, E>(
   core: Int,
   process: fn(Raw) -> Value fails E,
 ) fails E {
+  // It only processes this core's presses, and if `process` doesn't fail, it leaves none deferred.
+  claim is_only_processed(@waiting(core), (old self).waiting(core))
+  claim @others_have_same_presses(old self, core)
+  claim if succeeds { first_deferred(@waiting(core)) is none }
+
   loop {
+    invariant is_only_processed(@waiting(core), (old self).waiting(core))
+    invariant @others_have_same_presses(old self, core)
+
     match @duty(core) {
       :prodded => @publish(core)
       :process(raw) => @finish(core, process(raw))
@@ -102,6 +157,10 @@ pub fn Layer.run_core<Raw: Plain, Value: Plain, E>(
 // Ends the processing of the core's oldest deferred interrupt, with `value` as the result, and
 // publishes the core's watermark. It panics if the core has nothing deferred.
 pub fn Layer.finish(edit self, core: Int, value: Value) {
+  claim first_deferred((old self).waiting(core)) is not none
+  claim identical(@waiting(core), with_finish((old self).waiting(core), value, @now))
+  claim @others_have_same_presses(old self, core)
+
   @merge.finish(@rank_of_core[core], value, @now)
 }
 
@@ -110,7 +169,14 @@ pub fn Layer.finish(edit self, core: Int, value: Value) {
 pub fn Layer.publish(edit self, core: Int) { @merge.publish(@rank_of_core[core], @now) }
 
 // Returns the core's published watermark. It has processed all that it captured before that time.
-pub fn Layer.watermark(self, core: Int) -> Ticks { @merge.lanes[@rank_of_core[core]].watermark }
+pub fn Layer.watermark(self, core: Int) -> Ticks {
+  claim result <= @now
+  claim every press in @waiting(core) {
+    if press.fate is :deferred(_) { result <= press.captured_at }
+  }
+
+  @merge.lanes[@rank_of_core[core]].watermark
+}
 
 // Returns the core that's furthest behind, or none if nothing is being held back. There's no
 // timeout, so this is how to find a core that has stopped.
@@ -121,7 +187,47 @@ pub fn Layer.can_receive(self) -> Bool { @merge.can_receive() }
 
 // Returns the next event or gap in the sequence, or none if it hasn't been released yet.
 pub fn Layer.receive(edit self) -> Delivery<Value>? {
+  spec before = old self
+  claim (result is not none) == before.can_receive()
+  claim if result is none { @has_same_presses(before) }
+
+  // It reports its core's oldest presses, and exactly those stop waiting.
+  claim if result is some(next) {
+    core = core_of(next)
+    0 <= core < @core_count()
+      and reports(next, before.waiting(core))
+      and identical(@waiting(core), before.waiting(core)[press_count(next)..])
+      and @others_have_same_presses(before, core)
+  }
+
+  // No core has an earlier press, or could still capture one.
+  claim if result is some(next) {
+    every core in 0..@core_count() {
+      is_ahead(stamp_of(next), @rank(core_of(next)), before.waiting(core), @rank(core), @now)
+    }
+  }
+
   next = try @merge.receive(proof_only(@now))
   @results.record(next, @now)
   next
+}
+
+// Returns the core's presses that haven't been received or counted in a gap that was, oldest first.
+pub spec fn Layer.waiting(self, core: Int) -> [Press<Raw, Value>] {
+  if 0 <= core < @rank_of_core.size { @merge.lanes[@rank_of_core[core]].waiting } else { [] }
+}
+
+// Returns the core's position under the tie rule, where 0 wins.
+pub spec fn Layer.rank(self, core: Int) -> Int { @rank_of_core.get(core) else -1 }
+
+pub spec fn Layer.depth(self) -> Int { @merge.depth() }
+
+pub spec fn Layer.has_same_presses(self, before: Layer<Raw, Value>) -> Bool {
+  every core in 0..@rank_of_core.size { identical(@waiting(core), before.waiting(core)) }
+}
+
+pub spec fn Layer.others_have_same_presses(self, before: Layer<Raw, Value>, core: Int) -> Bool {
+  every other in 0..@rank_of_core.size {
+    other == core or identical(@waiting(other), before.waiting(other))
+  }
 }

@@ -25,6 +25,12 @@ pub BadRanking is Shown {
 
 // Returns the cores in the order that they win ties.
 pub fn cores_by_rank(rule: TieRule, core_count: Size) -> List<Int> fails BadRanking {
+  claim succeeds == is_valid_rule(rule, core_count)
+  claim if succeeds {
+    lists_each_once(result, core_count)
+      and every rank, core in result { has_rank(rule, core, rank) }
+  }
+
   every_core = List.filled_by(core_count, core => core)
   match rule {
     :lowest_core_first => every_core
@@ -34,4 +40,27 @@ pub fn cores_by_rank(rule: TieRule, core_count: Size) -> List<Int> fails BadRank
       fail BadRanking { core_count }
     }
   }
+}
+
+pub spec fn is_valid_rule(rule: TieRule, core_count: Int) -> Bool {
+  match rule {
+    :lowest_core_first => true
+    :ranked(cores) => is_permutation(cores, range_list(0, core_count))
+  }
+}
+
+pub spec fn has_rank(rule: TieRule, core: Int, rank: Int) -> Bool {
+  match rule {
+    :lowest_core_first => rank == core
+    :ranked(cores) => cores.get(rank) == core
+  }
+}
+
+pub spec fn lists_each_once(cores: [Int], core_count: Int) -> Bool {
+  cores.size == core_count
+    and (every core in cores { 0 <= core < core_count })
+    and (every core in 0..core_count { cores.has(core) })
+    and every j in 0..cores.size {
+      every i in 0..j { cores[i] != cores[j] }
+    }
 }

@@ -40,6 +40,18 @@ pub spec fn with_finish<Raw: Plain, Value: Plain>(
   presses.with_item_at(at, Press { ..presses[at], fate: :processed(value, now) })
 }
 
+// Whether these are the same presses, though some that were deferred may have been processed.
+pub spec fn is_only_processed<Raw: Plain, Value: Plain>(
+  presses: [Press<Raw, Value>],
+  before: [Press<Raw, Value>],
+) -> Bool {
+  presses.size == before.size and every at, press in presses {
+    press.captured_at == before[at].captured_at
+      and (identical(press.fate, before[at].fate)
+        or (before[at].fate is :deferred(_) and press.fate is :processed(_, _)))
+  }
+}
+
 // Whether the delivery tells the truth about the start of its core's presses. An event is the first
 // one. A gap is the whole run of losses that they start with.
 pub spec fn reports<Raw: Plain, Value: Plain>(
