@@ -1,6 +1,7 @@
 // This file is only here for its proofs, and the package's users can't import it.
 
-import ./firstpress { Layer, Ticks }
+import ./firstpress { Delivery, Layer, Ticks }
+import ./press { beats, core_of, is_ahead, press_count, stamp_of }
 
 // Memory is fixed: whatever state a layer is in, none of its methods uses the heap.
 pub fn call_every_method(edit layer: Layer<Int, Int>, core: Int, time: Ticks, payload: Int) {
@@ -14,4 +15,82 @@ pub fn call_every_method(edit layer: Layer<Int, Int>, core: Int, time: Ticks, pa
   layer.run_core(core, raw => raw)
   if layer.can_receive() { _ = layer.receive() }
   _ = (layer.duty(core), layer.watermark(core), layer.laggard(), layer.core_count())
+}
+
+// Anything that a program can do to a layer.
+pub type Step =
+  | advance_to(Ticks)
+  | capture(Int, Int)
+  | finish(Int, Int)
+  | publish(Int)
+  | run_core(Int)
+  | receive
+
+// Whatever is done to a layer, in whatever order, this is true of all that it delivers.
+pub fn run_any_schedule(edit layer: Layer<Int, Int>, steps: [Step]) -> List<Delivery<Int>> {
+  spec start = old layer
+
+  // Nothing that arrives later should have come first.
+  claim is_in_order(result, start)
+
+  // Each press has been heard of once, or is still waiting.
+  claim every core in 0..start.core_count() {
+    heard_count(result, core) + layer.waiting(core).size
+      == start.waiting(core).size + capture_count(steps, core)
+  }
+
+  var received = List<Delivery<Int>>()
+  for done, step in steps {
+    invariant layer.core_count() == start.core_count()
+    invariant every core in 0..start.core_count() { layer.rank(core) == start.rank(core) }
+    invariant is_in_order(received, start)
+    invariant every earlier in received {
+      every core in 0..start.core_count() {
+        is_ahead(
+          stamp_of(earlier),
+          start.rank(core_of(earlier)),
+          layer.waiting(core),
+          start.rank(core),
+          layer.now,
+        )
+      }
+    }
+
+    invariant every core in 0..start.core_count() {
+      heard_count(received, core) + layer.waiting(core).size
+        == start.waiting(core).size + capture_count(steps[..done], core)
+    }
+
+    match step {
+      :advance_to(time) => layer.advance_to(time)
+      :capture(core, raw) => layer.capture(core, raw)
+      :finish(core, value) => layer.finish(core, value)
+      :publish(core) => layer.publish(core)
+      :run_core(core) => layer.run_core(core, raw => raw)
+      :receive => if layer.receive() is some(next) { received.push(next) }
+    }
+  }
+
+  received
+}
+
+spec fn is_in_order(received: [Delivery<Int>], layer: Layer<Int, Int>) -> Bool {
+  every at, later in received {
+    every earlier in received[..at] {
+      not beats(
+        stamp_of(later),
+        layer.rank(core_of(later)),
+        stamp_of(earlier),
+        layer.rank(core_of(earlier)),
+      )
+    }
+  }
+}
+
+spec fn heard_count(received: [Delivery<Int>], core: Int) -> Int {
+  received.sum(delivery => if core_of(delivery) == core { press_count(delivery) } else { 0 })
+}
+
+spec fn capture_count(steps: [Step], core: Int) -> Int {
+  steps.count(step => step is :capture(target, _) and target == core)
 }
