@@ -12,10 +12,11 @@
 pub module
 
 import ./delivery
+import ./lane { oldest_is_held }
 import ./merge { Merge }
 import ./order
 import ./press {
-  core_of, first_deferred, is_ahead, is_only_processed, press_count, reports, stamp_of,
+  beats, core_of, first_deferred, is_ahead, is_only_processed, press_count, reports, stamp_of,
   with_capture, with_finish,
 }
 import ./results
@@ -97,6 +98,11 @@ pub fn Layer.advance_to(edit self, time: Ticks) {
   require time >= @now
   claim old @now <= @now == time
 
+  // A wait for a tie ends as soon as the clock moves.
+  claim if time > old @now {
+    every core in 0..@core_count() { @duty(core) is not :await_tick }
+  }
+
   @now = time
 }
 
@@ -166,7 +172,16 @@ pub fn Layer.finish(edit self, core: Int, value: Value) {
 
 // Moves the core's watermark up to its oldest deferred interrupt, or to now if it has none, and
 // releases whatever that makes safe. A core may call it at any time.
-pub fn Layer.publish(edit self, core: Int) { @merge.publish(@rank_of_core[core], @now) }
+pub fn Layer.publish(edit self, core: Int) {
+  claim @watermark(core) == match first_deferred(@waiting(core)) {
+    some(at) => @waiting(core)[at].captured_at
+    none => @now
+  }
+
+  claim @duty(core) is not :prodded
+
+  @merge.publish(@rank_of_core[core], @now)
+}
 
 // Returns the core's published watermark. It has processed all that it captured before that time.
 pub fn Layer.watermark(self, core: Int) -> Ticks {
@@ -210,6 +225,33 @@ pub fn Layer.receive(edit self) -> Delivery<Value>? {
   next = try @merge.receive(proof_only(@now))
   @results.record(next, @now)
   next
+}
+
+// A press isn't held for longer than it has to be. If it needs no processing, and every other
+// core's watermark has passed it, then there's something to receive.
+pub proof fn safe_press_is_released<Raw: Plain, Value: Plain>(layer: Layer<Raw, Value>, core: Int) {
+  require layer.waiting(core).size > 0
+
+  spec oldest = layer.waiting(core)[0]
+
+  require oldest.fate is not :deferred(_)
+  require every other in 0..layer.core_count() {
+    other == core
+      or beats(oldest.captured_at, layer.rank(core), layer.watermark(other), layer.rank(other))
+  }
+
+  claim layer.can_receive()
+
+  oldest_is_held(layer.merge.lanes[layer.rank(core)])
+}
+
+// A press can't be stranded. While one is waiting, there's something to receive or a core has a
+// duty.
+pub proof fn no_press_is_stranded<Raw: Plain, Value: Plain>(layer: Layer<Raw, Value>, core: Int) {
+  require layer.waiting(core).size > 0
+  claim layer.can_receive() or any other in 0..layer.core_count() { layer.duty(other) is not :idle }
+
+  oldest_is_held(layer.merge.lanes[layer.rank(core)])
 }
 
 // Returns the core's presses that haven't been received or counted in a gap that was, oldest first.

@@ -200,3 +200,10 @@ pub proof fn next_is_earliest<Raw: Plain, Value: Plain>(lane: Lane<Raw, Value>) 
   claim every press in lane.waiting { next <= press.captured_at }
   claim lane.front() <= lane.clock
 }
+
+pub proof fn oldest_is_held<Raw: Plain, Value: Plain>(lane: Lane<Raw, Value>) {
+  require lane.waiting.size > 0
+  claim lane.waiting[0].fate is :deferred(_)
+    or lane.released_stamps().size > 0
+    or lane.held_stamps().first() == lane.waiting[0].captured_at
+}

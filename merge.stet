@@ -78,6 +78,7 @@ pub fn Merge.publish(edit self, rank: Size, now: Ticks) {
   proved require @is_settled(now)
   claim @is_settled(now) and @only_changed(old self, rank)
   claim identical(@lanes[rank].waiting, (old @lanes)[rank].waiting)
+  claim @lanes[rank].watermark == @lanes[rank].horizon(now)
 
   @lanes[rank].publish(now)
   @offer(rank, now)
