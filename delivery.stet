@@ -14,7 +14,11 @@ pub data Event<Value: Plain> {
 }
 
 // Returns how long the event waited for other cores after its own had processed it.
-pub fn Event.ordering_delay(self) -> Ticks { @released_at - @processed_at }
+pub fn Event.ordering_delay(self) -> Ticks {
+  require @processed_at <= @released_at
+
+  @released_at - @processed_at
+}
 
 // An unbroken run of interrupts that a core had no room for. It takes the place of the first, so an
 // event that follows it with a stamp up to `last_at` may have been beaten by any of them.

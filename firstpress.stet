@@ -16,8 +16,8 @@ import ./lane { oldest_is_held }
 import ./merge { Merge }
 import ./order
 import ./press {
-  beats, core_of, first_deferred, is_ahead, is_only_processed, press_count, reports, stamp_of,
-  with_capture, with_finish,
+  beats, core_of, deferred_count, first_deferred, has_times_in_order, is_ahead, is_only_processed,
+  press_count, reports, stamp_of, with_capture, with_finish,
 }
 import ./results
 
@@ -109,6 +109,7 @@ pub fn Layer.advance_to(edit self, time: Ticks) {
 // Stamps an interrupt with the time, and defers it. If the core has no room, the interrupt is lost,
 // and is counted in a gap.
 pub fn Layer.capture(edit self, core: Int, raw: Raw) {
+  require 0 <= core < @core_count()
   claim identical(@waiting(core), with_capture((old self).waiting(core), @depth(), raw, @now))
   claim @others_have_same_presses(old self, core)
 
@@ -119,6 +120,8 @@ pub fn Layer.capture(edit self, core: Int, raw: Raw) {
 // until the core publishes, so it can't be missed, and every core that's in the way gets it at
 // once.
 pub fn Layer.duty(self, core: Int) -> Duty<Raw> {
+  require 0 <= core < @core_count()
+
   // A core is given its oldest deferred interrupt, which is the one that `finish` will end.
   claim match first_deferred(@waiting(core)) {
     some(at) => result is :prodded
@@ -143,12 +146,15 @@ pub fn Layer.run_core<Raw: Plain, Value: Plain, E>(
   core: Int,
   process: fn(Raw) -> Value fails E,
 ) fails E {
+  require 0 <= core < @core_count()
+
   // It only processes this core's presses, and if `process` doesn't fail, it leaves none deferred.
   claim is_only_processed(@waiting(core), (old self).waiting(core))
   claim @others_have_same_presses(old self, core)
   claim if succeeds { first_deferred(@waiting(core)) is none }
 
   loop {
+    decreases (deferred_count(@waiting(core)), Int(@duty(core) is :prodded))
     invariant is_only_processed(@waiting(core), (old self).waiting(core))
     invariant @others_have_same_presses(old self, core)
 
@@ -163,7 +169,8 @@ pub fn Layer.run_core<Raw: Plain, Value: Plain, E>(
 // Ends the processing of the core's oldest deferred interrupt, with `value` as the result, and
 // publishes the core's watermark. It panics if the core has nothing deferred.
 pub fn Layer.finish(edit self, core: Int, value: Value) {
-  claim first_deferred((old self).waiting(core)) is not none
+  require 0 <= core < @core_count()
+  require @has_deferred(core), "the core has no deferred interrupt to finish"
   claim identical(@waiting(core), with_finish((old self).waiting(core), value, @now))
   claim @others_have_same_presses(old self, core)
 
@@ -173,6 +180,7 @@ pub fn Layer.finish(edit self, core: Int, value: Value) {
 // Moves the core's watermark up to its oldest deferred interrupt, or to now if it has none, and
 // releases whatever that makes safe. A core may call it at any time.
 pub fn Layer.publish(edit self, core: Int) {
+  require 0 <= core < @core_count()
   claim @watermark(core) == match first_deferred(@waiting(core)) {
     some(at) => @waiting(core)[at].captured_at
     none => @now
@@ -185,6 +193,7 @@ pub fn Layer.publish(edit self, core: Int) {
 
 // Returns the core's published watermark. It has processed all that it captured before that time.
 pub fn Layer.watermark(self, core: Int) -> Ticks {
+  require 0 <= core < @core_count()
   claim result <= @now
   claim every press in @waiting(core) {
     if press.fate is :deferred(_) { result <= press.captured_at }
@@ -215,6 +224,9 @@ pub fn Layer.receive(edit self) -> Delivery<Value>? {
       and @others_have_same_presses(before, core)
   }
 
+  // None of an event's delays is negative.
+  claim if result is some(next) { has_times_in_order(next, @now) }
+
   // No core has an earlier press, or could still capture one.
   claim if result is some(next) {
     every core in 0..@core_count() {
@@ -225,6 +237,12 @@ pub fn Layer.receive(edit self) -> Delivery<Value>? {
   next = try @merge.receive(proof_only(@now))
   @results.record(next, @now)
   next
+}
+
+fn Layer.has_deferred(self, core: Int) -> Bool {
+  require 0 <= core < @core_count()
+
+  @merge.lanes[@rank_of_core[core]].has_deferred()
 }
 
 // A press isn't held for longer than it has to be. If it needs no processing, and every other

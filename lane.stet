@@ -3,8 +3,8 @@
 import ./delivery { Delivery, Event, Gap }
 import ./order { Ticks }
 import ./press {
-  Press, first_deferred, kept_count, press_count, reports, with_capture, with_finish, core_of,
-  stamp_of,
+  Press, first_deferred, has_times_in_order, kept_count, press_count, reports, with_capture,
+  with_finish, core_of, stamp_of,
 }
 import ./ring { Depth, Ring, Slot }
 
@@ -43,6 +43,13 @@ pub type Lane<Raw: Plain, Value: Plain> {
     if at < @spans.starts[@ring.deferred_from] { press.fate is not :deferred(_) }
   }
   claim every at in 0..@ring.deferred_from { @ring.entries[at].captured_at <= @watermark }
+  // An event's times are in order, so no delay is negative.
+  claim every at, entry in @ring.entries {
+    if entry.content is :processed(_) {
+      entry.captured_at <= entry.processed_at <= @clock
+        and (at >= @ring.held_from or entry.processed_at <= entry.released_at <= @clock)
+    }
+  }
   claim every method {
     @core == old @core and @ring.depth() == (old @ring).depth() and @front() >= (old self).front()
   }
@@ -65,6 +72,13 @@ pub fn Lane.front(self) -> Ticks { @ring.oldest_held()?.captured_at else @waterm
 
 // Returns the latest watermark that would be true. The core may still capture something at `now`.
 pub fn Lane.horizon(self, now: Ticks) -> Ticks { horizon_of(@ring, now) }
+
+pub fn Lane.has_deferred(self) -> Bool {
+  claim result == (first_deferred(@waiting) is not none)
+
+  proof finds_first_deferred(self)
+  @ring.oldest_deferred() is not none
+}
 
 // Returns false if the interrupt was lost. No call of `finish` will follow then, so it publishes.
 pub fn Lane.capture(edit self, raw: Raw, now: Ticks) -> Bool {
@@ -90,7 +104,7 @@ pub fn Lane.capture(edit self, raw: Raw, now: Ticks) -> Bool {
 // Ends the processing of the oldest deferred interrupt, and publishes.
 pub fn Lane.finish(edit self, value: Value, now: Ticks) {
   proved require now >= @clock
-  claim first_deferred(old @waiting) is not none
+  proved require first_deferred(@waiting) is not none
   claim identical(@waiting, with_finish(old @waiting, value, now))
   claim @clock == now
   claim @released_stamps() == (old self).released_stamps()
@@ -114,6 +128,7 @@ pub fn Lane.publish(edit self, now: Ticks) {
 // Releases the oldest held entry.
 pub fn Lane.release(edit self, now: Ticks) {
   proved require now >= @clock
+  proved require not @held_stamps().is_empty()
   claim identical(@waiting, old @waiting) and @watermark == old @watermark
   claim @clock == now
   claim @held_stamps() == (old self).held_stamps()[1..]
@@ -125,6 +140,8 @@ pub fn Lane.release(edit self, now: Ticks) {
 
 // Removes the oldest released entry.
 pub fn Lane.receive(edit self) -> Delivery<Value> {
+  proved require not @released_stamps().is_empty()
+  claim has_times_in_order(result, @clock)
   claim core_of(result) == @core and reports(result, old @waiting)
   claim identical(@waiting, (old @waiting)[press_count(result)..])
   claim [stamp_of(result)] + @released_stamps() == (old self).released_stamps()
@@ -142,6 +159,8 @@ fn horizon_of<Raw: Plain, Value: Plain>(ring: Ring<Raw, Value>, now: Ticks) -> T
 }
 
 fn delivery_of<Raw: Plain, Value: Plain>(slot: Slot<Raw, Value>, core: Int) -> Delivery<Value> {
+  proved require slot.content is :processed(_) | :lost(_)
+
   match slot.content {
     :processed(value) => :event(Event {
       core,

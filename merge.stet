@@ -4,8 +4,8 @@ import ./delivery { Delivery }
 import ./lane { Lane, next_is_earliest }
 import ./order { Place, Ticks }
 import ./press {
-  beats, is_ahead, core_of, press_count, reports, stamp_of, with_capture, with_finish,
-  first_deferred,
+  beats, core_of, first_deferred, has_times_in_order, is_ahead, press_count, reports, stamp_of,
+  with_capture, with_finish,
 }
 import ./rank_queue { RankQueue }
 import ./ring { Depth }
@@ -51,7 +51,7 @@ pub fn Merge.new(cores: [Int], depth: Depth) -> Merge<Raw, Value> {
 }
 
 pub fn Merge.capture(edit self, rank: Size, raw: Raw, now: Ticks) {
-  proved require @is_settled(now)
+  proved require rank < @lanes.size and @is_settled(now)
   claim @is_settled(now) and @only_changed(old self, rank)
   claim identical(
     @lanes[rank].waiting,
@@ -65,9 +65,9 @@ pub fn Merge.capture(edit self, rank: Size, raw: Raw, now: Ticks) {
 }
 
 pub fn Merge.finish(edit self, rank: Size, value: Value, now: Ticks) {
-  proved require @is_settled(now)
+  proved require rank < @lanes.size and @is_settled(now)
+  proved require first_deferred(@lanes[rank].waiting) is not none
   claim @is_settled(now) and @only_changed(old self, rank)
-  claim first_deferred((old @lanes)[rank].waiting) is not none
   claim identical(@lanes[rank].waiting, with_finish((old @lanes)[rank].waiting, value, now))
 
   @lanes[rank].finish(value, now)
@@ -75,7 +75,7 @@ pub fn Merge.finish(edit self, rank: Size, value: Value, now: Ticks) {
 }
 
 pub fn Merge.publish(edit self, rank: Size, now: Ticks) {
-  proved require @is_settled(now)
+  proved require rank < @lanes.size and @is_settled(now)
   claim @is_settled(now) and @only_changed(old self, rank)
   claim identical(@lanes[rank].waiting, (old @lanes)[rank].waiting)
   claim @lanes[rank].watermark == @lanes[rank].horizon(now)
@@ -86,6 +86,8 @@ pub fn Merge.publish(edit self, rank: Size, now: Ticks) {
 
 // Returns whether this lane's watermark holds something back.
 pub fn Merge.is_in_the_way(self, rank: Size) -> Bool {
+  proved require rank < @lanes.size
+
   Place { time: @lanes[rank].watermark, rank } < @last_ready
 }
 
@@ -100,6 +102,7 @@ pub fn Merge.receive(edit self, now: ProofOnly<Ticks>) -> Delivery<Value>? {
   spec before = old self
   proved require @is_settled(now)
   claim @is_settled(now)
+  claim if result is some(delivery) { has_times_in_order(delivery, now) }
   claim (result is not none) == before.can_receive()
   claim if result is some(delivery) {
     rank = before.next_rank()
@@ -144,6 +147,7 @@ fn Merge.offer(edit self, rank: Size, now: Ticks) {
   // If the earliest front is an entry, no core can come before it. If it's only a watermark, that
   // core still might, and everything waits.
   while @lanes[@fronts.winner().rank].ring.oldest_held() is not none {
+    decreases @released.capacity() - @line.size
     invariant @is_up_to_date(now) and @only_changed(old self, -1)
 
     @release_winner(now)
@@ -154,6 +158,7 @@ fn Merge.release_winner(edit self, now: Ticks) {
   proved require @is_up_to_date(now)
   proved require not @lanes[@fronts.winner().rank].held_stamps().is_empty()
   claim @is_up_to_date(now) and @only_changed(old self, -1)
+  claim @line.size == old @line.size + 1
 
   rank = @fronts.winner().rank
   proof queue_has_room(self, rank)

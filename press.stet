@@ -14,6 +14,10 @@ pub spec fn kept_count<Raw: Plain, Value: Plain>(presses: [Press<Raw, Value>]) -
   presses.count(press => press.fate is not :lost)
 }
 
+pub spec fn deferred_count<Raw: Plain, Value: Plain>(presses: [Press<Raw, Value>]) -> Int {
+  presses.count(press => press.fate is :deferred(_))
+}
+
 // Returns a core's presses after one more, which is lost only if the core is full.
 pub spec fn with_capture<Raw: Plain, Value: Plain>(
   presses: [Press<Raw, Value>],
@@ -70,6 +74,11 @@ pub spec fn reports<Raw: Plain, Value: Plain>(
       and (every at in 0..gap.lost { presses[at].fate is :lost })
       and (gap.lost == presses.size or presses[gap.lost].fate is not :lost)
   }
+}
+
+pub spec fn has_times_in_order<Value: Plain>(delivery: Delivery<Value>, now: Int) -> Bool {
+  :event(event) = delivery else return true
+  event.captured_at <= event.processed_at <= event.released_at <= now
 }
 
 pub spec fn core_of<Value: Plain>(delivery: Delivery<Value>) -> Int {

@@ -1,7 +1,9 @@
 // This file is only here for its proofs, and the package's users can't import it.
 
 import ./firstpress { Delivery, Layer, Ticks }
-import ./press { beats, core_of, is_ahead, press_count, stamp_of }
+import ./results
+import ./ring
+import ./press { beats, core_of, first_deferred, is_ahead, press_count, stamp_of }
 
 // Memory is fixed: whatever state a layer is in, none of its methods uses the heap.
 pub fn call_every_method(edit layer: Layer<Int, Int>, core: Int, time: Ticks, payload: Int) {
@@ -25,6 +27,29 @@ pub type Step =
   | publish(Int)
   | run_core(Int)
   | receive
+
+// A step that isn't a misuse always returns, unless one of the running counts overflows.
+pub fn take_proper_step(edit layer: Layer<Int, Int>, step: Step) {
+  proved require match step {
+    :advance_to(time) => time >= layer.now
+    :capture(core, _) | :publish(core) | :run_core(core) => 0 <= core < layer.core_count()
+    :finish(core, _) => first_deferred(layer.waiting(core)) is not none
+    :receive => true
+  }
+
+  claim never panics except [ring.Losses.add, results.add, results.Delays.record]
+  claim terminates
+
+  _ = take_step(edit layer, step)
+}
+
+pub fn look_at(layer: Layer<Int, Int>, core: Int) {
+  require 0 <= core < layer.core_count()
+  claim never panics
+  claim terminates
+
+  _ = (layer.duty(core), layer.watermark(core), layer.laggard(), layer.can_receive())
+}
 
 // Whatever is done to a layer, in whatever order, this is true of all that it delivers.
 pub fn run_any_schedule(edit layer: Layer<Int, Int>, steps: [Step]) -> List<Delivery<Int>> {
@@ -61,17 +86,23 @@ pub fn run_any_schedule(edit layer: Layer<Int, Int>, steps: [Step]) -> List<Deli
         == start.waiting(core).size + capture_count(steps[..done], core)
     }
 
-    match step {
-      :advance_to(time) => layer.advance_to(time)
-      :capture(core, raw) => layer.capture(core, raw)
-      :finish(core, value) => layer.finish(core, value)
-      :publish(core) => layer.publish(core)
-      :run_core(core) => layer.run_core(core, raw => raw)
-      :receive => if layer.receive() is some(next) { received.push(next) }
-    }
+    if take_step(edit layer, step) is some(next) { received.push(next) }
   }
 
   received
+}
+
+inline fn take_step(edit layer: Layer<Int, Int>, step: Step) -> Delivery<Int>? {
+  match step {
+    :advance_to(time) => layer.advance_to(time)
+    :capture(core, raw) => layer.capture(core, raw)
+    :finish(core, value) => layer.finish(core, value)
+    :publish(core) => layer.publish(core)
+    :run_core(core) => layer.run_core(core, raw => raw)
+    :receive => return layer.receive()
+  }
+
+  none
 }
 
 spec fn is_in_order(received: [Delivery<Int>], layer: Layer<Int, Int>) -> Bool {

@@ -2,6 +2,7 @@
 
 import ./delivery { Delivery }
 import ./order { Ticks }
+import ./press { has_times_in_order }
 
 // These cover what has been received. The three delays add up to the time from capture to receipt.
 pub type Results {
@@ -16,19 +17,24 @@ pub type Results {
 internal fn Results.new() -> Results { Results {} }
 
 internal fn Results.record<Value: Plain>(edit self, delivery: Delivery<Value>, now: Ticks) {
+  proved require has_times_in_order(delivery, now)
+
   match delivery {
     :event(event) => {
-      @events += 1
+      add(edit @events, 1)
       @deferral.record(event.processed_at - event.captured_at)
       @ordering.record(event.ordering_delay())
       @pickup.record(now - event.released_at)
     }
     :gap(gap) => {
-      @gaps += 1
-      @lost += gap.lost
+      add(edit @gaps, 1)
+      add(edit @lost, gap.lost)
     }
   }
 }
+
+// This is apart so that a claim can allow its overflow, and no other panic of `record`.
+fn add(edit count: Int, amount: Int) { count += amount }
 
 // A summary of one kind of delay, in ticks.
 pub type Delays {

@@ -10,6 +10,11 @@ pub type Content<Raw: Plain, Value: Plain> = unused | raw(Raw) | processed(Value
 
 pub data Losses { count: Int, last_at: Ticks }
 
+fn Losses.add(edit self, now: Ticks) {
+  @count += 1
+  @last_at = now
+}
+
 pub data Slot<Raw: Plain, Value: Plain> {
   content: Content<Raw, Value>,
   captured_at: Ticks = 0,
@@ -103,7 +108,7 @@ pub fn Ring.oldest_deferred(self) -> read Slot<Raw, Value>? {
 // Replaces the oldest deferred interrupt with the result of processing it, and holds that.
 pub fn Ring.finish(edit self, value: Value, now: Ticks) {
   spec at = old @deferred_from
-  claim at < old @entries.size
+  proved require at < @entries.size
   claim identical(@entries, (old @entries).with_item_at(at, Slot {
     ..(old @entries)[at],
     content: :processed(value),
@@ -114,7 +119,7 @@ pub fn Ring.finish(edit self, value: Value, now: Ticks) {
     == if at + 1 < @entries.size and is_gap(@entries[at + 1]) { at + 2 } else { at + 1 }
   claim @depth() == (old self).depth() and @held_from == old @held_from and @room == old @room
 
-  if @deferred == @free { panic("the core has no deferred interrupt to finish") }
+  if @deferred == @free { panic("only a deferred slot can be finished") }
   edit slot = @slots[@deferred]
   slot.content = :processed(value)
   slot.processed_at = now
@@ -138,7 +143,7 @@ pub fn Ring.newest_held(self) -> read Slot<Raw, Value>? {
 // Releases the oldest held slot.
 pub fn Ring.release(edit self, now: Ticks) {
   spec at = old @held_from
-  claim at < old @deferred_from
+  proved require at < @deferred_from
   claim identical(@entries, (old @entries).with_item_at(at, Slot {
     ..(old @entries)[at],
     released_at: now,
@@ -158,7 +163,7 @@ pub fn Ring.release(edit self, now: Ticks) {
 
 // Frees the oldest released slot, and returns what it had.
 pub fn Ring.remove(edit self) -> Slot<Raw, Value> {
-  claim old @held_from > 0
+  proved require @held_from > 0
   claim identical(result, (old @entries)[0]) and identical(@entries, (old @entries)[1..])
   claim @held_from == old @held_from - 1 and @deferred_from == old @deferred_from - 1
   claim @depth() == (old self).depth() and @room == old @room + if is_gap(result) { 0 } else { 1 }
@@ -181,8 +186,7 @@ fn Ring.record_loss(edit self, now: Ticks) {
 
   newest = before(@free, @slots.size)
   if edit @slots[newest].content is :lost(losses) {
-    losses.count += 1
-    losses.last_at = now
+    losses.add(now)
     @entries = proof_only(@entries.with_item_at(@entries.size - 1, @slots[newest]))
     return
   }
