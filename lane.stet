@@ -57,7 +57,7 @@ pub type Lane<Raw: Plain, Value: Plain> {
 // The ring's entry i stands for `waiting[starts[i]..starts[i + 1]]`.
 spec data Spans { starts: List<Int> }
 
-pub fn Lane.new(core: Int, depth: Depth) -> Lane<Raw, Value> {
+internal fn Lane.new(core: Int, depth: Depth) -> Lane<Raw, Value> {
   claim result.core == core and result.ring.depth() == depth
   claim result.waiting.is_empty()
     and result.ring.entries.is_empty()
@@ -68,12 +68,12 @@ pub fn Lane.new(core: Int, depth: Depth) -> Lane<Raw, Value> {
 }
 
 // Returns the earliest stamp that this core's next release could have.
-pub fn Lane.front(self) -> Ticks { @ring.oldest_held()?.captured_at else @watermark }
+internal fn Lane.front(self) -> Ticks { @ring.oldest_held()?.captured_at else @watermark }
 
 // Returns the latest watermark that would be true. The core may still capture something at `now`.
-pub fn Lane.horizon(self, now: Ticks) -> Ticks { horizon_of(@ring, now) }
+internal fn Lane.horizon(self, now: Ticks) -> Ticks { horizon_of(@ring, now) }
 
-pub fn Lane.has_deferred(self) -> Bool {
+internal fn Lane.has_deferred(self) -> Bool {
   claim result == (first_deferred(@waiting) is not none)
 
   proof finds_first_deferred(self)
@@ -81,7 +81,7 @@ pub fn Lane.has_deferred(self) -> Bool {
 }
 
 // Returns false if the interrupt was lost. No call of `finish` will follow then, so it publishes.
-pub fn Lane.capture(edit self, raw: Raw, now: Ticks) -> Bool {
+internal fn Lane.capture(edit self, raw: Raw, now: Ticks) -> Bool {
   proved require now >= @clock
   claim identical(@waiting, with_capture(old @waiting, @ring.depth(), raw, now))
   claim @clock == now
@@ -102,7 +102,7 @@ pub fn Lane.capture(edit self, raw: Raw, now: Ticks) -> Bool {
 }
 
 // Ends the processing of the oldest deferred interrupt, and publishes.
-pub fn Lane.finish(edit self, value: Value, now: Ticks) {
+internal fn Lane.finish(edit self, value: Value, now: Ticks) {
   proved require now >= @clock
   proved require first_deferred(@waiting) is not none
   claim identical(@waiting, with_finish(old @waiting, value, now))
@@ -116,7 +116,7 @@ pub fn Lane.finish(edit self, value: Value, now: Ticks) {
   @watermark = horizon_of(@ring, now)
 }
 
-pub fn Lane.publish(edit self, now: Ticks) {
+internal fn Lane.publish(edit self, now: Ticks) {
   proved require now >= @clock
   claim identical(@waiting, old @waiting) and identical(@ring, old @ring)
   claim @clock == now and @watermark == @horizon(now)
@@ -126,7 +126,7 @@ pub fn Lane.publish(edit self, now: Ticks) {
 }
 
 // Releases the oldest held entry.
-pub fn Lane.release(edit self, now: Ticks) {
+internal fn Lane.release(edit self, now: Ticks) {
   proved require now >= @clock
   proved require not @held_stamps().is_empty()
   claim identical(@waiting, old @waiting) and @watermark == old @watermark
@@ -139,7 +139,7 @@ pub fn Lane.release(edit self, now: Ticks) {
 }
 
 // Removes the oldest released entry.
-pub fn Lane.receive(edit self) -> Delivery<Value> {
+internal fn Lane.receive(edit self) -> Delivery<Value> {
   proved require not @released_stamps().is_empty()
   claim has_times_in_order(result, @clock)
   claim core_of(result) == @core and reports(result, old @waiting)

@@ -1,4 +1,7 @@
 // Merges the cores' lanes into one sequence. Here a core is known by its rank.
+//
+// The methods here and in Lane, Ring and RankQueue are `internal`. A `proved require` on a `pub`
+// one would make every program that uses the package repeat these proofs in its own release.
 
 import ./delivery { Delivery }
 import ./lane { Lane, next_is_earliest }
@@ -36,7 +39,7 @@ pub type Merge<Raw: Plain, Value: Plain> {
   }
 
 // `cores` are in the order that they win ties.
-pub fn Merge.new(cores: [Int], depth: Depth) -> Merge<Raw, Value> {
+internal fn Merge.new(cores: [Int], depth: Depth) -> Merge<Raw, Value> {
   require cores.size >= 1
   claim result.is_settled(0) and result.depth() == depth and result.lanes.size == cores.size
   claim every rank, lane in result.lanes {
@@ -50,7 +53,7 @@ pub fn Merge.new(cores: [Int], depth: Depth) -> Merge<Raw, Value> {
   }
 }
 
-pub fn Merge.capture(edit self, rank: Size, raw: Raw, now: Ticks) {
+internal fn Merge.capture(edit self, rank: Size, raw: Raw, now: Ticks) {
   proved require rank < @lanes.size and @is_settled(now)
   claim @is_settled(now) and @only_changed(old self, rank)
   claim identical(
@@ -64,7 +67,7 @@ pub fn Merge.capture(edit self, rank: Size, raw: Raw, now: Ticks) {
   @offer(rank, now)
 }
 
-pub fn Merge.finish(edit self, rank: Size, value: Value, now: Ticks) {
+internal fn Merge.finish(edit self, rank: Size, value: Value, now: Ticks) {
   proved require rank < @lanes.size and @is_settled(now)
   proved require first_deferred(@lanes[rank].waiting) is not none
   claim @is_settled(now) and @only_changed(old self, rank)
@@ -74,7 +77,7 @@ pub fn Merge.finish(edit self, rank: Size, value: Value, now: Ticks) {
   @offer(rank, now)
 }
 
-pub fn Merge.publish(edit self, rank: Size, now: Ticks) {
+internal fn Merge.publish(edit self, rank: Size, now: Ticks) {
   proved require rank < @lanes.size and @is_settled(now)
   claim @is_settled(now) and @only_changed(old self, rank)
   claim identical(@lanes[rank].waiting, (old @lanes)[rank].waiting)
@@ -85,20 +88,20 @@ pub fn Merge.publish(edit self, rank: Size, now: Ticks) {
 }
 
 // Returns whether this lane's watermark holds something back.
-pub fn Merge.is_in_the_way(self, rank: Size) -> Bool {
+internal fn Merge.is_in_the_way(self, rank: Size) -> Bool {
   proved require rank < @lanes.size
 
   Place { time: @lanes[rank].watermark, rank } < @last_ready
 }
 
-pub fn Merge.laggard(self) -> Int? {
+internal fn Merge.laggard(self) -> Int? {
   earliest = @fronts.winner()
   if earliest < @last_ready { @lanes[earliest.rank].core } else { none }
 }
 
-pub fn Merge.can_receive(self) -> Bool { not @released.is_empty() }
+internal fn Merge.can_receive(self) -> Bool { not @released.is_empty() }
 
-pub fn Merge.receive(edit self, now: ProofOnly<Ticks>) -> Delivery<Value>? {
+internal fn Merge.receive(edit self, now: ProofOnly<Ticks>) -> Delivery<Value>? {
   spec before = old self
   proved require @is_settled(now)
   claim @is_settled(now)

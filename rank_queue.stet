@@ -12,19 +12,19 @@ pub type RankQueue {
   claim @items.size < @ranks.size and @back == wrapped(@front + @items.size, @ranks.size)
   claim every at, item in @items { item == @ranks[wrapped(@front + at, @ranks.size)] }
 
-pub fn RankQueue.new(capacity: Size) -> RankQueue {
+internal fn RankQueue.new(capacity: Size) -> RankQueue {
   claim result.items.is_empty() and result.capacity() == capacity
 
   RankQueue { ranks: List<Size>.filled(capacity + 1, 0) }
 }
 
-pub fn RankQueue.is_empty(self) -> Bool {
+internal fn RankQueue.is_empty(self) -> Bool {
   claim result == @items.is_empty()
 
   @front == @back
 }
 
-pub fn RankQueue.push(edit self, rank: Size) {
+internal fn RankQueue.push(edit self, rank: Size) {
   proved require @items.size < @capacity()
   claim @items == old @items + [rank] and @capacity() == (old self).capacity()
 
@@ -34,7 +34,7 @@ pub fn RankQueue.push(edit self, rank: Size) {
   if @is_empty() { panic("the queue has room for every entry of every ring") }
 }
 
-pub fn RankQueue.pop(edit self) -> Size? {
+internal fn RankQueue.pop(edit self) -> Size? {
   claim result == (old @items).first()
   claim @items == (old @items)[min(1, old @items.size)..] and @capacity() == (old self).capacity()
 

@@ -67,7 +67,7 @@ pub type Depth = Size where it >= 1
 pub fn max_entries(depth: Size) -> Size { 2 * depth + 1 }
 
 // Returns a ring with room for `depth` interrupts.
-pub fn Ring.new(depth: Depth) -> Ring<Raw, Value> {
+internal fn Ring.new(depth: Depth) -> Ring<Raw, Value> {
   claim result.depth() == depth and result.entries.is_empty()
 
   // One slot is always free, so that equal cursors mean an empty stage.
@@ -76,7 +76,7 @@ pub fn Ring.new(depth: Depth) -> Ring<Raw, Value> {
 }
 
 // Stores an interrupt, or counts it in a gap and returns false.
-pub fn Ring.capture(edit self, raw: Raw, now: Ticks) -> Bool {
+internal fn Ring.capture(edit self, raw: Raw, now: Ticks) -> Bool {
   claim result == (old @room > 0)
   claim @depth() == (old self).depth() and @held_from == old @held_from
   claim if result {
@@ -101,12 +101,12 @@ pub fn Ring.capture(edit self, raw: Raw, now: Ticks) -> Bool {
   true
 }
 
-pub fn Ring.oldest_deferred(self) -> read Slot<Raw, Value>? {
+internal fn Ring.oldest_deferred(self) -> read Slot<Raw, Value>? {
   if @deferred == @free { none } else { @slots[@deferred] }
 }
 
 // Replaces the oldest deferred interrupt with the result of processing it, and holds that.
-pub fn Ring.finish(edit self, value: Value, now: Ticks) {
+internal fn Ring.finish(edit self, value: Value, now: Ticks) {
   spec at = old @deferred_from
   proved require at < @entries.size
   claim identical(@entries, (old @entries).with_item_at(at, Slot {
@@ -132,16 +132,16 @@ pub fn Ring.finish(edit self, value: Value, now: Ticks) {
   }
 }
 
-pub fn Ring.oldest_held(self) -> read Slot<Raw, Value>? {
+internal fn Ring.oldest_held(self) -> read Slot<Raw, Value>? {
   if @held == @deferred { none } else { @slots[@held] }
 }
 
-pub fn Ring.newest_held(self) -> read Slot<Raw, Value>? {
+internal fn Ring.newest_held(self) -> read Slot<Raw, Value>? {
   if @held == @deferred { none } else { @slots[before(@deferred, @slots.size)] }
 }
 
 // Releases the oldest held slot.
-pub fn Ring.release(edit self, now: Ticks) {
+internal fn Ring.release(edit self, now: Ticks) {
   spec at = old @held_from
   proved require at < @deferred_from
   claim identical(@entries, (old @entries).with_item_at(at, Slot {
@@ -162,7 +162,7 @@ pub fn Ring.release(edit self, now: Ticks) {
 }
 
 // Frees the oldest released slot, and returns what it had.
-pub fn Ring.remove(edit self) -> Slot<Raw, Value> {
+internal fn Ring.remove(edit self) -> Slot<Raw, Value> {
   proved require @held_from > 0
   claim identical(result, (old @entries)[0]) and identical(@entries, (old @entries)[1..])
   claim @held_from == old @held_from - 1 and @deferred_from == old @deferred_from - 1
