@@ -73,6 +73,16 @@ internal fn Lane.front(self) -> Ticks { @ring.oldest_held()?.captured_at else @w
 // Returns the latest watermark that would be true. The core may still capture something at `now`.
 internal fn Lane.horizon(self, now: Ticks) -> Ticks { horizon_of(@ring, now) }
 
+// Returns the stamp of the newest entry that's held.
+internal fn Lane.newest_held_at(self) -> Ticks? {
+  claim result == @held_stamps().last()
+  claim if result is some(newest) {
+    newest <= @clock and every stamp in @held_stamps() { stamp <= newest }
+  }
+
+  @ring.newest_held()?.captured_at
+}
+
 internal fn Lane.has_deferred(self) -> Bool {
   claim result == (first_deferred(@waiting) is not none)
 

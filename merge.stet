@@ -140,12 +140,7 @@ fn Merge.offer(edit self, rank: Size, now: Ticks) {
   proved require every other in 0..@lanes.size { other == rank or @is_offered(other) }
   claim @is_settled(now) and @only_changed(old self, -1)
 
-  if @lanes[rank].ring.newest_held() is some(slot) {
-    place = Place { time: slot.captured_at, rank }
-    if @last_ready < place { @last_ready = place }
-  }
-
-  @fronts.enter(Place { time: @lanes[rank].front(), rank })
+  @enter(rank, proof_only(now))
 
   // If the earliest front is an entry, no core can come before it. If it's only a watermark, that
   // core still might, and everything waits.
@@ -155,6 +150,20 @@ fn Merge.offer(edit self, rank: Size, now: Ticks) {
 
     @release_winner(now)
   }
+}
+
+fn Merge.enter(edit self, rank: Size, now: ProofOnly<Ticks>) {
+  proved require rank < @lanes.size and @is_as_of(now)
+  proved require every other in 0..@lanes.size { other == rank or @is_offered(other) }
+  claim @is_up_to_date(now) and identical(@lanes, old @lanes)
+
+  lane = @lanes[rank]
+  if lane.newest_held_at() is some(time) {
+    place = Place { time, rank }
+    if @last_ready < place { @last_ready = place }
+  }
+
+  @fronts.enter(Place { time: lane.front(), rank })
 }
 
 fn Merge.release_winner(edit self, now: Ticks) {

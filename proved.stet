@@ -1,6 +1,6 @@
 // This file is only here for its proofs, and the package's users can't import it.
 
-import ./firstpress { Delivery, Layer, Ticks }
+import ./firstpress { BadRanking, Delivery, Layer, Ticks }
 import ./results
 import ./ring
 import ./press { beats, core_of, first_deferred, is_ahead, press_count, stamp_of }
@@ -124,4 +124,18 @@ spec fn heard_count(received: [Delivery<Int>], core: Int) -> Int {
 
 spec fn capture_count(steps: [Step], core: Int) -> Int {
   steps.count(step => step is :capture(target, _) and target == core)
+}
+
+pub data Bid { price: F64 }
+
+pub data Jammed {}
+
+// The laws above use Ints. This has the methods' claims proved for two payload types that differ,
+// and for a `process` that may fail.
+pub fn use_other_payloads(raw: F32) -> Delivery<Bid>? fails BadRanking | Jammed {
+  var layer = Layer<F32, Bid>.new(2, 1, :lowest_core_first)
+  layer.advance_to(1)
+  layer.capture(0, raw)
+  layer.run_core(0, price => if price < 0.0 { fail Jammed {} } else { Bid { price: F64(price) } })
+  layer.receive()
 }
