@@ -86,7 +86,6 @@ internal fn Lane.newest_held_at(self) -> Ticks? {
 internal fn Lane.has_deferred(self) -> Bool {
   claim result == (first_deferred(@waiting) is not none)
 
-  proof finds_first_deferred(self)
   @ring.oldest_deferred() is not none
 }
 

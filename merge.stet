@@ -146,6 +146,8 @@ fn Merge.offer(edit self, rank: Size, now: Ticks) {
   // core still might, and everything waits.
   while @lanes[@fronts.winner().rank].ring.oldest_held() is not none {
     decreases @released.capacity() - @line.size
+
+    // A release keeps the tree up to date, and changes no press or watermark.
     invariant @is_up_to_date(now) and @only_changed(old self, -1)
 
     @release_winner(now)
@@ -260,9 +262,5 @@ proof fn line_fits(line: [Place], rank_count: Int, most: Int) {
   claim line.count(place => place.rank < rank_count) <= rank_count * most
   decreases rank_count
 
-  if rank_count > 0 {
-    line_fits(line, rank_count - 1, most)
-    prove line.count(place => place.rank < rank_count)
-      == line.count(place => place.rank < rank_count - 1) + stamps_in(line, rank_count - 1).size
-  }
+  if rank_count > 0 { line_fits(line, rank_count - 1, most) }
 }
