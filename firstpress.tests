@@ -178,6 +178,17 @@ test "running an idle core answers its prod" {
   expect layer.can_receive() and drain(edit layer) == "a"
 }
 
+test "each interrupt is processed once, in order, and a lost one isn't at all" {
+  var layer = Letters.new(1, 2, :lowest_core_first), processed = ""
+  for letter in "abc".chars { layer.capture(0, letter) }
+  layer.run_core(0, letter => {
+    processed.push_char(letter)
+    letter
+  })
+
+  expect processed == "ab" and drain(edit layer) == "ab1"
+}
+
 type Misuse = set_clock_back | finish_nothing | finish_twice | use_core(Int) | no_cores | no_depth
 
 fn commit(misuse: Misuse) {

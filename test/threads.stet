@@ -18,7 +18,7 @@ fn press(core: Int) {
 }
 
 fn check_deliveries() {
-  var heard = [0; core_count], last = (0, 0)
+  var heard = [0; core_count], last = (0, 0), has_fine_stamp = false
   while heard.sum() < 2 * presses_per_source {
     (stamp, core, count) = match tasked.receive(Buttons) {
       some(:event(event)) if event.value == heard[event.core] => (event.captured_at, event.core, 1)
@@ -28,9 +28,12 @@ fn check_deliveries() {
 
     if (stamp, core) < last { panic("a delivery is out of order") }
     last = (stamp, core)
+    if stamp % 1000 != 0 { has_fine_stamp = true }
     heard[core] += count
   }
 
+  // The simulator only has whole milliseconds, so no other test would notice a coarse clock.
+  if not has_fine_stamp { panic("the stamps have no microseconds") }
   Buttons.close()
   if tasked.receive(Buttons) is not none { panic("more arrived than was pressed") }
 }

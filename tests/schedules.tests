@@ -1,7 +1,7 @@
 // Runs the layer through many schedules. Each is compared with the plain model after every step,
 // and is also judged against a record of the presses, which knows nothing of watermarks.
 
-import firstpress { Delivery, Layer }
+import firstpress { Delays, Delivery, Event, Layer }
 import random
 import ./model { Model }
 
@@ -10,7 +10,16 @@ type Step = tick | receive | capture(Int) | do_duty(Int) | publish(Int)
 // A press's number is its position in the record, and is what its interrupt carries.
 data Press { number: Int, core: Int, time: Int, rank: Int, is_accounted_for: Bool = false }
 
-type Trial { layer: Layer<Int, Int>, model: Model, ranking: List<Int>, presses: List<Press> = [] }
+data Receipt { event: Event<Int>, time: Int }
+
+type Trial {
+  layer: Layer<Int, Int>,
+  model: Model,
+  ranking: List<Int>,
+  presses: List<Press> = [],
+  receipts: List<Receipt> = [],
+  gap_count: Int = 0,
+}
 
 fn Trial.new(ranking: [Int], depth: Size) -> Trial {
   layer = Layer<Int, Int>.new(ranking.size, depth, :ranked(ranking))
@@ -66,11 +75,13 @@ fn Trial.judge(edit self, delivery: Delivery<Int>) {
     :event(event) => {
       expect (event.core, event.captured_at, event.value) == (first.core, first.time, -first.number)
       @presses[first.number].is_accounted_for = true
+      @receipts.push(Receipt { event, time: @model.now })
     }
     :gap(gap) => {
       lost = unheard.filter(press => press.core == gap.core)[..gap.lost]
       expect lost[0] == first and gap.first_at == first.time and lost.last()?.time == gap.last_at
       for press in lost { @presses[press.number].is_accounted_for = true }
+      @gap_count += 1
     }
   }
 }
@@ -85,6 +96,23 @@ fn Trial.settle(edit self) {
   for _ in 0..=@presses.count(press => not press.is_accounted_for) { @run(:receive) }
   expect @presses.all(press => press.is_accounted_for)
   expect @layer.results.events + @layer.results.lost == @presses.size
+
+  results = @layer.results
+  expect results.events == @receipts.size and results.gaps == @gap_count
+  expect_summary(
+    results.deferral,
+    @receipts.map(receipt => receipt.event.processed_at - receipt.event.captured_at),
+  )
+  expect_summary(
+    results.ordering,
+    @receipts.map(receipt => receipt.event.released_at - receipt.event.processed_at),
+  )
+  expect_summary(results.pickup, @receipts.map(receipt => receipt.time - receipt.event.released_at))
+}
+
+fn expect_summary(summary: Delays, delays: [Int]) {
+  expect summary.count == delays.size and summary.total == delays.sum()
+  expect summary.longest == (delays.max() else 0)
 }
 
 test "random schedules, with fast, slow and stopped cores" (seed: u32) {
