@@ -113,8 +113,8 @@ since each call takes one shared lock, and each change looks at every core to se
 
 ## What's proved and what's tested
 **Proved** of a `Layer`, for any number of cores, any depth and tie rule, and any order of calls:
-- **Order.** Deliveries arrive in the order of their stamps. A tie goes by the declared rule, and one
-  core's presses keep their order. A ranking is accepted just when it lists each core once.
+- **Order.** Deliveries arrive in the order of their stamps. A tie goes by the declared rule, and
+  one core's presses keep their order. A ranking is accepted just when it lists each core once.
 - **Nothing comes early.** When you receive something, no core has an earlier press, and none could
   still capture one. A watermark is true: nothing from before it is still deferred on that core.
 - **No press vanishes or comes twice.** An event is its core's oldest waiting press, with the stamp
@@ -122,26 +122,26 @@ since each call takes one shared lock, and each change looks at every core to se
   will end.
 - **Gaps.** A press is lost only when its core already has `depth` interrupts. A gap takes the place
   of its first loss, and has the count and the first and last stamps of the whole run so far.
-- **Nothing is held needlessly.** Once a core's oldest press needs no processing and the other cores'
-  watermarks have passed it, there's something to receive. While any press is waiting, there's
-  something to receive or some core has a duty. `publish` clears that core's prod, and a move of the
-  clock ends every `:await_tick`.
+- **Nothing is held needlessly.** Once a core's oldest press needs no processing and the other
+  cores' watermarks have passed it, there's something to receive. While any press is waiting,
+  there's something to receive or some core has a duty. `publish` clears that core's prod, and a
+  move of the clock ends every `:await_tick`.
 - **Memory is fixed.** No method allocates or frees after `new`, and neither a ring nor the queue of
   releases can overrun.
 - **A proper call returns.** After `new`, no method panics or loops forever, apart from the misuses
   above and the overflow of a running count or total. None of an event's delays is negative.
 
-The claims are on `Layer`'s methods in firstpress.stet, in words that press.stet defines. Those about
-whole schedules, panics and allocation are in proved.stet.
+The claims are on `Layer`'s methods in firstpress.stet, in words that press.stet defines. Those
+about whole schedules, panics and allocation are in proved.stet.
 
 **Where the proofs stop.** They're about `Layer` alone, and say nothing of `tasked`, or of what your
 `process` does. The methods' claims are proved for the payload types that this package uses, which
-include integers, floats and a record, and those in proved.stet for Ints. The code never looks inside
-a payload. Your own release doesn't repeat the proofs, unless a claim of yours relies on one.
+include integers, floats and a record, and those in proved.stet for Ints. The code never looks
+inside a payload. Your own release doesn't repeat the proofs, unless a claim of yours relies on one.
 
-**Checked at run time:** a core's number, that the clock doesn't go back, that `finish` has something
-to finish, that `new` is given at least one core and a depth of one, and in `tasked`, that only one
-task is running a core. Each is a panic.
+**Checked at run time:** a core's number, that the clock doesn't go back, that `finish` has
+something to finish, that `new` is given at least one core and a depth of one, and in `tasked`, that
+only one task is running a core. Each is a panic.
 
 **Only tested:**
 - That answering the duties gets everything delivered in the end, that a core is prodded only when
