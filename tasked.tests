@@ -242,3 +242,15 @@ test "a task that's past its deadline is told so, and isn't taken for a second r
     })
   }
 }
+
+test "a press on a core that doesn't exist stops only its caller, and the other presses arrive" {
+  sim.allow_panics(1)
+  with Buttons = new_layer(4) {
+    Buttons.capture(2, 7)
+    tasks.isolated(() => Buttons.capture(3, 8)) catch _ {}
+    Buttons.capture(2, 9)
+    Buttons.close()
+    run_cores()
+    expect receive_events().map(event => event.value) == [7, 9]
+  }
+}
