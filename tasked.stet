@@ -10,7 +10,10 @@ pub module
 import semaphore { Semaphore }
 import tasks { Notify }
 import ./firstpress { BadRanking, Delivery, Duty, Layer, Results, TieRule }
+import ./ring
 
+// A panic in a method that edits this would end the whole process, whoever had called it. So the
+// ones that a user can call claim not to, unless the clock goes back or a count overflows.
 pub port type SharedLayer<Raw: Plain, Value: Plain> {
   layer: Layer<Raw, Value>,
   started: MonotonicTime,
@@ -19,6 +22,7 @@ pub port type SharedLayer<Raw: Plain, Value: Plain> {
   runners: List<Semaphore>,  // The task that's running a core holds its one permit.
   is_closed: Bool = false,
 }
+  claim @core_wakers.size == @layer.core_count()
 
 // `closed` is for a capture after `close`, and `canceled` for a wait that a cancel or a deadline
 // ended. Neither loses anything that had been captured.
@@ -38,6 +42,8 @@ pub fn SharedLayer.new(core_count: Size, depth: Size, ties: TieRule) -> SharedLa
 
 // Stamps an interrupt and wakes its core. Any task may call it, even while the core is busy.
 pub fn SharedLayer.capture(edit self, core: Int, raw: Raw) fails Stopped uses Clock, tasks {
+  claim never panics except [SharedLayer.read_clock, ring.Losses.add]
+
   if @is_closed { fail :closed }
   @read_clock()
   @layer.capture(core, raw)
@@ -49,6 +55,8 @@ pub fn SharedLayer.capture(edit self, core: Int, raw: Raw) fails Stopped uses Cl
 
 // Refuses further interrupts. Those that were captured are still processed and delivered.
 pub fn SharedLayer.close(edit self) uses tasks {
+  claim never panics
+
   @is_closed = true
   @wake_waiters()
 }
