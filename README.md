@@ -72,7 +72,8 @@ waits, and each core whose stale watermark is in the way is prodded.
 `firstpress/tasked` shares a layer between tasks, and stamps by the monotonic clock in microseconds.
 A core sleeps until it has an interrupt or a prod, and the waiting task until there's a delivery.
 One task runs each core at a time. A second `run_core` for it panics, and changes nothing, but a new
-one can take over once the first has returned, failed or been stopped.
+one can take over once the first has returned, failed or been stopped. Here a `capture` on a core
+that doesn't exist fails with `NoSuchCore`, since a panic would end every task's work.
 To use it, put `may use Clock, tasks` below this package's entry in your package.stet.
 
 ```stet
@@ -134,7 +135,10 @@ since each call takes one shared lock, and each change looks at every core to se
 The claims are on `Layer`'s methods in firstpress.stet, in words that press.stet defines. Those
 about whole schedules, panics and allocation are in proved.stet.
 
-**Where the proofs stop.** They're about `Layer` alone, and say nothing of `tasked`, or of what your
+Of `tasked`, it's proved that `capture` and `close` don't panic, unless the system's monotonic clock
+goes back or a count overflows.
+
+**Where the proofs stop.** They say nothing else of `tasked`, and nothing of what your
 `process` does. The methods' claims are proved for the payload types that this package uses, which
 include integers, floats and a record, and those in proved.stet for Ints. The code never looks
 inside a payload. Your own release doesn't repeat the proofs, unless a claim of yours relies on one.
@@ -148,7 +152,7 @@ only one task is running a core. Each is a panic.
   it's in the way, and `laggard`.
 - An event's exact `released_at`, the figures in `results`, and that `run_core` calls `process` once
   for each interrupt and delivers its result.
-- All of `tasked`: its stamps, its wakes, closing, canceling, and the refusal of a second task. It's
+- The rest of `tasked`: its stamps, its wakes, closing, canceling, and the refusal of a second task. It's
   tested under simulated scheduling, and all but the last two on real threads too.
 
 Random schedules, and every six-step schedule of two small cores, are compared with a plain model

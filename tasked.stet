@@ -28,6 +28,13 @@ pub port type SharedLayer<Raw: Plain, Value: Plain> {
 // ended. Neither loses anything that had been captured.
 pub type Stopped = closed | canceled
 
+// A capture named a core that the layer doesn't have. The layer is unchanged.
+pub data NoSuchCore { core: Int }
+
+pub NoSuchCore is Shown {
+  fn text(self) -> Text { "the layer has no core {@core}" }
+}
+
 // The arguments are those of `Layer.new`.
 pub fn SharedLayer.new(core_count: Size, depth: Size, ties: TieRule) -> SharedLayer<Raw, Value>
     fails BadRanking uses Clock, tasks {
@@ -41,10 +48,12 @@ pub fn SharedLayer.new(core_count: Size, depth: Size, ties: TieRule) -> SharedLa
 }
 
 // Stamps an interrupt and wakes its core. Any task may call it, even while the core is busy.
-pub fn SharedLayer.capture(edit self, core: Int, raw: Raw) fails Stopped uses Clock, tasks {
+pub fn SharedLayer.capture(edit self, core: Int, raw: Raw) fails Stopped | NoSuchCore
+    uses Clock, tasks {
   claim never panics except [SharedLayer.read_clock, ring.Losses.add]
 
-  if @is_closed { fail :closed }
+  if not 0 <= core < @layer.core_count() { fail NoSuchCore { core } }
+  if @is_closed { fail Stopped.closed }
   @read_clock()
   @layer.capture(core, raw)
 

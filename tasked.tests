@@ -243,11 +243,17 @@ test "a task that's past its deadline is told so, and isn't taken for a second r
   }
 }
 
-test "a press on a core that doesn't exist stops only its caller, and the other presses arrive" {
+test "naming a core that doesn't exist stops only the caller, and every press still arrives" {
+  missing = each(Int.min_value(), -1, 3, Int.max_value())
   sim.allow_panics(1)
   with Buttons = new_layer(4) {
     Buttons.capture(2, 7)
-    tasks.isolated(() => Buttons.capture(3, 8)) catch _ {}
+    expect Buttons.capture(missing, 8) fails NoSuchCore { core } and core == missing
+    expect tasks.isolated(() => run_core(Buttons, missing, raw => raw)) fails tasks.StopReport {
+      reason: :panic,
+      ..,
+    }
+
     Buttons.capture(2, 9)
     Buttons.close()
     run_cores()
