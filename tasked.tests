@@ -260,3 +260,35 @@ test "naming a core that doesn't exist stops only the caller, and every press st
     expect receive_events().map(event => event.value) == [7, 9]
   }
 }
+
+type Core = Int where 0 <= it < 3
+type Step = tick | capture(Core) | do_duty(Core)
+
+// A missed wake would strand a press. And every idle core answers a prod for each press, so if an
+// answer woke the others, the work would grow with the square of their number.
+test "a core is woken when it gets a duty, and not by another's answer to a prod" (
+  steps: List<Step>,
+) {
+  watched = each(0..3)
+  with Buttons = new_layer(1) {
+    for step in steps {
+      had_duty = Buttons.poll_duty(watched) is not none
+      Buttons.waker_of_core(watched).watch(watch => {
+        match step {
+          :tick => _ = tasks.sleep(1ms)
+          :capture(core) => Buttons.capture(core, 7)
+          :do_duty(core) => match Buttons.poll_duty(core) {
+            some(:process(raw)) => Buttons.finish(core, raw)
+            some(:prodded) => {
+              Buttons.publish(core)
+              expect not watch.was_woken()
+            }
+            else => _ = Buttons.poll_receipt()
+          }
+        }
+
+        expect had_duty or Buttons.poll_duty(watched) is none or watch.was_woken()
+      })
+    }
+  }
+}
