@@ -110,7 +110,8 @@ fn main() {
 ## Speed
 bench/main.stet sends ten million interrupts through a `Layer` on one thread. From capture to
 receipt, each took about 30 ns with 4 cores, 37 ns with 64 and 90 ns with 1,024. `tasked` is slower,
-since each call takes one shared lock, and each change looks at every core to see whom to wake.
+since each call takes one shared lock, and a press has to wake every idle core. With the cores as
+tasks on one thread, a lone press took about 2 µs with 4 cores, and 330 µs with 1,024.
 
 ## What's proved and what's tested
 **Proved** of a `Layer`, for any number of cores, any depth and tie rule, and any order of calls:

@@ -188,6 +188,11 @@ pub fn Layer.publish(edit self, core: Int) {
 
   claim @duty(core) is not :prodded
 
+  // It gives no core a duty, so there's none to wake afterward.
+  claim every other in 0..@core_count() {
+    if (old self).duty(other) is :idle { @duty(other) is :idle }
+  }
+
   @merge.publish(@rank_of_core[core], @now)
 }
 

@@ -82,6 +82,7 @@ internal fn Merge.publish(edit self, rank: Size, now: Ticks) {
   claim @is_settled(now) and @only_changed(old self, rank)
   claim identical(@lanes[rank].waiting, (old @lanes)[rank].waiting)
   claim @lanes[rank].watermark == @lanes[rank].horizon(now)
+  claim @last_ready == old @last_ready
 
   @lanes[rank].publish(now)
   @offer(rank, now)
@@ -139,6 +140,7 @@ fn Merge.offer(edit self, rank: Size, now: Ticks) {
   proved require rank < @lanes.size and @is_as_of(now)
   proved require every other in 0..@lanes.size { other == rank or @is_offered(other) }
   claim @is_settled(now) and @only_changed(old self, -1)
+  claim if (old self).holds_nothing_new(rank) { @last_ready == old @last_ready }
 
   @enter(rank, proof_only(now))
 
@@ -158,6 +160,7 @@ fn Merge.enter(edit self, rank: Size, now: ProofOnly<Ticks>) {
   proved require rank < @lanes.size and @is_as_of(now)
   proved require every other in 0..@lanes.size { other == rank or @is_offered(other) }
   claim @is_up_to_date(now) and identical(@lanes, old @lanes)
+  claim if (old self).holds_nothing_new(rank) { @last_ready == old @last_ready }
 
   lane = @lanes[rank]
   if lane.newest_held_at() is some(time) {
@@ -200,7 +203,13 @@ spec fn Merge.is_as_of(self, now: Int) -> Bool {
 spec fn Merge.is_offered(self, rank: Int) -> Bool {
   require 0 <= rank < @lanes.size
 
-  @fronts.entrants()[rank] == @front(rank) and every stamp in @lanes[rank].held_stamps() {
+  @fronts.entrants()[rank] == @front(rank) and @holds_nothing_new(rank)
+}
+
+spec fn Merge.holds_nothing_new(self, rank: Int) -> Bool {
+  require 0 <= rank < @lanes.size
+
+  every stamp in @lanes[rank].held_stamps() {
     not beats(@last_ready.time, @last_ready.rank, stamp, rank)
   }
 }

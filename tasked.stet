@@ -21,6 +21,7 @@ pub port type SharedLayer<Raw: Plain, Value: Plain> {
   receiver_waker: Notify,
   runners: List<Semaphore>,  // The task that's running a core holds its one permit.
   is_closed: Bool = false,
+  has_ended: Bool = false,  // It's closed, and everything has been released.
 }
   claim @core_wakers.size == @layer.core_count()
 
@@ -130,14 +131,14 @@ internal type Receipt<Value: Plain> = next(Delivery<Value>) | end
 internal fn SharedLayer.poll_receipt(edit self) -> Receipt<Value>? uses Clock {
   @read_clock()
   if @layer.receive() is some(delivery) { return :next(delivery) }
-  if @has_ended() { :end } else { none }
+  if @has_ended { :end } else { none }
 }
 
 // Returns none if the core should sleep, and :idle only if it will never be needed again.
 internal fn SharedLayer.poll_duty(edit self, core: Int) -> Duty<Raw>? uses Clock {
   @read_clock()
   duty = @layer.duty(core)
-  if duty is :idle and not @has_ended() { none } else { duty }
+  if duty is :idle and not @has_ended { none } else { duty }
 }
 
 internal fn SharedLayer.finish(edit self, core: Int, value: Value) uses Clock, tasks {
@@ -146,10 +147,12 @@ internal fn SharedLayer.finish(edit self, core: Int, value: Value) uses Clock, t
   @wake_waiters()
 }
 
+// Every idle core does this for each press, so it mustn't look at the others. It needn't, since
+// `Layer.publish` gives none of them a duty.
 internal fn SharedLayer.publish(edit self, core: Int) uses Clock, tasks {
   @read_clock()
   @layer.publish(core)
-  @wake_waiters()
+  @announce_progress()
 }
 
 internal fn SharedLayer.handle_runner(
@@ -168,9 +171,9 @@ internal fn SharedLayer.waker_of_receiver(self) -> Notify { @receiver_waker }
 // could pass an interrupt that had been stamped but not yet stored.
 fn SharedLayer.read_clock(edit self) { @layer.advance_to((Clock.monotonic() - @started).micros()) }
 
-// Anything that's deferred or held gives some core a duty.
-fn SharedLayer.has_ended(self) -> Bool {
-  if not @is_closed { return false }
+// Anything that's deferred or held gives some core a duty. `laggard` is only the quicker test.
+fn SharedLayer.has_released_all(self) -> Bool {
+  if @layer.laggard() is not none { return false }
   for core in 0..@layer.core_count() {
     if @layer.duty(core) is not :idle { return false }
   }
@@ -178,10 +181,18 @@ fn SharedLayer.has_ended(self) -> Bool {
   true
 }
 
-fn SharedLayer.wake_waiters(self) {
-  has_ended = @has_ended()
-  if has_ended or @layer.can_receive() { @receiver_waker.wake_all() }
+// Wakes the receiver if there's something for it, and everyone if the layer has ended.
+fn SharedLayer.announce_progress(edit self) {
+  @has_ended = @is_closed and @has_released_all()
+  if @has_ended or @layer.can_receive() { @receiver_waker.wake_all() }
+  if @has_ended {
+    for waker in @core_wakers { waker.wake_all() }
+  }
+}
+
+fn SharedLayer.wake_waiters(edit self) {
+  @announce_progress()
   for core, waker in @core_wakers {
-    if has_ended or @layer.duty(core) is not :idle { waker.wake_all() }
+    if @layer.duty(core) is not :idle { waker.wake_all() }
   }
 }
