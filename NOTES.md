@@ -3,9 +3,18 @@
 ## Open questions
 - **Where does a gap of several lost interrupts go?** Fixed memory can't keep a stamp for each. So
   a core's unbroken run of losses is one gap, in the place of the first, with their count and the
-  stamp of the last. Other cores' events from within that span come after the gap.
+  stamp of the last. Other cores' events from within that span come after the gap. So a receiver
+  that's a whole lot behind has to read `last_at`, or it may sell to the second press. The
+  alternative is a fixed number of extra gaps for each core, which would only put that off.
 - **What if a core never runs again?** Everything after its watermark waits, and the other cores
   overflow. There's no timeout, since one would break rule 2.
+- **Should `laggard` name a stopped core that has the only press?** It doesn't, since nothing that's
+  processed is waiting. A watchdog in `tasked` then sees nothing until another core has a press.
+- **Is a microsecond fine enough in `tasked`?** Two captures in a row usually fall in the same one,
+  so the tie rule decides, and the second can win. The alternative is to give each capture a later
+  stamp than the last, and then there would be no ties.
+- **Should a result count if its task was canceled during `process`?** It does, though a wait in
+  `process` may have been cut short. The alternative is to drop it, and process the interrupt twice.
 - **Do the cores share a clock?** The spec doesn't say. They do, and it has no skew.
 
 ## Rules that must always hold

@@ -63,18 +63,24 @@ waits, and each core whose stale watermark is in the way is prodded.
   keep their capture order. Only the top-ranked core's events can be released in their own tick, so
   keep the clock moving.
 - **Overflow.** A core has room for `depth` interrupts that haven't been received, and loses any
-  newer ones. An unbroken run of losses arrives as one `Gap`, in the place of the first.
-- **A core that stops** holds everything up. There's no timeout.
+  newer ones. An unbroken run of losses arrives as one `Gap`, in the place of the first. The
+  others may be much later, so check its `last_at` before you take a later event for a first press.
+- **A core that stops** holds everything up. There's no timeout. `laggard` names it once a processed
+  event or a gap is waiting for it, and not before.
 - A core number that doesn't exist, a clock that's set back, or a `finish` with nothing deferred
   is a panic.
 
 ## With tasks or threads
 `firstpress/tasked` shares a layer between tasks, and stamps by the monotonic clock in microseconds.
 A core sleeps until it has an interrupt or a prod, and the waiting task until there's a delivery.
-One task runs each core at a time. A second `run_core` for it panics, and changes nothing, but a new
-one can take over once the first has returned, failed or been stopped. Here a `capture` on a core
-that doesn't exist fails with `NoSuchCore`, since a panic would end every task's work.
 To use it, put `may use Clock, tasks` below this package's entry in your package.stet.
+
+- Presses in the same microsecond are a tie, even if one `capture` returned before the other began.
+- One task runs each core at a time. A second `run_core` for it panics, and changes nothing, but a
+  new one can take over once the first has returned, failed or been stopped.
+- Whatever `process` returns is delivered, even if its task was canceled. To leave the interrupt for
+  the next task, have it fail.
+- A `capture` on a core that doesn't exist fails with `NoSuchCore`.
 
 ```stet
 import tasks
@@ -124,10 +130,11 @@ tasks on one thread, a lone press took about 2 µs with 4 cores, and 330 µs wit
   will end.
 - **Gaps.** A press is lost only when its core already has `depth` interrupts. A gap takes the place
   of its first loss, and has the count and the first and last stamps of the whole run so far.
-- **Nothing is held needlessly.** Once a core's oldest press needs no processing and the other
-  cores' watermarks have passed it, there's something to receive. While any press is waiting,
-  there's something to receive or some core has a duty. `publish` clears that core's prod, and a
-  move of the clock ends every `:await_tick`.
+- **A safe press is released.** Once a core's oldest press needs no processing and the other cores'
+  watermarks have passed it, there's something to receive.
+- **There's always a next step.** While a press is waiting, there's something to receive or some
+  core has a duty. `publish` brings the core's watermark up to date, clears its prod, and gives no
+  idle core a duty. A move of the clock ends every `:await_tick`.
 - **Memory is fixed.** No method allocates or frees after `new`, and neither a ring nor the queue of
   releases can overrun.
 - **A proper call returns.** After `new`, no method panics or loops forever, apart from the misuses
@@ -139,22 +146,24 @@ about whole schedules, panics and allocation are in proved.stet.
 Of `tasked`, it's proved that `capture` and `close` don't panic, unless the system's monotonic clock
 goes back or a count overflows.
 
-**Where the proofs stop.** They say nothing else of `tasked`, and nothing of what your
-`process` does. The methods' claims are proved for the payload types that this package uses, which
-include integers, floats and a record, and those in proved.stet for Ints. The code never looks
-inside a payload. Your own release doesn't repeat the proofs, unless a claim of yours relies on one.
+**Where the proofs stop.** They say nothing else of `tasked`, and nothing of what your `process`
+does. The methods' claims are proved for the payload types that this package uses, which include
+integers, floats and a record, and those in proved.stet for Ints. The code never looks inside a
+payload. Your own release doesn't repeat the proofs, unless a claim of yours relies on one.
 
 **Checked at run time:** a core's number, that the clock doesn't go back, that `finish` has
 something to finish, that `new` is given at least one core and a depth of one, and in `tasked`, that
-only one task is running a core. Each is a panic.
+only one task is running a core. Each is a panic, apart from `NoSuchCore`.
 
 **Only tested:**
 - That answering the duties gets everything delivered in the end, that a core is prodded only when
   it's in the way, and `laggard`.
+- That `finish` and a lost capture bring the watermark fully up to date, so that nothing waits for
+  a prod that it didn't need.
 - An event's exact `released_at`, the figures in `results`, and that `run_core` calls `process` once
   for each interrupt and delivers its result.
-- The rest of `tasked`: its stamps, its wakes, closing, canceling, and the refusal of a second task. It's
-  tested under simulated scheduling, and all but the last two on real threads too.
+- The rest of `tasked`: its stamps, its wakes, closing, canceling, and the refusal of a second task.
+  It's tested under simulated scheduling, and all but the last two on real threads too.
 
 Random schedules, and every six-step schedule of two small cores, are compared with a plain model
 and with a record of the presses.
