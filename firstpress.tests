@@ -15,6 +15,14 @@ fn publish_all(edit layer: Letters, time: Ticks) {
   for core in 0..layer.core_count() { layer.publish(core) }
 }
 
+// Runs the cores, without moving the clock, until none has a prod or a press to process.
+fn settle<Value: Plain>(edit layer: Layer<Value, Value>) {
+  cores = List.filled_by(layer.core_count(), core => core)
+  while cores.find_where(core => layer.duty(core) is :prodded | :process(_)) is some(busy) {
+    layer.run_core(busy, raw => raw)
+  }
+}
+
 // Receives all that has been released. A gap is shown as its count.
 fn drain(edit layer: Letters) -> Text {
   var text = ""
@@ -130,6 +138,40 @@ test "a core's later interrupt needn't be processed for an earlier event to go" 
   expect layer.duty(0) == :prodded
   layer.publish(0)
   expect drain(edit layer) == "a" and layer.duty(0) == :process('b')
+}
+
+test "a stopped core is the laggard, though it has the only press" {
+  var layer = Letters.new(3, 8, :lowest_core_first)
+  layer.advance_to(100)
+  layer.capture(1, 'a')
+  layer.advance_to(5000)
+  for core in [0, 2] { layer.run_core(core, letter => letter) }
+  expect layer.laggard() == 1 and layer.duty(0) == :idle and layer.duty(2) == :idle
+
+  for _ in 0..20 { layer.capture(1, 'b') }
+  expect layer.laggard() == 1
+
+  layer.advance_to(5001)
+  settle(edit layer)
+  expect layer.laggard() is none
+}
+
+test "with nothing processed, the laggard is the core with the earliest press" {
+  (ties, expected) = each((TieRule.lowest_core_first, 1), (TieRule.ranked([0, 2, 1]), 2))
+  var layer = Letters.new(3, 8, ties)
+  layer.advance_to(10)
+  for core in [2, 1] { layer.capture(core, 'a') }
+  layer.advance_to(20)
+  layer.capture(0, 'b')
+  expect layer.laggard() == expected
+}
+
+test "a core that holds back an event is named ahead of one that has a press to process" {
+  var layer = Letters.new(3, 8, :lowest_core_first)
+  press(edit layer, 10, 2, 'a')
+  layer.advance_to(20)
+  layer.capture(1, 'b')
+  expect layer.laggard() == 0
 }
 
 data Jammed {}

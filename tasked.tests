@@ -67,6 +67,29 @@ test "a wait that's cut short loses nothing" {
   }
 }
 
+test "a core that no task runs is the laggard, until one does" {
+  ties = each(TieRule.lowest_core_first, :ranked([1, 0]))
+  with Buttons = SharedLayer<Int, Int>.new(2, 8, ties) {
+    _ = tasks.all(
+      () => run_core(Buttons, 0, raw => raw),
+      () => {
+        Buttons.capture(1, 7)
+        _ = tasks.sleep(10ms)
+        expect Buttons.laggard() == 1
+
+        _ = tasks.all(
+          () => run_core(Buttons, 1, raw => raw),
+          () => {
+            expect receive(Buttons) is some(:event(event)) and event.value == 7
+            expect Buttons.laggard() is none
+            Buttons.close()
+          },
+        )
+      },
+    )
+  }
+}
+
 // Each core gets the numbers 0 to 5, from a task of its own.
 fn press_and_close() {
   tasks.each_index(3, core => {
