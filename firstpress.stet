@@ -209,7 +209,17 @@ pub fn Layer.watermark(self, core: Int) -> Ticks {
 
 // Returns the core that's furthest behind, or none if nothing is being held back. There's no
 // timeout, so this is how to find a core that has stopped.
-pub fn Layer.laggard(self) -> Int? { @merge.laggard() }
+pub fn Layer.laggard(self) -> Int? {
+  claim (result is none) == every core in 0..@core_count() { @has_released_all(core) }
+  claim if result is some(core) { 0 <= core < @core_count() and @duty(core) is not :idle }
+
+  // A press can't be stuck without a watchdog's hearing of it.
+  claim if result is none and not @can_receive() {
+    every core in 0..@core_count() { @waiting(core).is_empty() }
+  }
+
+  @merge.laggard()
+}
 
 // Returns whether `receive` would return something.
 pub fn Layer.can_receive(self) -> Bool { @merge.can_receive() }
@@ -284,6 +294,14 @@ pub spec fn Layer.waiting(self, core: Int) -> [Press<Raw, Value>] {
 
 // Returns the core's position under the tie rule, where 0 wins.
 pub spec fn Layer.rank(self, core: Int) -> Int { @rank_of_core.get(core) else -1 }
+
+// Whether each of the core's presses and gaps has been released, received or not.
+pub spec fn Layer.has_released_all(self, core: Int) -> Bool {
+  require 0 <= core < @rank_of_core.size
+
+  ring = @merge.lanes[@rank_of_core[core]].ring
+  ring.held_from == ring.entries.size
+}
 
 pub spec fn Layer.depth(self) -> Int { @merge.depth() }
 

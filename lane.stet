@@ -192,6 +192,12 @@ pub spec fn Lane.held_stamps(self) -> [Int] {
   @ring.entries[@ring.held_from..@ring.deferred_from].map(entry => entry.captured_at)
 }
 
+// Whether it holds an entry with this stamp or a later one.
+pub spec fn Lane.holds_up_to(self, stamp: Int) -> Bool {
+  @ring.held_from < @ring.deferred_from
+    and stamp <= @ring.entries[@ring.deferred_from - 1].captured_at
+}
+
 // Whether the entry stands for exactly `presses[from..to]`.
 spec fn stands_for<Raw: Plain, Value: Plain>(
   entry: Slot<Raw, Value>,

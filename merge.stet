@@ -37,6 +37,10 @@ pub type Merge<Raw: Plain, Value: Plain> {
   claim every place in @line {
     every rank in 0..@lanes.size { place <= @front(rank) }
   }
+  // A lane is only behind `last_ready` while there's an entry that's held there.
+  claim @last_ready.rank < @lanes.size
+  claim @lanes[@last_ready.rank].holds_up_to(@last_ready.time)
+    or every rank in 0..@lanes.size { @last_ready <= @front(rank) }
 
 // `cores` are in the order that they win ties.
 internal fn Merge.new(cores: [Int], depth: Depth) -> Merge<Raw, Value> {

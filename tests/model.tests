@@ -70,6 +70,10 @@ pub fn Model.publish(edit self, core: Int) {
 
 pub fn Model.laggard(self) -> Int? {
   in_the_way = @ranking.filter(core => @is_in_the_way(core))
+  if in_the_way.is_empty() {
+    return @entries.first_where(entry => entry.released_at is none)?.core
+  }
+
   in_the_way[try in_the_way.find_min_by(core => @place(core, @watermarks[core]))]
 }
 
