@@ -8,8 +8,6 @@
   alternative is a fixed number of extra gaps for each core, which would only put that off.
 - **What if a core never runs again?** Everything after its watermark waits, and the other cores
   overflow. There's no timeout, since one would break rule 2.
-- **Should `laggard` name a stopped core that has the only press?** It doesn't, since nothing that's
-  processed is waiting. A watchdog in `tasked` then sees nothing until another core has a press.
 - **Is a microsecond fine enough in `tasked`?** Two captures in a row usually fall in the same one,
   so the tie rule decides, and the second can win. The alternative is to give each capture a later
   stamp than the last, and then there would be no ties.
@@ -27,6 +25,7 @@
 5. A layer takes no more memory after it's made.
 6. The delay that's blamed on ordering is the time that a processed event waited for other cores,
    and none of the time that its own core or I took.
+7. While any press is unreleased, `laggard` names a core that has a duty.
 
 ## Other rules
 - A capture that's lost also publishes its core's watermark, so that the gap can be released.

@@ -65,8 +65,10 @@ waits, and each core whose stale watermark is in the way is prodded.
 - **Overflow.** A core has room for `depth` interrupts that haven't been received, and loses any
   newer ones. An unbroken run of losses arrives as one `Gap`, in the place of the first. The
   others may be much later, so check its `last_at` before you take a later event for a first press.
-- **A core that stops** holds everything up. There's no timeout. `laggard` names it once a processed
-  event or a gap is waiting for it, and not before.
+- **A core that stops** holds everything up. There's no timeout, so have a watchdog ask `laggard`.
+  If a processed event or a gap is being held back, it names the core that's furthest behind.
+  Otherwise it names the one with the earliest unprocessed press, and a tie goes by the layer's
+  rule. It's none just when every press and gap has been released, received or not.
 - A core number that doesn't exist, a clock that's set back, or a `finish` with nothing deferred
   is a panic.
 

@@ -207,7 +207,8 @@ pub fn Layer.watermark(self, core: Int) -> Ticks {
   @merge.lanes[@rank_of_core[core]].watermark
 }
 
-// Returns the core that's furthest behind, or none if nothing is being held back. There's no
+// Returns the core that's furthest behind of those that hold back an event or a gap, or else the
+// one with the earliest unprocessed press. It's none once everything has been released. There's no
 // timeout, so this is how to find a core that has stopped.
 pub fn Layer.laggard(self) -> Int? {
   claim (result is none) == every core in 0..@core_count() { @has_released_all(core) }

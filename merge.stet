@@ -100,8 +100,9 @@ internal fn Merge.is_in_the_way(self, rank: Size) -> Bool {
 }
 
 internal fn Merge.laggard(self) -> Int? {
-  earliest = @fronts.winner()
-  if earliest < @last_ready { @lanes[earliest.rank].core } else { none }
+  winner = @fronts.winner()
+  earliest = if winner < @last_ready { winner } else { try @earliest_deferred() }
+  @lanes[earliest.rank].core
 }
 
 internal fn Merge.can_receive(self) -> Bool { not @released.is_empty() }
@@ -137,6 +138,30 @@ internal fn Merge.receive(edit self, now: ProofOnly<Ticks>) -> Delivery<Value>? 
 
   @line = proof_only(@line[1..])
   @lanes[rank].receive()
+}
+
+// The tree only hears of a press once it's held, which keeps `capture` quick. So this has to
+// search.
+fn Merge.earliest_deferred(self) -> Place? {
+  claim (result is none) == every lane in @lanes { not lane.has_deferred() }
+  claim if result is some(place) {
+    place.rank < @lanes.size and @lanes[place.rank].has_deferred()
+  }
+
+  var earliest: Place? = none
+  for rank, lane in @lanes {
+    invariant match earliest {
+      some(place) => place.rank < rank and @lanes[place.rank].has_deferred()
+      none => every other in 0..rank { not @lanes[other].has_deferred() }
+    }
+
+    slot = lane.ring.oldest_deferred() else continue
+    place = Place { time: slot.captured_at, rank }
+    if earliest is some(best) and best < place { continue }
+    earliest = place
+  }
+
+  earliest
 }
 
 // Tells the tree that a lane has changed, and releases whatever that makes safe.

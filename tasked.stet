@@ -171,19 +171,9 @@ internal fn SharedLayer.waker_of_receiver(self) -> Notify { @receiver_waker }
 // could pass an interrupt that had been stamped but not yet stored.
 fn SharedLayer.read_clock(edit self) { @layer.advance_to((Clock.monotonic() - @started).micros()) }
 
-// Anything that's deferred or held gives some core a duty. `laggard` is only the quicker test.
-fn SharedLayer.has_released_all(self) -> Bool {
-  if @layer.laggard() is not none { return false }
-  for core in 0..@layer.core_count() {
-    if @layer.duty(core) is not :idle { return false }
-  }
-
-  true
-}
-
 // Wakes the receiver if there's something for it, and everyone if the layer has ended.
 fn SharedLayer.announce_progress(edit self) {
-  @has_ended = @is_closed and @has_released_all()
+  @has_ended = @is_closed and @layer.laggard() is none
   if @has_ended or @layer.can_receive() { @receiver_waker.wake_all() }
   if @has_ended {
     for waker in @core_wakers { waker.wake_all() }
