@@ -30,9 +30,11 @@ pub type Gap = delivery.Gap
 pub type Results = results.Results
 pub type Delays = results.Delays
 
-// These two are only for claims.
+// These are only for claims.
 pub type Press<Raw: Plain, Value: Plain> = press.Press<Raw, Value>
 pub type Fate<Raw: Plain, Value: Plain> = press.Fate<Raw, Value>
+pub type Instant = order.Instant
+pub type Turn = order.Turn
 
 // What a core should do next.
 //
@@ -48,10 +50,15 @@ pub type Duty<Raw: Plain> = prodded | process(Raw) | await_tick | idle
 pub type Layer<Raw: Plain, Value: Plain> {
   pub readonly now: Ticks = 0,
   pub readonly results: Results = Results.new(),
+  turn: Turn = 0,
   rank_of_core: List<Size>,
   merge: Merge<Raw, Value>,
 }
-  claim @merge.is_settled(@now)
+  claim @merge.is_settled(Instant { time: @now, turn: @turn })
+  claim @turn == 0
+  claim every lane in @merge.lanes {
+    every press in lane.waiting { press.turn == 0 }
+  }
   claim @rank_of_core.size == @merge.lanes.size
   claim every core, rank in @rank_of_core {
     rank < @merge.lanes.size and @merge.lanes[rank].core == core
@@ -110,10 +117,13 @@ pub fn Layer.advance_to(edit self, time: Ticks) {
 // and is counted in a gap.
 pub fn Layer.capture(edit self, core: Int, raw: Raw) {
   require 0 <= core < @core_count()
-  claim identical(@waiting(core), with_capture((old self).waiting(core), @depth(), raw, @now))
+  claim identical(
+    @waiting(core),
+    with_capture((old self).waiting(core), @depth(), raw, (old self).instant()),
+  )
   claim @others_have_same_presses(old self, core)
 
-  @merge.capture(@rank_of_core[core], raw, @now)
+  @merge.capture(@rank_of_core[core], raw, @instant())
 }
 
 // Returns what the core should do next. A prod is like a level-triggered interrupt: it stays raised
@@ -134,7 +144,7 @@ pub fn Layer.duty(self, core: Int) -> Duty<Raw> {
   is_in_the_way = @merge.is_in_the_way(rank)
 
   // A prod comes first, since it's quick to answer and processing may be slow.
-  if is_in_the_way and lane.watermark < lane.horizon(@now) { return :prodded }
+  if is_in_the_way and lane.watermark < lane.horizon(@instant()) { return :prodded }
   if lane.ring.oldest_deferred()?.content is some(:raw(raw)) { return :process(raw) }
   if is_in_the_way { :await_tick } else { :idle }
 }
@@ -174,7 +184,7 @@ pub fn Layer.finish(edit self, core: Int, value: Value) {
   claim identical(@waiting(core), with_finish((old self).waiting(core), value, @now))
   claim @others_have_same_presses(old self, core)
 
-  @merge.finish(@rank_of_core[core], value, @now)
+  @merge.finish(@rank_of_core[core], value, @instant())
 }
 
 // Moves the core's watermark up to its oldest deferred interrupt, or to now if it has none, and
@@ -193,7 +203,7 @@ pub fn Layer.publish(edit self, core: Int) {
     if (old self).duty(other) is :idle { @duty(other) is :idle }
   }
 
-  @merge.publish(@rank_of_core[core], @now)
+  @merge.publish(@rank_of_core[core], @instant())
 }
 
 // Returns the core's published watermark. It has processed all that it captured before that time.
@@ -204,7 +214,7 @@ pub fn Layer.watermark(self, core: Int) -> Ticks {
     if press.fate is :deferred(_) { result <= press.captured_at }
   }
 
-  @merge.lanes[@rank_of_core[core]].watermark
+  @merge.lanes[@rank_of_core[core]].watermark.time
 }
 
 // Returns the core that's furthest behind of those that hold back an event or a gap, or else the
@@ -250,10 +260,12 @@ pub fn Layer.receive(edit self) -> Delivery<Value>? {
     }
   }
 
-  next = try @merge.receive(proof_only(@now))
+  next = try @merge.receive(proof_only(@instant()))
   @results.record(next, @now)
   next
 }
+
+internal fn Layer.instant(self) -> Instant { Instant { time: @now, turn: @turn } }
 
 fn Layer.has_deferred(self, core: Int) -> Bool {
   require 0 <= core < @core_count()

@@ -1,32 +1,32 @@
 // One core's ring and its watermark.
 
 import ./delivery { Delivery, Event, Gap }
-import ./order { Ticks }
+import ./order { Instant }
 import ./press {
   Press, first_deferred, has_times_in_order, kept_count, press_count, reports, with_capture,
-  with_finish, core_of, stamp_of,
+  with_finish, core_of,
 }
 import ./ring { Depth, Ring, Slot }
 
 pub type Lane<Raw: Plain, Value: Plain> {
   pub readonly core: Int,
   pub readonly ring: Ring<Raw, Value>,
-  pub readonly watermark: Ticks = 0,
+  pub readonly watermark: Instant = Instant {},
   // Every press that the receiver hasn't heard of, oldest first.
   pub readonly waiting: ProofOnly<List<Press<Raw, Value>>> = proof_only([]),
   spans: ProofOnly<Spans> = proof_only(Spans { starts: [0] }),
-  // The latest time that it has been given.
-  pub readonly clock: ProofOnly<Ticks> = proof_only(0),
+  // The latest instant that it has been given.
+  pub readonly clock: ProofOnly<Instant> = proof_only(Instant {}),
 }
   // The watermark is true: nothing from before it is still to be processed.
   claim @watermark <= @clock
   claim every press in @waiting {
-    if press.fate is :deferred(_) { @watermark <= press.captured_at }
+    if press.fate is :deferred(_) { @watermark <= press.instant() }
   }
   // The presses are in order of time.
-  claim every press in @waiting { 0 <= press.captured_at <= @clock }
+  claim every press in @waiting { press.instant() <= @clock }
   claim every j in 0..@waiting.size {
-    every i in 0..j { @waiting[i].captured_at <= @waiting[j].captured_at }
+    every i in 0..j { @waiting[i].instant() <= @waiting[j].instant() }
   }
   // The ring has all of them, and nothing else.
   claim @spans.starts.size == @ring.entries.size + 1
@@ -42,12 +42,12 @@ pub type Lane<Raw: Plain, Value: Plain> {
   claim every at, press in @waiting {
     if at < @spans.starts[@ring.deferred_from] { press.fate is not :deferred(_) }
   }
-  claim every at in 0..@ring.deferred_from { @ring.entries[at].captured_at <= @watermark }
+  claim every at in 0..@ring.deferred_from { @ring.entries[at].instant() <= @watermark }
   // An event's times are in order, so no delay is negative.
   claim every at, entry in @ring.entries {
     if entry.content is :processed(_) {
-      entry.captured_at <= entry.processed_at <= @clock
-        and (at >= @ring.held_from or entry.processed_at <= entry.released_at <= @clock)
+      entry.captured_at <= entry.processed_at <= @clock.time
+        and (at >= @ring.held_from or entry.processed_at <= entry.released_at <= @clock.time)
     }
   }
   claim every method {
@@ -61,26 +61,26 @@ internal fn Lane.new(core: Int, depth: Depth) -> Lane<Raw, Value> {
   claim result.core == core and result.ring.depth() == depth
   claim result.waiting.is_empty()
     and result.ring.entries.is_empty()
-    and result.watermark == 0
-    and result.clock == 0
+    and result.watermark == Instant {}
+    and result.clock == Instant {}
 
   Lane { core, ring: Ring<Raw, Value>.new(depth) }
 }
 
-// Returns the earliest stamp that this core's next release could have.
-internal fn Lane.front(self) -> Ticks { @ring.oldest_held()?.captured_at else @watermark }
+// Returns the earliest instant that this core's next release could have.
+internal fn Lane.front(self) -> Instant { @ring.oldest_held()?.instant() else @watermark }
 
 // Returns the latest watermark that would be true. The core may still capture something at `now`.
-internal fn Lane.horizon(self, now: Ticks) -> Ticks { horizon_of(@ring, now) }
+internal fn Lane.horizon(self, now: Instant) -> Instant { horizon_of(@ring, now) }
 
-// Returns the stamp of the newest entry that's held.
-internal fn Lane.newest_held_at(self) -> Ticks? {
-  claim result == @held_stamps().last()
+// Returns the instant of the newest entry that's held.
+internal fn Lane.newest_held_at(self) -> Instant? {
+  claim result == @held_instants().last()
   claim if result is some(newest) {
-    newest <= @clock and every stamp in @held_stamps() { stamp <= newest }
+    newest <= @clock and every instant in @held_instants() { instant <= newest }
   }
 
-  @ring.newest_held()?.captured_at
+  @ring.newest_held()?.instant()
 }
 
 internal fn Lane.has_deferred(self) -> Bool {
@@ -90,19 +90,19 @@ internal fn Lane.has_deferred(self) -> Bool {
 }
 
 // Returns false if the interrupt was lost. No call of `finish` will follow then, so it publishes.
-internal fn Lane.capture(edit self, raw: Raw, now: Ticks) -> Bool {
+internal fn Lane.capture(edit self, raw: Raw, now: Instant) -> Bool {
   proved require now >= @clock
   claim identical(@waiting, with_capture(old @waiting, @ring.depth(), raw, now))
   claim @clock == now
   claim if result {
     @front() == (old self).front()
       and @watermark == old @watermark
-      and identical(@held_stamps(), (old self).held_stamps())
+      and identical(@held_instants(), (old self).held_instants())
   }
 
-  claim @released_stamps() == (old self).released_stamps()
+  claim @released_instants() == (old self).released_instants()
 
-  is_kept = @ring.capture(raw, now)
+  is_kept = @ring.capture(raw, now.time, now.turn)
   @waiting = proof_only(with_capture(@waiting, @ring.depth(), raw, now))
   @spans = proof_only(Spans { starts: @spans.starts[..@ring.entries.size] + [@waiting.size] })
   @clock = proof_only(now)
@@ -111,21 +111,21 @@ internal fn Lane.capture(edit self, raw: Raw, now: Ticks) -> Bool {
 }
 
 // Ends the processing of the oldest deferred interrupt, and publishes.
-internal fn Lane.finish(edit self, value: Value, now: Ticks) {
+internal fn Lane.finish(edit self, value: Value, now: Instant) {
   proved require now >= @clock
   proved require first_deferred(@waiting) is not none
-  claim identical(@waiting, with_finish(old @waiting, value, now))
+  claim identical(@waiting, with_finish(old @waiting, value, now.time))
   claim @clock == now
-  claim @released_stamps() == (old self).released_stamps()
+  claim @released_instants() == (old self).released_instants()
 
   proof finds_first_deferred(self)
-  @ring.finish(value, now)
-  @waiting = proof_only(with_finish(@waiting, value, now))
+  @ring.finish(value, now.time)
+  @waiting = proof_only(with_finish(@waiting, value, now.time))
   @clock = proof_only(now)
   @watermark = horizon_of(@ring, now)
 }
 
-internal fn Lane.publish(edit self, now: Ticks) {
+internal fn Lane.publish(edit self, now: Instant) {
   proved require now >= @clock
   claim identical(@waiting, old @waiting) and identical(@ring, old @ring)
   claim @clock == now and @watermark == @horizon(now)
@@ -135,26 +135,26 @@ internal fn Lane.publish(edit self, now: Ticks) {
 }
 
 // Releases the oldest held entry.
-internal fn Lane.release(edit self, now: Ticks) {
+internal fn Lane.release(edit self, now: Instant) {
   proved require now >= @clock
-  proved require not @held_stamps().is_empty()
+  proved require not @held_instants().is_empty()
   claim identical(@waiting, old @waiting) and @watermark == old @watermark
   claim @clock == now
-  claim @held_stamps() == (old self).held_stamps()[1..]
-  claim @released_stamps() == (old self).released_stamps() + [(old self).front()]
+  claim @held_instants() == (old self).held_instants()[1..]
+  claim @released_instants() == (old self).released_instants() + [(old self).front()]
 
-  @ring.release(now)
+  @ring.release(now.time)
   @clock = proof_only(now)
 }
 
 // Removes the oldest released entry.
 internal fn Lane.receive(edit self) -> Delivery<Value> {
-  proved require not @released_stamps().is_empty()
-  claim has_times_in_order(result, @clock)
+  proved require not @released_instants().is_empty()
+  claim has_times_in_order(result, @clock.time)
   claim core_of(result) == @core and reports(result, old @waiting)
   claim identical(@waiting, (old @waiting)[press_count(result)..])
-  claim [stamp_of(result)] + @released_stamps() == (old self).released_stamps()
-  claim @held_stamps() == (old self).held_stamps() and @front() == (old self).front()
+  claim [(old @waiting)[0].instant()] + @released_instants() == (old self).released_instants()
+  claim @held_instants() == (old self).held_instants() and @front() == (old self).front()
   claim @watermark == old @watermark and @clock == old @clock
 
   slot = @ring.remove()
@@ -163,8 +163,8 @@ internal fn Lane.receive(edit self) -> Delivery<Value> {
   delivery_of(slot, @core)
 }
 
-fn horizon_of<Raw: Plain, Value: Plain>(ring: Ring<Raw, Value>, now: Ticks) -> Ticks {
-  ring.oldest_deferred()?.captured_at else now
+fn horizon_of<Raw: Plain, Value: Plain>(ring: Ring<Raw, Value>, now: Instant) -> Instant {
+  ring.oldest_deferred()?.instant() else now
 }
 
 fn delivery_of<Raw: Plain, Value: Plain>(slot: Slot<Raw, Value>, core: Int) -> Delivery<Value> {
@@ -184,18 +184,18 @@ fn delivery_of<Raw: Plain, Value: Plain>(slot: Slot<Raw, Value>, core: Int) -> D
   }
 }
 
-pub spec fn Lane.released_stamps(self) -> [Int] {
-  @ring.entries[..@ring.held_from].map(entry => entry.captured_at)
+pub spec fn Lane.released_instants(self) -> [Instant] {
+  @ring.entries[..@ring.held_from].map(entry => entry.instant())
 }
 
-pub spec fn Lane.held_stamps(self) -> [Int] {
-  @ring.entries[@ring.held_from..@ring.deferred_from].map(entry => entry.captured_at)
+pub spec fn Lane.held_instants(self) -> [Instant] {
+  @ring.entries[@ring.held_from..@ring.deferred_from].map(entry => entry.instant())
 }
 
-// Whether it holds an entry with this stamp or a later one.
-pub spec fn Lane.holds_up_to(self, stamp: Int) -> Bool {
+// Whether it holds an entry with this instant or a later one.
+pub spec fn Lane.holds_up_to(self, instant: Instant) -> Bool {
   @ring.held_from < @ring.deferred_from
-    and stamp <= @ring.entries[@ring.deferred_from - 1].captured_at
+    and instant <= @ring.entries[@ring.deferred_from - 1].instant()
 }
 
 // Whether the entry stands for exactly `presses[from..to]`.
@@ -205,7 +205,7 @@ spec fn stands_for<Raw: Plain, Value: Plain>(
   from: Int,
   to: Int,
 ) -> Bool {
-  if not 0 <= from < to <= presses.size or presses[from].captured_at != entry.captured_at {
+  if not 0 <= from < to <= presses.size or presses[from].instant() != entry.instant() {
     return false
   }
 
@@ -230,14 +230,14 @@ proof fn finds_first_deferred<Raw: Plain, Value: Plain>(lane: Lane<Raw, Value>) 
 
 // No press is earlier than what the lane will deliver next, and nor is any that's yet to come.
 pub proof fn next_is_earliest<Raw: Plain, Value: Plain>(lane: Lane<Raw, Value>) {
-  spec next = lane.released_stamps().first() else lane.front()
-  claim every press in lane.waiting { next <= press.captured_at }
+  spec next = lane.released_instants().first() else lane.front()
+  claim every press in lane.waiting { next <= press.instant() }
   claim lane.front() <= lane.clock
 }
 
 pub proof fn oldest_is_held<Raw: Plain, Value: Plain>(lane: Lane<Raw, Value>) {
   require lane.waiting.size > 0
   claim lane.waiting[0].fate is :deferred(_)
-    or lane.released_stamps().size > 0
-    or lane.held_stamps().first() == lane.waiting[0].captured_at
+    or lane.released_instants().size > 0
+    or lane.held_instants().first() == lane.waiting[0].instant()
 }

@@ -5,10 +5,10 @@
 
 import ./delivery { Delivery }
 import ./lane { Lane, next_is_earliest }
-import ./order { Place, Ticks }
+import ./order { Instant, Place }
 import ./press {
-  beats, core_of, first_deferred, has_times_in_order, is_ahead, press_count, reports, stamp_of,
-  with_capture, with_finish,
+  Press, core_of, first_deferred, has_times_in_order, press_count, reports, with_capture,
+  with_finish,
 }
 import ./rank_queue { RankQueue }
 import ./ring { Depth }
@@ -29,7 +29,7 @@ pub type Merge<Raw: Plain, Value: Plain> {
   claim every at, place in @line {
     place.rank == @released.items[at] and place.rank < @lanes.size
   }
-  claim every rank, lane in @lanes { stamps_in(@line, rank) == lane.released_stamps() }
+  claim every rank, lane in @lanes { instants_in(@line, rank) == lane.released_instants() }
   // They're in order, and ahead of all that any core still holds or could capture.
   claim every j in 0..@line.size {
     every i in 0..j { @line[i] <= @line[j] }
@@ -39,15 +39,17 @@ pub type Merge<Raw: Plain, Value: Plain> {
   }
   // A lane is only behind `last_ready` while there's an entry that's held there.
   claim @last_ready.rank < @lanes.size
-  claim @lanes[@last_ready.rank].holds_up_to(@last_ready.time)
+  claim @lanes[@last_ready.rank].holds_up_to(@last_ready.instant())
     or every rank in 0..@lanes.size { @last_ready <= @front(rank) }
 
 // `cores` are in the order that they win ties.
 internal fn Merge.new(cores: [Int], depth: Depth) -> Merge<Raw, Value> {
   require cores.size >= 1
-  claim result.is_settled(0) and result.depth() == depth and result.lanes.size == cores.size
+  claim result.is_settled(Instant {})
+    and result.depth() == depth
+    and result.lanes.size == cores.size
   claim every rank, lane in result.lanes {
-    lane.core == cores[rank] and lane.waiting.is_empty() and lane.watermark == 0
+    lane.core == cores[rank] and lane.waiting.is_empty() and lane.watermark == Instant {}
   }
 
   Merge {
@@ -57,7 +59,7 @@ internal fn Merge.new(cores: [Int], depth: Depth) -> Merge<Raw, Value> {
   }
 }
 
-internal fn Merge.capture(edit self, rank: Size, raw: Raw, now: Ticks) {
+internal fn Merge.capture(edit self, rank: Size, raw: Raw, now: Instant) {
   proved require rank < @lanes.size and @is_settled(now)
   claim @is_settled(now) and @only_changed(old self, rank)
   claim identical(
@@ -71,17 +73,17 @@ internal fn Merge.capture(edit self, rank: Size, raw: Raw, now: Ticks) {
   @offer(rank, now)
 }
 
-internal fn Merge.finish(edit self, rank: Size, value: Value, now: Ticks) {
+internal fn Merge.finish(edit self, rank: Size, value: Value, now: Instant) {
   proved require rank < @lanes.size and @is_settled(now)
   proved require first_deferred(@lanes[rank].waiting) is not none
   claim @is_settled(now) and @only_changed(old self, rank)
-  claim identical(@lanes[rank].waiting, with_finish((old @lanes)[rank].waiting, value, now))
+  claim identical(@lanes[rank].waiting, with_finish((old @lanes)[rank].waiting, value, now.time))
 
   @lanes[rank].finish(value, now)
   @offer(rank, now)
 }
 
-internal fn Merge.publish(edit self, rank: Size, now: Ticks) {
+internal fn Merge.publish(edit self, rank: Size, now: Instant) {
   proved require rank < @lanes.size and @is_settled(now)
   claim @is_settled(now) and @only_changed(old self, rank)
   claim identical(@lanes[rank].waiting, (old @lanes)[rank].waiting)
@@ -96,7 +98,7 @@ internal fn Merge.publish(edit self, rank: Size, now: Ticks) {
 internal fn Merge.is_in_the_way(self, rank: Size) -> Bool {
   proved require rank < @lanes.size
 
-  Place { time: @lanes[rank].watermark, rank } < @last_ready
+  @lanes[rank].watermark.place(rank) < @last_ready
 }
 
 internal fn Merge.laggard(self) -> Int? {
@@ -107,11 +109,11 @@ internal fn Merge.laggard(self) -> Int? {
 
 internal fn Merge.can_receive(self) -> Bool { not @released.is_empty() }
 
-internal fn Merge.receive(edit self, now: ProofOnly<Ticks>) -> Delivery<Value>? {
+internal fn Merge.receive(edit self, now: ProofOnly<Instant>) -> Delivery<Value>? {
   spec before = old self
   proved require @is_settled(now)
   claim @is_settled(now)
-  claim if result is some(delivery) { has_times_in_order(delivery, now) }
+  claim if result is some(delivery) { has_times_in_order(delivery, now.time) }
   claim (result is not none) == before.can_receive()
   claim if result is some(delivery) {
     rank = before.next_rank()
@@ -122,7 +124,7 @@ internal fn Merge.receive(edit self, now: ProofOnly<Ticks>) -> Delivery<Value>? 
       and reports(delivery, waiting)
       and identical(@lanes[rank].waiting, waiting[press_count(delivery)..])
       and every other, lane in before.lanes {
-        is_ahead(stamp_of(delivery), rank, lane.waiting, other, now)
+        comes_first(waiting[0].instant().place(rank), lane.waiting, other, now)
       }
   } else {
     @only_changed(before, -1)
@@ -132,8 +134,8 @@ internal fn Merge.receive(edit self, now: ProofOnly<Ticks>) -> Delivery<Value>? 
   proof head_is_earliest(self, now)
   rank = try @released.pop()
   prove every other in 0..@lanes.size {
-    stamps_in(@line, other)
-      == (if other == rank { [@line[0].time] } else { [] }) + stamps_in(@line[1..], other)
+    instants_in(@line, other)
+      == (if other == rank { [@line[0].instant()] } else { [] }) + instants_in(@line[1..], other)
   }
 
   @line = proof_only(@line[1..])
@@ -156,7 +158,7 @@ fn Merge.earliest_deferred(self) -> Place? {
     }
 
     slot = lane.ring.oldest_deferred() else continue
-    place = Place { time: slot.captured_at, rank }
+    place = slot.instant().place(rank)
     if earliest is some(best) and best < place { continue }
     earliest = place
   }
@@ -165,7 +167,7 @@ fn Merge.earliest_deferred(self) -> Place? {
 }
 
 // Tells the tree that a lane has changed, and releases whatever that makes safe.
-fn Merge.offer(edit self, rank: Size, now: Ticks) {
+fn Merge.offer(edit self, rank: Size, now: Instant) {
   proved require rank < @lanes.size and @is_as_of(now)
   proved require every other in 0..@lanes.size { other == rank or @is_offered(other) }
   claim @is_settled(now) and @only_changed(old self, -1)
@@ -185,24 +187,24 @@ fn Merge.offer(edit self, rank: Size, now: Ticks) {
   }
 }
 
-fn Merge.enter(edit self, rank: Size, now: ProofOnly<Ticks>) {
+fn Merge.enter(edit self, rank: Size, now: ProofOnly<Instant>) {
   proved require rank < @lanes.size and @is_as_of(now)
   proved require every other in 0..@lanes.size { other == rank or @is_offered(other) }
   claim @is_up_to_date(now) and identical(@lanes, old @lanes)
   claim if (old self).holds_nothing_new(rank) { @last_ready == old @last_ready }
 
   lane = @lanes[rank]
-  if lane.newest_held_at() is some(time) {
-    place = Place { time, rank }
+  if lane.newest_held_at() is some(newest) {
+    place = newest.place(rank)
     if @last_ready < place { @last_ready = place }
   }
 
-  @fronts.enter(Place { time: lane.front(), rank })
+  @fronts.enter(lane.front().place(rank))
 }
 
-fn Merge.release_winner(edit self, now: Ticks) {
+fn Merge.release_winner(edit self, now: Instant) {
   proved require @is_up_to_date(now)
-  proved require not @lanes[@fronts.winner().rank].held_stamps().is_empty()
+  proved require not @lanes[@fronts.winner().rank].held_instants().is_empty()
   claim @is_up_to_date(now) and @only_changed(old self, -1)
   claim @line.size == old @line.size + 1
 
@@ -212,20 +214,20 @@ fn Merge.release_winner(edit self, now: Ticks) {
   edit lane = @lanes[rank]
   lane.release(now)
   @released.push(rank)
-  @fronts.enter(Place { time: lane.front(), rank })
+  @fronts.enter(lane.front().place(rank))
 }
 
 // This holds between calls: the tree is up to date, and all that's safe has been released.
-pub spec fn Merge.is_settled(self, now: Int) -> Bool {
-  @is_up_to_date(now) and @lanes[@fronts.winner().rank].held_stamps().is_empty()
+pub spec fn Merge.is_settled(self, now: Instant) -> Bool {
+  @is_up_to_date(now) and @lanes[@fronts.winner().rank].held_instants().is_empty()
 }
 
-spec fn Merge.is_up_to_date(self, now: Int) -> Bool {
+spec fn Merge.is_up_to_date(self, now: Instant) -> Bool {
   @is_as_of(now) and every rank in 0..@lanes.size { @is_offered(rank) }
 }
 
-spec fn Merge.is_as_of(self, now: Int) -> Bool {
-  @last_ready.time <= now and every lane in @lanes { lane.clock <= now }
+spec fn Merge.is_as_of(self, now: Instant) -> Bool {
+  @last_ready.instant() <= now and every lane in @lanes { lane.clock <= now }
 }
 
 // Whether the tree has this lane's front, and `last_ready` covers all that it holds.
@@ -238,9 +240,7 @@ spec fn Merge.is_offered(self, rank: Int) -> Bool {
 spec fn Merge.holds_nothing_new(self, rank: Int) -> Bool {
   require 0 <= rank < @lanes.size
 
-  every stamp in @lanes[rank].held_stamps() {
-    not beats(@last_ready.time, @last_ready.rank, stamp, rank)
-  }
+  every instant in @lanes[rank].held_instants() { instant.place(rank) <= @last_ready }
 }
 
 pub spec fn Merge.depth(self) -> Int { @lanes.first()?.ring.depth() else 0 }
@@ -248,7 +248,7 @@ pub spec fn Merge.depth(self) -> Int { @lanes.first()?.ring.depth() else 0 }
 spec fn Merge.front(self, rank: Int) -> Place {
   require 0 <= rank < @lanes.size
 
-  Place { time: @lanes[rank].front(), rank }
+  @lanes[rank].front().place(rank)
 }
 
 // Returns the rank of the lane that has the next delivery, if there is one.
@@ -264,31 +264,39 @@ pub spec fn Merge.only_changed(self, before: Merge<Raw, Value>, rank: Int) -> Bo
   }
 }
 
-spec fn stamps_in(line: [Place], rank: Int) -> [Int] {
-  line.filter(place => place.rank == rank).map(place => place.time)
+// Whether it's behind none of a lane's presses, and none that the lane could get from `now`.
+spec fn comes_first<Raw: Plain, Value: Plain>(
+  place: Place,
+  presses: [Press<Raw, Value>],
+  rank: Size,
+  now: Instant,
+) -> Bool {
+  place <= now.place(rank) and every press in presses { place <= press.instant().place(rank) }
 }
 
-proof fn head_is_earliest<Raw: Plain, Value: Plain>(merge: Merge<Raw, Value>, now: Int) {
+spec fn instants_in(line: [Place], rank: Int) -> [Instant] {
+  line.filter(place => place.rank == rank).map(place => place.instant())
+}
+
+proof fn head_is_earliest<Raw: Plain, Value: Plain>(merge: Merge<Raw, Value>, now: Instant) {
   require merge.is_as_of(now), merge.line.size > 0
 
   spec head = merge.line[0]
-  claim every rank, lane in merge.lanes {
-    is_ahead(head.time, head.rank, lane.waiting, rank, now)
-  } by {
+  claim every rank, lane in merge.lanes { comes_first(head, lane.waiting, rank, now) } by {
     next_is_earliest(lane)
-    stamp_is_in_line(merge.line, rank)
+    instant_is_in_line(merge.line, rank)
   }
 }
 
-proof fn stamp_is_in_line(line: [Place], rank: Int) {
-  claim if stamps_in(line, rank).first() is some(stamp) {
-    any place in line { place.rank == rank and place.time == stamp }
+proof fn instant_is_in_line(line: [Place], rank: Int) {
+  claim if instants_in(line, rank).first() is some(instant) {
+    any place in line { place.rank == rank and place.instant() == instant }
   }
 }
 
 // This is why the queue can't overrun.
 proof fn queue_has_room<Raw: Plain, Value: Plain>(merge: Merge<Raw, Value>, rank: Int) {
-  require 0 <= rank < merge.lanes.size, not merge.lanes[rank].held_stamps().is_empty()
+  require 0 <= rank < merge.lanes.size, not merge.lanes[rank].held_instants().is_empty()
   claim merge.line.size < merge.released.capacity()
 
   line = merge.line + [merge.front(rank)]
@@ -296,7 +304,7 @@ proof fn queue_has_room<Raw: Plain, Value: Plain>(merge: Merge<Raw, Value>, rank
 }
 
 proof fn line_fits(line: [Place], rank_count: Int, most: Int) {
-  require rank_count >= 0, every rank in 0..rank_count { stamps_in(line, rank).size <= most }
+  require rank_count >= 0, every rank in 0..rank_count { instants_in(line, rank).size <= most }
   claim line.count(place => place.rank < rank_count) <= rank_count * most
   decreases rank_count
 

@@ -3,10 +3,22 @@
 // A time on the simulated clock, or a length of time. The user decides how long a tick is.
 pub type Ticks = Int where 0 <= it
 
+// Orders what happens within one tick. It stays at 0 where ties go by rank alone.
+pub type Turn = Int where 0 <= it
+
+// When a press was captured, or how far a watermark has got.
+pub data Instant { time: Ticks = 0, turn: Turn = 0 }
+
+pub Instant is Ordered
+
 // A position in the sequence. A core's rank is its position under the tie rule, and 0 wins.
-pub data Place { time: Ticks, rank: Size }
+pub data Place { time: Ticks, turn: Turn = 0, rank: Size }
 
 Place is Ordered
+
+internal fn Instant.place(self, rank: Size) -> Place { Place { time: @time, turn: @turn, rank } }
+
+pub spec fn Place.instant(self) -> Instant { Instant { time: @time, turn: @turn } }
 
 // Says which core's event comes first when two have the same stamp. One core's own events always
 // keep the order in which it captured them.

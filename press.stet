@@ -2,9 +2,16 @@
 // watermarks or the tree. None of this is built into a program.
 
 import ./delivery { Delivery }
+import ./order { Instant, Ticks, Turn }
 
 // One call of `capture`, whether or not there was room for it.
-pub spec data Press<Raw: Plain, Value: Plain> { captured_at: Int, fate: Fate<Raw, Value> }
+pub spec data Press<Raw: Plain, Value: Plain> {
+  captured_at: Ticks,
+  turn: Turn,
+  fate: Fate<Raw, Value>,
+}
+
+pub spec fn Press.instant(self) -> Instant { Instant { time: @captured_at, turn: @turn } }
 
 // `processed` has the result, and the time at which it was ready.
 pub spec type Fate<Raw: Plain, Value: Plain> = deferred(Raw) | processed(Value, Int) | lost
@@ -23,10 +30,10 @@ pub spec fn with_capture<Raw: Plain, Value: Plain>(
   presses: [Press<Raw, Value>],
   depth: Int,
   raw: Raw,
-  now: Int,
+  now: Instant,
 ) -> [Press<Raw, Value>] {
   fate: Fate<Raw, Value> = if kept_count(presses) < depth { :deferred(raw) } else { :lost }
-  presses + [Press { captured_at: now, fate }]
+  presses + [Press { captured_at: now.time, turn: now.turn, fate }]
 }
 
 // Returns the position of the oldest press that's still to be processed.

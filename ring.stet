@@ -3,7 +3,7 @@
 // The claims describe it as a plain list, `entries`, which has no cursors and never wraps around.
 
 import ./circle { after, before, wrapped }
-import ./order { Ticks }
+import ./order { Instant, Ticks, Turn }
 
 // A slot's contents stay behind when it's freed, so only a slot that was never used is `unused`.
 pub type Content<Raw: Plain, Value: Plain> = unused | raw(Raw) | processed(Value) | lost(Losses)
@@ -18,9 +18,12 @@ fn Losses.add(edit self, now: Ticks) {
 pub data Slot<Raw: Plain, Value: Plain> {
   content: Content<Raw, Value>,
   captured_at: Ticks = 0,
+  turn: Turn = 0,
   processed_at: Ticks = 0,
   released_at: Ticks = 0,
 }
+
+internal fn Slot.instant(self) -> Instant { Instant { time: @captured_at, turn: @turn } }
 
 // Four cursors chase each other around the slots. Each is at the oldest slot of its stage:
 //
@@ -76,23 +79,26 @@ internal fn Ring.new(depth: Depth) -> Ring<Raw, Value> {
 }
 
 // Stores an interrupt, or counts it in a gap and returns false.
-internal fn Ring.capture(edit self, raw: Raw, now: Ticks) -> Bool {
+internal fn Ring.capture(edit self, raw: Raw, now: Ticks, turn: Turn = 0) -> Bool {
   claim result == (old @room > 0)
   claim @depth() == (old self).depth() and @held_from == old @held_from
   claim if result {
-    identical(@entries, old @entries + [Slot<Raw, Value> { content: :raw(raw), captured_at: now }])
+    identical(
+      @entries,
+      old @entries + [Slot<Raw, Value> { content: :raw(raw), captured_at: now, turn }],
+    )
       and @deferred_from == old @deferred_from
       and @room == old @room - 1
   } else {
-    has_one_more_loss(self, old self, now)
+    has_one_more_loss(self, old self, now, turn)
   }
 
   if @room == 0 {
-    @record_loss(now)
+    @record_loss(now, turn)
     return false
   }
 
-  slot = Slot<Raw, Value> { content: :raw(raw), captured_at: now }
+  slot = Slot<Raw, Value> { content: :raw(raw), captured_at: now, turn }
   @room -= 1
   @slots[@free] = slot
   @free = after(@free, @slots.size)
@@ -179,10 +185,10 @@ internal fn Ring.remove(edit self) -> Slot<Raw, Value> {
 }
 
 // There's no room, so the newest slot is in use. If it's a gap, this loss continues it.
-fn Ring.record_loss(edit self, now: Ticks) {
+fn Ring.record_loss(edit self, now: Ticks, turn: Turn) {
   proved require @room == 0
   claim @depth() == (old self).depth() and @held_from == old @held_from
-  claim has_one_more_loss(self, old self, now)
+  claim has_one_more_loss(self, old self, now, turn)
 
   newest = before(@free, @slots.size)
   if edit @slots[newest].content is :lost(losses) {
@@ -191,7 +197,12 @@ fn Ring.record_loss(edit self, now: Ticks) {
     return
   }
 
-  slot = Slot<Raw, Value> { content: :lost(Losses { count: 1, last_at: now }), captured_at: now }
+  slot = Slot<Raw, Value> {
+    content: :lost(Losses { count: 1, last_at: now }),
+    captured_at: now,
+    turn,
+  }
+
   has_deferred = @deferred != @free
   @slots[@free] = slot
   @free = after(@free, @slots.size)
@@ -209,6 +220,7 @@ pub spec fn has_one_more_loss<Raw: Plain, Value: Plain>(
   ring: Ring<Raw, Value>,
   earlier: Ring<Raw, Value>,
   now: Int,
+  turn: Int,
 ) -> Bool {
   size = earlier.entries.size
   if size == 0 or ring.room != 0 or ring.entries.is_empty() { return false }
@@ -223,6 +235,7 @@ pub spec fn has_one_more_loss<Raw: Plain, Value: Plain>(
   } else {
     identical(ring.entries, earlier.entries + [newest])
       and newest.captured_at == now
+      and newest.turn == turn
       and losses.count == 1
       and ring.deferred_from
         == if earlier.deferred_from == size { size + 1 } else { earlier.deferred_from }
