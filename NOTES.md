@@ -19,8 +19,9 @@
 - Under `:first_captured`, a watermark also has a place among its tick's captures, though
   `watermark` only shows the tick. Of two cores in one tick, the one whose watermark has passed fewer
   captures is further behind.
-- Under `:first_captured`, a core may be prodded several times in one tick, even for a press that
-  came just after it published.
+- Under `:first_captured`, a core may be prodded several times in one tick. That includes a
+  prod for the very next press after it published, if that's on a higher-numbered core. This never
+  affects the order.
 - A capture that's lost also publishes its core's watermark, so that the gap can be released.
 - A gap takes none of a core's `depth`, and is left out of the delays in `results`.
 - A core is asked to answer a prod before it's asked to process an interrupt.

@@ -50,14 +50,18 @@ pub type Duty<Raw: Plain> = prodded | process(Raw) | await_tick | idle
 pub type Layer<Raw: Plain, Value: Plain> {
   pub readonly now: Ticks = 0,
   pub readonly results: Results = Results.new(),
+  pub readonly follows_capture_order: Bool,  // Its tie rule is `:first_captured`.
   turn: Turn = 0,
   rank_of_core: List<Size>,
   merge: Merge<Raw, Value>,
 }
   claim @merge.is_settled(Instant { time: @now, turn: @turn })
-  claim @turn == 0
+  // Under `:first_captured`, each press has used up its turn. Otherwise turns decide nothing.
+  claim @follows_capture_order or @turn == 0
   claim every lane in @merge.lanes {
-    every press in lane.waiting { press.turn == 0 }
+    every press in lane.waiting {
+      if @follows_capture_order { press.turn < @turn } else { press.turn == 0 }
+    }
   }
   claim @rank_of_core.size == @merge.lanes.size
   claim every core, rank in @rank_of_core {
@@ -67,7 +71,9 @@ pub type Layer<Raw: Plain, Value: Plain> {
     0 <= lane.core < @rank_of_core.size and @rank_of_core[lane.core] == rank
   }
   claim every method {
-    @rank_of_core == old @rank_of_core and @depth() == (old self).depth()
+    @rank_of_core == old @rank_of_core
+      and @depth() == (old self).depth()
+      and @follows_capture_order == old @follows_capture_order
   }
   claim every method except [advance_to] { @now == old @now }
   claim every method except [capture, finish, receive, run_core] { @has_same_presses(old self) }
@@ -95,7 +101,11 @@ pub fn Layer.new(core_count: Size, depth: Size, ties: TieRule) -> Layer<Raw, Val
     rank_of_core[core] = rank
   }
 
-  Layer { rank_of_core, merge: Merge<Raw, Value>.new(cores, depth) }
+  Layer {
+    follows_capture_order: ties is :first_captured,
+    rank_of_core,
+    merge: Merge<Raw, Value>.new(cores, depth),
+  }
 }
 
 pub fn Layer.core_count(self) -> Size { @rank_of_core.size }
@@ -123,7 +133,10 @@ pub fn Layer.capture(edit self, core: Int, raw: Raw) {
   )
   claim @others_have_same_presses(old self, core)
 
-  @merge.capture(@rank_of_core[core], raw, @instant())
+  // Once the turn has moved on, any core's watermark can pass this press within the same tick.
+  captured = @instant()
+  if @follows_capture_order { @turn = order.next_turn(@turn) }
+  @merge.capture(@rank_of_core[core], raw, captured, @instant())
 }
 
 // Returns what the core should do next. A prod is like a level-triggered interrupt: it stays raised

@@ -71,6 +71,65 @@ test "an event waits while a core that would win the tie can still capture in th
   expect drain(edit layer) == "b"
 }
 
+type Numbers = Layer<Int, Int>
+
+fn four_tied_presses(ties: TieRule) -> Numbers {
+  var layer = Numbers.new(3, 8, ties)
+  layer.advance_to(100)
+  for (core, number) in [(2, 7), (0, 8), (2, 9), (1, 10)] { layer.capture(core, number) }
+  layer
+}
+
+fn receive_values(edit layer: Numbers) -> List<Int> {
+  var values = List<Int>()
+  while layer.receive() is some(next) {
+    :event(event) = next else panic("a gap")
+    values.push(event.value)
+  }
+
+  values
+}
+
+fn undelayed(core: Int, value: Int, time: Ticks) -> Delivery<Int> {
+  :event(Event { core, value, captured_at: time, processed_at: time, released_at: time })
+}
+
+test "under :first_captured, tied presses arrive in capture order and in their own tick" {
+  var layer = four_tied_presses(:first_captured)
+  for core in [0, 1] { layer.run_core(core, number => number) }
+  expect layer.receive() is none
+
+  settle(edit layer)
+  for (core, number) in [(2, 7), (0, 8), (2, 9), (1, 10)] {
+    expect layer.receive() == undelayed(core, number, 100)
+  }
+
+  expect layer.receive() is none
+  for core in 0..3 { expect layer.duty(core) == :idle }
+}
+
+test "under :lowest_core_first, the same presses go by core, and most wait for the next tick" {
+  var layer = four_tied_presses(:lowest_core_first)
+  settle(edit layer)
+  expect receive_values(edit layer) == [8]
+  layer.advance_to(101)
+  settle(edit layer)
+  expect receive_values(edit layer) == [10, 7, 9]
+}
+
+test "under :first_captured, a gap takes the place of its first loss within a tick" {
+  time = each(0, 5, Int.max_value())
+  var layer = Numbers.new(2, 1, :first_captured)
+  layer.advance_to(time)
+  for (core, number) in [(1, 1), (1, 2), (0, 3), (1, 4), (0, 5)] { layer.capture(core, number) }
+  settle(edit layer)
+  expect layer.receive() == undelayed(1, 1, time)
+  expect layer.receive() == :gap(Gap { core: 1, lost: 2, first_at: time, last_at: time })
+  expect layer.receive() == undelayed(0, 3, time)
+  expect layer.receive() == :gap(Gap { core: 0, lost: 1, first_at: time, last_at: time })
+  expect layer.receive() is none
+}
+
 test "a ranking has to list each core once" {
   rankings: List<List<Int>> = [[], [0], [0, 0], [1, 2], [-1, 0], [0, 1, 2]]
   for cores in rankings {
@@ -157,7 +216,11 @@ test "a stopped core is the laggard, though it has the only press" {
 }
 
 test "with nothing processed, the laggard is the core with the earliest press" {
-  (ties, expected) = each((TieRule.lowest_core_first, 1), (TieRule.ranked([0, 2, 1]), 2))
+  (ties, expected) = each(
+    (TieRule.lowest_core_first, 1),
+    (TieRule.ranked([0, 2, 1]), 2),
+    (TieRule.first_captured, 2),
+  )
   var layer = Letters.new(3, 8, ties)
   layer.advance_to(10)
   for core in [2, 1] { layer.capture(core, 'a') }
@@ -172,6 +235,21 @@ test "a core that holds back an event is named ahead of one that has a press to 
   layer.advance_to(20)
   layer.capture(1, 'b')
   expect layer.laggard() == 0
+}
+
+test "under :first_captured, the laggard is the lowest of the cores that are furthest behind" {
+  var layer = Letters.new(4, 8, :first_captured)
+  press(edit layer, 10, 1, 'a')
+  layer.publish(3)
+  press(edit layer, 10, 1, 'b')
+  for core in [2, 0] { layer.publish(core) }
+  for letter in "cd".chars { press(edit layer, 10, 1, letter) }
+  for core in [3, 0, 2] {
+    expect layer.laggard() == core
+    layer.publish(core)
+  }
+
+  expect layer.laggard() is none
 }
 
 data Jammed {}

@@ -89,10 +89,11 @@ internal fn Lane.has_deferred(self) -> Bool {
   @ring.oldest_deferred() is not none
 }
 
-// Returns false if the interrupt was lost. No call of `finish` will follow then, so it publishes.
-internal fn Lane.capture(edit self, raw: Raw, now: Instant) -> Bool {
-  proved require now >= @clock
-  claim identical(@waiting, with_capture(old @waiting, @ring.depth(), raw, now))
+// Returns false if the interrupt was lost. No call of `finish` will follow then, so it publishes as
+// of `now`, the instant that follows the capture.
+internal fn Lane.capture(edit self, raw: Raw, captured: Instant, now: Instant) -> Bool {
+  proved require @clock <= captured <= now
+  claim identical(@waiting, with_capture(old @waiting, @ring.depth(), raw, captured))
   claim @clock == now
   claim if result {
     @front() == (old self).front()
@@ -102,8 +103,8 @@ internal fn Lane.capture(edit self, raw: Raw, now: Instant) -> Bool {
 
   claim @released_instants() == (old self).released_instants()
 
-  is_kept = @ring.capture(raw, now.time, now.turn)
-  @waiting = proof_only(with_capture(@waiting, @ring.depth(), raw, now))
+  is_kept = @ring.capture(raw, captured.time, captured.turn)
+  @waiting = proof_only(with_capture(@waiting, @ring.depth(), raw, captured))
   @spans = proof_only(Spans { starts: @spans.starts[..@ring.entries.size] + [@waiting.size] })
   @clock = proof_only(now)
   if not is_kept { @watermark = horizon_of(@ring, now) }

@@ -59,15 +59,15 @@ internal fn Merge.new(cores: [Int], depth: Depth) -> Merge<Raw, Value> {
   }
 }
 
-internal fn Merge.capture(edit self, rank: Size, raw: Raw, now: Instant) {
-  proved require rank < @lanes.size and @is_settled(now)
+internal fn Merge.capture(edit self, rank: Size, raw: Raw, captured: Instant, now: Instant) {
+  proved require rank < @lanes.size and @is_settled(captured) and captured <= now
   claim @is_settled(now) and @only_changed(old self, rank)
   claim identical(
     @lanes[rank].waiting,
-    with_capture((old @lanes)[rank].waiting, @depth(), raw, now),
+    with_capture((old @lanes)[rank].waiting, @depth(), raw, captured),
   )
 
-  if @lanes[rank].capture(raw, now) { return }
+  if @lanes[rank].capture(raw, captured, now) { return }
 
   // No call of `finish` will follow a lost interrupt, so its gap has to be offered here.
   @offer(rank, now)

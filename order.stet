@@ -3,15 +3,19 @@
 // A time on the simulated clock, or a length of time. The user decides how long a tick is.
 pub type Ticks = Int where 0 <= it
 
-// Orders what happens within one tick. It stays at 0 where ties go by rank alone.
+// Orders what happens within one tick. Under `:first_captured` it's the number of earlier captures,
+// on all cores. Under the other rules it's always 0.
 pub type Turn = Int where 0 <= it
+
+// This is apart so that a claim can allow its overflow, and no other panic of a capture.
+pub fn next_turn(turn: Turn) -> Turn { turn + 1 }
 
 // When a press was captured, or how far a watermark has got.
 pub data Instant { time: Ticks = 0, turn: Turn = 0 }
 
 pub Instant is Ordered
 
-// A position in the sequence. A core's rank is its position under the tie rule, and 0 wins.
+// A position in the sequence. A core's rank is its position in `cores_by_rank`, and 0 wins.
 pub data Place { time: Ticks, turn: Turn = 0, rank: Size }
 
 Place is Ordered
@@ -23,8 +27,9 @@ pub spec fn Place.instant(self) -> Instant { Instant { time: @time, turn: @turn 
 // Says which core's event comes first when two have the same stamp. One core's own events always
 // keep the order in which it captured them.
 //
-// `ranked` lists each core once, starting with the one that wins every tie.
-pub type TieRule = lowest_core_first | ranked(List<Int>)
+// `ranked` lists each core once, starting with the one that wins every tie. `first_captured` favors
+// no core, and goes by the order of the calls of `capture`.
+pub type TieRule = lowest_core_first | ranked(List<Int>) | first_captured
 
 // A `ranked` rule didn't list each core exactly once.
 pub data BadRanking { core_count: Size }
@@ -35,7 +40,8 @@ pub BadRanking is Shown {
   }
 }
 
-// Returns the cores in the order that they win ties.
+// Returns the cores in the order that they win ties. Under `:first_captured` no two presses share a
+// turn, so a rank only tells apart cores whose watermarks are equally far behind.
 pub fn cores_by_rank(rule: TieRule, core_count: Size) -> List<Int> fails BadRanking {
   claim succeeds == is_valid_rule(rule, core_count)
   claim if succeeds {
@@ -45,7 +51,7 @@ pub fn cores_by_rank(rule: TieRule, core_count: Size) -> List<Int> fails BadRank
 
   every_core = List.filled_by(core_count, core => core)
   match rule {
-    :lowest_core_first => every_core
+    :lowest_core_first | :first_captured => every_core
     :ranked(cores) => if cores.sorted() == every_core {
       cores
     } else {
@@ -56,14 +62,14 @@ pub fn cores_by_rank(rule: TieRule, core_count: Size) -> List<Int> fails BadRank
 
 pub spec fn is_valid_rule(rule: TieRule, core_count: Int) -> Bool {
   match rule {
-    :lowest_core_first => true
+    :lowest_core_first | :first_captured => true
     :ranked(cores) => is_permutation(cores, range_list(0, core_count))
   }
 }
 
 pub spec fn has_rank(rule: TieRule, core: Int, rank: Int) -> Bool {
   match rule {
-    :lowest_core_first => rank == core
+    :lowest_core_first | :first_captured => rank == core
     :ranked(cores) => cores.get(rank) == core
   }
 }

@@ -3,10 +3,13 @@
 
 import firstpress { Delivery, Duty, Event, Gap }
 
+// A reading of the clock, and how many presses had been captured by then.
+pub data Mark { time: Int = 0, captures: Int = 0 }
+
 // An interrupt, or a gap if `lost` isn't 0.
 data Entry {
   core: Int,
-  stamp: Int,
+  stamp: Mark,
   value: Int = 0,
   lost: Int = 0,
   last_at: Int = 0,
@@ -18,28 +21,31 @@ fn Entry.is_deferred(self) -> Bool { @lost == 0 and @processed_at is none }
 
 pub type Model {
   ranking: List<Int>,
+  follows_capture_order: Bool,
   depth: Int,
-  pub watermarks: List<Int>,
-  pub now: Int = 0,
+  pub watermarks: List<Mark>,
+  pub now: Mark = Mark {},
   entries: List<Entry> = [],
 }
 
-pub fn Model.new(ranking: [Int], depth: Int) -> Model {
-  Model { ranking, depth, watermarks: List.filled(ranking.size, 0) }
+pub fn Model.new(ranking: [Int], follows_capture_order: Bool, depth: Int) -> Model {
+  Model { ranking, follows_capture_order, depth, watermarks: List.filled(ranking.size, Mark {}) }
 }
 
 pub fn Model.capture(edit self, core: Int, value: Int) {
+  stamp = @now
+  @now.captures += 1
   is_full = @entries.count(entry => entry.core == core and entry.lost == 0) == @depth
   if not is_full {
-    @insert(Entry { core, stamp: @now, value })
+    @insert(Entry { core, stamp, value })
     return
   }
 
   if @entries.find_last_where(entry => entry.core == core) is some(at) and @entries[at].lost > 0 {
     @entries[at].lost += 1
-    @entries[at].last_at = @now
+    @entries[at].last_at = @now.time
   } else {
-    @insert(Entry { core, stamp: @now, lost: 1, last_at: @now })
+    @insert(Entry { core, stamp, lost: 1, last_at: @now.time })
   }
 
   @publish(core)
@@ -47,7 +53,8 @@ pub fn Model.capture(edit self, core: Int, value: Int) {
 
 pub fn Model.duty(self, core: Int) -> Duty<Int> {
   is_in_the_way = @is_in_the_way(core)
-  if is_in_the_way and @watermarks[core] < @true_watermark(core) { return :prodded }
+  is_stale = @place(core, @watermarks[core]) < @place(core, @true_watermark(core))
+  if is_in_the_way and is_stale { return :prodded }
   if @first_deferred(core) is some(at) { return :process(@entries[at].value) }
   if is_in_the_way { :await_tick } else { :idle }
 }
@@ -55,7 +62,7 @@ pub fn Model.duty(self, core: Int) -> Duty<Int> {
 pub fn Model.finish(edit self, core: Int, value: Int) {
   at = @first_deferred(core) else panic("nothing is deferred")
   @entries[at].value = value
-  @entries[at].processed_at = @now
+  @entries[at].processed_at = @now.time
   @publish(core)
 }
 
@@ -63,7 +70,7 @@ pub fn Model.publish(edit self, core: Int) {
   @watermarks[core] = @true_watermark(core)
   for at in 0..@entries.size {
     if @is_held(at) and not @ranking.any(other => @is_behind(other, at)) {
-      @entries[at].released_at = @now
+      @entries[at].released_at = @now.time
     }
   }
 }
@@ -81,8 +88,9 @@ pub fn Model.receive(edit self) -> Delivery<Int>? {
   released_at = try (try @entries.first()).released_at
   Entry { core, stamp, value, lost, last_at, processed_at, .. } = @entries.remove(0)
   match processed_at {
-    some(time) => :event(Event { core, value, captured_at: stamp, processed_at: time, released_at })
-    none => :gap(Gap { core, lost, first_at: stamp, last_at })
+    some(time) =>
+      :event(Event { core, value, captured_at: stamp.time, processed_at: time, released_at })
+    none => :gap(Gap { core, lost, first_at: stamp.time, last_at })
   }
 }
 
@@ -91,15 +99,16 @@ fn Model.insert(edit self, entry: Entry) {
   @entries.insert(at, entry)
 }
 
-fn Model.place(self, core: Int, time: Int) -> (Int, Int) {
-  (time, @ranking.find(core) else panic("every core is ranked"))
+fn Model.place(self, core: Int, mark: Mark) -> (Int, Int, Int) {
+  captures = if @follows_capture_order { mark.captures } else { 0 }
+  (mark.time, captures, @ranking.find(core) else panic("every core is ranked"))
 }
 
 fn Model.first_deferred(self, core: Int) -> Int? {
   @entries.find_where(entry => entry.core == core and entry.is_deferred())
 }
 
-fn Model.true_watermark(self, core: Int) -> Int {
+fn Model.true_watermark(self, core: Int) -> Mark {
   if @first_deferred(core) is some(at) { @entries[at].stamp } else { @now }
 }
 

@@ -1,7 +1,7 @@
 // Runs the layer through many schedules. Each is compared with the plain model after every step,
 // and is also judged against a record of the presses, which knows nothing of watermarks.
 
-import firstpress { Delays, Delivery, Event, Layer }
+import firstpress { Delays, Delivery, Event, Layer, TieRule }
 import random
 import ./model { Model }
 
@@ -15,22 +15,24 @@ data Receipt { event: Event<Int>, time: Int }
 type Trial {
   layer: Layer<Int, Int>,
   model: Model,
+  ties: TieRule,
   ranking: List<Int>,
   presses: List<Press> = [],
   receipts: List<Receipt> = [],
   gap_count: Int = 0,
 }
 
-fn Trial.new(ranking: [Int], depth: Size) -> Trial {
-  layer = Layer<Int, Int>.new(ranking.size, depth, :ranked(ranking))
-  Trial { layer, model: Model.new(ranking, depth), ranking }
+fn Trial.new(core_count: Size, depth: Size, ties: TieRule) -> Trial {
+  layer = Layer<Int, Int>.new(core_count, depth, ties)
+  ranking = if ties is :ranked(cores) { cores } else { List.filled_by(core_count, core => core) }
+  Trial { layer, model: Model.new(ranking, ties is :first_captured, depth), ties, ranking }
 }
 
 fn Trial.run(edit self, step: Step) {
   match step {
     :tick => {
-      @model.now += 1
-      @layer.advance_to(@model.now)
+      @model.now.time += 1
+      @layer.advance_to(@model.now.time)
     }
     :receive => {
       next = @layer.receive()
@@ -40,7 +42,7 @@ fn Trial.run(edit self, step: Step) {
     :capture(core) => {
       number = @presses.size
       rank = @ranking.find(core) else panic("every core is ranked")
-      @presses.push(Press { number, core, time: @model.now, rank })
+      @presses.push(Press { number, core, time: @model.now.time, rank })
       @layer.capture(core, number)
       @model.capture(core, number)
     }
@@ -61,21 +63,26 @@ fn Trial.run(edit self, step: Step) {
   expect @layer.laggard() == @model.laggard()
   for core in @ranking {
     expect @layer.duty(core) == @model.duty(core)
-    expect @layer.watermark(core) == @model.watermarks[core]
+    expect @layer.watermark(core) == @model.watermarks[core].time
   }
 }
 
 // A delivery has to start with the first press that the receiver hasn't heard of.
 fn Trial.judge(edit self, delivery: Delivery<Int>) {
   unheard = @presses.filter(press => not press.is_accounted_for)
-  first = unheard.sorted_by(press => (press.time, press.rank, press.number))[0]
-  expect first.time < @model.now or first.rank == 0  // No press that's yet to come can beat it.
+  var first = unheard[0]
+  if @ties is not :first_captured {
+    first = unheard.sorted_by(press => (press.time, press.rank, press.number))[0]
+
+    // No press that's yet to come can beat it.
+    expect first.time < @model.now.time or first.rank == 0
+  }
 
   match delivery {
     :event(event) => {
       expect (event.core, event.captured_at, event.value) == (first.core, first.time, -first.number)
       @presses[first.number].is_accounted_for = true
-      @receipts.push(Receipt { event, time: @model.now })
+      @receipts.push(Receipt { event, time: @model.now.time })
     }
     :gap(gap) => {
       lost = unheard.filter(press => press.core == gap.core)[..gap.lost]
@@ -86,9 +93,10 @@ fn Trial.judge(edit self, delivery: Delivery<Int>) {
   }
 }
 
-// After one more tick, everything has to arrive if each core does just what it's asked to.
+// Everything has to arrive if each core does just what it's asked to. A rule that ranks the cores
+// may need one more tick.
 fn Trial.settle(edit self) {
-  @run(:tick)
+  if @ties is not :first_captured { @run(:tick) }
   while @ranking.find_where(core => @layer.duty(core) != :idle) is some(rank) {
     @run(:do_duty(@ranking[rank]))
   }
@@ -119,7 +127,17 @@ test "random schedules, with fast, slow and stopped cores" (seed: u32) {
   var rng = random.new(seed)
   var ranking = List.filled_by(1 + rng.below(7), core => core)
   rng.shuffle(edit ranking)
-  var trial = Trial.new(ranking, 1 + rng.below(4))
+  run_at_random(Trial.new(ranking.size, 1 + rng.below(4), :ranked(ranking)), edit rng)
+}
+
+test "random schedules under :first_captured" (seed: u32) {
+  var rng = random.new(seed)
+  core_count = 1 + rng.below(7)
+  run_at_random(Trial.new(core_count, 1 + rng.below(4), :first_captured), edit rng)
+}
+
+fn run_at_random(take trial: Trial, edit rng: random.Rng) {
+  ranking = trial.ranking
 
   // Each phase gives every kind of step a new weight, which may be 0.
   for _ in 0..4 {
@@ -157,5 +175,7 @@ fn explore(take trial: Trial, steps_left: Int) {
 }
 
 test "every schedule of six steps on two cores with room for one interrupt" {
-  explore(Trial.new([1, 0], 1), 6)
+  explore(Trial.new(2, 1, :ranked([1, 0])), 6)
 }
+
+test "every such schedule under :first_captured" { explore(Trial.new(2, 1, :first_captured), 6) }
