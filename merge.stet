@@ -79,8 +79,12 @@ internal fn Merge.finish(edit self, rank: Size, value: Value, now: Instant) {
   claim @is_settled(now) and @only_changed(old self, rank)
   claim identical(@lanes[rank].waiting, with_finish((old @lanes)[rank].waiting, value, now.time))
 
+  was_holding = @lanes[rank].ring.oldest_held() is not none
   @lanes[rank].finish(value, now)
-  @offer(rank, now)
+
+  // An event that's behind one of its own core's leaves the front where it was, and releases
+  // nothing.
+  if was_holding { @raise_last_ready(rank) } else { @offer(rank, now) }
 }
 
 internal fn Merge.publish(edit self, rank: Size, now: Instant) {
@@ -193,13 +197,15 @@ fn Merge.enter(edit self, rank: Size, now: ProofOnly<Instant>) {
   claim @is_up_to_date(now) and identical(@lanes, old @lanes)
   claim if (old self).holds_nothing_new(rank) { @last_ready == old @last_ready }
 
-  lane = @lanes[rank]
-  if lane.newest_held_at() is some(newest) {
+  @raise_last_ready(rank)
+  @fronts.enter(@lanes[rank].front().place(rank))
+}
+
+inline fn Merge.raise_last_ready(edit self, rank: Size) {
+  if @lanes[rank].newest_held_at() is some(newest) {
     place = newest.place(rank)
     if @last_ready < place { @last_ready = place }
   }
-
-  @fronts.enter(lane.front().place(rank))
 }
 
 fn Merge.release_winner(edit self, now: Instant) {
