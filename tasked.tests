@@ -68,7 +68,7 @@ test "a wait that's cut short loses nothing" {
 }
 
 test "a core that no task runs is the laggard, until one does" {
-  ties = each(TieRule.lowest_core_first, :ranked([1, 0]))
+  ties = each(TieRule.lowest_core_first, :ranked([1, 0]), :first_captured)
   with Buttons = SharedLayer<Int, Int>.new(2, 8, ties) {
     _ = tasks.all(
       () => run_core(Buttons, 0, raw => raw),
@@ -161,6 +161,23 @@ test "a shared layer settles a tie by the rule that it was given" {
   }
 
   expect SharedLayer<Int, Int>.new(2, 4, :ranked([1, 1])) fails BadRanking { core_count: 2 }
+}
+
+test "under :first_captured, a burst arrives in order though the clock stands still" {
+  sim.set_max_delay(0ms)
+  with Buttons = SharedLayer<Int, Int>.new(4, 1000, :first_captured) {
+    (events, _, _) = tasks.all(
+      receive_events,
+      () => tasks.each_index(4, core => run_core(Buttons, core, raw => raw)),
+      () => {
+        for number in 0..1000 { Buttons.capture(3 - number % 4, number) }
+        Buttons.close()
+      },
+    )
+
+    expect events.map(event => event.value) == List.filled_by(1000, number => number)
+    expect events.all(event => event.captured_at == 0 and event.released_at == 0)
+  }
 }
 
 test "a shared layer's core has room for exactly its depth" {
@@ -293,7 +310,8 @@ test "a core is woken when it gets a duty, and not by another's answer to a prod
   steps: List<Step>,
 ) {
   watched = each(0..3)
-  with Buttons = new_layer(1) {
+  ties = each(TieRule.lowest_core_first, :first_captured)
+  with Buttons = SharedLayer<Int, Int>.new(3, 1, ties) {
     for step in steps {
       had_duty = Buttons.poll_duty(watched) is not none
       Buttons.waker_of_core(watched).watch(watch => {

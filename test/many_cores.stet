@@ -2,6 +2,7 @@
 // step with the number of cores, but not with the square of it.
 
 import tasks
+import ../firstpress { TieRule }
 import ../tasked { SharedLayer }
 
 locked port Buttons = SharedLayer<Int, Int>
@@ -23,8 +24,8 @@ fn press_twice_and_close() -> MonotonicTime {
   started
 }
 
-fn time_a_sale(core_count: Size) -> Duration {
-  with Buttons = SharedLayer<Int, Int>.new(core_count, 1, :lowest_core_first) {
+fn time_a_sale(core_count: Size, ties: TieRule) -> Duration {
+  with Buttons = SharedLayer<Int, Int>.new(core_count, 1, ties) {
     (_, started) = tasks.all(
       () => tasks.each_index(core_count, core => tasked.run_core(Buttons, core, raw => raw)),
       press_twice_and_close,
@@ -35,17 +36,22 @@ fn time_a_sale(core_count: Size) -> Duration {
 }
 
 // Taking the quickest of several leaves out the machine's noise.
-fn best_time(core_count: Size) -> Duration {
+fn best_time(core_count: Size, ties: TieRule) -> Duration {
   var quickest = forever
-  for _ in 0..10 { quickest = min(quickest, time_a_sale(core_count)) }
+  for _ in 0..10 { quickest = min(quickest, time_a_sale(core_count, ties)) }
   quickest
 }
 
-fn main() {
-  few = best_time(64)
-  many = best_time(64 * 64)
+fn check_growth(ties: TieRule) {
+  few = best_time(64, ties)
+  many = best_time(64 * 64, ties)
   Console.print("a sale took {few} with 64 cores, and {many} with 4,096")
 
   // The factor of 8 allows for more cache misses.
   if many > few * (64 * 8) { panic("the time grows much faster than the number of cores") }
+}
+
+fn main() {
+  check_growth(:lowest_core_first)
+  check_growth(:first_captured)
 }
