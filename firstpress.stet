@@ -88,8 +88,10 @@ pub fn Layer.new(core_count: Size, depth: Size, ties: TieRule) -> Layer<Raw, Val
     result.now == 0
       and result.core_count() == core_count
       and result.depth() == depth
+      and result.follows_capture_order == (ties is :first_captured)
       and every core in 0..core_count {
-        result.waiting(core).is_empty() and order.has_rank(ties, core, result.rank(core))
+        result.waiting(core).is_empty()
+          and (ties is :first_captured or order.has_rank(ties, core, result.rank(core)))
       }
   }
 
@@ -152,6 +154,8 @@ pub fn Layer.duty(self, core: Int) -> Duty<Raw> {
     none => result is not :process(_)
   }
 
+  claim if @follows_capture_order { result is not :await_tick }
+
   rank = @rank_of_core[core]
   lane = @merge.lanes[rank]
   is_in_the_way = @merge.is_in_the_way(rank)
@@ -204,9 +208,9 @@ pub fn Layer.finish(edit self, core: Int, value: Value) {
 // releases whatever that makes safe. A core may call it at any time.
 pub fn Layer.publish(edit self, core: Int) {
   require 0 <= core < @core_count()
-  claim @watermark(core) == match first_deferred(@waiting(core)) {
-    some(at) => @waiting(core)[at].captured_at
-    none => @now
+  claim @exact_watermark(core) == match first_deferred(@waiting(core)) {
+    some(at) => @waiting(core)[at].instant()
+    none => @instant()
   }
 
   claim @duty(core) is not :prodded
@@ -222,7 +226,7 @@ pub fn Layer.publish(edit self, core: Int) {
 // Returns the core's published watermark. It has processed all that it captured before that time.
 pub fn Layer.watermark(self, core: Int) -> Ticks {
   require 0 <= core < @core_count()
-  claim result <= @now
+  claim result == @exact_watermark(core).time and result <= @now
   claim every press in @waiting(core) {
     if press.fate is :deferred(_) { result <= press.captured_at }
   }
@@ -273,6 +277,15 @@ pub fn Layer.receive(edit self) -> Delivery<Value>? {
     }
   }
 
+  // Nor does any have one from an earlier turn of the same tick.
+  claim if result is some(next) {
+    every core in 0..@core_count() {
+      every press in before.waiting(core) {
+        before.waiting(core_of(next))[0].instant() <= press.instant()
+      }
+    }
+  }
+
   next = try @merge.receive(proof_only(@instant()))
   @results.record(next, @now)
   next
@@ -296,12 +309,13 @@ pub proof fn safe_press_is_released<Raw: Plain, Value: Plain>(layer: Layer<Raw, 
   require oldest.fate is not :deferred(_)
   require every other in 0..layer.core_count() {
     other == core
+      or oldest.instant() < layer.exact_watermark(other)
       or beats(oldest.captured_at, layer.rank(core), layer.watermark(other), layer.rank(other))
   }
 
   claim layer.can_receive()
 
-  oldest_is_held(layer.merge.lanes[layer.rank(core)])
+  oldest_is_held(layer.merge.lanes[layer.rank_of_core[core]])
 }
 
 // A press can't be stranded. While one is waiting, there's something to receive or a core has a
@@ -310,7 +324,7 @@ pub proof fn no_press_is_stranded<Raw: Plain, Value: Plain>(layer: Layer<Raw, Va
   require layer.waiting(core).size > 0
   claim layer.can_receive() or any other in 0..layer.core_count() { layer.duty(other) is not :idle }
 
-  oldest_is_held(layer.merge.lanes[layer.rank(core)])
+  oldest_is_held(layer.merge.lanes[layer.rank_of_core[core]])
 }
 
 // Returns the core's presses that haven't been received or counted in a gap that was, oldest first.
@@ -318,8 +332,18 @@ pub spec fn Layer.waiting(self, core: Int) -> [Press<Raw, Value>] {
   if 0 <= core < @rank_of_core.size { @merge.lanes[@rank_of_core[core]].waiting } else { [] }
 }
 
-// Returns the core's position under the tie rule, where 0 wins.
-pub spec fn Layer.rank(self, core: Int) -> Int { @rank_of_core.get(core) else -1 }
+// Returns the core's position under the tie rule, where 0 wins. Under `:first_captured` all the
+// cores are equal.
+pub spec fn Layer.rank(self, core: Int) -> Int {
+  if @follows_capture_order { 0 } else { @rank_of_core.get(core) else -1 }
+}
+
+// Returns the core's watermark, with the turn that `watermark` leaves out.
+pub spec fn Layer.exact_watermark(self, core: Int) -> Instant {
+  require 0 <= core < @rank_of_core.size
+
+  @merge.lanes[@rank_of_core[core]].watermark
+}
 
 // Whether each of the core's presses and gaps has been released, received or not.
 pub spec fn Layer.has_released_all(self, core: Int) -> Bool {

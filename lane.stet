@@ -102,6 +102,7 @@ internal fn Lane.capture(edit self, raw: Raw, captured: Instant, now: Instant) -
   }
 
   claim @released_instants() == (old self).released_instants()
+  claim if (old self).newest_held_at() is some(newest) { @holds_up_to(newest) }
 
   is_kept = @ring.capture(raw, captured.time, captured.turn)
   @waiting = proof_only(with_capture(@waiting, @ring.depth(), raw, captured))
@@ -118,6 +119,7 @@ internal fn Lane.finish(edit self, value: Value, now: Instant) {
   claim identical(@waiting, with_finish(old @waiting, value, now.time))
   claim @clock == now
   claim @released_instants() == (old self).released_instants()
+  claim if (old self).newest_held_at() is some(newest) { @holds_up_to(newest) }
 
   proof finds_first_deferred(self)
   @ring.finish(value, now.time)

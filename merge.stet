@@ -187,7 +187,9 @@ fn Merge.offer(edit self, rank: Size, now: Instant) {
     // A release keeps the tree up to date, and changes no press or watermark.
     invariant @is_up_to_date(now) and @only_changed(old self, -1)
 
+    spec room = @released.capacity() - @line.size
     @release_winner(now)
+    prove 0 <= @released.capacity() - @line.size < room
   }
 }
 

@@ -1,6 +1,7 @@
 // This file is only here for its proofs, and the package's users can't import it.
 
 import ./firstpress { BadRanking, Delivery, Layer, Ticks }
+import ./order
 import ./results
 import ./ring
 import ./press { beats, core_of, first_deferred, is_ahead, press_count, stamp_of }
@@ -37,7 +38,7 @@ pub fn take_proper_step(edit layer: Layer<Int, Int>, step: Step) {
     :receive => true
   }
 
-  claim never panics except [ring.Losses.add, results.add, results.Delays.record]
+  claim never panics except [order.next_turn, ring.Losses.add, results.add, results.Delays.record]
   claim terminates
 
   _ = take_step(edit layer, step)

@@ -10,6 +10,7 @@ pub module
 import semaphore { Semaphore }
 import tasks { Notify }
 import ./firstpress { BadRanking, Delivery, Duty, Layer, Results, TieRule }
+import ./order
 import ./ring
 
 // A panic in a method that edits this would end the whole process, whoever had called it. So the
@@ -51,7 +52,7 @@ pub fn SharedLayer.new(core_count: Size, depth: Size, ties: TieRule) -> SharedLa
 // Stamps an interrupt and wakes its core. Any task may call it, even while the core is busy.
 pub fn SharedLayer.capture(edit self, core: Int, raw: Raw) fails Stopped | NoSuchCore
     uses Clock, tasks {
-  claim never panics except [SharedLayer.read_clock, ring.Losses.add]
+  claim never panics except [SharedLayer.read_clock, order.next_turn, ring.Losses.add]
 
   if not 0 <= core < @layer.core_count() { fail NoSuchCore { core } }
   if @is_closed { fail Stopped.closed }
