@@ -57,7 +57,7 @@ pub spec fn is_only_processed<Raw: Plain, Value: Plain>(
   before: [Press<Raw, Value>],
 ) -> Bool {
   presses.size == before.size and every at, press in presses {
-    press.captured_at == before[at].captured_at
+    press.instant() == before[at].instant()
       and (identical(press.fate, before[at].fate)
         or (before[at].fate is :deferred(_) and press.fate is :processed(_, _)))
   }

@@ -1,6 +1,6 @@
 // This file is only here for its proofs, and the package's users can't import it.
 
-import ./firstpress { BadRanking, Delivery, Layer, Ticks }
+import ./firstpress { BadRanking, Delivery, Instant, Layer, Press, Ticks }
 import ./order
 import ./results
 import ./ring
@@ -93,6 +93,61 @@ pub fn run_any_schedule(edit layer: Layer<Int, Int>, steps: [Step]) -> List<Deli
   received
 }
 
+// Under `:first_captured`, no new press arrives until all that were already waiting have arrived or
+// been counted in a gap. That holds from any moment, including the one between any two captures.
+pub fn run_in_capture_order(edit layer: Layer<Int, Int>, steps: [Step]) -> List<Delivery<Int>> {
+  spec start = old layer
+  require layer.follows_capture_order
+  claim has_no_overtaking(result, start)
+
+  var received = List<Delivery<Int>>()
+  for step in steps {
+    invariant layer.follows_capture_order and layer.core_count() == start.core_count()
+    invariant start.instant() <= layer.instant()
+    invariant has_no_overtaking(received, start)
+    invariant every core in 0..start.core_count() {
+      splits_at(layer.waiting(core), unheard_count(received, start, core), start.instant())
+    }
+
+    if take_step_in_turn(edit layer, step) is some(next) { received.push(next) }
+  }
+
+  received
+}
+
+// Under `:first_captured`, nothing waits for the clock. Once no core has a prod or a press to
+// process, everything has been released.
+pub proof fn needs_no_tick(layer: Layer<Int, Int>) {
+  require layer.follows_capture_order
+  require every core in 0..layer.core_count() { layer.duty(core) is :await_tick | :idle }
+  claim layer.laggard() is none
+  claim every core in 0..layer.core_count() { layer.has_released_all(core) }
+}
+
+// This is `take_step`, with just what the proof of capture order needs to know of it.
+fn take_step_in_turn(edit layer: Layer<Int, Int>, step: Step) -> Delivery<Int>? {
+  spec before = old layer
+  claim layer.follows_capture_order == before.follows_capture_order
+  claim layer.core_count() == before.core_count() and layer.instant() >= before.instant()
+  claim match result {
+    some(next) => 1 <= press_count(next) <= before.waiting(core_of(next)).size
+      and identical(
+        layer.waiting(core_of(next)),
+        before.waiting(core_of(next))[press_count(next)..],
+      )
+      and layer.others_have_same_presses(before, core_of(next))
+      and every core in 0..layer.core_count() {
+        before.waiting(core).is_empty()
+          or before.waiting(core_of(next))[0].instant() <= before.waiting(core)[0].instant()
+      }
+    none => every core in 0..layer.core_count() {
+      only_adds_at(layer.waiting(core), before.waiting(core), before.instant())
+    }
+  }
+
+  take_step(edit layer, step)
+}
+
 inline fn take_step(edit layer: Layer<Int, Int>, step: Step) -> Delivery<Int>? {
   match step {
     :advance_to(time) => layer.advance_to(time)
@@ -116,6 +171,36 @@ spec fn is_in_order(received: [Delivery<Int>], layer: Layer<Int, Int>) -> Bool {
         layer.rank(core_of(earlier)),
       )
     }
+  }
+}
+
+spec fn has_no_overtaking(received: [Delivery<Int>], start: Layer<Int, Int>) -> Bool {
+  every at, delivery in received {
+    unheard_count(received[..at], start, core_of(delivery)) > 0
+      or every core in 0..start.core_count() { unheard_count(received[..at], start, core) <= 0 }
+  }
+}
+
+// Returns how many of the presses that the core had at the start haven't been heard of. It's
+// negative once newer ones have been.
+spec fn unheard_count(received: [Delivery<Int>], start: Layer<Int, Int>, core: Int) -> Int {
+  start.waiting(core).size - heard_count(received, core)
+}
+
+// Whether just the first `count` presses are from before `instant`.
+spec fn splits_at(presses: [Press<Int, Int>], count: Int, instant: Instant) -> Bool {
+  count <= presses.size
+    and every at, press in presses { (press.instant() < instant) == (at < count) }
+}
+
+// Whether these are the same presses, apart from any new ones at `instant`.
+spec fn only_adds_at(
+  presses: [Press<Int, Int>],
+  before: [Press<Int, Int>],
+  instant: Instant,
+) -> Bool {
+  before.size <= presses.size and every at, press in presses {
+    press.instant() == if at < before.size { before[at].instant() } else { instant }
   }
 }
 
