@@ -17,8 +17,8 @@
 ## Other rules
 - The cores share one clock, with no skew.
 - Under `:first_captured`, a watermark also has a place among its tick's captures, though
-  `watermark` only shows the tick. Of two cores in one tick, the one whose watermark has passed fewer
-  captures is further behind.
+  `watermark` only shows the tick. Of two cores in one tick, the one whose watermark has passed
+  fewer captures is further behind.
 - Under `:first_captured`, a core may be prodded several times in one tick. That includes a
   prod for the very next press after it published, if that's on a higher-numbered core. This never
   affects the order.

@@ -59,25 +59,40 @@ waits, and each core whose stale watermark is in the way is prodded.
 | `watermark(core)`, `laggard()` | Show how far a core has got, and which one is holding things up. |
 | `results` | Counts events, gaps and losses, and splits delay into `deferral`, `ordering` and `pickup`. |
 
-- **Ties** go by `:lowest_core_first`, or by a list such as `:ranked([2, 0, 1])`. One core's events
-  keep their capture order. Only the top-ranked core's events can be released in their own tick, so
-  keep the clock moving.
 - **Overflow.** A core has room for `depth` interrupts that haven't been received, and loses any
   newer ones. An unbroken run of losses arrives as one `Gap`, in the place of the first. The
   others may be much later, so check its `last_at` before you take a later event for a first press.
 - **A core that stops** holds everything up. There's no timeout, so have a watchdog ask `laggard`.
-  If a processed event or a gap is being held back, it names the core that's furthest behind.
-  Otherwise it names the one with the earliest unprocessed press, and a tie goes by the layer's
-  rule. It's none just when every press and gap has been released, received or not.
+  If a processed event or a gap is being held back, it names the core that's furthest behind, or the
+  lowest if several are equal. Otherwise it names the one with the earliest unprocessed press, and a
+  tie goes by the layer's rule. It's none just when every press and gap has been released, received
+  or not. So it also names a healthy core that's partway through its work.
 - A core number that doesn't exist, a clock that's set back, or a `finish` with nothing deferred
   is a panic.
+
+## Choosing a tie rule
+Presses with the same stamp are a tie. Under every rule, one core's presses keep their order, and a
+stamp is the clock's time at capture.
+
+- **`:first_captured`** delivers them in the order of their captures, whichever cores they're on.
+  Choose it when no core should be favored, as in an auction. Nothing waits for the clock: no core
+  is told `:await_tick`, and if the cores do their duties, a press is released in its own tick.
+- **`:lowest_core_first`** goes by the core's number. Choose it when the order of your calls within
+  a tick is an accident, such as the order in which a simulation visits its cores, and mustn't
+  change the result.
+- **`:ranked([2, 0, 1])`** does the same by your own list. Choose it when some cores have priority.
+
+Under the last two, only the top-ranked core's events can be released in their own tick, so keep the
+clock moving.
 
 ## With tasks or threads
 `firstpress/tasked` shares a layer between tasks, and stamps by the monotonic clock in microseconds.
 A core sleeps until it has an interrupt or a prod, and the waiting task until there's a delivery.
 To use it, put `may use Clock, tasks` below this package's entry in your package.stet.
 
-- Presses in the same microsecond are a tie, even if one `capture` returned before the other began.
+- Presses in the same microsecond are a tie, which is usual for two captures in a row. Under
+  `:first_captured`, a `capture` that returned before another began comes first, and two that
+  overlap may go either way. Under the other rules, the second can win.
 - One task runs each core at a time. A second `run_core` for it panics, and changes nothing, but a
   new one can take over once the first has returned, failed or been stopped.
 - Whatever `process` returns is delivered, even if its task was canceled. To leave the interrupt for
@@ -99,7 +114,6 @@ fn run_cores() {
 
 fn sell() {
   Buttons.capture(1, 7)
-  _ = tasks.sleep(1ms)
   Buttons.capture(0, 9)
   Buttons.close()
   match tasked.receive(Buttons) {
@@ -109,7 +123,7 @@ fn sell() {
 }
 
 fn main() {
-  with Buttons = SharedLayer<Int, Int>.new(2, 8, :lowest_core_first) {
+  with Buttons = SharedLayer<Int, Int>.new(2, 8, :first_captured) {
     _ = tasks.all(sell, run_cores)
   }
 }
@@ -119,12 +133,16 @@ fn main() {
 bench/main.stet sends ten million interrupts through a `Layer` on one thread. From capture to
 receipt, each took about 30 ns with 4 cores, 37 ns with 64 and 90 ns with 1,024. `tasked` is slower,
 since each call takes one shared lock, and a press has to wake every idle core. With the cores as
-tasks on one thread, a lone press took about 2 µs with 4 cores, and 330 µs with 1,024.
+tasks on one thread, a lone press took about 2 µs with 4 cores, and 330 µs with 1,024. When
+nothing is being held back, `laggard` looks at every core.
 
 ## What's proved and what's tested
 **Proved** of a `Layer`, for any number of cores, any depth and tie rule, and any order of calls:
 - **Order.** Deliveries arrive in the order of their stamps. A tie goes by the declared rule, and
   one core's presses keep their order. A ranking is accepted just when it lists each core once.
+- **Capture order.** Under `:first_captured`, no event or gap arrives before a press that was
+  captured earlier has arrived or been counted in a gap. No core is told `:await_tick`, and once
+  none has a prod or a press to process, everything has been released.
 - **Nothing comes early.** When you receive something, no core has an earlier press, and none could
   still capture one. A watermark is true: nothing from before it is still deferred on that core.
 - **No press vanishes or comes twice.** An event is its core's oldest waiting press, with the stamp
@@ -137,6 +155,8 @@ tasks on one thread, a lone press took about 2 µs with 4 cores, and 330 µs wit
 - **There's always a next step.** While a press is waiting, there's something to receive or some
   core has a duty. `publish` brings the core's watermark up to date, clears its prod, and gives no
   idle core a duty. A move of the clock ends every `:await_tick`.
+- **A hold-up has a name.** `laggard` is none just when every press and gap has been released.
+  Otherwise it names a core that has a duty.
 - **Memory is fixed.** No method allocates or frees after `new`, and neither a ring nor the queue of
   releases can overrun.
 - **A proper call returns.** After `new`, no method panics or loops forever, apart from the misuses
@@ -159,7 +179,7 @@ only one task is running a core. Each is a panic, apart from `NoSuchCore`.
 
 **Only tested:**
 - That answering the duties gets everything delivered in the end, that a core is prodded only when
-  it's in the way, and `laggard`.
+  it's in the way, and which of the cores with a duty `laggard` names.
 - That `finish` and a lost capture bring the watermark fully up to date, so that nothing waits for
   a prod that it didn't need.
 - An event's exact `released_at`, the figures in `results`, and that `run_core` calls `process` once
@@ -168,4 +188,4 @@ only one task is running a core. Each is a panic, apart from `NoSuchCore`.
   It's tested under simulated scheduling, and all but the last two on real threads too.
 
 Random schedules, and every six-step schedule of two small cores, are compared with a plain model
-and with a record of the presses.
+and with a record of the presses, under both `:ranked` and `:first_captured`.
