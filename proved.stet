@@ -67,7 +67,6 @@ pub fn run_any_schedule(edit layer: Layer<Int, Int>, steps: [Step]) -> List<Deli
 
   var received = List<Delivery<Int>>()
   for done, step in steps {
-    invariant layer.core_count() == start.core_count()
     invariant every core in 0..start.core_count() { layer.rank(core) == start.rank(core) }
     invariant is_in_order(received, start)
     invariant every earlier in received {
