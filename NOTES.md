@@ -13,6 +13,10 @@
 7. While any press is unreleased, `laggard` names a core that has a duty.
 8. Under `:first_captured`, I never receive a press before one that was captured earlier has arrived
    or been counted in a gap.
+9. An offline core never holds back a press from an earlier tick.
+10. However cores go and come, each press arrives once or is counted in one gap, in the declared
+    order.
+11. On a shared layer, I only ever receive a result for the press that it was made from.
 
 ## Other rules
 - The cores share one clock, with no skew.
@@ -27,3 +31,9 @@
 - A core is asked to answer a prod before it's asked to process an interrupt.
 - An interrupt whose processing fails stays deferred, and holds its place.
 - In `tasked`, a capture after `close` fails, and everything from before it is still delivered.
+- A gap grows until it's received, even once it has been released. A later loss starts a new one.
+- A capture on an offline core counts as lost to being offline, even if the core is also full.
+- `publish` and `run_core` on an offline core are allowed, and change nothing.
+- In `tasked`, a capture after `close` fails on an offline core too, and isn't counted.
+- In `tasked`, an event that only waits out an offline core's tie is released at the very next
+  microsecond, however late the next call comes. So a late receiver isn't blamed on ordering.
