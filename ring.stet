@@ -8,11 +8,13 @@ import ./order { Instant, Ticks, Turn }
 // A slot's contents stay behind when it's freed, so only a slot that was never used is `unused`.
 pub type Content<Raw: Plain, Value: Plain> = unused | raw(Raw) | processed(Value) | lost(Losses)
 
-pub data Losses { count: Int, last_at: Ticks }
+// `offline_count` says how many of the `count` were lost to being offline. The rest overflowed.
+pub data Losses { count: Int, offline_count: Int = 0, last_at: Ticks }
 
-fn Losses.add(edit self, now: Ticks) {
-  @count += 1
-  @last_at = now
+internal fn Losses.add(edit self, later: Losses) {
+  @count += later.count
+  @offline_count += later.offline_count
+  @last_at = later.last_at
 }
 
 pub data Slot<Raw: Plain, Value: Plain> {
@@ -90,11 +92,11 @@ internal fn Ring.capture(edit self, raw: Raw, now: Ticks, turn: Turn = 0) -> Boo
       and @deferred_from == old @deferred_from
       and @room == old @room - 1
   } else {
-    has_one_more_loss(self, old self, now, turn)
+    has_more_losses(self, old self, Losses { count: 1, last_at: now }, Instant { time: now, turn })
   }
 
   if @room == 0 {
-    @record_loss(now, turn)
+    @record_losses(Losses { count: 1, last_at: now }, Instant { time: now, turn })
     return false
   }
 
@@ -184,25 +186,37 @@ internal fn Ring.remove(edit self) -> Slot<Raw, Value> {
   slot
 }
 
-// There's no room, so the newest slot is in use. If it's a gap, this loss continues it.
-fn Ring.record_loss(edit self, now: Ticks, turn: Turn) {
-  proved require @room == 0
-  claim @depth() == (old self).depth() and @held_from == old @held_from
-  claim has_one_more_loss(self, old self, now, turn)
+// Frees the newest slot, which is a deferred interrupt or a gap behind one, and returns what it
+// had.
+internal fn Ring.remove_newest(edit self) -> Slot<Raw, Value> {
+  spec at = old @entries.size - 1
+  proved require @deferred_from <= at
+  claim identical(result, (old @entries)[at]) and identical(@entries, (old @entries)[..at])
+  claim @held_from == old @held_from and @deferred_from == old @deferred_from
+  claim @depth() == (old self).depth() and @room == old @room + if is_gap(result) { 0 } else { 1 }
 
+  if @deferred == @free { panic("only a deferred slot can be given up") }
+  @free = before(@free, @slots.size)
+  slot = @slots[@free]
+  if slot.content is not :lost(_) { @room += 1 }
+  @entries = proof_only(@entries[..@entries.size - 1])
+  slot
+}
+
+// Records a run of losses that began at `first`. If the newest entry is a gap, they continue it.
+internal fn Ring.record_losses(edit self, losses: Losses, first: Instant) {
+  claim @depth() == (old self).depth() and @held_from == old @held_from
+  claim has_more_losses(self, old self, losses, first)
+
+  // In an empty ring, that slot could still have a gap that has been received.
   newest = before(@free, @slots.size)
-  if edit @slots[newest].content is :lost(losses) {
-    losses.add(now)
+  if @released != @free and edit @slots[newest].content is :lost(earlier) {
+    earlier.add(losses)
     @entries = proof_only(@entries.with_item_at(@entries.size - 1, @slots[newest]))
     return
   }
 
-  slot = Slot<Raw, Value> {
-    content: :lost(Losses { count: 1, last_at: now }),
-    captured_at: now,
-    turn,
-  }
-
+  slot = Slot<Raw, Value> { content: :lost(losses), captured_at: first.time, turn: first.turn }
   has_deferred = @deferred != @free
   @slots[@free] = slot
   @free = after(@free, @slots.size)
@@ -216,27 +230,27 @@ fn Ring.record_loss(edit self, now: Ticks, turn: Turn) {
 
 pub spec fn Ring.depth(self) -> Int { @slots.size / 2 - 1 }
 
-pub spec fn has_one_more_loss<Raw: Plain, Value: Plain>(
+pub spec fn has_more_losses<Raw: Plain, Value: Plain>(
   ring: Ring<Raw, Value>,
   earlier: Ring<Raw, Value>,
-  now: Int,
-  turn: Int,
+  added: Losses,
+  first: Instant,
 ) -> Bool {
   size = earlier.entries.size
-  if size == 0 or ring.room != 0 or ring.entries.is_empty() { return false }
+  if ring.room != earlier.room or ring.entries.is_empty() { return false }
   newest = ring.entries[ring.entries.size - 1]
   :lost(losses) = newest.content else return false
-  if losses.last_at != now { return false }
-  if earlier.entries[size - 1].content is :lost(earlier_losses) {
+  if losses.last_at != added.last_at { return false }
+  if size > 0 and earlier.entries[size - 1].content is :lost(earlier_losses) {
     identical(ring.entries, earlier.entries.with_item_at(size - 1, newest))
-      and newest.captured_at == earlier.entries[size - 1].captured_at
-      and losses.count == earlier_losses.count + 1
+      and newest.instant() == earlier.entries[size - 1].instant()
+      and losses.count == earlier_losses.count + added.count
+      and losses.offline_count == earlier_losses.offline_count + added.offline_count
       and ring.deferred_from == earlier.deferred_from
   } else {
     identical(ring.entries, earlier.entries + [newest])
-      and newest.captured_at == now
-      and newest.turn == turn
-      and losses.count == 1
+      and newest.instant() == first
+      and losses == added
       and ring.deferred_from
         == if earlier.deferred_from == size { size + 1 } else { earlier.deferred_from }
   }

@@ -48,3 +48,28 @@ test "a gap fits on each side of every interrupt" {
     }
   }
 }
+
+test "giving up the newest interrupt frees its room at once, and a gap had none" {
+  var ring = Letters.new(2)
+  for now in 1..=3 { _ = ring.capture(now, now) }
+  expect ring.remove_newest().content is :lost(_) and ring.room == 0
+  expect ring.remove_newest().content == :raw(2) and ring.room == 1
+  expect ring.oldest_deferred()?.content == :raw(1)
+}
+
+test "losses of either kind continue a gap until it's removed" {
+  var ring = Letters.new(1)
+  for lap in 0..10 {
+    ring.record_losses(
+      Losses { count: 2, offline_count: 2, last_at: lap + 1 },
+      Instant { time: lap },
+    )
+    ring.release(0)
+    ring.record_losses(Losses { count: 3, offline_count: 1, last_at: 90 }, Instant { time: 80 })
+    expect ring.oldest_held() is none and ring.room == 1
+    expect ring.remove() == Slot {
+      content: :lost(Losses { count: 5, offline_count: 3, last_at: 90 }),
+      captured_at: lap,
+    }
+  }
+}
