@@ -20,6 +20,12 @@ pub fn Event.ordering_delay(self) -> Ticks {
   @released_at - @processed_at
 }
 
-// An unbroken run of interrupts that a core had no room for. It takes the place of the first, so an
-// event that follows it with a stamp up to `last_at` may have been beaten by any of them.
-pub data Gap { core: Int, lost: Int, first_at: Ticks, last_at: Ticks }
+// An unbroken run of interrupts that a core lost. It takes the place of the first, so an event that
+// follows it with a stamp up to `last_at` may have been beaten by any of them.
+pub data Gap {
+  core: Int,
+  lost: Int,
+  first_at: Ticks,
+  last_at: Ticks,
+  lost_offline: Int = 0,  // This many of `lost` were lost to being offline. The rest overflowed.
+}

@@ -4,7 +4,9 @@
 // A core calls `capture` when an interrupt arrives, and `finish` once it has processed it. It
 // publishes a *watermark*, a time before which it has nothing left to process. An event is released
 // to `receive` when every other core's watermark has passed it. An idle core would hold that up
-// forever, so `duty` prods it to `publish`. `run_core` does all that `duty` asks for.
+// forever, so `duty` prods it to `publish`. `run_core` does all that `duty` asks for. A core that
+// has stopped can't answer, so `take_offline` gives up its unprocessed presses and stops waiting
+// for it.
 //
 // The claims are about `waiting(core)`, a core's presses that the receiver hasn't heard of. Only
 // `capture` adds one, and only `receive` takes any away. press.stet defines their other words.
@@ -17,7 +19,7 @@ import ./merge { Merge }
 import ./order
 import ./press {
   beats, core_of, deferred_count, first_deferred, has_times_in_order, is_ahead, is_only_processed,
-  press_count, reports, stamp_of, with_capture, with_finish,
+  press_count, reports, stamp_of, with_capture, with_finish, with_outage,
 }
 import ./results
 
@@ -33,6 +35,7 @@ pub type Delays = results.Delays
 // These are only for claims.
 pub type Press<Raw: Plain, Value: Plain> = press.Press<Raw, Value>
 pub type Fate<Raw: Plain, Value: Plain> = press.Fate<Raw, Value>
+pub type Cause = press.Cause
 pub type Instant = order.Instant
 pub type Turn = order.Turn
 
@@ -41,7 +44,7 @@ pub type Turn = order.Turn
 // - `prodded`: its watermark is out of date and holds something back, so call `publish`.
 // - `process`: work on its oldest deferred interrupt, for as long as that takes, and call `finish`.
 // - `await_tick`: it holds something back only because it could still win a tie in this tick. It
-//   will be prodded when the clock moves.
+//   will be prodded when the clock moves, unless it's offline, when the move alone is enough.
 // - `idle`: nothing.
 pub type Duty<Raw: Plain> = prodded | process(Raw) | await_tick | idle
 
@@ -76,7 +79,9 @@ pub type Layer<Raw: Plain, Value: Plain> {
       and @follows_capture_order == old @follows_capture_order
   }
   claim every method except [advance_to] { @now == old @now }
-  claim every method except [capture, finish, receive, run_core] { @has_same_presses(old self) }
+  claim every method except [capture, finish, receive, run_core, take_offline] {
+    @has_same_presses(old self)
+  }
 
 // Returns a layer at time 0, with all the memory that it will ever use. Each core has room for
 // `depth` interrupts, and one takes up room from its capture until it's received.
@@ -91,6 +96,7 @@ pub fn Layer.new(core_count: Size, depth: Size, ties: TieRule) -> Layer<Raw, Val
       and result.follows_capture_order == (ties is :first_captured)
       and every core in 0..core_count {
         result.waiting(core).is_empty()
+          and result.is_online(core)
           and (ties is :first_captured or order.has_rank(ties, core, result.rank(core)))
       }
   }
@@ -112,7 +118,8 @@ pub fn Layer.new(core_count: Size, depth: Size, ties: TieRule) -> Layer<Raw, Val
 
 pub fn Layer.core_count(self) -> Size { @rank_of_core.size }
 
-// Sets the clock that all the cores share. It can't go back.
+// Sets the clock that all the cores share. It can't go back. This releases whatever was only
+// waiting out an offline core's tie.
 pub fn Layer.advance_to(edit self, time: Ticks) {
   require time >= @now
   claim old @now <= @now == time
@@ -123,15 +130,16 @@ pub fn Layer.advance_to(edit self, time: Ticks) {
   }
 
   @now = time
+  @merge.catch_up(@instant())
 }
 
-// Stamps an interrupt with the time, and defers it. If the core has no room, the interrupt is lost,
-// and is counted in a gap.
+// Stamps an interrupt with the time, and defers it. If the core is offline or has no room, the
+// interrupt is lost, and is counted in a gap.
 pub fn Layer.capture(edit self, core: Int, raw: Raw) {
   require 0 <= core < @core_count()
   claim identical(
     @waiting(core),
-    with_capture((old self).waiting(core), @depth(), raw, (old self).instant()),
+    with_capture((old self).waiting(core), @is_online(core), @depth(), raw, (old self).instant()),
   )
   claim @others_have_same_presses(old self, core)
 
@@ -158,10 +166,13 @@ pub fn Layer.duty(self, core: Int) -> Duty<Raw> {
 
   rank = @rank_of_core[core]
   lane = @merge.lanes[rank]
-  is_in_the_way = @merge.is_in_the_way(rank)
+  is_in_the_way = @merge.is_in_the_way(rank, @instant())
 
   // A prod comes first, since it's quick to answer and processing may be slow.
-  if is_in_the_way and lane.watermark < lane.horizon(@instant()) { return :prodded }
+  if is_in_the_way and lane.is_online and lane.watermark < lane.horizon(@instant()) {
+    return :prodded
+  }
+
   if lane.ring.oldest_deferred()?.content is some(:raw(raw)) { return :process(raw) }
   if is_in_the_way { :await_tick } else { :idle }
 }
@@ -194,7 +205,8 @@ pub fn Layer.run_core<Raw: Plain, Value: Plain, E>(
 }
 
 // Ends the processing of the core's oldest deferred interrupt, with `value` as the result, and
-// publishes the core's watermark. It panics if the core has nothing deferred.
+// publishes the core's watermark. It panics if the core has nothing deferred. If the core has been
+// taken offline since `duty` gave it the interrupt, drop the result and don't call this.
 pub fn Layer.finish(edit self, core: Int, value: Value) {
   require 0 <= core < @core_count()
   require @has_deferred(core), "the core has no deferred interrupt to finish"
@@ -223,7 +235,41 @@ pub fn Layer.publish(edit self, core: Int) {
   @merge.publish(@rank_of_core[core], @instant())
 }
 
-// Returns the core's published watermark. It has processed all that it captured before that time.
+// Stops waiting for a core, and releases whatever was waiting only for it. Its unprocessed
+// interrupts are lost, and so is each that it captures until it's brought back. It does nothing if
+// the core is already offline.
+pub fn Layer.take_offline(edit self, core: Int) {
+  require 0 <= core < @core_count()
+  claim not @is_online(core)
+  claim identical(@waiting(core), with_outage((old self).waiting(core)))
+  claim @others_have_same_presses(old self, core)
+  claim if not (old self).is_online(core) { identical(self, old self) }
+
+  if @is_online(core) { @merge.take_offline(@rank_of_core[core], @instant()) }
+}
+
+// Brings an offline core back, with its watermark at the present. It does nothing if the core is
+// already online.
+pub fn Layer.bring_online(edit self, core: Int) {
+  require 0 <= core < @core_count()
+  claim @is_online(core)
+  claim if (old self).is_online(core) {
+    identical(self, old self)
+  } else {
+    @exact_watermark(core) == @instant()
+  }
+
+  if not @is_online(core) { @merge.bring_online(@rank_of_core[core], @instant()) }
+}
+
+pub fn Layer.is_online(self, core: Int) -> Bool {
+  require 0 <= core < @core_count()
+
+  @merge.lanes[@rank_of_core[core]].is_online
+}
+
+// Returns the core's published watermark. It has processed or lost all that it captured before that
+// time. An offline core's is always the present.
 pub fn Layer.watermark(self, core: Int) -> Ticks {
   require 0 <= core < @core_count()
   claim result == @exact_watermark(core).time and result <= @now
@@ -231,7 +277,7 @@ pub fn Layer.watermark(self, core: Int) -> Ticks {
     if press.fate is :deferred(_) { result <= press.captured_at }
   }
 
-  @merge.lanes[@rank_of_core[core]].watermark.time
+  @merge.lanes[@rank_of_core[core]].watermark_at(@instant()).time
 }
 
 // Returns the core that's furthest behind of those that hold back an event or a gap, or else the
@@ -342,7 +388,7 @@ pub spec fn Layer.rank(self, core: Int) -> Int {
 pub spec fn Layer.exact_watermark(self, core: Int) -> Instant {
   require 0 <= core < @rank_of_core.size
 
-  @merge.lanes[@rank_of_core[core]].watermark
+  @merge.lanes[@rank_of_core[core]].watermark_at(@instant())
 }
 
 // Whether each of the core's presses and gaps has been released, received or not.

@@ -252,6 +252,110 @@ test "under :first_captured, the laggard is the lowest of the cores that are fur
   expect layer.laggard() is none
 }
 
+fn capture_at(edit layer: Numbers, time: Ticks, core: Int, number: Int) {
+  layer.advance_to(time)
+  layer.capture(core, number)
+}
+
+fn offline_gap(core: Int, lost: Int, first_at: Ticks, last_at: Ticks) -> Delivery<Int> {
+  :gap(Gap { core, lost, first_at, last_at, lost_offline: lost })
+}
+
+test "taking a stopped core offline loses its unprocessed presses, and releases the rest" {
+  var layer = Numbers.new(3, 8, :first_captured)
+  capture_at(edit layer, 10, 1, 1)
+  layer.run_core(1, number => number)
+  for (time, core, number) in [(20, 1, 2), (30, 0, 3), (40, 1, 4)] {
+    capture_at(edit layer, time, core, number)
+  }
+
+  layer.advance_to(50)
+  for core in [0, 2] { layer.run_core(core, number => number) }
+  expect receive_values(edit layer) == [1] and layer.laggard() == 1
+
+  layer.advance_to(1000)
+  layer.take_offline(1)
+  expect layer.receive() == offline_gap(1, 2, 20, 40)
+  expect layer.receive()
+    == :event(Event { core: 0, value: 3, captured_at: 30, processed_at: 50, released_at: 1000 })
+  expect layer.receive() is none and layer.laggard() is none
+
+  layer.advance_to(2000)
+  expect layer.duty(1) == :idle and layer.watermark(1) == 2000
+  expect layer.is_online(0) and not layer.is_online(1)
+}
+
+test "an overflow and an outage make one gap, which tells them apart" {
+  var layer = Numbers.new(2, 2, :first_captured)
+  for time in 1..=3 { capture_at(edit layer, time, 1, time) }
+  layer.advance_to(4)
+  layer.take_offline(1)
+  capture_at(edit layer, 5, 1, 5)
+  layer.advance_to(6)
+  layer.bring_online(1)
+  for number in [8, 9] { layer.capture(1, number) }
+  settle(edit layer)
+  expect layer.receive() == :gap(Gap { core: 1, lost: 4, first_at: 1, last_at: 5, lost_offline: 3 })
+  expect receive_values(edit layer) == [8, 9]
+  results = layer.results
+  expect (results.events, results.gaps, results.lost, results.lost_offline) == (2, 1, 4, 3)
+}
+
+test "an offline core can still win a tie, so what it could beat waits for the clock alone" {
+  var layer = Numbers.new(2, 8, :lowest_core_first)
+  layer.take_offline(0)
+  capture_at(edit layer, 10, 1, 7)
+  settle(edit layer)
+  expect layer.receive() is none and layer.duty(0) == :await_tick and layer.laggard() == 0
+  layer.advance_to(11)
+  expect layer.receive()
+    == :event(Event { core: 1, value: 7, captured_at: 10, processed_at: 10, released_at: 11 })
+  expect layer.duty(0) == :idle and layer.laggard() is none
+
+  capture_at(edit layer, 20, 1, 8)
+  settle(edit layer)
+  layer.bring_online(0)
+  layer.capture(0, 9)
+  layer.advance_to(21)
+  settle(edit layer)
+  expect receive_values(edit layer) == [9, 8]
+}
+
+test "with every core offline, what was processed still arrives, and a capture is a gap at once" {
+  var layer = Numbers.new(2, 8, :first_captured)
+  capture_at(edit layer, 10, 1, 5)
+  layer.run_core(1, number => number)
+  for _ in 0..2 { layer.take_offline(1) }
+  expect layer.receive() is none and layer.laggard() == 0
+
+  layer.advance_to(15)
+  layer.take_offline(0)
+  expect layer.receive()
+    == :event(Event { core: 1, value: 5, captured_at: 10, processed_at: 10, released_at: 15 })
+  expect layer.receive() is none
+  for time in [20, 30] {
+    capture_at(edit layer, time, 0, 6)
+    expect layer.receive() == offline_gap(0, 1, time, time)
+  }
+}
+
+test "a thousand lots are sold without delay while a core is offline" {
+  var layer = Numbers.new(4, 8, :first_captured)
+  capture_at(edit layer, 2, 1, -1)
+  layer.advance_to(10)
+  layer.take_offline(1)
+  settle(edit layer)
+  expect layer.receive() == offline_gap(1, 1, 2, 2)
+  for lot in 0..1000 {
+    (time, core) = (50 + 100 * lot, [0, 2, 3][lot % 3])
+    capture_at(edit layer, time, core, lot)
+    settle(edit layer)
+    expect layer.receive() == undelayed(core, lot, time)
+  }
+
+  expect layer.results.events == 1000 and layer.results.ordering.longest == 0
+}
+
 data Jammed {}
 
 fn jam_on_b(letter: Char) -> Char {
@@ -309,7 +413,16 @@ test "each interrupt is processed once, in order, and a lost one isn't at all" {
   expect processed == "ab" and drain(edit layer) == "ab1"
 }
 
-type Misuse = set_clock_back | finish_nothing | finish_twice | use_core(Int) | no_cores | no_depth
+type Misuse =
+  | set_clock_back
+  | finish_nothing
+  | finish_twice
+  | finish_lost
+  | use_core(Int)
+  | take_offline(Int)
+  | bring_online(Int)
+  | no_cores
+  | no_depth
 
 fn commit(misuse: Misuse) {
   var layer = Letters.new(2, 1, :lowest_core_first)
@@ -322,7 +435,15 @@ fn commit(misuse: Misuse) {
       layer.capture(1, 'x')  // This leaves a gap, which isn't something to finish.
       layer.finish(1, 'x')
     }
+    :finish_lost => {
+      layer.capture(1, 'a')
+      layer.take_offline(1)
+      layer.bring_online(1)
+      layer.finish(1, 'a')
+    }
     :use_core(core) => layer.capture(core, 'a')
+    :take_offline(core) => layer.take_offline(core)
+    :bring_online(core) => layer.bring_online(core)
     :no_cores => _ = Letters.new(0, 1, :lowest_core_first)
     :no_depth => _ = Letters.new(1, 0, :lowest_core_first)
   }
@@ -333,8 +454,11 @@ test "a misuse is a panic" {
     Misuse.set_clock_back,
     :finish_nothing,
     :finish_twice,
+    :finish_lost,
     :use_core(-1),
     :use_core(2),
+    :take_offline(2),
+    :bring_online(-1),
     :no_cores,
     :no_depth,
   )

@@ -3,14 +3,16 @@
 import ./delivery { Delivery, Event, Gap }
 import ./order { Instant }
 import ./press {
-  Press, first_deferred, has_times_in_order, kept_count, press_count, reports, with_capture,
-  with_finish, core_of,
+  Press, first_deferred, has_times_in_order, kept_count, offline_count, press_count, reports,
+  with_capture, with_finish, with_outage, core_of,
 }
-import ./ring { Depth, Ring, Slot }
+import ./ring { Depth, Losses, Ring, Slot }
 
 pub type Lane<Raw: Plain, Value: Plain> {
   pub readonly core: Int,
   pub readonly ring: Ring<Raw, Value>,
+  pub readonly is_online: Bool = true,
+  // While the core is offline, this only catches up with the clock when something waits for it.
   pub readonly watermark: Instant = Instant {},
   // Every press that the receiver hasn't heard of, oldest first.
   pub readonly waiting: ProofOnly<List<Press<Raw, Value>>> = proof_only([]),
@@ -23,6 +25,7 @@ pub type Lane<Raw: Plain, Value: Plain> {
   claim every press in @waiting {
     if press.fate is :deferred(_) { @watermark <= press.instant() }
   }
+  claim @is_online or @ring.deferred_from == @ring.entries.size
   // The presses are in order of time.
   claim every press in @waiting { press.instant() <= @clock }
   claim every j in 0..@waiting.size {
@@ -53,12 +56,13 @@ pub type Lane<Raw: Plain, Value: Plain> {
   claim every method {
     @core == old @core and @ring.depth() == (old @ring).depth() and @front() >= (old self).front()
   }
+  claim every method except [take_offline, bring_online] { @is_online == old @is_online }
 
 // The ring's entry i stands for `waiting[starts[i]..starts[i + 1]]`.
 spec data Spans { starts: List<Int> }
 
 internal fn Lane.new(core: Int, depth: Depth) -> Lane<Raw, Value> {
-  claim result.core == core and result.ring.depth() == depth
+  claim result.core == core and result.is_online and result.ring.depth() == depth
   claim result.waiting.is_empty()
     and result.ring.entries.is_empty()
     and result.watermark == Instant {}
@@ -72,6 +76,11 @@ internal fn Lane.front(self) -> Instant { @ring.oldest_held()?.instant() else @w
 
 // Returns the latest watermark that would be true. The core may still capture something at `now`.
 internal fn Lane.horizon(self, now: Instant) -> Instant { horizon_of(@ring, now) }
+
+// Returns the watermark that the core's user sees. An offline core's keeps up with the clock.
+internal fn Lane.watermark_at(self, now: Instant) -> Instant {
+  if @is_online { @watermark } else { now }
+}
 
 // Returns the instant of the newest entry that's held.
 internal fn Lane.newest_held_at(self) -> Instant? {
@@ -93,7 +102,7 @@ internal fn Lane.has_deferred(self) -> Bool {
 // of `now`, the instant that follows the capture.
 internal fn Lane.capture(edit self, raw: Raw, captured: Instant, now: Instant) -> Bool {
   proved require @clock <= captured <= now
-  claim identical(@waiting, with_capture(old @waiting, @ring.depth(), raw, captured))
+  claim identical(@waiting, with_capture(old @waiting, @is_online, @ring.depth(), raw, captured))
   claim @clock == now
   claim if result {
     @front() == (old self).front()
@@ -104,8 +113,12 @@ internal fn Lane.capture(edit self, raw: Raw, captured: Instant, now: Instant) -
   claim @released_instants() == (old self).released_instants()
   claim if (old self).newest_held_at() is some(newest) { @holds_up_to(newest) }
 
-  is_kept = @ring.capture(raw, captured.time, captured.turn)
-  @waiting = proof_only(with_capture(@waiting, @ring.depth(), raw, captured))
+  is_kept = @is_online and @ring.capture(raw, captured.time, captured.turn)
+  if not @is_online {
+    @ring.record_losses(Losses { count: 1, offline_count: 1, last_at: captured.time }, captured)
+  }
+
+  @waiting = proof_only(with_capture(@waiting, @is_online, @ring.depth(), raw, captured))
   @spans = proof_only(Spans { starts: @spans.starts[..@ring.entries.size] + [@waiting.size] })
   @clock = proof_only(now)
   if not is_kept { @watermark = horizon_of(@ring, now) }
@@ -137,6 +150,44 @@ internal fn Lane.publish(edit self, now: Instant) {
   @clock = proof_only(now)
 }
 
+// Loses every deferred interrupt, and publishes.
+internal fn Lane.take_offline(edit self, now: Instant) {
+  proved require now >= @clock
+  claim not @is_online and identical(@waiting, with_outage(old @waiting))
+  claim @clock == now
+  claim @released_instants() == (old self).released_instants()
+  claim if (old self).newest_held_at() is some(newest) { @holds_up_to(newest) }
+
+  spec after = with_outage(@waiting)
+
+  // The deferred interrupts and the gaps among them become one run, which grows from its end.
+  if @ring.oldest_deferred()?.instant() is some(first) {
+    var run = @remove_newest()
+    while @has_deferred() {
+      var longer = @remove_newest()
+      longer.add(run)
+      run = longer
+    }
+
+    @ring.record_losses(run, first)
+    @waiting = proof_only(after)
+    @spans = proof_only(Spans { starts: @spans.starts[..@ring.entries.size] + [@waiting.size] })
+  }
+
+  @is_online = false
+  @watermark = now
+  @clock = proof_only(now)
+}
+
+internal fn Lane.bring_online(edit self, now: Instant) {
+  proved require now >= @clock and not @is_online
+  claim identical(@waiting, old @waiting) and identical(@ring, old @ring)
+  claim @is_online and @clock == now and @watermark == now
+
+  @publish(now)
+  @is_online = true
+}
+
 // Releases the oldest held entry.
 internal fn Lane.release(edit self, now: Instant) {
   proved require now >= @clock
@@ -166,6 +217,17 @@ internal fn Lane.receive(edit self) -> Delivery<Value> {
   delivery_of(slot, @core)
 }
 
+// Removes the newest entry, which is deferred or behind one that is, and returns it as losses.
+fn Lane.remove_newest(edit self) -> Losses {
+  proved require @ring.deferred_from < @ring.entries.size
+
+  slot = @ring.remove_newest()
+  @waiting = proof_only(@waiting[..@spans.starts[@ring.entries.size]])
+  @spans = proof_only(Spans { starts: @spans.starts[..@ring.entries.size + 1] })
+  if slot.content is :lost(losses) { return losses }
+  Losses { count: 1, offline_count: 1, last_at: slot.captured_at }
+}
+
 fn horizon_of<Raw: Plain, Value: Plain>(ring: Ring<Raw, Value>, now: Instant) -> Instant {
   ring.oldest_deferred()?.instant() else now
 }
@@ -181,8 +243,13 @@ fn delivery_of<Raw: Plain, Value: Plain>(slot: Slot<Raw, Value>, core: Int) -> D
       processed_at: slot.processed_at,
       released_at: slot.released_at,
     })
-    :lost(losses) =>
-      :gap(Gap { core, lost: losses.count, first_at: slot.captured_at, last_at: losses.last_at })
+    :lost(losses) => :gap(Gap {
+      core,
+      lost: losses.count,
+      first_at: slot.captured_at,
+      last_at: losses.last_at,
+      lost_offline: losses.offline_count,
+    })
     :raw(_) | :unused => panic("only an event or a gap is ever released")
   }
 }
@@ -218,7 +285,8 @@ spec fn stands_for<Raw: Plain, Value: Plain>(
       to == from + 1 and identical(presses[from].fate, :processed(value, entry.processed_at))
     :lost(losses) => to == from + losses.count
       and presses[to - 1].captured_at == losses.last_at
-      and every at in from..to { presses[at].fate is :lost }
+      and losses.offline_count == offline_count(presses[from..to])
+      and every at in from..to { presses[at].fate is :lost(_) }
     :unused => false
   }
 }

@@ -8,7 +8,7 @@ import ./lane { Lane, next_is_earliest }
 import ./order { Instant, Place }
 import ./press {
   Press, core_of, first_deferred, has_times_in_order, press_count, reports, with_capture,
-  with_finish,
+  with_finish, with_outage,
 }
 import ./rank_queue { RankQueue }
 import ./ring { Depth }
@@ -49,7 +49,10 @@ internal fn Merge.new(cores: [Int], depth: Depth) -> Merge<Raw, Value> {
     and result.depth() == depth
     and result.lanes.size == cores.size
   claim every rank, lane in result.lanes {
-    lane.core == cores[rank] and lane.waiting.is_empty() and lane.watermark == Instant {}
+    lane.core == cores[rank]
+      and lane.is_online
+      and lane.waiting.is_empty()
+      and lane.watermark == Instant {}
   }
 
   Merge {
@@ -64,13 +67,13 @@ internal fn Merge.capture(edit self, rank: Size, raw: Raw, captured: Instant, no
   claim @is_settled(now) and @only_changed(old self, rank)
   claim identical(
     @lanes[rank].waiting,
-    with_capture((old @lanes)[rank].waiting, @depth(), raw, captured),
+    with_capture((old @lanes)[rank].waiting, @lanes[rank].is_online, @depth(), raw, captured),
   )
 
   if @lanes[rank].capture(raw, captured, now) { return }
 
   // No call of `finish` will follow a lost interrupt, so its gap has to be offered here.
-  @offer(rank, now)
+  @settle(rank, now)
 }
 
 internal fn Merge.finish(edit self, rank: Size, value: Value, now: Instant) {
@@ -84,7 +87,7 @@ internal fn Merge.finish(edit self, rank: Size, value: Value, now: Instant) {
 
   // An event that's behind one of its own core's leaves the front where it was, and releases
   // nothing.
-  if was_holding { @raise_last_ready(rank) } else { @offer(rank, now) }
+  if was_holding { @raise_last_ready(rank) } else { @settle(rank, now) }
 }
 
 internal fn Merge.publish(edit self, rank: Size, now: Instant) {
@@ -95,14 +98,49 @@ internal fn Merge.publish(edit self, rank: Size, now: Instant) {
   claim @last_ready == old @last_ready
 
   @lanes[rank].publish(now)
-  @offer(rank, now)
+  @settle(rank, now)
+}
+
+internal fn Merge.take_offline(edit self, rank: Size, now: Instant) {
+  proved require rank < @lanes.size and @is_settled(now)
+  claim @is_settled(now) and @only_changed(old self, rank) and not @lanes[rank].is_online
+  claim identical(@lanes[rank].waiting, with_outage((old @lanes)[rank].waiting))
+
+  @lanes[rank].take_offline(now)
+  @settle(rank, now)
+}
+
+internal fn Merge.bring_online(edit self, rank: Size, now: Instant) {
+  proved require rank < @lanes.size and @is_settled(now) and not @lanes[rank].is_online
+  claim @is_settled(now) and @only_changed(old self, rank) and @lanes[rank].is_online
+  claim identical(@lanes[rank].waiting, (old @lanes)[rank].waiting)
+  claim @lanes[rank].watermark == now
+
+  @lanes[rank].bring_online(now)
+  @settle(rank, now)
+}
+
+// Publishes for each offline lane that's in the way, as its core would if it were prodded. The
+// others are left behind, so that a tick costs nothing for each core that's offline.
+internal fn Merge.catch_up(edit self, now: Instant) {
+  while @waits_for_offline_lane() and @lanes[@fronts.winner().rank].watermark < now {
+    rank = @fronts.winner().rank
+    @lanes[rank].publish(now)
+    @offer(rank, now)
+  }
+}
+
+// Returns whether something is held back, and the lane that's furthest behind is offline.
+internal fn Merge.waits_for_offline_lane(self) -> Bool {
+  winner = @fronts.winner()
+  not @lanes[winner.rank].is_online and winner < @last_ready
 }
 
 // Returns whether this lane's watermark holds something back.
-internal fn Merge.is_in_the_way(self, rank: Size) -> Bool {
+internal fn Merge.is_in_the_way(self, rank: Size, now: Instant) -> Bool {
   proved require rank < @lanes.size
 
-  @lanes[rank].watermark.place(rank) < @last_ready
+  @lanes[rank].watermark_at(now).place(rank) < @last_ready
 }
 
 internal fn Merge.laggard(self) -> Int? {
@@ -170,7 +208,13 @@ fn Merge.earliest_deferred(self) -> Place? {
   earliest
 }
 
-// Tells the tree that a lane has changed, and releases whatever that makes safe.
+// Releases whatever a change to one lane has made safe.
+inline fn Merge.settle(edit self, rank: Size, now: Instant) {
+  @offer(rank, now)
+  @catch_up(now)
+}
+
+// Tells the tree that a lane has changed, and releases whatever the published watermarks allow.
 fn Merge.offer(edit self, rank: Size, now: Instant) {
   proved require rank < @lanes.size and @is_as_of(now)
   proved require every other in 0..@lanes.size { other == rank or @is_offered(other) }

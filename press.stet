@@ -14,26 +14,51 @@ pub spec data Press<Raw: Plain, Value: Plain> {
 pub spec fn Press.instant(self) -> Instant { Instant { time: @captured_at, turn: @turn } }
 
 // `processed` has the result, and the time at which it was ready.
-pub spec type Fate<Raw: Plain, Value: Plain> = deferred(Raw) | processed(Value, Int) | lost
+pub spec type Fate<Raw: Plain, Value: Plain> = deferred(Raw) | processed(Value, Int) | lost(Cause)
+
+pub spec type Cause = overflow | offline
 
 // Returns how much of a core's room these presses take up.
 pub spec fn kept_count<Raw: Plain, Value: Plain>(presses: [Press<Raw, Value>]) -> Int {
-  presses.count(press => press.fate is not :lost)
+  presses.count(press => press.fate is not :lost(_))
 }
 
 pub spec fn deferred_count<Raw: Plain, Value: Plain>(presses: [Press<Raw, Value>]) -> Int {
   presses.count(press => press.fate is :deferred(_))
 }
 
-// Returns a core's presses after one more, which is lost only if the core is full.
+pub spec fn offline_count<Raw: Plain, Value: Plain>(presses: [Press<Raw, Value>]) -> Int {
+  presses.count(press => press.fate is :lost(:offline))
+}
+
+// Returns a core's presses after one more, which is lost only if the core is offline or full.
 pub spec fn with_capture<Raw: Plain, Value: Plain>(
   presses: [Press<Raw, Value>],
+  is_online: Bool,
   depth: Int,
   raw: Raw,
   now: Instant,
 ) -> [Press<Raw, Value>] {
-  fate: Fate<Raw, Value> = if kept_count(presses) < depth { :deferred(raw) } else { :lost }
+  fate: Fate<Raw, Value> = if not is_online {
+    :lost(:offline)
+  } else if kept_count(presses) < depth {
+    :deferred(raw)
+  } else {
+    :lost(:overflow)
+  }
+
   presses + [Press { captured_at: now.time, turn: now.turn, fate }]
+}
+
+// Returns a core's presses once it has gone offline, which loses just the unprocessed ones.
+pub spec fn with_outage<Raw: Plain, Value: Plain>(
+  presses: [Press<Raw, Value>],
+) -> [Press<Raw, Value>] {
+  presses.map(press => if press.fate is :deferred(_) {
+    Press { ..press, fate: :lost(:offline) }
+  } else {
+    press
+  })
 }
 
 // Returns the position of the oldest press that's still to be processed.
@@ -78,8 +103,9 @@ pub spec fn reports<Raw: Plain, Value: Plain>(
     :gap(gap) => 1 <= gap.lost <= presses.size
       and presses[0].captured_at == gap.first_at
       and presses[gap.lost - 1].captured_at == gap.last_at
-      and (every at in 0..gap.lost { presses[at].fate is :lost })
-      and (gap.lost == presses.size or presses[gap.lost].fate is not :lost)
+      and (every at in 0..gap.lost { presses[at].fate is :lost(_) })
+      and gap.lost_offline == offline_count(presses[..gap.lost])
+      and (gap.lost == presses.size or presses[gap.lost].fate is not :lost(_))
   }
 }
 

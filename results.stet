@@ -9,6 +9,7 @@ pub type Results {
   pub readonly events: Int = 0,
   pub readonly gaps: Int = 0,
   pub readonly lost: Int = 0,
+  pub readonly lost_offline: Int = 0,         // This is the part of `lost` that didn't overflow.
   pub readonly deferral: Delays = Delays {},  // From capture until its own core had processed it.
   pub readonly ordering: Delays = Delays {},  // From then until no other core could come first.
   pub readonly pickup: Delays = Delays {},    // From then until it was received.
@@ -29,6 +30,7 @@ internal fn Results.record<Value: Plain>(edit self, delivery: Delivery<Value>, n
     :gap(gap) => {
       add(edit @gaps, 1)
       add(edit @lost, gap.lost)
+      add(edit @lost_offline, gap.lost_offline)
     }
   }
 }
