@@ -12,6 +12,7 @@ data Entry {
   stamp: Mark,
   value: Int = 0,
   lost: Int = 0,
+  lost_offline: Int = 0,
   last_at: Int = 0,
   processed_at: Int? = none,
   released_at: Int? = none,
@@ -25,6 +26,7 @@ pub type Model {
   depth: Int,
   pub watermarks: List<Mark>,
   pub now: Mark = Mark {},
+  pub offline: Set<Int> = Set(),
   entries: List<Entry> = [],
 }
 
@@ -32,24 +34,46 @@ pub fn Model.new(ranking: [Int], follows_capture_order: Bool, depth: Int) -> Mod
   Model { ranking, follows_capture_order, depth, watermarks: List.filled(ranking.size, Mark {}) }
 }
 
+pub fn Model.tick(edit self) {
+  @now.time += 1
+  @release()
+}
+
 pub fn Model.capture(edit self, core: Int, value: Int) {
   stamp = @now
   @now.captures += 1
+  is_offline = @offline.has(core)
   is_full = @entries.count(entry => entry.core == core and entry.lost == 0) == @depth
-  if not is_full {
+  if not is_offline and not is_full {
     @insert(Entry { core, stamp, value })
+    @release()
     return
   }
 
-  if @entries.find_last_where(entry => entry.core == core) is some(at) and @entries[at].lost > 0 {
-    @entries[at].lost += 1
-    @entries[at].last_at = @now.time
-  } else {
-    @insert(Entry { core, stamp, lost: 1, last_at: @now.time })
-  }
-
+  @insert(Entry { core, stamp, lost: 1, lost_offline: Int(is_offline), last_at: @now.time })
+  @join_gaps(core)
   @publish(core)
 }
+
+pub fn Model.take_offline(edit self, core: Int) {
+  @offline.add(core)
+  for edit entry in @entries {
+    if entry.core == core and entry.is_deferred() {
+      entry = Entry {
+        core,
+        stamp: entry.stamp,
+        lost: 1,
+        lost_offline: 1,
+        last_at: entry.stamp.time,
+      }
+    }
+  }
+
+  @join_gaps(core)
+  @release()
+}
+
+pub fn Model.bring_online(edit self, core: Int) { @offline.swap_remove(core) }
 
 pub fn Model.duty(self, core: Int) -> Duty<Int> {
   is_in_the_way = @is_in_the_way(core)
@@ -68,6 +92,11 @@ pub fn Model.finish(edit self, core: Int, value: Int) {
 
 pub fn Model.publish(edit self, core: Int) {
   @watermarks[core] = @true_watermark(core)
+  @release()
+}
+
+fn Model.release(edit self) {
+  for core in @offline { @watermarks[core] = @now }
   for at in 0..@entries.size {
     if @is_held(at) and not @ranking.any(other => @is_behind(other, at)) {
       @entries[at].released_at = @now.time
@@ -86,12 +115,31 @@ pub fn Model.laggard(self) -> Int? {
 
 pub fn Model.receive(edit self) -> Delivery<Int>? {
   released_at = try (try @entries.first()).released_at
-  Entry { core, stamp, value, lost, last_at, processed_at, .. } = @entries.remove(0)
+  Entry { core, stamp, value, lost, lost_offline, last_at, processed_at, .. } = @entries.remove(0)
   match processed_at {
     some(time) =>
       :event(Event { core, value, captured_at: stamp.time, processed_at: time, released_at })
-    none => :gap(Gap { core, lost, first_at: stamp.time, last_at })
+    none => :gap(Gap { core, lost, first_at: stamp.time, last_at, lost_offline })
   }
+}
+
+// Makes each unbroken run of the core's losses one gap, in the place of the first.
+fn Model.join_gaps(edit self, core: Int) {
+  var joined = List<Entry>()
+  for entry in @entries {
+    if entry.core == core
+        and entry.lost > 0
+        and joined.find_last_where(other => other.core == core) is some(at)
+        and joined[at].lost > 0 {
+      joined[at].lost += entry.lost
+      joined[at].lost_offline += entry.lost_offline
+      joined[at].last_at = entry.last_at
+    } else {
+      joined.push(entry)
+    }
+  }
+
+  @entries = joined
 }
 
 fn Model.insert(edit self, entry: Entry) {

@@ -5,7 +5,14 @@ import firstpress { Delays, Delivery, Event, Layer, TieRule }
 import random
 import ./model { Model }
 
-type Step = tick | receive | capture(Int) | do_duty(Int) | publish(Int)
+type Step =
+  | tick
+  | receive
+  | capture(Int)
+  | do_duty(Int)
+  | publish(Int)
+  | take_offline(Int)
+  | bring_online(Int)
 
 // A press's number is its position in the record, and is what its interrupt carries.
 data Press { number: Int, core: Int, time: Int, rank: Int, is_accounted_for: Bool = false }
@@ -20,6 +27,7 @@ type Trial {
   presses: List<Press> = [],
   receipts: List<Receipt> = [],
   gap_count: Int = 0,
+  lost_offline: Int = 0,
 }
 
 fn Trial.new(core_count: Size, depth: Size, ties: TieRule) -> Trial {
@@ -31,7 +39,7 @@ fn Trial.new(core_count: Size, depth: Size, ties: TieRule) -> Trial {
 fn Trial.run(edit self, step: Step) {
   match step {
     :tick => {
-      @model.now.time += 1
+      @model.tick()
       @layer.advance_to(@model.now.time)
     }
     :receive => {
@@ -58,12 +66,21 @@ fn Trial.run(edit self, step: Step) {
       @layer.publish(core)
       @model.publish(core)
     }
+    :take_offline(core) => {
+      @layer.take_offline(core)
+      @model.take_offline(core)
+    }
+    :bring_online(core) => {
+      @layer.bring_online(core)
+      @model.bring_online(core)
+    }
   }
 
   expect @layer.laggard() == @model.laggard()
   for core in @ranking {
     expect @layer.duty(core) == @model.duty(core)
     expect @layer.watermark(core) == @model.watermarks[core].time
+    expect @layer.is_online(core) == not @model.offline.has(core)
   }
 }
 
@@ -89,6 +106,7 @@ fn Trial.judge(edit self, delivery: Delivery<Int>) {
       expect lost[0] == first and gap.first_at == first.time and lost.last()?.time == gap.last_at
       for press in lost { @presses[press.number].is_accounted_for = true }
       @gap_count += 1
+      @lost_offline += gap.lost_offline
     }
   }
 }
@@ -107,6 +125,7 @@ fn Trial.settle(edit self) {
 
   results = @layer.results
   expect results.events == @receipts.size and results.gaps == @gap_count
+  expect results.lost_offline == @lost_offline
   expect_summary(
     results.deferral,
     @receipts.map(receipt => receipt.event.processed_at - receipt.event.captured_at),
@@ -136,7 +155,15 @@ test "random schedules under :first_captured" (seed: u32) {
   run_at_random(Trial.new(core_count, 1 + rng.below(4), :first_captured), edit rng)
 }
 
-fn run_at_random(take trial: Trial, edit rng: random.Rng) {
+test "random schedules in which cores go and come" (seed: u32) {
+  var rng = random.new(seed)
+  var ranking = List.filled_by(1 + rng.below(7), core => core)
+  rng.shuffle(edit ranking)
+  ties: TieRule = if rng.below(2) == 0 { :first_captured } else { :ranked(ranking) }
+  run_at_random(Trial.new(ranking.size, 1 + rng.below(4), ties), edit rng, has_outages: true)
+}
+
+fn run_at_random(take trial: Trial, edit rng: random.Rng, has_outages: Bool = false) {
   ranking = trial.ranking
 
   // Each phase gives every kind of step a new weight, which may be 0.
@@ -148,6 +175,10 @@ fn run_at_random(take trial: Trial, edit rng: random.Rng) {
       steps.grow_by(rng.below(3), :capture(core))
       steps.grow_by(rng.below(6), :do_duty(core))
       steps.grow_by(rng.below(2), :publish(core))
+      if has_outages {
+        steps.grow_by(rng.below(2), :take_offline(core))
+        steps.grow_by(rng.below(3), :bring_online(core))
+      }
     }
 
     for _ in 0..100 { trial.run(steps[rng.below(steps.size)]) }
@@ -165,12 +196,21 @@ const small_steps: List<Step> = [
   :do_duty(1),
 ]
 
-fn explore(take trial: Trial, steps_left: Int) {
+fn explore(take trial: Trial, steps_left: Int, has_outages: Bool = false) {
   if steps_left == 0 { return trial.settle() }
-  for step in small_steps {
+  var steps = copy small_steps
+  if has_outages {
+    for core in 0..2 {
+      steps.push(
+        if trial.layer.is_online(core) { :take_offline(core) } else { :bring_online(core) }
+      )
+    }
+  }
+
+  for step in steps {
     var next = trial
     next.run(step)
-    explore(next, steps_left - 1)
+    explore(next, steps_left - 1, has_outages)
   }
 }
 
@@ -179,3 +219,7 @@ test "every schedule of six steps on two cores with room for one interrupt" {
 }
 
 test "every such schedule under :first_captured" { explore(Trial.new(2, 1, :first_captured), 6) }
+
+test "every schedule of five steps in which those cores may also go and come" {
+  explore(Trial.new(2, 1, each(TieRule.ranked([1, 0]), :first_captured)), 5, has_outages: true)
+}
