@@ -337,6 +337,9 @@ pub fn Layer.receive(edit self) -> Delivery<Value>? {
   next
 }
 
+// Returns whether an offline core is holding something back, which the clock's next move will end.
+internal fn Layer.waits_for_offline_core(self) -> Bool { @merge.waits_for_offline_lane() }
+
 internal fn Layer.instant(self) -> Instant { Instant { time: @now, turn: @turn } }
 
 fn Layer.has_deferred(self, core: Int) -> Bool {

@@ -9,7 +9,7 @@ pub module
 
 import semaphore { Semaphore }
 import tasks { Notify }
-import ./firstpress { BadRanking, Delivery, Duty, Layer, Results, TieRule }
+import ./firstpress { BadRanking, Delivery, Duty, Layer, Results, Ticks, TieRule }
 import ./order
 import ./ring
 
@@ -21,16 +21,18 @@ pub port type SharedLayer<Raw: Plain, Value: Plain> {
   core_wakers: List<Notify>,
   receiver_waker: Notify,
   runners: List<Semaphore>,  // The task that's running a core holds its one permit.
+  // Whether each core has gone offline since its task was last given a press to process.
+  has_lost_press: List<Bool>,
   is_closed: Bool = false,
   has_ended: Bool = false,  // It's closed, and everything has been released.
 }
-  claim @core_wakers.size == @layer.core_count()
+  claim @core_wakers.size == @layer.core_count() and @has_lost_press.size == @layer.core_count()
 
 // `closed` is for a capture after `close`, and `canceled` for a wait that a cancel or a deadline
 // ended. Neither loses anything that had been captured.
 pub type Stopped = closed | canceled
 
-// A capture named a core that the layer doesn't have. The layer is unchanged.
+// A call named a core that the layer doesn't have. The layer is unchanged.
 pub data NoSuchCore { core: Int }
 
 pub NoSuchCore is Shown {
@@ -46,6 +48,7 @@ pub fn SharedLayer.new(core_count: Size, depth: Size, ties: TieRule) -> SharedLa
     core_wakers: List.filled_by(core_count, _ => Notify.new()),
     receiver_waker: Notify.new(),
     runners: List.filled_by(core_count, _ => Semaphore.new(1)),
+    has_lost_press: List.filled(core_count, false),
   }
 }
 
@@ -54,9 +57,9 @@ pub fn SharedLayer.capture(edit self, core: Int, raw: Raw) fails Stopped | NoSuc
     uses Clock, tasks {
   claim never panics except [SharedLayer.read_clock, order.next_turn, ring.Losses.add]
 
-  if not 0 <= core < @layer.core_count() { fail NoSuchCore { core } }
+  @check_core(core)
   if @is_closed { fail Stopped.closed }
-  @read_clock()
+  @catch_up()
   @layer.capture(core, raw)
 
   // The core can't answer a prod while it's processing, so its watermark is brought up to date now.
@@ -72,12 +75,55 @@ pub fn SharedLayer.close(edit self) uses tasks {
   @wake_waiters()
 }
 
+// Stops waiting for a core, as `Layer.take_offline` does. Any task may call it, even after `close`.
+// It doesn't wait for the core's `process`, whose result will be discarded.
+pub fn SharedLayer.take_offline(edit self, core: Int) fails NoSuchCore uses Clock, tasks {
+  claim never panics except [SharedLayer.read_clock, ring.Losses.add]
+
+  @check_core(core)
+  @catch_up()
+  @layer.take_offline(core)
+  @has_lost_press[core] = true
+  @wake_waiters()
+}
+
+// Brings a core back, as `Layer.bring_online` does. It needs a task again from then on.
+pub fn SharedLayer.bring_online(edit self, core: Int) fails NoSuchCore uses Clock, tasks {
+  claim never panics except [SharedLayer.read_clock]
+
+  @check_core(core)
+  @catch_up()
+  @layer.bring_online(core)
+  @wake_waiters()
+}
+
+pub fn SharedLayer.is_online(self, core: Int) -> Bool fails NoSuchCore {
+  @check_core(core)
+  @layer.is_online(core)
+}
+
 pub fn SharedLayer.results(self) -> Results { @layer.results }
 
-pub fn SharedLayer.laggard(self) -> Int? { @layer.laggard() }
+// This and `watermark` read the clock, so that an offline core never looks stuck.
+pub fn SharedLayer.laggard(edit self) -> Int? uses Clock, tasks {
+  claim never panics except [SharedLayer.read_clock]
+
+  @catch_up()
+  @layer.laggard()
+}
+
+// A laggard whose watermark moves is busy, and one whose watermark stays put may be stuck.
+pub fn SharedLayer.watermark(edit self, core: Int) -> Ticks fails NoSuchCore uses Clock, tasks {
+  claim never panics except [SharedLayer.read_clock]
+
+  @check_core(core)
+  @catch_up()
+  @layer.watermark(core)
+}
 
 // Acts as `core` until the layer is closed and everything has been released. `process` runs outside
-// the layer's lock, and may wait. If it fails, its interrupt stays deferred for the next call.
+// the layer's lock, and may wait. If it fails, its interrupt stays deferred for the next call. It
+// sleeps while the core is offline.
 //
 // It panics, and changes nothing, if another task is still running that core. Both would process
 // the same interrupt, and the second result would replace the next press.
@@ -109,7 +155,7 @@ fn do_duties<Raw: Plain, Value: Plain, E>(
     match duty {
       :prodded => layer.publish(core)
       :process(raw) => layer.finish(core, process(raw))
-      :await_tick => if tasks.sleep(1us) is not :woke { fail Stopped.canceled }
+      :await_tick => await_tick()
       :idle => return
     }
   }
@@ -119,31 +165,44 @@ fn do_duties<Raw: Plain, Value: Plain, E>(
 pub fn receive<Raw: Plain, Value: Plain>(layer: port SharedLayer<Raw, Value>) -> Delivery<Value>?
     fails Stopped uses tasks {
   waker = layer.waker_of_receiver()
-  :ok(receipt) = waker.wait_for_item(() => layer.poll_receipt()) else fail Stopped.canceled
-  match receipt {
-    :next(delivery) => delivery
-    :end => none
+  loop {
+    :ok(receipt) = waker.wait_for_item(() => layer.poll_receipt()) else fail Stopped.canceled
+    match receipt {
+      :next(delivery) => return delivery
+      :await_tick => await_tick()
+      :end => return none
+    }
   }
 }
 
-internal type Receipt<Value: Plain> = next(Delivery<Value>) | end
+fn await_tick() fails Stopped {
+  if tasks.sleep(1us) is not :woke { fail Stopped.canceled }
+}
+
+// An offline core may have no task to wait out its tie, so the receiver is told to `await_tick`.
+internal type Receipt<Value: Plain> = next(Delivery<Value>) | await_tick | end
 
 // Returns none if the receiver should sleep.
-internal fn SharedLayer.poll_receipt(edit self) -> Receipt<Value>? uses Clock {
-  @read_clock()
+internal fn SharedLayer.poll_receipt(edit self) -> Receipt<Value>? uses Clock, tasks {
+  @catch_up()
   if @layer.receive() is some(delivery) { return :next(delivery) }
+  if @layer.waits_for_offline_core() { return :await_tick }
   if @has_ended { :end } else { none }
 }
 
 // Returns none if the core should sleep, and :idle only if it will never be needed again.
-internal fn SharedLayer.poll_duty(edit self, core: Int) -> Duty<Raw>? uses Clock {
-  @read_clock()
+internal fn SharedLayer.poll_duty(edit self, core: Int) -> Duty<Raw>? uses Clock, tasks {
+  @catch_up()
   duty = @layer.duty(core)
-  if duty is :idle and not @has_ended { none } else { duty }
+  if duty is :process(_) { @has_lost_press[core] = false }
+  if duty is not :idle or @has_ended { return duty }
+  if @end_awaits_tick() { :await_tick } else { none }
 }
 
+// Discards the value if its press has been lost, since the core's oldest may now be another.
 internal fn SharedLayer.finish(edit self, core: Int, value: Value) uses Clock, tasks {
-  @read_clock()
+  if @has_lost_press[core] { return }
+  @catch_up()
   @layer.finish(core, value)
   @wake_waiters()
 }
@@ -151,7 +210,7 @@ internal fn SharedLayer.finish(edit self, core: Int, value: Value) uses Clock, t
 // Every idle core does this for each press, so it mustn't look at the others. It needn't, since
 // `Layer.publish` gives none of them a duty.
 internal fn SharedLayer.publish(edit self, core: Int) uses Clock, tasks {
-  @read_clock()
+  @catch_up()
   @layer.publish(core)
   @announce_progress()
 }
@@ -168,15 +227,45 @@ internal fn SharedLayer.waker_of_core(self, core: Int) -> Notify { @core_wakers[
 
 internal fn SharedLayer.waker_of_receiver(self) -> Notify { @receiver_waker }
 
+fn SharedLayer.check_core(self, core: Int) fails NoSuchCore {
+  if not 0 <= core < @layer.core_count() { fail NoSuchCore { core } }
+}
+
 // The clock has to be read under the same lock as the change that uses it. Otherwise a watermark
 // could pass an interrupt that had been stamped but not yet stored.
-fn SharedLayer.read_clock(edit self) { @layer.advance_to((Clock.monotonic() - @started).micros()) }
+fn SharedLayer.catch_up(edit self) {
+  now = @read_clock()
 
-// Wakes the receiver if there's something for it, and everyone if the layer has ended.
+  // An offline core's tie ended at the very next tick, however long it has been since anyone
+  // looked.
+  if now > @layer.now and @layer.waits_for_offline_core() {
+    @layer.advance_to(@layer.now + 1)
+    @announce_progress()
+  }
+
+  @layer.advance_to(now)
+}
+
+fn SharedLayer.read_clock(self) -> Ticks {
+  claim result >= @layer.now
+
+  now = (Clock.monotonic() - @started).micros()
+  if now < @layer.now { panic("the monotonic clock has gone back") }
+  now
+}
+
+// A closed layer has to end even if no task is receiving, so then the cores wait out an offline
+// core's tie too.
+fn SharedLayer.end_awaits_tick(self) -> Bool { @is_closed and @layer.waits_for_offline_core() }
+
+// Wakes the receiver if it has something to do, and everyone if the layer has ended or is about to.
 fn SharedLayer.announce_progress(edit self) {
   @has_ended = @is_closed and @layer.laggard() is none
-  if @has_ended or @layer.can_receive() { @receiver_waker.wake_all() }
-  if @has_ended {
+  if @has_ended or @layer.can_receive() or @layer.waits_for_offline_core() {
+    @receiver_waker.wake_all()
+  }
+
+  if @has_ended or @end_awaits_tick() {
     for waker in @core_wakers { waker.wake_all() }
   }
 }

@@ -1,5 +1,5 @@
 import sim
-import ./firstpress { Event }
+import ./firstpress { Event, Gap }
 
 locked port Buttons = SharedLayer<Int, Int>
 
@@ -105,24 +105,28 @@ fn press_and_close() {
 test "order and counts hold however the tasks are scheduled" {
   with Buttons = new_layer(2) {
     (received, _, _) = simulate(only: [], () => tasks.all(receive_all, run_cores, press_and_close))
-    var places = List<(Int, Int)>(), heard = [0; 3]
-    for delivery in received {
-      match delivery {
-        :event(event) => {
-          expect event.value == heard[event.core]
-          heard[event.core] += 1
-          places.push((event.captured_at, event.core))
-        }
-        :gap(gap) => {
-          heard[gap.core] += gap.lost
-          places.push((gap.first_at, gap.core))
-        }
+    expect_order_and_counts(received)
+  }
+}
+
+fn expect_order_and_counts(received: [Delivery<Int>]) {
+  var places = List<(Int, Int)>(), heard = [0; 3]
+  for delivery in received {
+    match delivery {
+      :event(event) => {
+        expect event.value == heard[event.core]
+        heard[event.core] += 1
+        places.push((event.captured_at, event.core))
+      }
+      :gap(gap) => {
+        heard[gap.core] += gap.lost
+        places.push((gap.first_at, gap.core))
       }
     }
-
-    expect places.is_sorted() and heard == [6, 6, 6]
-    expect Buttons.results().gaps == received.count(delivery => delivery is :gap(_))
   }
+
+  expect places.is_sorted() and heard == [6, 6, 6]
+  expect Buttons.results().gaps == received.count(delivery => delivery is :gap(_))
 }
 
 test "an idle core that could win a tie lets an event go once the clock has moved" {
@@ -301,6 +305,158 @@ test "naming a core that doesn't exist stops only the caller, and every press st
   }
 }
 
+fn offline_gap(core: Int, time: Ticks) -> Delivery<Int> {
+  :gap(Gap { core, lost: 1, first_at: time, last_at: time, lost_offline: 1 })
+}
+
+test "a result that comes after its press was lost is discarded, though the core is back" {
+  sim.set_max_delay(0ms)
+  with Buttons = SharedLayer<Int, Int>.new(2, 8, :first_captured) {
+    _ = tasks.all(
+      () => tasks.each_index(2, core => run_core(Buttons, core, raw => {
+        if core == 1 { _ = tasks.sleep(50ms) }
+        raw + 500
+      })),
+      () => {
+        Buttons.capture(1, 7)
+        Buttons.capture(0, 9)
+        _ = tasks.sleep(10ms)
+        Buttons.take_offline(1)
+        expect receive(Buttons) == offline_gap(1, 0)
+        expect receive(Buttons) is some(:event(event)) and event.value == 509
+        expect not Buttons.is_online(1) and Buttons.watermark(1) == 10_000
+
+        _ = tasks.sleep(10ms)
+        Buttons.bring_online(1)
+        Buttons.capture(1, 8)
+        Buttons.close()
+        expect receive_events().map(last => (last.value, last.processed_at)) == [(508, 100_000)]
+      },
+    )
+  }
+}
+
+test "an offline core needs no task, under any rule" {
+  ties = each(TieRule.lowest_core_first, :ranked([1, 0]), :first_captured)
+  with Buttons = SharedLayer<Int, Int>.new(2, 8, ties) {
+    _ = simulate(
+      only: [],
+      () => tasks.all(
+        () => run_core(Buttons, 1, raw => raw),
+        () => {
+          expect receive(Buttons) is some(:event(event)) and event.value == 7
+          Buttons.close()
+        },
+        () => {
+          Buttons.take_offline(0)
+          Buttons.capture(1, 7)
+        },
+      ),
+    )
+  }
+}
+
+test "a closed layer ends once its stuck core is taken offline" {
+  sim.set_max_delay(0ms)
+  with Buttons = SharedLayer<Int, Int>.new(2, 8, :first_captured) {
+    (received, _, _) = tasks.all(
+      receive_all,
+      () => run_core(Buttons, 0, raw => raw),
+      () => {
+        Buttons.capture(1, 7)
+        Buttons.close()
+        for _ in 0..2 {
+          _ = tasks.sleep(10ms)
+          expect Buttons.laggard() == 1 and Buttons.watermark(1) == 0
+        }
+
+        for missing in [-1, 2] {
+          expect Buttons.take_offline(missing) fails NoSuchCore { core } and core == missing
+          expect Buttons.bring_online(missing) fails NoSuchCore { .. }
+          expect Buttons.is_online(missing) fails NoSuchCore { .. }
+          expect Buttons.watermark(missing) fails NoSuchCore { .. }
+        }
+
+        expect Buttons.laggard() == 1 and Buttons.is_online(0) and Buttons.is_online(1)
+        Buttons.take_offline(1)
+      },
+    )
+
+    expect received == [offline_gap(1, 0)]
+  }
+}
+
+test "a closed layer outlasts an offline core's tie, with only a core's task or only a receiver" {
+  sim.set_max_delay(0ms)
+  has_core_task = each(false, true)
+  with Buttons = SharedLayer<Int, Int>.new(2, 8, :lowest_core_first) {
+    _ = tasks.all(
+      () => if has_core_task { run_core(Buttons, 1, raw => raw) } else { _ = receive_all() },
+      () => {
+        _ = tasks.sleep(1ms)
+        for core in 0..2 { Buttons.take_offline(core) }
+        Buttons.capture(1, 7)
+        Buttons.close()
+      },
+    )
+
+    expect receive_all() == if has_core_task { [offline_gap(1, 1000)] } else { [] }
+    expect Buttons.results().lost_offline == 1
+  }
+}
+
+test "an offline core's tie lasts one tick, however late anyone looks" {
+  sim.set_max_delay(0ms)
+  with Buttons = SharedLayer<Int, Int>.new(2, 8, :lowest_core_first) {
+    Buttons.take_offline(0)
+    Buttons.capture(1, 7)
+    Buttons.finish(1, 7)
+    expect Buttons.laggard() == 0
+    _ = tasks.sleep(1s)
+    if each(false, true) { expect Buttons.laggard() is none }
+    expect receive(Buttons) is some(:event(event)) and event.ordering_delay() == 1
+  }
+}
+
+test "a core's task sleeps through an outage, and keeps a result that no outage touched" {
+  sim.set_max_delay(0ms)
+  with Buttons = new_layer(4) {
+    (received, _, _) = tasks.all(receive_all, run_cores, () => {
+      Buttons.take_offline(1)
+      Buttons.capture(1, 7)
+      _ = tasks.sleep(1h)
+      Buttons.bring_online(1)
+      Buttons.capture(1, 8)
+      _ = tasks.sleep(10ms)
+      Buttons.bring_online(1)
+      Buttons.take_offline(2)
+      Buttons.close()
+    })
+
+    expect received is [gap, :event(event)] and gap == offline_gap(1, 0) and event.value == 8
+    expect Buttons.results().deferral.longest == 50_000
+  }
+}
+
+// Core 0 never comes back. Core 1 is back before its processing returns, and core 2 joins in.
+fn go_and_come() {
+  Buttons.take_offline(0)
+  for core in [1, 2, 1] {
+    _ = tasks.sleep(20ms)
+    Buttons.take_offline(core)
+    _ = tasks.sleep(10ms)
+    Buttons.bring_online(core)
+  }
+}
+
+test "each result is its own press's, however cores go and come and tasks are scheduled" {
+  with Buttons = new_layer(2) {
+    (received, _, _, _) =
+      simulate(only: [], () => tasks.all(receive_all, run_cores, press_and_close, go_and_come))
+    expect_order_and_counts(received)
+  }
+}
+
 type Core = Int where 0 <= it < 3
 type Step = tick | capture(Core) | do_duty(Core)
 
@@ -329,6 +485,52 @@ test "a core is woken when it gets a duty, and not by another's answer to a prod
         }
 
         expect had_duty or Buttons.poll_duty(watched) is none or watch.was_woken()
+      })
+    }
+  }
+}
+
+type Outage = step(Step) | take_offline(Core) | bring_online(Core) | close
+
+// The task is a core's, or else the receiver.
+fn has_work(task: Core?) -> Bool {
+  if task is some(core) {
+    Buttons.poll_duty(core) is not none
+  } else {
+    Buttons.poll_receipt() is not none
+  }
+}
+
+test "a core or the receiver is woken when it gets work, however cores go and come" (
+  steps: List<Outage>,
+  watched: Core?,
+) {
+  ties = each(TieRule.lowest_core_first, :first_captured)
+  with Buttons = SharedLayer<Int, Int>.new(3, 1, ties) {
+    waker = if watched is some(core) {
+      Buttons.waker_of_core(core)
+    } else {
+      Buttons.waker_of_receiver()
+    }
+
+    for step in steps {
+      had_work = has_work(watched)
+      waker.watch(watch => {
+        match step {
+          :step(:tick) => _ = tasks.sleep(1ms)
+          :step(:capture(core)) => Buttons.capture(core, 7) catch Stopped(_) {}
+          :step(:do_duty(core)) => match Buttons.poll_duty(core) {
+            some(:process(raw)) => Buttons.finish(core, raw)
+            some(:prodded) => Buttons.publish(core)
+            else => _ = Buttons.poll_receipt()
+          }
+          :take_offline(core) => Buttons.take_offline(core)
+          :bring_online(core) => Buttons.bring_online(core)
+          :close => Buttons.close()
+        }
+
+        was_woken = watch.was_woken()
+        expect had_work or was_woken or not has_work(watched)
       })
     }
   }
