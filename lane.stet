@@ -48,9 +48,9 @@ pub type Lane<Raw: Plain, Value: Plain> {
   claim every at in 0..@ring.deferred_from { @ring.entries[at].instant() <= @watermark }
   // An event's times are in order, so no delay is negative.
   claim every at, entry in @ring.entries {
-    if entry.content is :processed(_) {
-      entry.captured_at <= entry.processed_at <= @clock.time
-        and (at >= @ring.held_from or entry.processed_at <= entry.released_at <= @clock.time)
+    if entry.content is :processed(_, processed_at) {
+      entry.captured_at <= processed_at <= @clock.time
+        and (at >= @ring.held_from or processed_at <= entry.released_at <= @clock.time)
     }
   }
   claim every method {
@@ -233,14 +233,14 @@ fn horizon_of<Raw: Plain, Value: Plain>(ring: Ring<Raw, Value>, now: Instant) ->
 }
 
 fn delivery_of<Raw: Plain, Value: Plain>(slot: Slot<Raw, Value>, core: Int) -> Delivery<Value> {
-  proved require slot.content is :processed(_) | :lost(_)
+  proved require slot.content is :processed(_, _) | :lost(_)
 
   match slot.content {
-    :processed(value) => :event(Event {
+    :processed(value, processed_at) => :event(Event {
       core,
       value,
       captured_at: slot.captured_at,
-      processed_at: slot.processed_at,
+      processed_at,
       released_at: slot.released_at,
     })
     :lost(losses) => :gap(Gap {
@@ -281,8 +281,8 @@ spec fn stands_for<Raw: Plain, Value: Plain>(
 
   match entry.content {
     :raw(raw) => to == from + 1 and identical(presses[from].fate, :deferred(raw))
-    :processed(value) =>
-      to == from + 1 and identical(presses[from].fate, :processed(value, entry.processed_at))
+    :processed(value, processed_at) =>
+      to == from + 1 and identical(presses[from].fate, :processed(value, processed_at))
     :lost(losses) => to == from + losses.count
       and presses[to - 1].captured_at == losses.last_at
       and losses.offline_count == offline_count(presses[from..to])

@@ -16,6 +16,7 @@ import ./tournament { Tournament }
 
 pub type Merge<Raw: Plain, Value: Plain> {
   pub readonly lanes: List<Lane<Raw, Value>>,  // These are in order of rank.
+  offline_count: Int = 0,  // This keeps a layer with every core online from looking for one.
   fronts: Tournament,
   released: RankQueue,
   last_ready: Place = Place { time: 0, rank: 0 },  // No entry that's held comes after this.
@@ -24,6 +25,7 @@ pub type Merge<Raw: Plain, Value: Plain> {
   claim @lanes.size == @fronts.entrants().size
   claim every lane in @lanes { lane.ring.depth() == @depth() }
   claim @released.capacity() == @lanes.size * (2 * @depth() + 1)
+  claim @offline_count == @lanes.count(lane => not lane.is_online)
   // The queue lists exactly the lanes' released entries.
   claim @line.size == @released.items.size
   claim every at, place in @line {
@@ -102,11 +104,12 @@ internal fn Merge.publish(edit self, rank: Size, now: Instant) {
 }
 
 internal fn Merge.take_offline(edit self, rank: Size, now: Instant) {
-  proved require rank < @lanes.size and @is_settled(now)
+  proved require rank < @lanes.size and @is_settled(now) and @lanes[rank].is_online
   claim @is_settled(now) and @only_changed(old self, rank) and not @lanes[rank].is_online
   claim identical(@lanes[rank].waiting, with_outage((old @lanes)[rank].waiting))
 
   @lanes[rank].take_offline(now)
+  @offline_count += 1
   @settle(rank, now)
 }
 
@@ -117,12 +120,18 @@ internal fn Merge.bring_online(edit self, rank: Size, now: Instant) {
   claim @lanes[rank].watermark == now
 
   @lanes[rank].bring_online(now)
+  @offline_count -= 1
   @settle(rank, now)
 }
 
+// Releases whatever was waiting only for offline lanes to reach `now`.
+internal inline fn Merge.catch_up(edit self, now: Instant) {
+  if @offline_count > 0 { @publish_offline_lanes(now) }
+}
+
 // Publishes for each offline lane that's in the way, as its core would if it were prodded. The
-// others are left behind, so that a tick costs nothing for each core that's offline.
-internal fn Merge.catch_up(edit self, now: Instant) {
+// others are left behind, so that a quiet tick doesn't visit every offline lane.
+fn Merge.publish_offline_lanes(edit self, now: Instant) {
   while @waits_for_offline_lane() and @lanes[@fronts.winner().rank].watermark < now {
     rank = @fronts.winner().rank
     @lanes[rank].publish(now)

@@ -6,7 +6,12 @@ import ./circle { after, before, wrapped }
 import ./order { Instant, Ticks, Turn }
 
 // A slot's contents stay behind when it's freed, so only a slot that was never used is `unused`.
-pub type Content<Raw: Plain, Value: Plain> = unused | raw(Raw) | processed(Value) | lost(Losses)
+// `processed` has the time too, which would make every slot larger if it were a field of Slot.
+pub type Content<Raw: Plain, Value: Plain> =
+  | unused
+  | raw(Raw)
+  | processed(Value, Ticks)
+  | lost(Losses)
 
 // `offline_count` says how many of the `count` were lost to being offline. The rest overflowed.
 pub data Losses { count: Int, offline_count: Int = 0, last_at: Ticks }
@@ -21,7 +26,6 @@ pub data Slot<Raw: Plain, Value: Plain> {
   content: Content<Raw, Value>,
   captured_at: Ticks = 0,
   turn: Turn = 0,
-  processed_at: Ticks = 0,
   released_at: Ticks = 0,
 }
 
@@ -58,7 +62,7 @@ pub type Ring<Raw: Plain, Value: Plain> {
   claim every at, entry in @entries {
     match entry.content {
       :raw(_) => at >= @deferred_from
-      :processed(_) => at < @deferred_from
+      :processed(_, _) => at < @deferred_from
       :lost(_) => at != @deferred_from
       :unused => false
     }
@@ -119,8 +123,7 @@ internal fn Ring.finish(edit self, value: Value, now: Ticks) {
   proved require at < @entries.size
   claim identical(@entries, (old @entries).with_item_at(at, Slot {
     ..(old @entries)[at],
-    content: :processed(value),
-    processed_at: now,
+    content: :processed(value, now),
   }))
 
   claim @deferred_from
@@ -128,9 +131,7 @@ internal fn Ring.finish(edit self, value: Value, now: Ticks) {
   claim @depth() == (old self).depth() and @held_from == old @held_from and @room == old @room
 
   if @deferred == @free { panic("only a deferred slot can be finished") }
-  edit slot = @slots[@deferred]
-  slot.content = :processed(value)
-  slot.processed_at = now
+  @slots[@deferred].content = :processed(value, now)
   @entries = proof_only(@entries.with_item_at(@deferred_from, @slots[@deferred]))
   @deferred = after(@deferred, @slots.size)
   @deferred_from = proof_only(@deferred_from + 1)
