@@ -79,6 +79,7 @@ pub type Layer<Raw: Plain, Value: Plain> {
       and @follows_capture_order == old @follows_capture_order
   }
   claim every method except [advance_to] { @now == old @now }
+  claim every method except [take_offline, bring_online] { @others_stay_as_online(old self, -1) }
   claim every method except [capture, finish, receive, run_core, take_offline] {
     @has_same_presses(old self)
   }
@@ -130,7 +131,7 @@ pub fn Layer.advance_to(edit self, time: Ticks) {
   }
 
   @now = time
-  @merge.catch_up(@instant())
+  @merge.catch_up(Instant { time, turn: @turn })
 }
 
 // Stamps an interrupt with the time, and defers it. If the core is offline or has no room, the
@@ -146,7 +147,7 @@ pub fn Layer.capture(edit self, core: Int, raw: Raw) {
   // Once the turn has moved on, any core's watermark can pass this press within the same tick.
   captured = @instant()
   if @follows_capture_order { @turn = order.next_turn(@turn) }
-  @merge.capture(@rank_of_core[core], raw, captured, @instant())
+  @merge.capture(@rank_of_core[core], raw, captured, Instant { time: @now, turn: @turn })
 }
 
 // Returns what the core should do next. A prod is like a level-triggered interrupt: it stays raised
@@ -163,6 +164,14 @@ pub fn Layer.duty(self, core: Int) -> Duty<Raw> {
   }
 
   claim if @follows_capture_order { result is not :await_tick }
+
+  // An offline core is given no work, and only waits while it could beat a press from this tick.
+  claim if not @is_online(core) {
+    result is :idle
+      or (result is :await_tick and any other in 0..@core_count() {
+        @rank(core) < @rank(other) and any press in @waiting(other) { press.captured_at == @now }
+      })
+  }
 
   rank = @rank_of_core[core]
   lane = @merge.lanes[rank]
@@ -194,7 +203,7 @@ pub fn Layer.run_core<Raw: Plain, Value: Plain, E>(
   loop {
     decreases (deferred_count(@waiting(core)), Int(@duty(core) is :prodded))
     invariant is_only_processed(@waiting(core), (old self).waiting(core))
-    invariant @others_have_same_presses(old self, core)
+    invariant @others_have_same_presses(old self, core) and @others_stay_as_online(old self, -1)
 
     match @duty(core) {
       :prodded => @publish(core)
@@ -240,7 +249,7 @@ pub fn Layer.publish(edit self, core: Int) {
 // the core is already offline.
 pub fn Layer.take_offline(edit self, core: Int) {
   require 0 <= core < @core_count()
-  claim not @is_online(core)
+  claim not @is_online(core) and @others_stay_as_online(old self, core)
   claim identical(@waiting(core), with_outage((old self).waiting(core)))
   claim @others_have_same_presses(old self, core)
   claim if not (old self).is_online(core) { identical(self, old self) }
@@ -252,7 +261,7 @@ pub fn Layer.take_offline(edit self, core: Int) {
 // already online.
 pub fn Layer.bring_online(edit self, core: Int) {
   require 0 <= core < @core_count()
-  claim @is_online(core)
+  claim @is_online(core) and @others_stay_as_online(old self, core)
   claim if (old self).is_online(core) {
     identical(self, old self)
   } else {
@@ -273,6 +282,7 @@ pub fn Layer.is_online(self, core: Int) -> Bool {
 pub fn Layer.watermark(self, core: Int) -> Ticks {
   require 0 <= core < @core_count()
   claim result == @exact_watermark(core).time and result <= @now
+  claim @is_online(core) or result == @now
   claim every press in @waiting(core) {
     if press.fate is :deferred(_) { result <= press.captured_at }
   }
@@ -367,6 +377,29 @@ pub proof fn safe_press_is_released<Raw: Plain, Value: Plain>(layer: Layer<Raw, 
   oldest_is_held(layer.merge.lanes[layer.rank_of_core[core]])
 }
 
+// An offline core never holds back a press from an earlier tick. If the online cores have passed
+// it, there's something to receive.
+pub proof fn offline_cores_hold_nothing_back<Raw: Plain, Value: Plain>(
+  layer: Layer<Raw, Value>,
+  core: Int,
+) {
+  require layer.waiting(core).size > 0
+
+  spec oldest = layer.waiting(core)[0]
+
+  require oldest.fate is not :deferred(_) and oldest.captured_at < layer.now
+  require every other in 0..layer.core_count() {
+    other == core
+      or not layer.is_online(other)
+      or oldest.instant() < layer.exact_watermark(other)
+      or beats(oldest.captured_at, layer.rank(core), layer.watermark(other), layer.rank(other))
+  }
+
+  claim layer.can_receive()
+
+  safe_press_is_released(layer, core)
+}
+
 // A press can't be stranded. While one is waiting, there's something to receive or a core has a
 // duty.
 pub proof fn no_press_is_stranded<Raw: Plain, Value: Plain>(layer: Layer<Raw, Value>, core: Int) {
@@ -411,5 +444,12 @@ pub spec fn Layer.has_same_presses(self, before: Layer<Raw, Value>) -> Bool {
 pub spec fn Layer.others_have_same_presses(self, before: Layer<Raw, Value>, core: Int) -> Bool {
   every other in 0..@rank_of_core.size {
     other == core or identical(@waiting(other), before.waiting(other))
+  }
+}
+
+// Whether no other core has gone offline or come back.
+pub spec fn Layer.others_stay_as_online(self, before: Layer<Raw, Value>, core: Int) -> Bool {
+  @core_count() == before.core_count() and every other in 0..@core_count() {
+    other == core or @is_online(other) == before.is_online(other)
   }
 }

@@ -158,25 +158,15 @@ internal fn Lane.take_offline(edit self, now: Instant) {
   claim @released_instants() == (old self).released_instants()
   claim if (old self).newest_held_at() is some(newest) { @holds_up_to(newest) }
 
-  spec after = with_outage(@waiting)
-
-  // The deferred interrupts and the gaps among them become one run, which grows from its end.
   if @ring.oldest_deferred()?.instant() is some(first) {
-    var run = @remove_newest()
-    while @has_deferred() {
-      var longer = @remove_newest()
-      longer.add(run)
-      run = longer
-    }
-
-    @ring.record_losses(run, first)
-    @waiting = proof_only(after)
-    @spans = proof_only(Spans { starts: @spans.starts[..@ring.entries.size] + [@waiting.size] })
+    spec after = with_outage(@waiting)
+    run = @remove_deferred()
+    @end_with_run(run, first, now, proof_only(after))
+  } else {
+    @publish(now)
   }
 
   @is_online = false
-  @watermark = now
-  @clock = proof_only(now)
 }
 
 internal fn Lane.bring_online(edit self, now: Instant) {
@@ -217,9 +207,79 @@ internal fn Lane.receive(edit self) -> Delivery<Value> {
   delivery_of(slot, @core)
 }
 
+// Removes the deferred interrupts and the gaps among them, and returns them as one run of losses.
+fn Lane.remove_deferred(edit self) -> Losses {
+  spec after = with_outage(old @waiting)
+  proved require @ring.deferred_from < @ring.entries.size
+  claim @is_start_of(old self) and @ring.deferred_from == @ring.entries.size
+  claim is_run(result, after, @waiting.size, after.size)
+
+  var run = @remove_newest()
+  while @has_deferred() {
+    spec left = @ring.entries.size
+
+    decreases left
+    invariant @is_start_of(old self)
+    invariant is_run(run, after, @waiting.size, after.size)
+
+    spec presses = @waiting
+    var longer = @remove_newest()
+    prove identical(
+      with_outage(presses)[@waiting.size..presses.size],
+      after[@waiting.size..presses.size],
+    )
+    prove is_run(longer, after, @waiting.size, presses.size)
+    proof counts_join(after, @waiting.size, presses.size, after.size)
+    longer.add(run)
+    run = longer
+  }
+
+  run
+}
+
+// Records a run of losses behind entries that need no processing, and publishes. `presses` are
+// those that are waiting, followed by the run's.
+fn Lane.end_with_run(
+  edit self,
+  run: Losses,
+  first: Instant,
+  now: Instant,
+  presses: ProofOnly<List<Press<Raw, Value>>>,
+) {
+  proved require now >= @clock and @ring.deferred_from == @ring.entries.size
+  proved require is_run(run, presses, @waiting.size, presses.size)
+  proved require identical(presses[..@waiting.size], @waiting)
+  proved require @watermark <= first and presses[@waiting.size].instant() == first
+  proved require every press in presses { press.instant() <= now }
+  proved require every j in 0..presses.size {
+    every i in 0..j { presses[i].instant() <= presses[j].instant() }
+  }
+
+  claim identical(@waiting, presses) and @clock == now and @ring.deferred_from == @ring.entries.size
+  claim @released_instants() == (old self).released_instants()
+  claim if (old self).newest_held_at() is some(newest) { @holds_up_to(newest) }
+
+  proof counts_join(
+    presses,
+    @spans.starts[max(@ring.entries.size - 1, 0)],
+    @waiting.size,
+    presses.size,
+  )
+  prove identical(presses, @waiting + presses[@waiting.size..])
+  prove kept_count(presses[@waiting.size..]) == 0
+  prove kept_count(presses) == kept_count(@waiting)
+  @ring.record_losses(run, first)
+  @waiting = presses
+  @spans = proof_only(Spans { starts: @spans.starts[..@ring.entries.size] + [@waiting.size] })
+  @watermark = now
+  @clock = proof_only(now)
+}
+
 // Removes the newest entry, which is deferred or behind one that is, and returns it as losses.
 fn Lane.remove_newest(edit self) -> Losses {
   proved require @ring.deferred_from < @ring.entries.size
+  claim @is_start_of(old self) and @ring.entries.size == old @ring.entries.size - 1
+  claim is_run(result, with_outage(old @waiting), @waiting.size, old @waiting.size)
 
   slot = @ring.remove_newest()
   @waiting = proof_only(@waiting[..@spans.starts[@ring.entries.size]])
@@ -283,12 +343,51 @@ spec fn stands_for<Raw: Plain, Value: Plain>(
     :raw(raw) => to == from + 1 and identical(presses[from].fate, :deferred(raw))
     :processed(value, processed_at) =>
       to == from + 1 and identical(presses[from].fate, :processed(value, processed_at))
-    :lost(losses) => to == from + losses.count
-      and presses[to - 1].captured_at == losses.last_at
-      and losses.offline_count == offline_count(presses[from..to])
-      and every at in from..to { presses[at].fate is :lost(_) }
+    :lost(losses) => is_run(losses, presses, from, to)
     :unused => false
   }
+}
+
+// Whether `presses[from..to]` are all lost, and these are their figures.
+spec fn is_run<Raw: Plain, Value: Plain>(
+  losses: Losses,
+  presses: [Press<Raw, Value>],
+  from: Int,
+  to: Int,
+) -> Bool {
+  0 <= from < to <= presses.size
+    and to == from + losses.count
+    and presses[to - 1].captured_at == losses.last_at
+    and losses.offline_count == offline_count(presses[from..to])
+    and every at in from..to { presses[at].fate is :lost(_) }
+}
+
+// Whether it's `whole` without some of its newest entries, none of which was held or released.
+spec fn Lane.is_start_of(self, whole: Lane<Raw, Value>) -> Bool {
+  size = @ring.entries.size
+  size <= whole.ring.entries.size
+    and @waiting.size <= whole.waiting.size
+    and identical(@ring.entries, whole.ring.entries[..size])
+    and identical(@waiting, whole.waiting[..@waiting.size])
+    and @spans.starts == whole.spans.starts[..size + 1]
+    and @ring.held_from == whole.ring.held_from
+    and @ring.deferred_from == whole.ring.deferred_from
+    and @ring.depth() == whole.ring.depth()
+    and (@core, @is_online, @watermark) == (whole.core, whole.is_online, whole.watermark)
+    and @clock == whole.clock
+}
+
+proof fn counts_join<Raw: Plain, Value: Plain>(
+  presses: [Press<Raw, Value>],
+  from: Int,
+  at: Int,
+  to: Int,
+) {
+  require 0 <= from <= at <= to <= presses.size
+  claim offline_count(presses[from..to])
+    == offline_count(presses[from..at]) + offline_count(presses[at..to])
+
+  prove identical(presses[from..to], presses[from..at] + presses[at..to])
 }
 
 proof fn finds_first_deferred<Raw: Plain, Value: Plain>(lane: Lane<Raw, Value>) {

@@ -66,7 +66,9 @@ internal fn Merge.new(cores: [Int], depth: Depth) -> Merge<Raw, Value> {
 
 internal fn Merge.capture(edit self, rank: Size, raw: Raw, captured: Instant, now: Instant) {
   proved require rank < @lanes.size and @is_settled(captured) and captured <= now
+  proved require captured == now or @holds_nothing_from(captured)
   claim @is_settled(now) and @only_changed(old self, rank)
+  claim @lanes[rank].is_online == (old @lanes)[rank].is_online
   claim identical(
     @lanes[rank].waiting,
     with_capture((old @lanes)[rank].waiting, @lanes[rank].is_online, @depth(), raw, captured),
@@ -82,6 +84,7 @@ internal fn Merge.finish(edit self, rank: Size, value: Value, now: Instant) {
   proved require rank < @lanes.size and @is_settled(now)
   proved require first_deferred(@lanes[rank].waiting) is not none
   claim @is_settled(now) and @only_changed(old self, rank)
+  claim @lanes[rank].is_online == (old @lanes)[rank].is_online
   claim identical(@lanes[rank].waiting, with_finish((old @lanes)[rank].waiting, value, now.time))
 
   was_holding = @lanes[rank].ring.oldest_held() is not none
@@ -96,7 +99,8 @@ internal fn Merge.publish(edit self, rank: Size, now: Instant) {
   proved require rank < @lanes.size and @is_settled(now)
   claim @is_settled(now) and @only_changed(old self, rank)
   claim identical(@lanes[rank].waiting, (old @lanes)[rank].waiting)
-  claim @lanes[rank].watermark == @lanes[rank].horizon(now)
+  claim @lanes[rank].is_online == (old @lanes)[rank].is_online
+  claim @lanes[rank].watermark_at(now) == @lanes[rank].horizon(now)
   claim @last_ready == old @last_ready
 
   @lanes[rank].publish(now)
@@ -126,16 +130,27 @@ internal fn Merge.bring_online(edit self, rank: Size, now: Instant) {
 
 // Releases whatever was waiting only for offline lanes to reach `now`.
 internal inline fn Merge.catch_up(edit self, now: Instant) {
+  proved require @is_drained(now)
+  claim @is_settled(now) and @only_changed(old self, -1) and @last_ready == old @last_ready
+
   if @offline_count > 0 { @publish_offline_lanes(now) }
 }
 
 // Publishes for each offline lane that's in the way, as its core would if it were prodded. The
 // others are left behind, so that a quiet tick doesn't visit every offline lane.
 fn Merge.publish_offline_lanes(edit self, now: Instant) {
+  proved require @is_drained(now)
+  claim @is_settled(now) and @only_changed(old self, -1) and @last_ready == old @last_ready
+
   while @waits_for_offline_lane() and @lanes[@fronts.winner().rank].watermark < now {
+    decreases behind_count(@lanes, now)
+    invariant @is_drained(now) and @only_changed(old self, -1) and @last_ready == old @last_ready
+
     rank = @fronts.winner().rank
+    spec before = @lanes
     @lanes[rank].publish(now)
     @offer(rank, now)
+    proof one_less_is_behind(@lanes, before, rank, now)
   }
 }
 
@@ -171,6 +186,7 @@ internal fn Merge.receive(edit self, now: ProofOnly<Instant>) -> Delivery<Value>
     waiting = before.lanes[rank].waiting
     0 <= rank < @lanes.size
       and @only_changed(before, rank)
+      and @lanes[rank].is_online == before.lanes[rank].is_online
       and core_of(delivery) == @lanes[rank].core
       and reports(delivery, waiting)
       and identical(@lanes[rank].waiting, waiting[press_count(delivery)..])
@@ -227,7 +243,7 @@ inline fn Merge.settle(edit self, rank: Size, now: Instant) {
 fn Merge.offer(edit self, rank: Size, now: Instant) {
   proved require rank < @lanes.size and @is_as_of(now)
   proved require every other in 0..@lanes.size { other == rank or @is_offered(other) }
-  claim @is_settled(now) and @only_changed(old self, -1)
+  claim @is_drained(now) and @only_released(old self)
   claim if (old self).holds_nothing_new(rank) { @last_ready == old @last_ready }
 
   @enter(rank, proof_only(now))
@@ -238,7 +254,7 @@ fn Merge.offer(edit self, rank: Size, now: Instant) {
     decreases @released.capacity() - @line.size
 
     // A release keeps the tree up to date, and changes no press or watermark.
-    invariant @is_up_to_date(now) and @only_changed(old self, -1)
+    invariant @is_up_to_date(now) and @only_released(old self)
 
     spec room = @released.capacity() - @line.size
     @release_winner(now)
@@ -266,7 +282,7 @@ inline fn Merge.raise_last_ready(edit self, rank: Size) {
 fn Merge.release_winner(edit self, now: Instant) {
   proved require @is_up_to_date(now)
   proved require not @lanes[@fronts.winner().rank].held_instants().is_empty()
-  claim @is_up_to_date(now) and @only_changed(old self, -1)
+  claim @is_up_to_date(now) and @only_released(old self)
   claim @line.size == old @line.size + 1
 
   rank = @fronts.winner().rank
@@ -280,6 +296,12 @@ fn Merge.release_winner(edit self, now: Instant) {
 
 // This holds between calls: the tree is up to date, and all that's safe has been released.
 pub spec fn Merge.is_settled(self, now: Instant) -> Bool {
+  @is_drained(now)
+    and (not @waits_for_offline_lane() or @lanes[@fronts.winner().rank].watermark == now)
+}
+
+// Whether all that the published watermarks allow has been released.
+pub spec fn Merge.is_drained(self, now: Instant) -> Bool {
   @is_up_to_date(now) and @lanes[@fronts.winner().rank].held_instants().is_empty()
 }
 
@@ -304,6 +326,11 @@ spec fn Merge.holds_nothing_new(self, rank: Int) -> Bool {
   every instant in @lanes[rank].held_instants() { instant.place(rank) <= @last_ready }
 }
 
+// Whether a lane whose watermark had reached this instant would be in nobody's way.
+pub spec fn Merge.holds_nothing_from(self, instant: Instant) -> Bool {
+  @last_ready <= instant.place(0)
+}
+
 pub spec fn Merge.depth(self) -> Int { @lanes.first()?.ring.depth() else 0 }
 
 spec fn Merge.front(self, rank: Int) -> Place {
@@ -315,14 +342,22 @@ spec fn Merge.front(self, rank: Int) -> Place {
 // Returns the rank of the lane that has the next delivery, if there is one.
 pub spec fn Merge.next_rank(self) -> Int { @released.items.first() else -1 }
 
-// Whether every other lane has the same presses and watermark as it had.
+// Whether every other lane is as it was, though an offline one's watermark may have caught up.
 pub spec fn Merge.only_changed(self, before: Merge<Raw, Value>, rank: Int) -> Bool {
   @depth() == before.depth() and @lanes.size == before.lanes.size and every other, lane in @lanes {
     was = before.lanes[other]
     lane.core == was.core
       and (other == rank
-        or (identical(lane.waiting, was.waiting) and lane.watermark == was.watermark))
+        or (identical(lane.waiting, was.waiting)
+          and lane.is_online == was.is_online
+          and (not lane.is_online or lane.watermark == was.watermark)))
   }
+}
+
+// Whether every lane is as it was, down to its watermark.
+spec fn Merge.only_released(self, before: Merge<Raw, Value>) -> Bool {
+  @only_changed(before, -1)
+    and every rank, lane in @lanes { lane.watermark == before.lanes[rank].watermark }
 }
 
 // Whether it's behind none of a lane's presses, and none that the lane could get from `now`.
@@ -337,6 +372,28 @@ spec fn comes_first<Raw: Plain, Value: Plain>(
 
 spec fn instants_in(line: [Place], rank: Int) -> [Instant] {
   line.filter(place => place.rank == rank).map(place => place.instant())
+}
+
+spec fn behind_count<Raw: Plain, Value: Plain>(lanes: [Lane<Raw, Value>], now: Instant) -> Int {
+  lanes.count(lane => lane.watermark < now)
+}
+
+proof fn one_less_is_behind<Raw: Plain, Value: Plain>(
+  lanes: [Lane<Raw, Value>],
+  before: [Lane<Raw, Value>],
+  rank: Int,
+  now: Instant,
+) {
+  require 0 <= rank < lanes.size and lanes.size == before.size and before[rank].watermark < now
+  require every other, lane in lanes {
+    lane.watermark == if other == rank { now } else { before[other].watermark }
+  }
+
+  claim 0 <= behind_count(lanes, now) < behind_count(before, now)
+
+  spec marks = before.map(lane => lane.watermark)
+  prove lanes.map(lane => lane.watermark) == marks.with_item_at(rank, now)
+  count_with(marks, rank, now, mark => mark < now)
 }
 
 proof fn head_is_earliest<Raw: Plain, Value: Plain>(merge: Merge<Raw, Value>, now: Instant) {

@@ -16,8 +16,16 @@ pub fn call_every_method(edit layer: Layer<Int, Int>, core: Int, time: Ticks, pa
   layer.finish(core, payload)
   layer.publish(core)
   layer.run_core(core, raw => raw)
+  layer.take_offline(core)
+  layer.bring_online(core)
   if layer.can_receive() { _ = layer.receive() }
-  _ = (layer.duty(core), layer.watermark(core), layer.laggard(), layer.core_count())
+  _ = (
+    layer.duty(core),
+    layer.watermark(core),
+    layer.laggard(),
+    layer.core_count(),
+    layer.is_online(core),
+  )
 }
 
 // Anything that a program can do to a layer.
@@ -27,13 +35,19 @@ pub type Step =
   | finish(Int, Int)
   | publish(Int)
   | run_core(Int)
+  | take_offline(Int)
+  | bring_online(Int)
   | receive
 
 // A step that isn't a misuse always returns, unless one of the running counts overflows.
 pub fn take_proper_step(edit layer: Layer<Int, Int>, step: Step) {
   proved require match step {
     :advance_to(time) => time >= layer.now
-    :capture(core, _) | :publish(core) | :run_core(core) => 0 <= core < layer.core_count()
+    :capture(core, _)
+      | :publish(core)
+      | :run_core(core)
+      | :take_offline(core)
+      | :bring_online(core) => 0 <= core < layer.core_count()
     :finish(core, _) => first_deferred(layer.waiting(core)) is not none
     :receive => true
   }
@@ -49,7 +63,13 @@ pub fn look_at(layer: Layer<Int, Int>, core: Int) {
   claim never panics
   claim terminates
 
-  _ = (layer.duty(core), layer.watermark(core), layer.laggard(), layer.can_receive())
+  _ = (
+    layer.duty(core),
+    layer.watermark(core),
+    layer.laggard(),
+    layer.can_receive(),
+    layer.is_online(core),
+  )
 }
 
 // Whatever is done to a layer, in whatever order, this is true of all that it delivers.
@@ -154,6 +174,8 @@ inline fn take_step(edit layer: Layer<Int, Int>, step: Step) -> Delivery<Int>? {
     :finish(core, value) => layer.finish(core, value)
     :publish(core) => layer.publish(core)
     :run_core(core) => layer.run_core(core, raw => raw)
+    :take_offline(core) => layer.take_offline(core)
+    :bring_online(core) => layer.bring_online(core)
     :receive => return layer.receive()
   }
 
@@ -222,5 +244,7 @@ pub fn use_other_payloads(raw: F32) -> Delivery<Bid>? fails BadRanking | Jammed 
   layer.advance_to(1)
   layer.capture(0, raw)
   layer.run_core(0, price => if price < 0.0 { fail Jammed {} } else { Bid { price: F64(price) } })
+  layer.take_offline(1)
+  layer.bring_online(1)
   layer.receive()
 }
