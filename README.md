@@ -37,7 +37,7 @@ buyer 509, held for 47
 ordering delay: mean 23.5, longest 47
 ```
 
-The demo is a flower auction with a busy core, a tie and an overflow:
+The demo is a flower auction with a busy core, a tie, an overflow and a stopped core:
 
     stet build demo/main.stet -o tmp/demo && tmp/demo
 

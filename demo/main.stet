@@ -1,5 +1,6 @@
 // A flower auction with a falling price. Each buyer's button is wired to one of four cores, which
-// are sometimes busy with other work. A tick is a microsecond.
+// are sometimes busy with other work. A watchdog takes one offline if it stops. A tick is a
+// microsecond.
 
 import firstpress { Delivery, Layer, Results, Ticks }
 
@@ -7,6 +8,7 @@ const core_count = 4
 const depth = 3
 const ticks_per_lot = 2000
 const ticks_per_duty = 5
+const ticks_per_reading = 500
 const opening_cents = 300
 const ticks_per_cent = 10
 
@@ -48,11 +50,17 @@ const lots: List<Lot> = [
     ],
     busy_until: [0, 0, 700, 0],
   },
+  Lot {
+    title: "Freesias: core 1 has stopped, and the watchdog takes it offline at 1000",
+    presses: [(310, :daan), (320, :bram), (345, :anke), (1200, :bram), (1300, :cees)],
+    busy_until: [0, ticks_per_lot, 0, 0],
+  },
 ]
 
 fn sell(lot: Lot) -> (List<Delivery<Buyer>>, Results) {
   var layer = Layer<Buyer, Buyer>.new(core_count, depth, :lowest_core_first)
   var busy_until = lot.busy_until, received = List<Delivery<Buyer>>()
+  var last_reading: (Int, Ticks)? = none
   for now in 0..ticks_per_lot {
     layer.advance_to(now)
     for (time, buyer) in lot.presses {
@@ -70,6 +78,12 @@ fn sell(lot: Lot) -> (List<Delivery<Buyer>>, Results) {
       busy_until[core] = now + ticks_per_duty
     }
 
+    if now % ticks_per_reading == 0 {
+      reading = layer.laggard().map(core => (core, layer.watermark(core)))
+      if reading == last_reading and reading is some((stuck, _)) { layer.take_offline(stuck) }
+      last_reading = reading
+    }
+
     while layer.receive() is some(delivery) { received.push(delivery) }
   }
 
@@ -79,7 +93,10 @@ fn sell(lot: Lot) -> (List<Delivery<Buyer>>, Results) {
 fn describe(delivery: Delivery<Buyer>) -> Text {
   match delivery {
     :event(event) => "{event.captured_at}  {event.value}, processed at {event.processed_at}, held for {event.ordering_delay()}"
-    :gap(gap) => "{gap.first_at}  GAP: core {gap.core} lost {gap.lost}, the last at {gap.last_at}"
+    :gap(gap) => {
+      cause = if gap.lost_offline > 0 { " ({gap.lost_offline} to being offline)" } else { "" }
+      "{gap.first_at}  GAP: core {gap.core} lost {gap.lost}{cause}, the last at {gap.last_at}"
+    }
   }
 }
 
