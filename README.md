@@ -57,16 +57,17 @@ waits, and each core whose stale watermark is in the way is prodded.
 | `run_core(core, process)` | Does all of the core's duties, in no simulated time. |
 | `receive()` | Returns the next event or gap, if it has been released. |
 | `watermark(core)`, `laggard()` | Show how far a core has got, and which one is holding things up. |
-| `results` | Counts events, gaps and losses, and splits delay into `deferral`, `ordering` and `pickup`. |
+| `take_offline(core)`, `bring_online(core)`, `is_online(core)` | Stop waiting for a core, bring it back, and ask which it is. |
+| `results` | Counts events, gaps, losses and `lost_offline`, and splits delay into `deferral`, `ordering` and `pickup`. |
 
 - **Overflow.** A core has room for `depth` interrupts that haven't been received, and loses any
   newer ones. An unbroken run of losses arrives as one `Gap`, in the place of the first. The
   others may be much later, so check its `last_at` before you take a later event for a first press.
-- **A core that stops** holds everything up. There's no timeout, so have a watchdog ask `laggard`.
-  If a processed event or a gap is being held back, it names the core that's furthest behind, or the
-  lowest if several are equal. Otherwise it names the one with the earliest unprocessed press, and a
-  tie goes by the layer's rule. It's none just when every press and gap has been released, received
-  or not. So it also names a healthy core that's partway through its work.
+- **A core that stops** holds everything up until you take it offline. There's no timeout, so have a
+  watchdog ask `laggard`. If a processed event or a gap is being held back, it names the core that's
+  furthest behind, or the lowest if several are equal. Otherwise it names the one with the earliest
+  unprocessed press, and a tie goes by the layer's rule. It's none just when every press and gap has
+  been released, received or not. So it also names a healthy core that's partway through its work.
 - A core number that doesn't exist, a clock that's set back, or a `finish` with nothing deferred
   is a panic.
 
@@ -85,6 +86,22 @@ stamp is the clock's time at capture.
 Under the last two, only the top-ranked core's events can be released in their own tick, so keep the
 clock moving.
 
+## Taking a core offline
+Cores start online. Any or all of them may be offline, and repeating either call changes nothing.
+
+- **`take_offline`** loses the core's unprocessed presses, including one that it's partway through,
+  and frees their room. What it had processed still arrives. Whatever was waiting only for that core
+  is released by the same call.
+- **While it's offline,** a core is never prodded or given a press, and its watermark is the present.
+  A capture on it is accepted and lost. Under the two rules that rank cores it can still win a tie,
+  so what it could beat waits for the clock's next move. Only then is it told `:await_tick`, or named
+  as the laggard.
+- **`bring_online`** starts its watermark at the present. Nothing lost comes back.
+- An unbroken run of losses is one `Gap`, whatever caused them. Its `lost_offline` says how many were
+  lost to being offline, and the rest of `lost` overflowed.
+- On a plain `Layer`, `finish` always ends the core's oldest interrupt. So if you take a core offline
+  between `duty` and `finish`, drop that result yourself.
+
 ## With tasks or threads
 `firstpress/tasked` shares a layer between tasks, and stamps by the monotonic clock in microseconds.
 A core sleeps until it has an interrupt or a prod, and the waiting task until there's a delivery.
@@ -95,9 +112,14 @@ To use it, put `may use Clock, tasks` below this package's entry in your package
   overlap may go either way. Under the other rules, the second can win.
 - One task runs each core at a time. A second `run_core` for it panics, and changes nothing, but a
   new one can take over once the first has returned, failed or been stopped.
-- Whatever `process` returns is delivered, even if its task was canceled. To leave the interrupt for
-  the next task, have it fail.
-- A `capture` on a core that doesn't exist fails with `NoSuchCore`.
+- Whatever `process` returns is delivered, even if its task was canceled, unless the core went
+  offline meanwhile. To leave the interrupt for the next task, have it fail.
+- Any task may take a core offline or bring it back, even after `close`, and never waits for its
+  `process`. A result whose press was lost is discarded, even if the core is back by then.
+- An offline core needs no task. If it has one, that sleeps until the core is back. A core that you
+  bring back holds the others up until it has a task that's free to answer a prod.
+- `capture`, `take_offline`, `bring_online`, `is_online` and `watermark` fail with `NoSuchCore` for a
+  core that doesn't exist.
 
 ```stet
 import tasks
@@ -127,6 +149,58 @@ fn main() {
     _ = tasks.all(sell, run_cores)
   }
 }
+```
+
+### A watchdog
+A busy core's watermark moves, and a stuck one's doesn't. This watchdog takes a core offline when two
+readings name the same laggard with the same watermark. Leave longer between readings than a healthy
+core takes over the presses of one tick.
+
+```stet
+import tasks
+import local/firstpress/tasked { SharedLayer }
+
+locked port Buttons = SharedLayer<Int, Int>
+
+fn watch() {
+  var last: (Int, Int)? = none
+  while tasks.sleep(100ms) is :woke {
+    reading = Buttons.laggard().map(core => (core, Buttons.watermark(core)))
+    if reading == last and reading is some((core, _)) {
+      Console.print("core {core} is stuck")
+      Buttons.take_offline(core)
+    }
+
+    last = reading
+  }
+}
+
+fn sell() {
+  Buttons.capture(1, 7)
+  Buttons.capture(0, 9)
+  Buttons.close()
+  while tasked.receive(Buttons) is some(delivery) {
+    match delivery {
+      :event(event) => Console.print("buyer {event.value}")
+      :gap(gap) => Console.print("core {gap.core} lost {gap.lost_offline} to being offline")
+    }
+  }
+}
+
+fn main() {
+  with Buttons = SharedLayer<Int, Int>.new(2, 8, :first_captured) {
+    // No task runs core 1, so it looks as if it has stopped.
+    _ = tasks.cancel_when(
+      () => tasks.all(sell, () => tasked.run_core(Buttons, 0, button => 500 + button)),
+      () => watch() catch e { Log.line("the watchdog failed: {e}") },
+    )
+  }
+}
+```
+```text
+core 1 is stuck
+core 1 lost 1 to being offline
+buyer 509
 ```
 
 ## Speed
