@@ -208,10 +208,12 @@ bench/main.stet sends ten million interrupts through a `Layer` on one thread. Fr
 receipt, each took about 30 ns with 4 cores, 37 ns with 64 and 90 ns with 1,024. `tasked` is slower,
 since each call takes one shared lock, and a press has to wake every idle core. With the cores as
 tasks on one thread, a lone press took about 2 µs with 4 cores, and 330 µs with 1,024. When
-nothing is being held back, `laggard` looks at every core.
+nothing is being held back, `laggard` looks at every core. An offline core costs a press about as much
+as an idle one does: with 1,023 of 1,024 offline, a lone press took 50 µs on a plain `Layer`.
 
 ## What's proved and what's tested
-**Proved** of a `Layer`, for any number of cores, any depth and tie rule, and any order of calls:
+**Proved** of a `Layer`, for any number of cores, any depth and tie rule, and any order of calls,
+including `take_offline` and `bring_online`:
 - **Order.** Deliveries arrive in the order of their stamps. A tie goes by the declared rule, and
   one core's presses keep their order. A ranking is accepted just when it lists each core once.
 - **Capture order.** Under `:first_captured`, no event or gap arrives before a press that was
@@ -222,8 +224,14 @@ nothing is being held back, `laggard` looks at every core.
 - **No press vanishes or comes twice.** An event is its core's oldest waiting press, with the stamp
   that `capture` gave it and the value that `finish` did. `duty` offers the interrupt that `finish`
   will end.
-- **Gaps.** A press is lost only when its core already has `depth` interrupts. A gap takes the place
-  of its first loss, and has the count and the first and last stamps of the whole run so far.
+- **Gaps.** A press is lost only if its core is offline or already has `depth` interrupts, or goes
+  offline before processing it. A gap takes the place of its first loss. It has the count and the
+  first and last stamps of the whole run so far, and how many were lost to being offline.
+- **Offline cores.** `take_offline` loses just that core's unprocessed presses. An offline core is
+  never prodded or given a press, and its watermark is the present. It holds back no press from an
+  earlier tick, and is only told `:await_tick`, or named as the laggard, while it could beat a press
+  from this one. It comes back with its watermark at the present. Repeating either call changes
+  nothing, and no other call changes whether a core is online.
 - **A safe press is released.** Once a core's oldest press needs no processing and the other cores'
   watermarks have passed it, there's something to receive.
 - **There's always a next step.** While a press is waiting, there's something to receive or some
@@ -239,8 +247,8 @@ nothing is being held back, `laggard` looks at every core.
 The claims are on `Layer`'s methods in firstpress.stet, in words that press.stet defines. Those
 about whole schedules, panics and allocation are in proved.stet.
 
-Of `tasked`, it's proved that `capture` and `close` don't panic, unless the system's monotonic clock
-goes back or a count overflows.
+Of `tasked`, it's proved that `capture`, `close`, `take_offline`, `bring_online`, `laggard` and
+`watermark` don't panic, unless the system's monotonic clock goes back or a count overflows.
 
 **Where the proofs stop.** They say nothing else of `tasked`, and nothing of what your `process`
 does. The methods' claims are proved for the payload types that this package uses, which include
@@ -258,8 +266,10 @@ only one task is running a core. Each is a panic, apart from `NoSuchCore`.
   a prod that it didn't need.
 - An event's exact `released_at`, the figures in `results`, and that `run_core` calls `process` once
   for each interrupt and delivers its result.
-- The rest of `tasked`: its stamps, its wakes, closing, canceling, and the refusal of a second task.
-  It's tested under simulated scheduling, and all but the last two on real threads too.
+- The rest of `tasked`: its stamps, its wakes, closing, that a result is discarded if its press was
+  lost, that an offline core needs no task, canceling, and the refusal of a second task. It's tested
+  under simulated scheduling, and all but the last two on real threads too.
 
 Random schedules, and every six-step schedule of two small cores, are compared with a plain model
-and with a record of the presses, under both `:ranked` and `:first_captured`.
+and with a record of the presses, under both `:ranked` and `:first_captured`. So are random ones in
+which cores go and come, and every such schedule of five steps.
