@@ -386,8 +386,6 @@ proof fn counts_join<Raw: Plain, Value: Plain>(
   require 0 <= from <= at <= to <= presses.size
   claim offline_count(presses[from..to])
     == offline_count(presses[from..at]) + offline_count(presses[at..to])
-
-  prove identical(presses[from..to], presses[from..at] + presses[at..to])
 }
 
 proof fn finds_first_deferred<Raw: Plain, Value: Plain>(lane: Lane<Raw, Value>) {

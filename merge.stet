@@ -390,10 +390,6 @@ proof fn one_less_is_behind<Raw: Plain, Value: Plain>(
   }
 
   claim 0 <= behind_count(lanes, now) < behind_count(before, now)
-
-  spec marks = before.map(lane => lane.watermark)
-  prove lanes.map(lane => lane.watermark) == marks.with_item_at(rank, now)
-  count_with(marks, rank, now, mark => mark < now)
 }
 
 proof fn head_is_earliest<Raw: Plain, Value: Plain>(merge: Merge<Raw, Value>, now: Instant) {
