@@ -92,15 +92,15 @@ Cores start online. Any or all of them may be offline, and repeating either call
 - **`take_offline`** loses the core's unprocessed presses, including one that it's partway through,
   and frees their room. What it had processed still arrives. Whatever was waiting only for that core
   is released by the same call.
-- **While it's offline,** a core is never prodded or given a press, and its watermark is the present.
-  A capture on it is accepted and lost. Under the two rules that rank cores it can still win a tie,
-  so what it could beat waits for the clock's next move. Only then is it told `:await_tick`, or named
-  as the laggard.
+- **While it's offline,** a core is never prodded or given a press, and its watermark is the
+  present. A capture on it is accepted and lost. Under the two rules that rank cores it can still
+  win a tie, so what it could beat waits for the clock's next move. Only then is it told
+  `:await_tick`, or named as the laggard.
 - **`bring_online`** starts its watermark at the present. Nothing lost comes back.
-- An unbroken run of losses is one `Gap`, whatever caused them. Its `lost_offline` says how many were
-  lost to being offline, and the rest of `lost` overflowed.
-- On a plain `Layer`, `finish` always ends the core's oldest interrupt. So if you take a core offline
-  between `duty` and `finish`, drop that result yourself.
+- An unbroken run of losses is one `Gap`, whatever caused them. Its `lost_offline` says how many
+  were lost to being offline, and the rest of `lost` overflowed.
+- On a plain `Layer`, `finish` always ends the core's oldest interrupt. So if you take a core
+  offline between `duty` and `finish`, drop that result yourself.
 
 ## With tasks or threads
 `firstpress/tasked` shares a layer between tasks, and stamps by the monotonic clock in microseconds.
@@ -118,8 +118,8 @@ To use it, put `may use Clock, tasks` below this package's entry in your package
   `process`. A result whose press was lost is discarded, even if the core is back by then.
 - An offline core needs no task. If it has one, that sleeps until the core is back. A core that you
   bring back holds the others up until it has a task that's free to answer a prod.
-- `capture`, `take_offline`, `bring_online`, `is_online` and `watermark` fail with `NoSuchCore` for a
-  core that doesn't exist.
+- `capture`, `take_offline`, `bring_online`, `is_online` and `watermark` fail with `NoSuchCore` for
+  a core that doesn't exist.
 
 ```stet
 import tasks
@@ -152,9 +152,9 @@ fn main() {
 ```
 
 ### A watchdog
-A busy core's watermark moves, and a stuck one's doesn't. This watchdog takes a core offline when two
-readings name the same laggard with the same watermark. Leave longer between readings than a healthy
-core takes over the presses of one tick.
+A busy core's watermark moves, and a stuck one's doesn't. This watchdog takes a core offline when
+two readings name the same laggard with the same watermark. Leave longer between readings than a
+healthy core takes over the presses of one tick.
 
 ```stet
 import tasks
@@ -208,8 +208,8 @@ bench/main.stet sends ten million interrupts through a `Layer` on one thread. Fr
 receipt, each took about 30 ns with 4 cores, 37 ns with 64 and 90 ns with 1,024. `tasked` is slower,
 since each call takes one shared lock, and a press has to wake every idle core. With the cores as
 tasks on one thread, a lone press took about 2 µs with 4 cores, and 330 µs with 1,024. When
-nothing is being held back, `laggard` looks at every core. An offline core costs a press about as much
-as an idle one does: with 1,023 of 1,024 offline, a lone press took 50 µs on a plain `Layer`.
+nothing is being held back, `laggard` looks at every core. An offline core costs a press about as
+much as an idle one does: with 1,023 of 1,024 offline, a lone press took 50 µs on a plain `Layer`.
 
 ## What's proved and what's tested
 **Proved** of a `Layer`, for any number of cores, any depth and tie rule, and any order of calls,

@@ -8,7 +8,8 @@ trap 'rm -rf "$folder"' EXIT
 
 # Prints the section's block of this kind.
 block() {
-  sed -n '/^### A watchdog/,/^## /p' "$package/README.md" | sed -n "/^\`\`\`$1/,/^\`\`\`\$/p" | sed '1d;$d'
+  sed -n '/^### A watchdog/,/^## /p' "$package/README.md" |
+    sed -n "/^\`\`\`$1/,/^\`\`\`\$/p" | sed '1d;$d'
 }
 
 cd "$folder"
