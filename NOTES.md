@@ -1,5 +1,13 @@
 # Notes
 
+## Open question
+**Is it all right that an opening can be refused?** The ticket lets me open any number of lots
+without receiving, and each can leave a gap of its own on every core. No fixed memory holds them
+all, so rule 3, 5 or 12 would have to give. They're all kept, and the opening gives way instead: it
+fails, and changes nothing, while some core has unreceived presses from more than `depth` lots. That
+number is the programmer's choice. It's the least at which a layer that loses nothing is never
+refused.
+
 ## Rules that must always hold
 1. The first press comes first: events arrive in the order of their stamps, and a tie goes by the
    rule that I declared, however far a core falls behind.
@@ -17,6 +25,8 @@
 10. However cores go and come, each press arrives once or is counted in one gap, in the declared
     order.
 11. On a shared layer, I only ever receive a result for the press that it was made from.
+12. No gap counts presses from both sides of an opening.
+13. A program that opens no lot gets the same deliveries as if there were no lots, as fast.
 
 ## Other rules
 - The cores share one clock, with no skew.
@@ -31,7 +41,10 @@
 - A core is asked to answer a prod before it's asked to process an interrupt.
 - An interrupt whose processing fails stays deferred, and holds its place.
 - In `tasked`, a capture after `close` fails, and everything from before it is still delivered.
-- A gap grows until it's received, even once it has been released. A later loss starts a new one.
+- A gap grows until it's received or a lot opens, even once it has been released. A later loss
+  starts a new one.
+- A refused opening names the lowest-numbered core that has no room for another lot.
+- In `tasked`, an opening after `close` fails as closed, even if it would also have been refused.
 - A capture on an offline core counts as lost to being offline, even if the core is also full.
 - `publish` and `run_core` on an offline core are allowed, and change nothing.
 - In `tasked`, a capture after `close` fails on an offline core too, and isn't counted.
