@@ -115,7 +115,11 @@ internal fn Lane.capture(edit self, raw: Raw, captured: Instant, now: Instant) -
 
   is_kept = @is_online and @ring.capture(raw, captured.time, captured.turn)
   if not @is_online {
-    @ring.record_losses(Losses { count: 1, offline_count: 1, last_at: captured.time }, captured)
+    @ring.record_losses(
+      Losses { count: 1, offline_count: 1, last_at: captured.time },
+      captured,
+      @ring.lot,
+    )
   }
 
   @waiting = proof_only(with_capture(@waiting, @is_online, @ring.depth(), raw, captured))
@@ -268,7 +272,7 @@ fn Lane.end_with_run(
   prove identical(presses, @waiting + presses[@waiting.size..])
   prove kept_count(presses[@waiting.size..]) == 0
   prove kept_count(presses) == kept_count(@waiting)
-  @ring.record_losses(run, first)
+  @ring.record_losses(run, first, @ring.lot)
   @waiting = presses
   @spans = proof_only(Spans { starts: @spans.starts[..@ring.entries.size] + [@waiting.size] })
   @watermark = now

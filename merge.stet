@@ -24,7 +24,7 @@ pub type Merge<Raw: Plain, Value: Plain> {
 }
   claim @lanes.size == @fronts.entrants().size
   claim every lane in @lanes { lane.ring.depth() == @depth() }
-  claim @released.capacity() == @lanes.size * (2 * @depth() + 1)
+  claim @released.capacity() == @lanes.size * (3 * @depth() + 1)
   claim @offline_count == @lanes.count(lane => not lane.is_online)
   // The queue lists exactly the lanes' released entries.
   claim @line.size == @released.items.size
@@ -414,7 +414,7 @@ proof fn queue_has_room<Raw: Plain, Value: Plain>(merge: Merge<Raw, Value>, rank
   claim merge.line.size < merge.released.capacity()
 
   line = merge.line + [merge.front(rank)]
-  line_fits(line, merge.lanes.size, 2 * merge.depth() + 1)
+  line_fits(line, merge.lanes.size, 3 * merge.depth() + 1)
 }
 
 proof fn line_fits(line: [Place], rank_count: Int, most: Int) {

@@ -22,10 +22,18 @@ internal fn Losses.add(edit self, later: Losses) {
   @last_at = later.last_at
 }
 
+// Each ring numbers the lots for itself, and skips those in which it had no press. So the numbers
+// of its oldest and newest entries say how many lots it holds.
+pub type Lot = Int where 0 <= it
+
+// This is apart so that a claim can allow its overflow, and no other panic of an opening.
+fn next_lot(lot: Lot) -> Lot { lot + 1 }
+
 pub data Slot<Raw: Plain, Value: Plain> {
   content: Content<Raw, Value>,
   captured_at: Ticks = 0,
   turn: Turn = 0,
+  lot: Lot = 0,
   released_at: Ticks = 0,
 }
 
@@ -39,7 +47,8 @@ internal fn Slot.instant(self) -> Instant { Instant { time: @captured_at, turn: 
 // `deferred` never rests on one.
 pub type Ring<Raw: Plain, Value: Plain> {
   slots: List<Slot<Raw, Value>>,
-  pub readonly room: Size,  // This counts interrupts. A gap doesn't use any.
+  pub readonly room: Size,    // This counts interrupts. A gap doesn't use any.
+  pub readonly lot: Lot = 0,  // The next capture belongs to this one.
   released: Size = 0,
   held: Size = 0,
   deferred: Size = 0,
@@ -48,9 +57,9 @@ pub type Ring<Raw: Plain, Value: Plain> {
   pub readonly entries: ProofOnly<List<Slot<Raw, Value>>> = proof_only([]),
   pub readonly held_from: ProofOnly<Int> = proof_only(0),
   pub readonly deferred_from: ProofOnly<Int> = proof_only(0),
-} where slots.size >= 4
-  claim @slots.size == 2 * @depth() + 2
-  claim 0 <= @held_from <= @deferred_from <= @entries.size <= 2 * @depth() + 1
+} where slots.size >= 5
+  claim @slots.size == 3 * @depth() + 2
+  claim 0 <= @held_from <= @deferred_from <= @entries.size <= 3 * @depth() + 1
   // The real slots and cursors agree with the list.
   claim @released < @slots.size
   claim @held == wrapped(@released + @held_from, @slots.size)
@@ -67,22 +76,26 @@ pub type Ring<Raw: Plain, Value: Plain> {
       :unused => false
     }
   }
-  claim has_no_adjacent_gaps(@entries)
+  claim has_whole_runs(@entries)
+  claim every entry in @entries { @lot - @depth() <= entry.lot <= @lot }
   claim @room == @depth() - interrupt_count(@entries)
 
 pub type Depth = Size where it >= 1
 
-// An entry is an interrupt or a gap. Two gaps are never adjacent, so there are at most depth + 1.
-pub fn max_entries(depth: Size) -> Size { 2 * depth + 1 }
+// An entry is an interrupt or a gap. Only an interrupt or an opening comes between two gaps, and a
+// ring holds up to `depth` of each.
+pub fn max_entries(depth: Size) -> Size { 3 * depth + 1 }
 
-// Returns a ring with room for `depth` interrupts.
+// Returns a ring with room for `depth` interrupts, and for the gaps of `depth` earlier lots.
 internal fn Ring.new(depth: Depth) -> Ring<Raw, Value> {
-  claim result.depth() == depth and result.entries.is_empty()
+  claim result.depth() == depth and result.entries.is_empty() and result.lot == 0
 
   // One slot is always free, so that equal cursors mean an empty stage.
   size = max_entries(depth) + 1
   Ring { slots: List.filled(size, Slot<Raw, Value> { content: :unused }), room: depth }
 }
+
+pub fn Ring.depth(self) -> Int { @slots.size / 3 }
 
 // Stores an interrupt, or counts it in a gap and returns false.
 internal fn Ring.capture(edit self, raw: Raw, now: Ticks, turn: Turn = 0) -> Bool {
@@ -91,26 +104,53 @@ internal fn Ring.capture(edit self, raw: Raw, now: Ticks, turn: Turn = 0) -> Boo
   claim if result {
     identical(
       @entries,
-      old @entries + [Slot<Raw, Value> { content: :raw(raw), captured_at: now, turn }],
+      old @entries + [Slot<Raw, Value> { content: :raw(raw), captured_at: now, turn, lot: @lot }],
     )
       and @deferred_from == old @deferred_from
       and @room == old @room - 1
   } else {
-    has_more_losses(self, old self, Losses { count: 1, last_at: now }, Instant { time: now, turn })
+    has_more_losses(
+      self,
+      old self,
+      Losses { count: 1, last_at: now },
+      Instant { time: now, turn },
+      @lot,
+    )
   }
 
   if @room == 0 {
-    @record_losses(Losses { count: 1, last_at: now }, Instant { time: now, turn })
+    @record_losses(Losses { count: 1, last_at: now }, Instant { time: now, turn }, @lot)
     return false
   }
 
-  slot = Slot<Raw, Value> { content: :raw(raw), captured_at: now, turn }
+  slot = Slot<Raw, Value> { content: :raw(raw), captured_at: now, turn, lot: @lot }
   @room -= 1
   @slots[@free] = slot
   @free = after(@free, @slots.size)
   @entries = proof_only(@entries + [slot])
   proof gaps_fit(@entries)
   true
+}
+
+// Returns whether a new lot's gaps would fit, whatever were lost in it or in an earlier one.
+internal fn Ring.has_room_for_lot(self) -> Bool {
+  claim result
+    == (@entries.is_empty() or @entries[@entries.size - 1].lot - @entries[0].lot < @depth())
+
+  newest = @newest() else return true
+  newest.lot - @slots[@released].lot < @depth()
+}
+
+// Ends the run of losses, by putting later captures in a lot that no entry is in.
+internal fn Ring.open_lot(edit self) {
+  proved require @has_room_for_lot()
+  claim @lot == old @lot + Int(@entries.last()?.lot == old @lot)
+
+  if @newest()?.lot == @lot { @lot = next_lot(@lot) }
+}
+
+fn Ring.newest(self) -> read Slot<Raw, Value>? {
+  if @released == @free { none } else { @slots[before(@free, @slots.size)] }
 }
 
 internal fn Ring.oldest_deferred(self) -> read Slot<Raw, Value>? {
@@ -204,20 +244,25 @@ internal fn Ring.remove_newest(edit self) -> Slot<Raw, Value> {
   slot
 }
 
-// Records a run of losses that began at `first`. If the newest entry is a gap, they continue it.
-internal fn Ring.record_losses(edit self, losses: Losses, first: Instant) {
+// Records a run of losses that began at `first`. If the newest entry is a gap of the same lot,
+// they continue it.
+internal fn Ring.record_losses(edit self, losses: Losses, first: Instant, lot: Lot) {
+  proved require @lot - @depth() <= lot <= @lot
+  proved require @entries.is_empty() or @entries[@entries.size - 1].lot <= lot
   claim @depth() == (old self).depth() and @held_from == old @held_from
-  claim has_more_losses(self, old self, losses, first)
+  claim has_more_losses(self, old self, losses, first, lot)
 
   // In an empty ring, that slot could still have a gap that has been received.
   newest = before(@free, @slots.size)
-  if @released != @free and edit @slots[newest].content is :lost(earlier) {
+  if @released != @free
+      and @slots[newest].lot == lot
+      and edit @slots[newest].content is :lost(earlier) {
     earlier.add(losses)
     @entries = proof_only(@entries.with_item_at(@entries.size - 1, @slots[newest]))
     return
   }
 
-  slot = Slot<Raw, Value> { content: :lost(losses), captured_at: first.time, turn: first.turn }
+  slot = Slot<Raw, Value> { content: :lost(losses), captured_at: first.time, turn: first.turn, lot }
   has_deferred = @deferred != @free
   @slots[@free] = slot
   @free = after(@free, @slots.size)
@@ -229,20 +274,21 @@ internal fn Ring.record_losses(edit self, losses: Losses, first: Instant) {
   }
 }
 
-pub spec fn Ring.depth(self) -> Int { @slots.size / 2 - 1 }
-
 pub spec fn has_more_losses<Raw: Plain, Value: Plain>(
   ring: Ring<Raw, Value>,
   earlier: Ring<Raw, Value>,
   added: Losses,
   first: Instant,
+  lot: Int,
 ) -> Bool {
   size = earlier.entries.size
   if ring.room != earlier.room or ring.entries.is_empty() { return false }
   newest = ring.entries[ring.entries.size - 1]
   :lost(losses) = newest.content else return false
-  if losses.last_at != added.last_at { return false }
-  if size > 0 and earlier.entries[size - 1].content is :lost(earlier_losses) {
+  if losses.last_at != added.last_at or newest.lot != lot { return false }
+  if size > 0
+      and earlier.entries[size - 1].lot == lot
+      and earlier.entries[size - 1].content is :lost(earlier_losses) {
     identical(ring.entries, earlier.entries.with_item_at(size - 1, newest))
       and newest.instant() == earlier.entries[size - 1].instant()
       and losses.count == earlier_losses.count + added.count
@@ -265,15 +311,19 @@ spec fn interrupt_count<Raw: Plain, Value: Plain>(entries: [Slot<Raw, Value>]) -
   entries.count(entry => not is_gap(entry))
 }
 
-pub spec fn has_no_adjacent_gaps<Raw: Plain, Value: Plain>(entries: [Slot<Raw, Value>]) -> Bool {
-  every at in 1..entries.size { not (is_gap(entries[at - 1]) and is_gap(entries[at])) }
+// Whether the lots are in order, and no two gaps of one lot are adjacent.
+pub spec fn has_whole_runs<Raw: Plain, Value: Plain>(entries: [Slot<Raw, Value>]) -> Bool {
+  every at in 1..entries.size {
+    entries[at - 1].lot + Int(is_gap(entries[at - 1]) and is_gap(entries[at])) <= entries[at].lot
+  }
 }
 
 // This is why a ring can't overrun.
 proof fn gaps_fit<Raw: Plain, Value: Plain>(entries: [Slot<Raw, Value>]) {
-  require has_no_adjacent_gaps(entries)
-  claim entries.size <= 2 * interrupt_count(entries) + 1
+  require entries.size >= 1, has_whole_runs(entries)
+  claim entries.size + Int(not is_gap(entries[0]))
+    <= 2 * interrupt_count(entries) + 1 + entries[entries.size - 1].lot - entries[0].lot
   decreases entries.size
 
-  if entries.size >= 2 { gaps_fit(entries[2..]) }
+  if entries.size >= 2 { gaps_fit(entries[1..]) }
 }

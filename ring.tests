@@ -62,13 +62,49 @@ test "losses of either kind continue a gap until it's removed" {
     ring.record_losses(
       Losses { count: 2, offline_count: 2, last_at: lap + 1 },
       Instant { time: lap },
+      0,
     )
     ring.release(0)
-    ring.record_losses(Losses { count: 3, offline_count: 1, last_at: 90 }, Instant { time: 80 })
+    ring.record_losses(Losses { count: 3, offline_count: 1, last_at: 90 }, Instant { time: 80 }, 0)
     expect ring.oldest_held() is none and ring.room == 1
     expect ring.remove() == Slot {
       content: :lost(Losses { count: 5, offline_count: 3, last_at: 90 }),
       captured_at: lap,
     }
+  }
+}
+
+fn Ring.lose(edit self, now: Ticks) {
+  @record_losses(Losses { count: 1, last_at: now }, Instant { time: now }, @lot)
+}
+
+test "an opening ends a run of losses, and a lot with no press takes no room" {
+  var ring = Letters.new(1)
+  for now in 1..=2 { ring.lose(now) }
+  for _ in 0..10 { ring.open_lot() }
+  for now in 3..=5 { ring.lose(now) }
+  expect ring.release_and_remove().content == :lost(Losses { count: 2, last_at: 2 })
+  expect ring.release_and_remove().content == :lost(Losses { count: 3, last_at: 5 })
+}
+
+test "the gaps of depth earlier lots fit, with a gap on each side of every interrupt" {
+  depth = each(1..=4)
+  var ring = Letters.new(depth)
+  for _ in 0..3 {
+    for now in 0..depth {
+      ring.lose(now)
+      expect ring.has_room_for_lot()
+      ring.open_lot()
+    }
+
+    for now in depth..3 * depth by 2 {
+      ring.lose(now)
+      expect ring.capture(0, now + 1)
+      ring.finish('a', now + 1)
+    }
+
+    ring.lose(3 * depth)
+    expect not ring.has_room_for_lot()
+    for now in 0..=3 * depth { expect ring.release_and_remove().captured_at == now }
   }
 }
