@@ -20,8 +20,9 @@ pub fn Event.ordering_delay(self) -> Ticks {
   @released_at - @processed_at
 }
 
-// An unbroken run of interrupts that a core lost. It takes the place of the first, so an event that
-// follows it with a stamp up to `last_at` may have been beaten by any of them.
+// An unbroken run of interrupts that a core lost, with no opening of a lot between their captures.
+// It takes the place of the first, so an event that follows it with a stamp up to `last_at` may
+// have been beaten by any of them.
 pub data Gap {
   core: Int,
   lost: Int,

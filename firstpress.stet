@@ -6,7 +6,7 @@
 // to `receive` when every other core's watermark has passed it. An idle core would hold that up
 // forever, so `duty` prods it to `publish`. `run_core` does all that `duty` asks for. A core that
 // has stopped can't answer, so `take_offline` gives up its unprocessed presses and stops waiting
-// for it.
+// for it. `open_lot` ends every core's run of losses, so that no gap spans two lots.
 //
 // The claims are about `waiting(core)`, a core's presses that the receiver hasn't heard of. Only
 // `capture` adds one, and only `receive` takes any away. press.stet defines their other words.
@@ -19,7 +19,7 @@ import ./merge { Merge }
 import ./order
 import ./press {
   beats, core_of, deferred_count, first_deferred, has_times_in_order, is_ahead, is_only_processed,
-  press_count, reports, stamp_of, with_capture, with_finish, with_outage,
+  lot_count, opened_lot, press_count, reports, stamp_of, with_capture, with_finish, with_outage,
 }
 import ./results
 
@@ -47,6 +47,16 @@ pub type Turn = order.Turn
 //   will be prodded when the clock moves, unless it's offline, when the move alone is enough.
 // - `idle`: nothing.
 pub type Duty<Raw: Plain> = prodded | process(Raw) | await_tick | idle
+
+// A lot couldn't open, since this core has unreceived presses from more lots than its depth, and no
+// room for another's gaps. The layer is unchanged.
+pub data TooManyLots { core: Int }
+
+pub TooManyLots is Shown {
+  fn text(self) -> Text {
+    "core {@core} has unreceived presses from more lots than its depth"
+  }
+}
 
 // `Raw` is what an interrupt carries when it's captured, and `Value` is what processing makes of
 // it. Cores are numbered from 0, and a method panics if it's given one that doesn't exist.
@@ -80,6 +90,7 @@ pub type Layer<Raw: Plain, Value: Plain> {
   }
   claim every method except [advance_to] { @now == old @now }
   claim every method except [take_offline, bring_online] { @others_stay_as_online(old self, -1) }
+  claim every method except [open_lot] { @has_same_lots(old self) }
   claim every method except [capture, finish, receive, run_core, take_offline] {
     @has_same_presses(old self)
   }
@@ -140,7 +151,14 @@ pub fn Layer.capture(edit self, core: Int, raw: Raw) {
   require 0 <= core < @core_count()
   claim identical(
     @waiting(core),
-    with_capture((old self).waiting(core), @is_online(core), @depth(), raw, (old self).instant()),
+    with_capture(
+      (old self).waiting(core),
+      @is_online(core),
+      @depth(),
+      raw,
+      (old self).instant(),
+      @lot(core),
+    ),
   )
   claim @others_have_same_presses(old self, core)
 
@@ -148,6 +166,39 @@ pub fn Layer.capture(edit self, core: Int, raw: Raw) {
   captured = @instant()
   if @follows_capture_order { @turn = order.next_turn(@turn) }
   @merge.capture(@rank_of_core[core], raw, captured, Instant { time: @now, turn: @turn })
+}
+
+// Ends every core's run of losses, so that no gap counts presses from both before and after this
+// call, and returns the time. Each lot may leave a gap and memory is fixed, so it fails while a
+// core has unreceived presses from more than `depth` lots.
+pub fn Layer.open_lot(edit self) -> Ticks fails TooManyLots {
+  claim fails == any core in 0..@core_count() { lot_count(@waiting(core)) > @depth() }
+  claim if fails { identical(self, old self) } else { result == @now }
+
+  // No later press is in the same lot as one that's waiting.
+  claim if succeeds {
+    every core in 0..@core_count() {
+      @lot(core) == opened_lot(@waiting(core), (old self).lot(core))
+        and every press in @waiting(core) { press.lot < @lot(core) }
+    }
+  }
+
+  // It holds nothing up, releases nothing, and gives no core a duty.
+  claim @instant() == (old self).instant() and @can_receive() == (old self).can_receive()
+  claim every core in 0..@core_count() {
+    identical(@duty(core), (old self).duty(core))
+      and @exact_watermark(core) == (old self).exact_watermark(core)
+      and @has_released_all(core) == (old self).has_released_all(core)
+  }
+
+  for core, rank in @rank_of_core {
+    invariant every earlier in 0..core { lot_count(@waiting(earlier)) <= @depth() }
+
+    if not @merge.lanes[rank].has_room_for_lot() { fail TooManyLots { core } }
+  }
+
+  @merge.open_lot(proof_only(@instant()))
+  @now
 }
 
 // Returns what the core should do next. A prod is like a level-triggered interrupt: it stays raised
@@ -204,6 +255,7 @@ pub fn Layer.run_core<Raw: Plain, Value: Plain, E>(
     decreases (deferred_count(@waiting(core)), Int(@duty(core) is :prodded))
     invariant is_only_processed(@waiting(core), (old self).waiting(core))
     invariant @others_have_same_presses(old self, core) and @others_stay_as_online(old self, -1)
+    invariant @has_same_lots(old self)
 
     match @duty(core) {
       :prodded => @publish(core)
@@ -414,6 +466,11 @@ pub spec fn Layer.waiting(self, core: Int) -> [Press<Raw, Value>] {
   if 0 <= core < @rank_of_core.size { @merge.lanes[@rank_of_core[core]].waiting } else { [] }
 }
 
+// Returns the lot that the core's next press will be in.
+pub spec fn Layer.lot(self, core: Int) -> Int {
+  if 0 <= core < @rank_of_core.size { @merge.lanes[@rank_of_core[core]].ring.lot } else { 0 }
+}
+
 // Returns the core's position under the tie rule, where 0 wins. Under `:first_captured` all the
 // cores are equal.
 pub spec fn Layer.rank(self, core: Int) -> Int {
@@ -439,6 +496,10 @@ pub spec fn Layer.depth(self) -> Int { @merge.depth() }
 
 pub spec fn Layer.has_same_presses(self, before: Layer<Raw, Value>) -> Bool {
   every core in 0..@rank_of_core.size { identical(@waiting(core), before.waiting(core)) }
+}
+
+pub spec fn Layer.has_same_lots(self, before: Layer<Raw, Value>) -> Bool {
+  every core in 0..@rank_of_core.size { @lot(core) == before.lot(core) }
 }
 
 pub spec fn Layer.others_have_same_presses(self, before: Layer<Raw, Value>, core: Int) -> Bool {

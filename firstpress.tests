@@ -356,6 +356,149 @@ test "a thousand lots are sold without delay while a core is offline" {
   expect layer.results.events == 1000 and layer.results.ordering.longest == 0
 }
 
+fn open_lot_at(edit layer: Numbers, time: Ticks) {
+  layer.advance_to(time)
+  expect layer.open_lot() == time
+}
+
+fn settle_and_receive(edit layer: Numbers, time: Ticks) -> List<Delivery<Int>> {
+  layer.advance_to(time)
+  settle(edit layer)
+  var received = List<Delivery<Int>>()
+  while layer.receive() is some(next) { received.push(next) }
+  received
+}
+
+// This is an event that was processed and released at `settled_at`.
+fn settled(core: Int, value: Int, captured_at: Ticks, settled_at: Ticks) -> Delivery<Int> {
+  :event(Event { core, value, captured_at, processed_at: settled_at, released_at: settled_at })
+}
+
+fn overflow_gap(core: Int, lost: Int, first_at: Ticks, last_at: Ticks) -> Delivery<Int> {
+  :gap(Gap { core, lost, first_at, last_at })
+}
+
+test "an opening splits a run of losses, so that the new lot's first press is seen to be lost" {
+  has_opening = each(true, false)
+  var layer = Numbers.new(2, 2, :first_captured)
+  for time in 1..=3 { capture_at(edit layer, time, 1, time) }
+  if has_opening { open_lot_at(edit layer, 50) }
+  for time in [100, 102] { capture_at(edit layer, time, 1, time) }
+  capture_at(edit layer, 105, 0, 9)
+
+  var expected: List<Delivery<Int>> = [settled(1, 1, 1, 110), settled(1, 2, 2, 110)]
+  if has_opening {
+    expected.extend([overflow_gap(1, 1, 3, 3), overflow_gap(1, 2, 100, 102)])
+  } else {
+    expected.push(overflow_gap(1, 3, 3, 102))
+  }
+
+  expected.push(settled(0, 9, 105, 110))
+  expect settle_and_receive(edit layer, 110) == expected
+  results = layer.results
+  expect (results.events, results.gaps, results.lost) == (3, if has_opening { 2 } else { 1 }, 3)
+}
+
+test "a press that's lost when its core goes offline stays in the lot in which it was captured" {
+  var layer = Numbers.new(2, 8, :first_captured)
+  for time in [10, 20] { capture_at(edit layer, time, 1, time) }
+  open_lot_at(edit layer, 50)
+  capture_at(edit layer, 55, 0, 7)
+  capture_at(edit layer, 60, 1, 60)
+  layer.advance_to(70)
+  layer.take_offline(1)
+  capture_at(edit layer, 80, 1, 80)
+  expect settle_and_receive(edit layer, 80)
+    == [offline_gap(1, 2, 10, 20), settled(0, 7, 55, 80), offline_gap(1, 2, 60, 80)]
+}
+
+test "within one tick, the order of the calls decides a press's lot" {
+  var layer = Numbers.new(1, 8, each(TieRule.first_captured, :lowest_core_first))
+  is_lost_later = each(false, true)
+  if not is_lost_later { layer.take_offline(0) }
+  capture_at(edit layer, 10, 0, 1)
+  open_lot_at(edit layer, 10)
+  for number in [2, 3] { layer.capture(0, number) }
+  layer.take_offline(0)
+  expect settle_and_receive(edit layer, 10)
+    == [offline_gap(0, 1, 10, 10), offline_gap(0, 2, 10, 10)]
+}
+
+test "an opening leaves the tie rule alone" {
+  var layer = Numbers.new(2, 8, :lowest_core_first)
+  layer.take_offline(1)
+  capture_at(edit layer, 10, 1, 1)
+  open_lot_at(edit layer, 10)
+  layer.capture(1, 2)
+  layer.capture(0, 7)
+  expect settle_and_receive(edit layer, 11)
+    == [settled(0, 7, 10, 11), offline_gap(1, 1, 10, 10), offline_gap(1, 1, 10, 10)]
+}
+
+test "an opening isn't a delivery, and the earlier lot's presses still come first" {
+  var layer = Numbers.new(2, 8, :first_captured)
+  open_lot_at(edit layer, 5)
+  expect layer.receive() is none and layer.laggard() is none
+  for core in 0..2 { expect layer.duty(core) == :idle }
+
+  capture_at(edit layer, 10, 1, 1)
+  open_lot_at(edit layer, 20)
+  capture_at(edit layer, 30, 0, 2)
+  layer.run_core(0, number => number)
+  expect layer.receive() is none and layer.laggard() == 1
+  expect settle_and_receive(edit layer, 40) == [
+    settled(1, 1, 10, 40),
+    :event(Event { core: 0, value: 2, captured_at: 30, processed_at: 30, released_at: 40 }),
+  ]
+}
+
+test "an opening ends the run of every core" {
+  var layer = Numbers.new(3, 8, :first_captured)
+  for core in [1, 2] { layer.take_offline(core) }
+  for (time, core) in [(5, 0), (10, 1), (20, 2)] { capture_at(edit layer, time, core, 7) }
+  open_lot_at(edit layer, 50)
+  for (time, core) in [(60, 2), (70, 1)] { capture_at(edit layer, time, core, 7) }
+  expect settle_and_receive(edit layer, 80) == [
+    settled(0, 7, 5, 80),
+    offline_gap(1, 1, 10, 10),
+    offline_gap(2, 1, 20, 20),
+    offline_gap(2, 1, 60, 60),
+    offline_gap(1, 1, 70, 70),
+  ]
+}
+
+test "an opening that a core has no room for is refused, and ends no core's run" {
+  depth = each(1..=3)
+  var layer = Numbers.new(3, depth, :ranked([2, 1, 0]))
+  for core in 0..3 { layer.take_offline(core) }
+  for time in 0..=depth {
+    for _ in 0..10 { open_lot_at(edit layer, time) }
+    for core in [2, 1] { layer.capture(core, 7) }
+  }
+
+  capture_at(edit layer, 10, 0, 7)
+  expect layer.open_lot() fails TooManyLots { core: 1 }
+  capture_at(edit layer, 11, 0, 7)
+  expect layer.receive() == offline_gap(2, 1, 0, 0)
+  expect layer.open_lot() fails TooManyLots { core: 1 }
+  expect layer.receive() == offline_gap(1, 1, 0, 0)
+  open_lot_at(edit layer, 12)
+  layer.capture(0, 7)
+  expect settle_and_receive(edit layer, 13)[2 * depth..]
+    == [offline_gap(0, 2, 10, 11), offline_gap(0, 1, 12, 12)]
+}
+
+test "any number of lots can open while the receiver keeps up" {
+  var layer = Numbers.new(1, 1, :first_captured)
+  layer.take_offline(0)
+  layer.capture(0, 7)
+  for time in 1..=1000 {
+    open_lot_at(edit layer, time)
+    layer.capture(0, 7)
+    expect layer.receive() == offline_gap(0, 1, time - 1, time - 1)
+  }
+}
+
 data Jammed {}
 
 fn jam_on_b(letter: Char) -> Char {

@@ -4,9 +4,9 @@ import ./delivery { Delivery, Event, Gap }
 import ./order { Instant }
 import ./press {
   Press, first_deferred, has_times_in_order, kept_count, offline_count, press_count, reports,
-  with_capture, with_finish, with_outage, core_of,
+  with_capture, with_finish, with_outage, core_of, lot_count, opened_lot,
 }
-import ./ring { Depth, Losses, Ring, Slot }
+import ./ring { Depth, Losses, Lot, Ring, Slot }
 
 pub type Lane<Raw: Plain, Value: Plain> {
   pub readonly core: Int,
@@ -57,6 +57,7 @@ pub type Lane<Raw: Plain, Value: Plain> {
     @core == old @core and @ring.depth() == (old @ring).depth() and @front() >= (old self).front()
   }
   claim every method except [take_offline, bring_online] { @is_online == old @is_online }
+  claim every method except [open_lot] { @ring.lot == old @ring.lot }
 
 // The ring's entry i stands for `waiting[starts[i]..starts[i + 1]]`.
 spec data Spans { starts: List<Int> }
@@ -65,6 +66,7 @@ internal fn Lane.new(core: Int, depth: Depth) -> Lane<Raw, Value> {
   claim result.core == core and result.is_online and result.ring.depth() == depth
   claim result.waiting.is_empty()
     and result.ring.entries.is_empty()
+    and result.ring.lot == 0
     and result.watermark == Instant {}
     and result.clock == Instant {}
 
@@ -102,7 +104,10 @@ internal fn Lane.has_deferred(self) -> Bool {
 // of `now`, the instant that follows the capture.
 internal fn Lane.capture(edit self, raw: Raw, captured: Instant, now: Instant) -> Bool {
   proved require @clock <= captured <= now
-  claim identical(@waiting, with_capture(old @waiting, @is_online, @ring.depth(), raw, captured))
+  claim identical(
+    @waiting,
+    with_capture(old @waiting, @is_online, @ring.depth(), raw, captured, @ring.lot),
+  )
   claim @clock == now
   claim if result {
     @front() == (old self).front()
@@ -122,7 +127,7 @@ internal fn Lane.capture(edit self, raw: Raw, captured: Instant, now: Instant) -
     )
   }
 
-  @waiting = proof_only(with_capture(@waiting, @is_online, @ring.depth(), raw, captured))
+  @waiting = proof_only(with_capture(@waiting, @is_online, @ring.depth(), raw, captured, @ring.lot))
   @spans = proof_only(Spans { starts: @spans.starts[..@ring.entries.size] + [@waiting.size] })
   @clock = proof_only(now)
   if not is_kept { @watermark = horizon_of(@ring, now) }
@@ -162,14 +167,8 @@ internal fn Lane.take_offline(edit self, now: Instant) {
   claim @released_instants() == (old self).released_instants()
   claim if (old self).newest_held_at() is some(newest) { @holds_up_to(newest) }
 
-  if @ring.oldest_deferred()?.instant() is some(first) {
-    spec after = with_outage(@waiting)
-    run = @remove_deferred()
-    @end_with_run(run, first, now, proof_only(after))
-  } else {
-    @publish(now)
-  }
-
+  @lose_deferred()
+  @publish(now)
   @is_online = false
 }
 
@@ -180,6 +179,19 @@ internal fn Lane.bring_online(edit self, now: Instant) {
 
   @publish(now)
   @is_online = true
+}
+
+internal fn Lane.has_room_for_lot(self) -> Bool {
+  claim result == (lot_count(@waiting) <= @ring.depth())
+
+  @ring.has_room_for_lot()
+}
+
+internal fn Lane.open_lot(edit self) {
+  proved require @has_room_for_lot()
+  claim @is_opened(old self)
+
+  @ring.open_lot()
 }
 
 // Releases the oldest held entry.
@@ -211,57 +223,63 @@ internal fn Lane.receive(edit self) -> Delivery<Value> {
   delivery_of(slot, @core)
 }
 
-// Removes the deferred interrupts and the gaps among them, and returns them as one run of losses.
-fn Lane.remove_deferred(edit self) -> Losses {
-  spec after = with_outage(old @waiting)
-  proved require @ring.deferred_from < @ring.entries.size
-  claim @is_start_of(old self) and @ring.deferred_from == @ring.entries.size
-  claim is_run(result, after, @waiting.size, after.size)
+// Turns the deferred interrupts into losses, by removing them and the gaps among them, and then
+// recording each again. That never writes past the slot that it has just read.
+fn Lane.lose_deferred(edit self) {
+  spec whole = old self
+  spec after = with_outage(whole.waiting)
+  claim identical(@waiting, after) and @ring.deferred_from == @ring.entries.size
+  claim @has_only_grown(whole)
 
-  var run = @remove_newest()
-  while @has_deferred() {
-    spec left = @ring.entries.size
+  end = @ring.size()
+  @remove_deferred()
+  for at in @ring.size()..end {
+    invariant @ring.deferred_from == @ring.entries.size <= at and @ring.has_slots_of(whole.ring, at)
+    invariant identical(@waiting, after[..whole.spans.starts[at]])
+    invariant @has_only_grown(whole)
+    invariant at == end or @watermark <= whole.ring.entries[at].instant()
 
-    decreases left
-    invariant @is_start_of(old self)
-    invariant is_run(run, after, @waiting.size, after.size)
-
-    spec presses = @waiting
-    var longer = @remove_newest()
-    prove identical(
-      with_outage(presses)[@waiting.size..presses.size],
-      after[@waiting.size..presses.size],
-    )
-    prove is_run(longer, after, @waiting.size, presses.size)
-    proof counts_join(after, @waiting.size, presses.size, after.size)
-    longer.add(run)
-    run = longer
+    slot = @ring.slot_at(at)
+    spec presses = after[..whole.spans.starts[at + 1]]
+    @end_with_run(losses_of(slot), slot.instant(), slot.lot, proof_only(presses))
   }
-
-  run
 }
 
-// Records a run of losses behind entries that need no processing, and publishes. `presses` are
-// those that are waiting, followed by the run's.
+// Removes the deferred interrupts and the gaps among them.
+fn Lane.remove_deferred(edit self) {
+  claim @is_start_of(old self) and @ring.deferred_from == @ring.entries.size
+
+  while @has_deferred() {
+    decreases @ring.size()
+    invariant @is_start_of(old self)
+
+    @remove_newest()
+  }
+}
+
+// Records a run of losses behind entries that need no processing. `presses` are those that are
+// waiting, followed by the run's.
 fn Lane.end_with_run(
   edit self,
   run: Losses,
   first: Instant,
-  now: Instant,
+  lot: Lot,
   presses: ProofOnly<List<Press<Raw, Value>>>,
 ) {
-  proved require now >= @clock and @ring.deferred_from == @ring.entries.size
-  proved require is_run(run, presses, @waiting.size, presses.size)
+  proved require @ring.deferred_from == @ring.entries.size
+  proved require is_run(run, lot, presses, @waiting.size, presses.size)
   proved require identical(presses[..@waiting.size], @waiting)
   proved require @watermark <= first and presses[@waiting.size].instant() == first
-  proved require every press in presses { press.instant() <= now }
+  proved require @ring.lot - @ring.depth() <= lot <= @ring.lot
+  proved require @waiting.is_empty() or @waiting[@waiting.size - 1].lot <= lot
+  proved require every press in presses { press.instant() <= @clock }
   proved require every j in 0..presses.size {
     every i in 0..j { presses[i].instant() <= presses[j].instant() }
   }
 
-  claim identical(@waiting, presses) and @clock == now and @ring.deferred_from == @ring.entries.size
-  claim @released_instants() == (old self).released_instants()
-  claim if (old self).newest_held_at() is some(newest) { @holds_up_to(newest) }
+  claim identical(@waiting, presses) and @watermark == first and @has_only_grown(old self)
+  claim @ring.deferred_from == @ring.entries.size <= old @ring.entries.size + 1
+  claim @ring.has_slots_of(old @ring, @ring.entries.size)
 
   proof counts_join(
     presses,
@@ -272,22 +290,24 @@ fn Lane.end_with_run(
   prove identical(presses, @waiting + presses[@waiting.size..])
   prove kept_count(presses[@waiting.size..]) == 0
   prove kept_count(presses) == kept_count(@waiting)
-  @ring.record_losses(run, first, @ring.lot)
+  @ring.record_losses(run, first, lot)
   @waiting = presses
   @spans = proof_only(Spans { starts: @spans.starts[..@ring.entries.size] + [@waiting.size] })
-  @watermark = now
-  @clock = proof_only(now)
+  @watermark = first
 }
 
-// Removes the newest entry, which is deferred or behind one that is, and returns it as losses.
-fn Lane.remove_newest(edit self) -> Losses {
+// Removes the newest entry, which is deferred or behind one that is.
+fn Lane.remove_newest(edit self) {
   proved require @ring.deferred_from < @ring.entries.size
   claim @is_start_of(old self) and @ring.entries.size == old @ring.entries.size - 1
-  claim is_run(result, with_outage(old @waiting), @waiting.size, old @waiting.size)
 
-  slot = @ring.remove_newest()
+  _ = @ring.remove_newest()
   @waiting = proof_only(@waiting[..@spans.starts[@ring.entries.size]])
   @spans = proof_only(Spans { starts: @spans.starts[..@ring.entries.size + 1] })
+}
+
+// Returns what a deferred interrupt or a gap comes to when its core goes offline.
+fn losses_of<Raw: Plain, Value: Plain>(slot: Slot<Raw, Value>) -> Losses {
   if slot.content is :lost(losses) { return losses }
   Losses { count: 1, offline_count: 1, last_at: slot.captured_at }
 }
@@ -332,6 +352,26 @@ pub spec fn Lane.holds_up_to(self, instant: Instant) -> Bool {
     and instant <= @ring.entries[@ring.deferred_from - 1].instant()
 }
 
+// Whether it's `before` once a lot has opened, which changes no entry and no watermark.
+pub spec fn Lane.is_opened(self, before: Lane<Raw, Value>) -> Bool {
+  @ring.lot == opened_lot(before.waiting, before.ring.lot)
+    and (every press in @waiting { press.lot < @ring.lot })
+    and identical(@waiting, before.waiting)
+    and identical(@ring.entries, before.ring.entries)
+    and @ring.held_from == before.ring.held_from
+    and @ring.deferred_from == before.ring.deferred_from
+    and @ring.depth() == before.ring.depth()
+    and (@core, @is_online, @watermark) == (before.core, before.is_online, before.watermark)
+    and @clock == before.clock
+}
+
+// Whether it has released just what `before` had, and holds at least as much.
+spec fn Lane.has_only_grown(self, before: Lane<Raw, Value>) -> Bool {
+  @clock == before.clock
+    and @released_instants() == before.released_instants()
+    and if before.newest_held_at() is some(newest) { @holds_up_to(newest) } else { true }
+}
+
 // Whether the entry stands for exactly `presses[from..to]`.
 spec fn stands_for<Raw: Plain, Value: Plain>(
   entry: Slot<Raw, Value>,
@@ -339,7 +379,9 @@ spec fn stands_for<Raw: Plain, Value: Plain>(
   from: Int,
   to: Int,
 ) -> Bool {
-  if not 0 <= from < to <= presses.size or presses[from].instant() != entry.instant() {
+  if not 0 <= from < to <= presses.size
+      or presses[from].instant() != entry.instant()
+      or presses[from].lot != entry.lot {
     return false
   }
 
@@ -347,14 +389,15 @@ spec fn stands_for<Raw: Plain, Value: Plain>(
     :raw(raw) => to == from + 1 and identical(presses[from].fate, :deferred(raw))
     :processed(value, processed_at) =>
       to == from + 1 and identical(presses[from].fate, :processed(value, processed_at))
-    :lost(losses) => is_run(losses, presses, from, to)
+    :lost(losses) => is_run(losses, entry.lot, presses, from, to)
     :unused => false
   }
 }
 
-// Whether `presses[from..to]` are all lost, and these are their figures.
+// Whether `presses[from..to]` are all lost and from this lot, and these are their figures.
 spec fn is_run<Raw: Plain, Value: Plain>(
   losses: Losses,
+  lot: Int,
   presses: [Press<Raw, Value>],
   from: Int,
   to: Int,
@@ -363,7 +406,7 @@ spec fn is_run<Raw: Plain, Value: Plain>(
     and to == from + losses.count
     and presses[to - 1].captured_at == losses.last_at
     and losses.offline_count == offline_count(presses[from..to])
-    and every at in from..to { presses[at].fate is :lost(_) }
+    and every at in from..to { presses[at].fate is :lost(_) and presses[at].lot == lot }
 }
 
 // Whether it's `whole` without some of its newest entries, none of which was held or released.
@@ -376,7 +419,8 @@ spec fn Lane.is_start_of(self, whole: Lane<Raw, Value>) -> Bool {
     and @spans.starts == whole.spans.starts[..size + 1]
     and @ring.held_from == whole.ring.held_from
     and @ring.deferred_from == whole.ring.deferred_from
-    and @ring.depth() == whole.ring.depth()
+    and @ring.has_slots_of(whole.ring, 0)
+    and @ring.lot == whole.ring.lot
     and (@core, @is_online, @watermark) == (whole.core, whole.is_online, whole.watermark)
     and @clock == whole.clock
 }

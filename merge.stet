@@ -54,6 +54,7 @@ internal fn Merge.new(cores: [Int], depth: Depth) -> Merge<Raw, Value> {
     lane.core == cores[rank]
       and lane.is_online
       and lane.waiting.is_empty()
+      and lane.ring.lot == 0
       and lane.watermark == Instant {}
   }
 
@@ -71,7 +72,14 @@ internal fn Merge.capture(edit self, rank: Size, raw: Raw, captured: Instant, no
   claim @lanes[rank].is_online == (old @lanes)[rank].is_online
   claim identical(
     @lanes[rank].waiting,
-    with_capture((old @lanes)[rank].waiting, @lanes[rank].is_online, @depth(), raw, captured),
+    with_capture(
+      (old @lanes)[rank].waiting,
+      @lanes[rank].is_online,
+      @depth(),
+      raw,
+      captured,
+      @lanes[rank].ring.lot,
+    ),
   )
 
   if @lanes[rank].capture(raw, captured, now) { return }
@@ -126,6 +134,25 @@ internal fn Merge.bring_online(edit self, rank: Size, now: Instant) {
   @lanes[rank].bring_online(now)
   @offline_count -= 1
   @settle(rank, now)
+}
+
+// Ends every lane's run of losses. That moves no front, so there's nothing to release.
+internal fn Merge.open_lot(edit self, now: ProofOnly<Instant>) {
+  proved require @is_settled(now) and every lane in @lanes { lane.has_room_for_lot() }
+  claim @is_settled(now) and @lanes.size == old @lanes.size and @last_ready == old @last_ready
+  claim every rank, lane in @lanes { lane.is_opened((old @lanes)[rank]) }
+  claim @can_receive() == (old self).can_receive()
+
+  for rank in 0..@lanes.size {
+    invariant @lanes.size == old @lanes.size
+    invariant @offline_count == @lanes.count(lane => not lane.is_online)
+    invariant every other, lane in @lanes {
+      was = (old @lanes)[other]
+      if other < rank { lane.is_opened(was) } else { identical(lane, was) }
+    }
+
+    @lanes[rank].open_lot()
+  }
 }
 
 // Releases whatever was waiting only for offline lanes to reach `now`.
@@ -347,6 +374,7 @@ pub spec fn Merge.only_changed(self, before: Merge<Raw, Value>, rank: Int) -> Bo
   @depth() == before.depth() and @lanes.size == before.lanes.size and every other, lane in @lanes {
     was = before.lanes[other]
     lane.core == was.core
+      and lane.ring.lot == was.ring.lot
       and (other == rank
         or (identical(lane.waiting, was.waiting)
           and lane.is_online == was.is_online

@@ -8,6 +8,7 @@ import ./order { Instant, Ticks, Turn }
 pub spec data Press<Raw: Plain, Value: Plain> {
   captured_at: Ticks,
   turn: Turn,
+  lot: Int,  // Two of a core's presses have the same one just when no lot opened between them.
   fate: Fate<Raw, Value>,
 }
 
@@ -31,6 +32,17 @@ pub spec fn offline_count<Raw: Plain, Value: Plain>(presses: [Press<Raw, Value>]
   presses.count(press => press.fate is :lost(:offline))
 }
 
+// Returns how many lots a core's presses are from.
+pub spec fn lot_count<Raw: Plain, Value: Plain>(presses: [Press<Raw, Value>]) -> Int {
+  if presses.is_empty() { 0 } else { presses[presses.size - 1].lot - presses[0].lot + 1 }
+}
+
+// Returns the lot of a core's next press once one has opened. A core numbers only the lots in which
+// it has a press.
+pub spec fn opened_lot<Raw: Plain, Value: Plain>(presses: [Press<Raw, Value>], lot: Int) -> Int {
+  if presses.last()?.lot == lot { lot + 1 } else { lot }
+}
+
 // Returns a core's presses after one more, which is lost only if the core is offline or full.
 pub spec fn with_capture<Raw: Plain, Value: Plain>(
   presses: [Press<Raw, Value>],
@@ -38,6 +50,7 @@ pub spec fn with_capture<Raw: Plain, Value: Plain>(
   depth: Int,
   raw: Raw,
   now: Instant,
+  lot: Int,
 ) -> [Press<Raw, Value>] {
   fate: Fate<Raw, Value> = if not is_online {
     :lost(:offline)
@@ -47,7 +60,7 @@ pub spec fn with_capture<Raw: Plain, Value: Plain>(
     :lost(:overflow)
   }
 
-  presses + [Press { captured_at: now.time, turn: now.turn, fate }]
+  presses + [Press { captured_at: now.time, turn: now.turn, lot, fate }]
 }
 
 // Returns a core's presses once it has gone offline, which loses just the unprocessed ones.
@@ -83,13 +96,14 @@ pub spec fn is_only_processed<Raw: Plain, Value: Plain>(
 ) -> Bool {
   presses.size == before.size and every at, press in presses {
     press.instant() == before[at].instant()
+      and press.lot == before[at].lot
       and (identical(press.fate, before[at].fate)
         or (before[at].fate is :deferred(_) and press.fate is :processed(_, _)))
   }
 }
 
 // Whether the delivery tells the truth about the start of its core's presses. An event is the first
-// one. A gap is the whole run of losses that they start with.
+// one. A gap is the whole run of losses that they start with, up to the next opening.
 pub spec fn reports<Raw: Plain, Value: Plain>(
   delivery: Delivery<Value>,
   presses: [Press<Raw, Value>],
@@ -103,9 +117,13 @@ pub spec fn reports<Raw: Plain, Value: Plain>(
     :gap(gap) => 1 <= gap.lost <= presses.size
       and presses[0].captured_at == gap.first_at
       and presses[gap.lost - 1].captured_at == gap.last_at
-      and (every at in 0..gap.lost { presses[at].fate is :lost(_) })
+      and (every at in 0..gap.lost {
+        presses[at].fate is :lost(_) and presses[at].lot == presses[0].lot
+      })
       and gap.lost_offline == offline_count(presses[..gap.lost])
-      and (gap.lost == presses.size or presses[gap.lost].fate is not :lost(_))
+      and (gap.lost == presses.size
+        or presses[gap.lost].fate is not :lost(_)
+        or presses[gap.lost].lot != presses[0].lot)
   }
 }
 

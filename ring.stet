@@ -97,6 +97,20 @@ internal fn Ring.new(depth: Depth) -> Ring<Raw, Value> {
 
 pub fn Ring.depth(self) -> Int { @slots.size / 3 }
 
+// Returns how many entries there are.
+internal fn Ring.size(self) -> Int {
+  claim result == @entries.size
+
+  wrapped(@free + @slots.size - @released, @slots.size)
+}
+
+// Returns the slot that's `at` places after the oldest entry, whether or not it's in use.
+internal fn Ring.slot_at(self, at: Int) -> read Slot<Raw, Value> {
+  proved require 0 <= at <= 3 * @depth()
+
+  @slots[wrapped(@released + at, @slots.size)]
+}
+
 // Stores an interrupt, or counts it in a gap and returns false.
 internal fn Ring.capture(edit self, raw: Raw, now: Ticks, turn: Turn = 0) -> Bool {
   claim result == (old @room > 0)
@@ -157,7 +171,8 @@ internal fn Ring.oldest_deferred(self) -> read Slot<Raw, Value>? {
   if @deferred == @free { none } else { @slots[@deferred] }
 }
 
-// Replaces the oldest deferred interrupt with the result of processing it, and holds that.
+// Replaces the oldest deferred interrupt with the result of processing it, and holds that and the
+// gaps that follow it.
 internal fn Ring.finish(edit self, value: Value, now: Ticks) {
   spec at = old @deferred_from
   proved require at < @entries.size
@@ -166,8 +181,7 @@ internal fn Ring.finish(edit self, value: Value, now: Ticks) {
     content: :processed(value, now),
   }))
 
-  claim @deferred_from
-    == if at + 1 < @entries.size and is_gap(@entries[at + 1]) { at + 2 } else { at + 1 }
+  claim @deferred_from > at and every later in at + 1..@deferred_from { is_gap(@entries[later]) }
   claim @depth() == (old self).depth() and @held_from == old @held_from and @room == old @room
 
   if @deferred == @free { panic("only a deferred slot can be finished") }
@@ -175,7 +189,14 @@ internal fn Ring.finish(edit self, value: Value, now: Ticks) {
   @entries = proof_only(@entries.with_item_at(@deferred_from, @slots[@deferred]))
   @deferred = after(@deferred, @slots.size)
   @deferred_from = proof_only(@deferred_from + 1)
-  if @deferred != @free and @slots[@deferred].content is :lost(_) {
+  while @deferred != @free and @slots[@deferred].content is :lost(_) {
+    spec left = @entries.size - @deferred_from
+
+    decreases left
+    invariant at < @deferred_from <= @entries.size
+    invariant @deferred == wrapped(@released + @deferred_from, @slots.size)
+    invariant every later in at + 1..@deferred_from { is_gap(@entries[later]) }
+
     @deferred = after(@deferred, @slots.size)
     @deferred_from = proof_only(@deferred_from + 1)
   }
@@ -228,12 +249,13 @@ internal fn Ring.remove(edit self) -> Slot<Raw, Value> {
 }
 
 // Frees the newest slot, which is a deferred interrupt or a gap behind one, and returns what it
-// had.
+// had. That stays in the slot until it's used again.
 internal fn Ring.remove_newest(edit self) -> Slot<Raw, Value> {
   spec at = old @entries.size - 1
   proved require @deferred_from <= at
   claim identical(result, (old @entries)[at]) and identical(@entries, (old @entries)[..at])
   claim @held_from == old @held_from and @deferred_from == old @deferred_from
+  claim @has_slots_of(old self, 0)
   claim @depth() == (old self).depth() and @room == old @room + if is_gap(result) { 0 } else { 1 }
 
   if @deferred == @free { panic("only a deferred slot can be given up") }
@@ -251,6 +273,7 @@ internal fn Ring.record_losses(edit self, losses: Losses, first: Instant, lot: L
   proved require @entries.is_empty() or @entries[@entries.size - 1].lot <= lot
   claim @depth() == (old self).depth() and @held_from == old @held_from
   claim has_more_losses(self, old self, losses, first, lot)
+  claim @has_slots_of(old self, @entries.size)
 
   // In an empty ring, that slot could still have a gap that has been received.
   newest = before(@free, @slots.size)
@@ -272,6 +295,13 @@ internal fn Ring.record_losses(edit self, losses: Losses, first: Instant, lot: L
     @deferred = @free
     @deferred_from = proof_only(@entries.size)
   }
+}
+
+// Whether the slots from this position on have what they had in `earlier`.
+pub spec fn Ring.has_slots_of(self, earlier: Ring<Raw, Value>, from: Int) -> Bool {
+  0 <= from
+    and @depth() == earlier.depth()
+    and every at in from..=3 * @depth() { identical(@slot_at(at), earlier.slot_at(at)) }
 }
 
 pub spec fn has_more_losses<Raw: Plain, Value: Plain>(
