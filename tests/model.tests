@@ -10,6 +10,7 @@ pub data Mark { time: Int = 0, captures: Int = 0 }
 data Entry {
   core: Int,
   stamp: Mark,
+  lot: Int,
   value: Int = 0,
   lost: Int = 0,
   lost_offline: Int = 0,
@@ -27,6 +28,7 @@ pub type Model {
   pub watermarks: List<Mark>,
   pub now: Mark = Mark {},
   pub offline: Set<Int> = Set(),
+  lot: Int = 0,  // This counts the openings.
   entries: List<Entry> = [],
 }
 
@@ -45,14 +47,33 @@ pub fn Model.capture(edit self, core: Int, value: Int) {
   is_offline = @offline.has(core)
   is_full = @entries.count(entry => entry.core == core and entry.lost == 0) == @depth
   if not is_offline and not is_full {
-    @insert(Entry { core, stamp, value })
+    @insert(Entry { core, stamp, lot: @lot, value })
     @release()
     return
   }
 
-  @insert(Entry { core, stamp, lost: 1, lost_offline: Int(is_offline), last_at: @now.time })
+  @insert(Entry {
+    core,
+    stamp,
+    lot: @lot,
+    lost: 1,
+    lost_offline: Int(is_offline),
+    last_at: @now.time,
+  })
+
   @join_gaps(core)
   @publish(core)
+}
+
+// Returns the lowest core that has unreceived presses from too many lots, and then opens none.
+pub fn Model.open_lot(edit self) -> Int? {
+  for core in 0..@ranking.size {
+    lots = Set.of(@entries.filter(entry => entry.core == core).map(entry => entry.lot))
+    if lots.size > @depth { return core }
+  }
+
+  @lot += 1
+  none
 }
 
 pub fn Model.take_offline(edit self, core: Int) {
@@ -62,6 +83,7 @@ pub fn Model.take_offline(edit self, core: Int) {
       entry = Entry {
         core,
         stamp: entry.stamp,
+        lot: entry.lot,
         lost: 1,
         lost_offline: 1,
         last_at: entry.stamp.time,
@@ -123,14 +145,15 @@ pub fn Model.receive(edit self) -> Delivery<Int>? {
   }
 }
 
-// Makes each unbroken run of the core's losses one gap, in the place of the first.
+// Makes each unbroken run of the core's losses in one lot a gap, in the place of the first.
 fn Model.join_gaps(edit self, core: Int) {
   var joined = List<Entry>()
   for entry in @entries {
     if entry.core == core
         and entry.lost > 0
         and joined.find_last_where(other => other.core == core) is some(at)
-        and joined[at].lost > 0 {
+        and joined[at].lost > 0
+        and joined[at].lot == entry.lot {
       joined[at].lost += entry.lost
       joined[at].lost_offline += entry.lost_offline
       joined[at].last_at = entry.last_at

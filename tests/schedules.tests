@@ -1,13 +1,14 @@
 // Runs the layer through many schedules. Each is compared with the plain model after every step,
 // and is also judged against a record of the presses, which knows nothing of watermarks.
 
-import firstpress { Delays, Delivery, Event, Layer, TieRule }
+import firstpress { Delays, Delivery, Event, Layer, TieRule, TooManyLots }
 import random
 import ./model { Model }
 
 type Step =
   | tick
   | receive
+  | open_lot
   | capture(Int)
   | do_duty(Int)
   | publish(Int)
@@ -15,7 +16,14 @@ type Step =
   | bring_online(Int)
 
 // A press's number is its position in the record, and is what its interrupt carries.
-data Press { number: Int, core: Int, time: Int, rank: Int, is_accounted_for: Bool = false }
+data Press {
+  number: Int,
+  core: Int,
+  time: Int,
+  rank: Int,
+  lot: Int,
+  is_accounted_for: Bool = false,
+}
 
 data Receipt { event: Event<Int>, time: Int }
 
@@ -26,6 +34,7 @@ type Trial {
   ranking: List<Int>,
   presses: List<Press> = [],
   receipts: List<Receipt> = [],
+  lot: Int = 0,
   gap_count: Int = 0,
   lost_offline: Int = 0,
 }
@@ -47,10 +56,16 @@ fn Trial.run(edit self, step: Step) {
       expect next == @model.receive()
       if next is some(delivery) { @judge(delivery) }
     }
+    :open_lot => if @model.open_lot() is some(full) {
+      expect @layer.open_lot() fails TooManyLots { core } and core == full
+    } else {
+      expect @layer.open_lot() == @model.now.time
+      @lot += 1
+    }
     :capture(core) => {
       number = @presses.size
       rank = @ranking.find(core) else panic("every core is ranked")
-      @presses.push(Press { number, core, time: @model.now.time, rank })
+      @presses.push(Press { number, core, time: @model.now.time, rank, lot: @lot })
       @layer.capture(core, number)
       @model.capture(core, number)
     }
@@ -104,6 +119,7 @@ fn Trial.judge(edit self, delivery: Delivery<Int>) {
     :gap(gap) => {
       lost = unheard.filter(press => press.core == gap.core)[..gap.lost]
       expect lost[0] == first and gap.first_at == first.time and lost.last()?.time == gap.last_at
+      expect lost.all(press => press.lot == first.lot)
       for press in lost { @presses[press.number].is_accounted_for = true }
       @gap_count += 1
       @lost_offline += gap.lost_offline
@@ -163,13 +179,28 @@ test "random schedules in which cores go and come" (seed: u32) {
   run_at_random(Trial.new(ranking.size, 1 + rng.below(4), ties), edit rng, has_outages: true)
 }
 
-fn run_at_random(take trial: Trial, edit rng: random.Rng, has_outages: Bool = false) {
+test "random schedules in which lots open" (seed: u32) {
+  var rng = random.new(seed)
+  var ranking = List.filled_by(1 + rng.below(4), core => core)
+  rng.shuffle(edit ranking)
+  ties: TieRule = if rng.below(2) == 0 { :first_captured } else { :ranked(ranking) }
+  trial = Trial.new(ranking.size, 1 + rng.below(6), ties)
+  run_at_random(trial, edit rng, has_outages: each(false, true), has_lots: true)
+}
+
+fn run_at_random(
+  take trial: Trial,
+  edit rng: random.Rng,
+  has_outages: Bool = false,
+  has_lots: Bool = false,
+) {
   ranking = trial.ranking
 
   // Each phase gives every kind of step a new weight, which may be 0.
   for _ in 0..4 {
     var steps: List<Step> = [:tick]
     steps.grow_by(rng.below(4 * ranking.size), :receive)
+    if has_lots { steps.grow_by(rng.below(4), :open_lot) }
     for core in ranking {
       steps.grow_by(rng.below(3), :tick)
       steps.grow_by(rng.below(3), :capture(core))
@@ -222,4 +253,19 @@ test "every such schedule under :first_captured" { explore(Trial.new(2, 1, :firs
 
 test "every schedule of five steps in which those cores may also go and come" {
   explore(Trial.new(2, 1, each(TieRule.ranked([1, 0]), :first_captured)), 5, has_outages: true)
+}
+
+// Only one core's ring is at stake here, which leaves time for longer schedules.
+fn explore_lots(take trial: Trial, steps_left: Int) {
+  if steps_left == 0 { return trial.settle() }
+  toggle: Step = if trial.layer.is_online(0) { :take_offline(0) } else { :bring_online(0) }
+  for step in [Step.open_lot, :receive, :capture(0), :do_duty(0), toggle] {
+    var next = trial
+    next.run(step)
+    explore_lots(next, steps_left - 1)
+  }
+}
+
+test "every schedule of seven steps in which lots open, and one core goes and comes" {
+  explore_lots(Trial.new(1, each(1, 2), :first_captured), 7)
 }
