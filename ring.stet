@@ -27,7 +27,7 @@ internal fn Losses.add(edit self, later: Losses) {
 pub type Lot = Int where 0 <= it
 
 // This is apart so that a claim can allow its overflow, and no other panic of an opening.
-fn next_lot(lot: Lot) -> Lot { lot + 1 }
+pub fn next_lot(lot: Lot) -> Lot { lot + 1 }
 
 pub data Slot<Raw: Plain, Value: Plain> {
   content: Content<Raw, Value>,

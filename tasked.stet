@@ -9,7 +9,7 @@ pub module
 
 import semaphore { Semaphore }
 import tasks { Notify }
-import ./firstpress { BadRanking, Delivery, Duty, Layer, Results, Ticks, TieRule }
+import ./firstpress { BadRanking, Delivery, Duty, Layer, Results, Ticks, TieRule, TooManyLots }
 import ./order
 import ./ring
 
@@ -28,8 +28,8 @@ pub port type SharedLayer<Raw: Plain, Value: Plain> {
 }
   claim @core_wakers.size == @layer.core_count() and @has_lost_press.size == @layer.core_count()
 
-// `closed` is for a capture after `close`, and `canceled` for a wait that a cancel or a deadline
-// ended. Neither loses anything that had been captured.
+// `closed` is for a capture or an opening after `close`, and `canceled` for a wait that a cancel or
+// a deadline ended. Neither loses anything that had been captured.
 pub type Stopped = closed | canceled
 
 // A call named a core that the layer doesn't have. The layer is unchanged.
@@ -67,7 +67,18 @@ pub fn SharedLayer.capture(edit self, core: Int, raw: Raw) fails Stopped | NoSuc
   @wake_waiters()
 }
 
-// Refuses further interrupts. Those that were captured are still processed and delivered.
+// Ends every core's run of losses and returns the time, as `Layer.open_lot` does. Any task may call
+// it.
+pub fn SharedLayer.open_lot(edit self) -> Ticks fails Stopped | TooManyLots uses Clock, tasks {
+  claim never panics except [SharedLayer.read_clock, ring.next_lot]
+
+  if @is_closed { fail Stopped.closed }
+  @catch_up()
+  @layer.open_lot()
+}
+
+// Refuses further interrupts and openings. Those that were captured are still processed and
+// delivered.
 pub fn SharedLayer.close(edit self) uses tasks {
   claim never panics
 

@@ -457,6 +457,81 @@ test "each result is its own press's, however cores go and come and tasks are sc
   }
 }
 
+test "a gap from before an opening is stamped before its time, and the next one isn't" {
+  with Buttons = SharedLayer<Int, Int>.new(2, 8, :first_captured) {
+    _ = simulate(
+      only: [],
+      () => tasks.all(
+        () => run_core(Buttons, 0, raw => raw),
+        () => {
+          Buttons.take_offline(1)
+          Buttons.capture(1, 7)
+          _ = tasks.sleep(1ms)
+          opened_at = Buttons.open_lot()
+          Buttons.capture(1, 8)
+          Buttons.capture(0, 9)
+          Buttons.close()
+          expect Buttons.open_lot() fails :closed
+
+          expect receive_all() is [:gap(earlier), :gap(later), :event(event)]
+            and (earlier.lost, later.lost, event.value) == (1, 1, 9)
+            and earlier.last_at < opened_at <= later.first_at
+        },
+      ),
+    )
+  }
+}
+
+test "a refused opening stops only its caller, and one can open once a gap has been received" {
+  sim.set_max_delay(0ms)
+  with Buttons = SharedLayer<Int, Int>.new(1, 1, :first_captured) {
+    Buttons.take_offline(0)
+    for time in [1000, 2000] {
+      _ = tasks.sleep(1ms)
+      expect Buttons.open_lot() == time
+      Buttons.capture(0, 7)
+    }
+
+    expect Buttons.open_lot() fails TooManyLots { core: 0 }
+    expect receive(Buttons) == offline_gap(0, 1000)
+    expect Buttons.open_lot() == 2000
+    Buttons.capture(0, 7)
+    Buttons.close()
+    expect Buttons.open_lot() fails :closed
+    expect receive_all() == [offline_gap(0, 2000), offline_gap(0, 2000)]
+  }
+}
+
+// Returns the time of each opening that wasn't refused.
+fn open_lots() -> List<Ticks> {
+  var times = List<Ticks>()
+  for _ in 0..4 {
+    _ = tasks.sleep(25ms)
+    times.push(Buttons.open_lot() catch _ { continue })
+  }
+
+  times
+}
+
+test "no gap spans an opening, however tasks press, open lots and take cores offline" {
+  with Buttons = new_layer(2) {
+    (received, openings, _) = simulate(
+      only: [],
+      () => tasks.all(
+        receive_all,
+        () => tasks.map_index(2, _ => open_lots()),
+        () => tasks.all(run_cores, press_and_close, go_and_come),
+      ),
+    )
+
+    expect_order_and_counts(received)
+    for delivery in received {
+      :gap(gap) = delivery else continue
+      expect not openings.any(times => times.any(time => gap.first_at < time < gap.last_at))
+    }
+  }
+}
+
 type Core = Int where 0 <= it < 3
 type Step = tick | capture(Core) | do_duty(Core)
 
@@ -490,7 +565,7 @@ test "a core is woken when it gets a duty, and not by another's answer to a prod
   }
 }
 
-type Outage = step(Step) | take_offline(Core) | bring_online(Core) | close
+type Outage = step(Step) | take_offline(Core) | bring_online(Core) | open_lot | close
 
 // The task is a core's, or else the receiver.
 fn has_work(task: Core?) -> Bool {
@@ -526,6 +601,7 @@ test "a core or the receiver is woken when it gets work, however cores go and co
           }
           :take_offline(core) => Buttons.take_offline(core)
           :bring_online(core) => Buttons.bring_online(core)
+          :open_lot => _ = Buttons.open_lot() catch _ {}
           :close => Buttons.close()
         }
 
