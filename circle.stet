@@ -1,7 +1,8 @@
 // Positions in a circular list of `size` items.
 
+// With `>=` the result is plainly a Size, which saves a guard on every step of a cursor.
 pub fn after(at: Size, size: Size) -> Size {
-  if at + 1 == size { 0 } else { at + 1 }
+  if at + 1 >= size { 0 } else { at + 1 }
 }
 
 pub fn before(at: Size, size: Size) -> Size {

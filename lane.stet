@@ -48,9 +48,9 @@ pub type Lane<Raw: Plain, Value: Plain> {
   claim every at in 0..@ring.deferred_from { @ring.entries[at].instant() <= @watermark }
   // An event's times are in order, so no delay is negative.
   claim every at, entry in @ring.entries {
-    if entry.content is :processed(_, processed_at) {
+    if entry.content is :processed(_, processed_at, released_at) {
       entry.captured_at <= processed_at <= @clock.time
-        and (at >= @ring.held_from or processed_at <= entry.released_at <= @clock.time)
+        and (at >= @ring.held_from or processed_at <= released_at <= @clock.time)
     }
   }
   claim every method {
@@ -317,16 +317,11 @@ fn horizon_of<Raw: Plain, Value: Plain>(ring: Ring<Raw, Value>, now: Instant) ->
 }
 
 fn delivery_of<Raw: Plain, Value: Plain>(slot: Slot<Raw, Value>, core: Int) -> Delivery<Value> {
-  proved require slot.content is :processed(_, _) | :lost(_)
+  proved require slot.content is :processed(_, _, _) | :lost(_)
 
   match slot.content {
-    :processed(value, processed_at) => :event(Event {
-      core,
-      value,
-      captured_at: slot.captured_at,
-      processed_at,
-      released_at: slot.released_at,
-    })
+    :processed(value, processed_at, released_at) =>
+      :event(Event { core, value, captured_at: slot.captured_at, processed_at, released_at })
     :lost(losses) => :gap(Gap {
       core,
       lost: losses.count,
@@ -387,7 +382,7 @@ spec fn stands_for<Raw: Plain, Value: Plain>(
 
   match entry.content {
     :raw(raw) => to == from + 1 and identical(presses[from].fate, :deferred(raw))
-    :processed(value, processed_at) =>
+    :processed(value, processed_at, _) =>
       to == from + 1 and identical(presses[from].fate, :processed(value, processed_at))
     :lost(losses) => is_run(losses, entry.lot, presses, from, to)
     :unused => false

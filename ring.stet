@@ -6,11 +6,12 @@ import ./circle { after, before, wrapped }
 import ./order { Instant, Ticks, Turn }
 
 // A slot's contents stay behind when it's freed, so only a slot that was never used is `unused`.
-// `processed` has the time too, which would make every slot larger if it were a field of Slot.
+// `processed` also has the times of its processing and its release, which would make every slot
+// larger if they were fields of Slot.
 pub type Content<Raw: Plain, Value: Plain> =
   | unused
   | raw(Raw)
-  | processed(Value, Ticks)
+  | processed(Value, Ticks, Ticks)
   | lost(Losses)
 
 // `offline_count` says how many of the `count` were lost to being offline. The rest overflowed.
@@ -34,7 +35,6 @@ pub data Slot<Raw: Plain, Value: Plain> {
   captured_at: Ticks = 0,
   turn: Turn = 0,
   lot: Lot = 0,
-  released_at: Ticks = 0,
 }
 
 internal fn Slot.instant(self) -> Instant { Instant { time: @captured_at, turn: @turn } }
@@ -71,7 +71,7 @@ pub type Ring<Raw: Plain, Value: Plain> {
   claim every at, entry in @entries {
     match entry.content {
       :raw(_) => at >= @deferred_from
-      :processed(_, _) => at < @deferred_from
+      :processed(_, _, _) => at < @deferred_from
       :lost(_) => at != @deferred_from
       :unused => false
     }
@@ -178,14 +178,14 @@ internal fn Ring.finish(edit self, value: Value, now: Ticks) {
   proved require at < @entries.size
   claim identical(@entries, (old @entries).with_item_at(at, Slot {
     ..(old @entries)[at],
-    content: :processed(value, now),
+    content: :processed(value, now, 0),
   }))
 
   claim @deferred_from > at and every later in at + 1..@deferred_from { is_gap(@entries[later]) }
   claim @depth() == (old self).depth() and @held_from == old @held_from and @room == old @room
 
   if @deferred == @free { panic("only a deferred slot can be finished") }
-  @slots[@deferred].content = :processed(value, now)
+  @slots[@deferred].content = :processed(value, now, 0)
   @entries = proof_only(@entries.with_item_at(@deferred_from, @slots[@deferred]))
   @deferred = after(@deferred, @slots.size)
   @deferred_from = proof_only(@deferred_from + 1)
@@ -214,18 +214,14 @@ internal fn Ring.newest_held(self) -> read Slot<Raw, Value>? {
 internal fn Ring.release(edit self, now: Ticks) {
   spec at = old @held_from
   proved require at < @deferred_from
-  claim identical(@entries, (old @entries).with_item_at(at, Slot {
-    ..(old @entries)[at],
-    released_at: now,
-  }))
-
+  claim identical(@entries, (old @entries).with_item_at(at, released((old @entries)[at], now)))
   claim @held_from == at + 1
   claim @depth() == (old self).depth()
     and @deferred_from == old @deferred_from
     and @room == old @room
 
   if @held == @deferred { panic("only a held slot can be released") }
-  @slots[@held].released_at = now
+  if edit @slots[@held].content is :processed(_, _, released_at) { released_at = now }
   @entries = proof_only(@entries.with_item_at(@held_from, @slots[@held]))
   @held = after(@held, @slots.size)
   @held_from = proof_only(@held_from + 1)
@@ -245,6 +241,9 @@ internal fn Ring.remove(edit self) -> Slot<Raw, Value> {
   @entries = proof_only(@entries[1..])
   @held_from = proof_only(@held_from - 1)
   @deferred_from = proof_only(@deferred_from - 1)
+
+  // An empty ring starts over, so that slots which it has no use for stay out of the cache.
+  if @released == @free { (@released, @held, @deferred, @free) = (0, 0, 0, 0) }
   slot
 }
 
@@ -331,6 +330,14 @@ pub spec fn has_more_losses<Raw: Plain, Value: Plain>(
       and ring.deferred_from
         == if earlier.deferred_from == size { size + 1 } else { earlier.deferred_from }
   }
+}
+
+pub spec fn released<Raw: Plain, Value: Plain>(
+  slot: Slot<Raw, Value>,
+  now: Ticks,
+) -> Slot<Raw, Value> {
+  :processed(value, processed_at, _) = slot.content else return slot
+  Slot { ..slot, content: :processed(value, processed_at, now) }
 }
 
 pub spec fn is_gap<Raw: Plain, Value: Plain>(entry: Slot<Raw, Value>) -> Bool {

@@ -14,7 +14,7 @@ test "an interrupt passes through each stage, lap after lap" {
     expect ring.oldest_deferred() is none and ring.oldest_held()?.captured_at == 10
     ring.release(30)
     expect ring.oldest_held() is none
-    expect ring.remove() == Slot { content: :processed('a', 20), captured_at: 10, released_at: 30 }
+    expect ring.remove() == Slot { content: :processed('a', 20, 30), captured_at: 10 }
   }
 }
 
@@ -23,7 +23,7 @@ test "a run of losses is one gap, stamped by the first" {
   expect ring.capture(0, 1)
   for now in 2..=4 { expect not ring.capture(0, now) }
   ring.finish('a', 5)
-  expect ring.release_and_remove().content == :processed('a', 5)
+  expect ring.release_and_remove().content == :processed('a', 5, 0)
   expect ring.release_and_remove()
     == Slot { content: :lost(Losses { count: 3, last_at: 4 }), captured_at: 2 }
 }
@@ -43,7 +43,7 @@ test "a gap fits on each side of every interrupt" {
       slot = ring.release_and_remove()
       expect slot.captured_at == accounted_for
       accounted_for += 1
-      if slot.content is :processed(_, _) { break }
+      if slot.content is :processed(_, _, _) { break }
     }
   }
 }
