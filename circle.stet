@@ -10,6 +10,6 @@ pub fn before(at: Size, size: Size) -> Size {
 }
 
 // This is for a position that's less than one lap past the end.
-pub fn wrapped(at: Int, size: Int) -> Int {
+pub spec fn wrapped(at: Int, size: Int) -> Int {
   if at < size { at } else { at - size }
 }

@@ -14,12 +14,13 @@
 pub module
 
 import ./delivery
-import ./lane { oldest_is_held }
+import ./lane { horizon_is_first_deferred, oldest_is_held }
 import ./merge { Merge }
 import ./order
 import ./press {
   beats, core_of, deferred_count, first_deferred, has_times_in_order, is_ahead, is_only_processed,
-  lot_count, opened_lot, press_count, reports, stamp_of, with_capture, with_finish, with_outage,
+  lot_count, opened_lot, press_count, reports, skips_no_lot, stamp_of, with_capture, with_finish,
+  with_outage,
 }
 import ./results
 
@@ -76,6 +77,8 @@ pub type Layer<Raw: Plain, Value: Plain> {
       if @follows_capture_order { press.turn < @turn } else { press.turn == 0 }
     }
   }
+  // No lot's number is skipped, so `lot_count` only counts lots that have a press.
+  claim every lane in @merge.lanes { skips_no_lot(lane.waiting, lane.ring.lot) }
   claim @rank_of_core.size == @merge.lanes.size
   claim every core, rank in @rank_of_core {
     rank < @merge.lanes.size and @merge.lanes[rank].core == core
@@ -143,6 +146,7 @@ pub fn Layer.advance_to(edit self, time: Ticks) {
 
   @now = time
   @merge.catch_up(Instant { time, turn: @turn })
+  prove time == old @now or @merge.holds_nothing_from(@instant())
 }
 
 // Stamps an interrupt with the time, and defers it. If the core is offline or has no room, the
@@ -294,6 +298,7 @@ pub fn Layer.publish(edit self, core: Int) {
   }
 
   @merge.publish(@rank_of_core[core], @instant())
+  proof horizon_is_first_deferred(@merge.lanes[@rank_of_core[core]], @instant())
 }
 
 // Stops waiting for a core, and releases whatever was waiting only for it. Its unprocessed
@@ -354,7 +359,7 @@ pub fn Layer.laggard(self) -> Int? {
     every core in 0..@core_count() { @waiting(core).is_empty() }
   }
 
-  @merge.laggard()
+  @merge.laggard(proof_only(@instant()))
 }
 
 // Returns whether `receive` would return something.

@@ -6,7 +6,7 @@ import ./press {
   Press, first_deferred, has_times_in_order, kept_count, offline_count, press_count, reports,
   with_capture, with_finish, with_outage, core_of, lot_count, opened_lot,
 }
-import ./ring { Depth, Losses, Lot, Ring, Slot }
+import ./ring { Depth, Losses, Lot, Ring, Slot, is_gap }
 
 pub type Lane<Raw: Plain, Value: Plain> {
   pub readonly core: Int,
@@ -118,6 +118,7 @@ internal fn Lane.capture(edit self, raw: Raw, captured: Instant, now: Instant) -
   claim @released_instants() == (old self).released_instants()
   claim if (old self).newest_held_at() is some(newest) { @holds_up_to(newest) }
 
+  prove @watermark <= @horizon(captured)
   is_kept = @is_online and @ring.capture(raw, captured.time, captured.turn)
   if not @is_online {
     @ring.record_losses(
@@ -131,6 +132,7 @@ internal fn Lane.capture(edit self, raw: Raw, captured: Instant, now: Instant) -
   @spans = proof_only(Spans { starts: @spans.starts[..@ring.entries.size] + [@waiting.size] })
   @clock = proof_only(now)
   if not is_kept { @watermark = horizon_of(@ring, now) }
+  prove old @watermark <= @watermark
   is_kept
 }
 
@@ -145,6 +147,7 @@ internal fn Lane.finish(edit self, value: Value, now: Instant) {
 
   proof finds_first_deferred(self)
   @ring.finish(value, now.time)
+  proof gaps_are_lost(old self, old @ring.deferred_from + 1, @ring.deferred_from)
   @waiting = proof_only(with_finish(@waiting, value, now.time))
   @clock = proof_only(now)
   @watermark = horizon_of(@ring, now)
@@ -191,6 +194,7 @@ internal fn Lane.open_lot(edit self) {
   proved require @has_room_for_lot()
   claim @is_opened(old self)
 
+  proof lots_are_in_order(self, @ring.entries.size)
   @ring.open_lot()
 }
 
@@ -437,6 +441,42 @@ proof fn finds_first_deferred<Raw: Plain, Value: Plain>(lane: Lane<Raw, Value>) 
   } else {
     first_deferred(lane.waiting) is none
   }
+}
+
+pub proof fn horizon_is_first_deferred<Raw: Plain, Value: Plain>(
+  lane: Lane<Raw, Value>,
+  now: Instant,
+) {
+  claim lane.horizon(now) == match first_deferred(lane.waiting) {
+    some(at) => lane.waiting[at].instant()
+    none => now
+  }
+
+  finds_first_deferred(lane)
+}
+
+proof fn gaps_are_lost<Raw: Plain, Value: Plain>(lane: Lane<Raw, Value>, from: Int, to: Int) {
+  require 0 <= from <= to <= lane.ring.entries.size
+  require every at in from..to { is_gap(lane.ring.entries[at]) }
+  claim every at in lane.spans.starts[from]..lane.spans.starts[to] {
+    lane.waiting[at].fate is :lost(_)
+  }
+
+  decreases to - from
+
+  if from < to { gaps_are_lost(lane, from, to - 1) }
+}
+
+// No press of the first `count` entries is in a later lot than the last of those.
+proof fn lots_are_in_order<Raw: Plain, Value: Plain>(lane: Lane<Raw, Value>, count: Int) {
+  require 0 <= count <= lane.ring.entries.size
+  claim every at in 0..lane.spans.starts[count] {
+    count > 0 and lane.waiting[at].lot <= lane.ring.entries[count - 1].lot
+  }
+
+  decreases count
+
+  if count > 0 { lots_are_in_order(lane, count - 1) }
 }
 
 // No press is earlier than what the lane will deliver next, and nor is any that's yet to come.

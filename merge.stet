@@ -96,6 +96,7 @@ internal fn Merge.finish(edit self, rank: Size, value: Value, now: Instant) {
   claim identical(@lanes[rank].waiting, with_finish((old @lanes)[rank].waiting, value, now.time))
 
   was_holding = @lanes[rank].ring.oldest_held() is not none
+  proof held_entry_waits(self, rank, now)
   @lanes[rank].finish(value, now)
 
   // An event that's behind one of its own core's leaves the front where it was, and releases
@@ -194,7 +195,16 @@ internal fn Merge.is_in_the_way(self, rank: Size, now: Instant) -> Bool {
   @lanes[rank].watermark_at(now).place(rank) < @last_ready
 }
 
-internal fn Merge.laggard(self) -> Int? {
+internal fn Merge.laggard(self, now: ProofOnly<Instant>) -> Int? {
+  proved require @is_settled(now)
+  claim (result is none) == every lane in @lanes { lane.ring.held_from == lane.ring.entries.size }
+
+  prove every rank, lane in @lanes {
+    lane.ring.held_from == lane.ring.deferred_from or @fronts.winner() < @last_ready
+  } by {
+    held_entry_waits(self, rank, now)
+  }
+
   winner = @fronts.winner()
   earliest = if winner < @last_ready { winner } else { try @earliest_deferred() }
   @lanes[earliest.rank].core
@@ -418,6 +428,26 @@ proof fn one_less_is_behind<Raw: Plain, Value: Plain>(
   }
 
   claim 0 <= behind_count(lanes, now) < behind_count(before, now)
+}
+
+// An entry is only held while some lane's watermark is in the way.
+proof fn held_entry_waits<Raw: Plain, Value: Plain>(
+  merge: Merge<Raw, Value>,
+  rank: Int,
+  now: Instant,
+) {
+  require 0 <= rank < merge.lanes.size, merge.is_drained(now)
+
+  spec lane = merge.lanes[rank]
+  claim lane.ring.held_from == lane.ring.deferred_from or merge.fronts.winner() < merge.last_ready
+
+  if lane.ring.held_from < lane.ring.deferred_from {
+    prove merge.is_offered(rank)
+    prove lane.held_instants()[0] == lane.front()
+    prove merge.front(rank) <= merge.last_ready
+    prove merge.fronts.winner().rank != rank
+    prove merge.fronts.winner() <= merge.fronts.entrants()[rank]
+  }
 }
 
 proof fn head_is_earliest<Raw: Plain, Value: Plain>(merge: Merge<Raw, Value>, now: Instant) {

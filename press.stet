@@ -37,6 +37,15 @@ pub spec fn lot_count<Raw: Plain, Value: Plain>(presses: [Press<Raw, Value>]) ->
   if presses.is_empty() { 0 } else { presses[presses.size - 1].lot - presses[0].lot + 1 }
 }
 
+// Whether each press is followed by one in the same lot or the next, if the next capture is in
+// `lot`.
+pub spec fn skips_no_lot<Raw: Plain, Value: Plain>(presses: [Press<Raw, Value>], lot: Int) -> Bool {
+  every at, press in presses {
+    next = if at + 1 < presses.size { presses[at + 1].lot } else { lot }
+    next <= press.lot + 1
+  }
+}
+
 // Returns the lot of a core's next press once one has opened. A core numbers only the lots in which
 // it has a press.
 pub spec fn opened_lot<Raw: Plain, Value: Plain>(presses: [Press<Raw, Value>], lot: Int) -> Int {

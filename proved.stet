@@ -1,6 +1,6 @@
 // This file is only here for its proofs, and the package's users can't import it.
 
-import ./firstpress { BadRanking, Delivery, Instant, Layer, Press, Ticks }
+import ./firstpress { BadRanking, Delivery, Instant, Layer, Press, Ticks, TooManyLots }
 import ./order
 import ./results
 import ./ring
@@ -18,6 +18,7 @@ pub fn call_every_method(edit layer: Layer<Int, Int>, core: Int, time: Ticks, pa
   layer.run_core(core, raw => raw)
   layer.take_offline(core)
   layer.bring_online(core)
+  _ = layer.open_lot() catch TooManyLots(_) {}
   if layer.can_receive() { _ = layer.receive() }
   _ = (
     layer.duty(core),
@@ -37,6 +38,7 @@ pub type Step =
   | run_core(Int)
   | take_offline(Int)
   | bring_online(Int)
+  | open_lot
   | receive
 
 // A step that isn't a misuse always returns, unless one of the running counts overflows.
@@ -49,10 +51,16 @@ pub fn take_proper_step(edit layer: Layer<Int, Int>, step: Step) {
       | :take_offline(core)
       | :bring_online(core) => 0 <= core < layer.core_count()
     :finish(core, _) => first_deferred(layer.waiting(core)) is not none
-    :receive => true
+    :open_lot | :receive => true
   }
 
-  claim never panics except [order.next_turn, ring.Losses.add, results.add, results.Delays.record]
+  claim never panics except [
+    order.next_turn,
+    ring.next_lot,
+    ring.Losses.add,
+    results.add,
+    results.Delays.record,
+  ]
   claim terminates
 
   _ = take_step(edit layer, step)
@@ -134,6 +142,34 @@ pub fn run_in_capture_order(edit layer: Layer<Int, Int>, steps: [Step]) -> List<
   received
 }
 
+// No gap counts presses from both sides of an opening, whatever is done afterward: a delivery that
+// starts among the presses that were waiting then also ends among them.
+pub fn run_after_opening(edit layer: Layer<Int, Int>, steps: [Step]) -> List<Delivery<Int>>
+    fails TooManyLots {
+  spec start = old layer
+  claim if succeeds { has_no_straddling(result, start) }
+
+  _ = layer.open_lot()
+  spec opened = layer
+  var received = List<Delivery<Int>>()
+  for step in steps {
+    invariant layer.core_count() == start.core_count()
+    invariant has_no_straddling(received, start)
+    invariant every core in 0..start.core_count() {
+      opened.lot(core) <= layer.lot(core)
+        and splits_at_lot(
+          layer.waiting(core),
+          unheard_count(received, start, core),
+          opened.lot(core),
+        )
+    }
+
+    if take_step_in_lot(edit layer, step) is some(next) { received.push(next) }
+  }
+
+  received
+}
+
 // Under `:first_captured`, nothing waits for the clock. Once no core has a prod or a press to
 // process, everything has been released.
 pub proof fn needs_no_tick(layer: Layer<Int, Int>) {
@@ -167,6 +203,28 @@ fn take_step_in_turn(edit layer: Layer<Int, Int>, step: Step) -> Delivery<Int>? 
   take_step(edit layer, step)
 }
 
+// This is `take_step`, with just what the proof about openings needs to know of it.
+fn take_step_in_lot(edit layer: Layer<Int, Int>, step: Step) -> Delivery<Int>? {
+  spec before = old layer
+  claim layer.core_count() == before.core_count()
+  claim every core in 0..layer.core_count() { before.lot(core) <= layer.lot(core) }
+  claim match result {
+    some(next) => 1 <= press_count(next) <= before.waiting(core_of(next)).size
+      and identical(
+        layer.waiting(core_of(next)),
+        before.waiting(core_of(next))[press_count(next)..],
+      )
+      and layer.others_have_same_presses(before, core_of(next))
+      and before.waiting(core_of(next))[press_count(next) - 1].lot
+        == before.waiting(core_of(next))[0].lot
+    none => every core in 0..layer.core_count() {
+      only_adds_in(layer.waiting(core), before.waiting(core), before.lot(core))
+    }
+  }
+
+  take_step(edit layer, step)
+}
+
 inline fn take_step(edit layer: Layer<Int, Int>, step: Step) -> Delivery<Int>? {
   match step {
     :advance_to(time) => layer.advance_to(time)
@@ -176,6 +234,7 @@ inline fn take_step(edit layer: Layer<Int, Int>, step: Step) -> Delivery<Int>? {
     :run_core(core) => layer.run_core(core, raw => raw)
     :take_offline(core) => layer.take_offline(core)
     :bring_online(core) => layer.bring_online(core)
+    :open_lot => _ = layer.open_lot() catch TooManyLots(_) {}
     :receive => return layer.receive()
   }
 
@@ -202,6 +261,12 @@ spec fn has_no_overtaking(received: [Delivery<Int>], start: Layer<Int, Int>) -> 
   }
 }
 
+spec fn has_no_straddling(received: [Delivery<Int>], start: Layer<Int, Int>) -> Bool {
+  every at, delivery in received {
+    not 0 < unheard_count(received[..at], start, core_of(delivery)) < press_count(delivery)
+  }
+}
+
 // Returns how many of the presses that the core had at the start haven't been heard of. It's
 // negative once newer ones have been.
 spec fn unheard_count(received: [Delivery<Int>], start: Layer<Int, Int>, core: Int) -> Int {
@@ -225,6 +290,18 @@ spec fn only_adds_at(
   }
 }
 
+// Whether just the first `count` presses are from before `lot`.
+spec fn splits_at_lot(presses: [Press<Int, Int>], count: Int, lot: Int) -> Bool {
+  count <= presses.size and every at, press in presses { (press.lot < lot) == (at < count) }
+}
+
+// Whether these presses are in the same lots, apart from any new ones in `lot`.
+spec fn only_adds_in(presses: [Press<Int, Int>], before: [Press<Int, Int>], lot: Int) -> Bool {
+  before.size <= presses.size and every at, press in presses {
+    press.lot == if at < before.size { before[at].lot } else { lot }
+  }
+}
+
 spec fn heard_count(received: [Delivery<Int>], core: Int) -> Int {
   received.sum(delivery => if core_of(delivery) == core { press_count(delivery) } else { 0 })
 }
@@ -239,11 +316,12 @@ pub data Jammed {}
 
 // The laws above use Ints. This has the methods' claims proved for two payload types that differ,
 // and for a `process` that may fail.
-pub fn use_other_payloads(raw: F32) -> Delivery<Bid>? fails BadRanking | Jammed {
+pub fn use_other_payloads(raw: F32) -> Delivery<Bid>? fails BadRanking | Jammed | TooManyLots {
   var layer = Layer<F32, Bid>.new(2, 1, :lowest_core_first)
   layer.advance_to(1)
   layer.capture(0, raw)
   layer.run_core(0, price => if price < 0.0 { fail Jammed {} } else { Bid { price: F64(price) } })
+  _ = layer.open_lot()
   layer.take_offline(1)
   layer.bring_online(1)
   layer.receive()

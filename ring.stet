@@ -101,14 +101,15 @@ pub fn Ring.depth(self) -> Int { @slots.size / 3 }
 internal fn Ring.size(self) -> Int {
   claim result == @entries.size
 
-  wrapped(@free + @slots.size - @released, @slots.size)
+  if @released <= @free { @free - @released } else { @free + @slots.size - @released }
 }
 
 // Returns the slot that's `at` places after the oldest entry, whether or not it's in use.
 internal fn Ring.slot_at(self, at: Int) -> read Slot<Raw, Value> {
   proved require 0 <= at <= 3 * @depth()
 
-  @slots[wrapped(@released + at, @slots.size)]
+  until_end = @slots.size - @released
+  @slots[if at < until_end { @released + at } else { at - until_end }]
 }
 
 // Stores an interrupt, or counts it in a gap and returns false.
