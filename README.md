@@ -56,13 +56,15 @@ waits, and each core whose stale watermark is in the way is prodded.
 | `finish(core, value)` | Ends the processing of the core's oldest interrupt, and publishes. |
 | `run_core(core, process)` | Does all of the core's duties, in no simulated time. |
 | `receive()` | Returns the next event or gap, if it has been released. |
+| `open_lot()` | Ends every core's run of losses, and returns the time. |
 | `watermark(core)`, `laggard()` | Show how far a core has got, and which one is holding things up. |
 | `take_offline(core)`, `bring_online(core)`, `is_online(core)` | Stop waiting for a core, bring it back, and ask which it is. |
 | `results` | Counts events, gaps, losses and `lost_offline`, and splits delay into `deferral`, `ordering` and `pickup`. |
 
 - **Overflow.** A core has room for `depth` interrupts that haven't been received, and loses any
   newer ones. An unbroken run of losses arrives as one `Gap`, in the place of the first. The
-  others may be much later, so check its `last_at` before you take a later event for a first press.
+  others may be much later, so call `open_lot` as each lot opens, or else check the gap's `last_at`
+  before you take a later event for a first press.
 - **A core that stops** holds everything up until you take it offline. There's no timeout, so have a
   watchdog ask `laggard`. If a processed event or a gap is being held back, it names the core that's
   furthest behind, or the lowest if several are equal. Otherwise it names the one with the earliest
@@ -70,6 +72,51 @@ waits, and each core whose stale watermark is in the way is prodded.
   been released, received or not. So it also names a healthy core that's partway through its work.
 - A core number that doesn't exist, a clock that's set back, or a `finish` with nothing deferred
   is a panic.
+
+## Opening a lot
+`open_lot` ends every core's run of losses, so that no gap counts presses from two lots. It returns
+the time, and you can throw away any event or gap that starts before that.
+
+```stet
+import local/firstpress { Layer }
+
+fn main() {
+  var layer = Layer<Int, Int>.new(core_count: 2, depth: 2, ties: :first_captured)
+  for button in 1..=3 { layer.capture(1, button) }  // Core 1 is full, and loses the third.
+
+  layer.advance_to(50)
+  opened_at = layer.open_lot()
+  layer.advance_to(100)
+  layer.capture(1, 7)  // The new lot's first press is lost too, and starts a gap of its own.
+  layer.advance_to(105)
+  layer.capture(0, 9)
+  for core in [1, 0, 1] { layer.run_core(core, button => 500 + button) }
+
+  while layer.receive() is some(delivery) {
+    match delivery {
+      :event(event) if event.captured_at >= opened_at =>
+        return Console.print("sold to buyer {event.value}")
+      :gap(gap) if gap.first_at >= opened_at =>
+        return Console.print("a press was lost at {gap.first_at}, so offer the lot again")
+      else => {}  // This is from the earlier lot.
+    }
+  }
+}
+```
+```text
+a press was lost at 100, so offer the lot again
+```
+
+- A press belongs to the lot in which it was captured, even if it's only lost later, when its core
+  goes offline.
+- Within the opening's own tick, the order of your calls decides the lot. A stamp doesn't show that
+  order, so a delivery that's stamped with exactly the opening's time may be from either lot.
+  On a plain `Layer`, you can rule that out by moving the clock just before you open the lot.
+- An opening isn't a delivery. It loses no press, holds none up and leaves the tie rule alone, and
+  the earlier lot's presses still arrive.
+- **It can be refused.** Each lot may leave a gap, and memory is fixed. So `open_lot` fails with
+  `TooManyLots`, and changes nothing, while some core has unreceived presses from more than `depth`
+  lots. Receive them and try again, or give the layer more depth. If nothing arrives, ask `laggard`.
 
 ## Choosing a tie rule
 Presses with the same stamp are a tie. Under every rule, one core's presses keep their order, and a
@@ -97,8 +144,8 @@ Cores start online. Any or all of them may be offline, and repeating either call
   win a tie, so what it could beat waits for the clock's next move. Only then is it told
   `:await_tick`, or named as the laggard.
 - **`bring_online`** starts its watermark at the present. Nothing lost comes back.
-- An unbroken run of losses is one `Gap`, whatever caused them. Its `lost_offline` says how many
-  were lost to being offline, and the rest of `lost` overflowed.
+- Between openings, an unbroken run of losses is one `Gap`, whatever caused them. Its `lost_offline`
+  says how many were lost to being offline, and the rest of `lost` overflowed.
 - On a plain `Layer`, `finish` always ends the core's oldest interrupt. So if you take a core
   offline between `duty` and `finish`, drop that result yourself.
 
@@ -116,6 +163,7 @@ To use it, put `may use Clock, tasks` below this package's entry in your package
   offline meanwhile. To leave the interrupt for the next task, have it fail.
 - Any task may take a core offline or bring it back, even after `close`, and never waits for its
   `process`. A result whose press was lost is discarded, even if the core is back by then.
+- Any task may open a lot. After `close`, `open_lot` fails as `capture` does.
 - An offline core needs no task. If it has one, that sleeps until the core is back. A core that you
   bring back holds the others up until it has a task that's free to answer a prod.
 - `capture`, `take_offline`, `bring_online`, `is_online` and `watermark` fail with `NoSuchCore` for
@@ -210,10 +258,12 @@ since each call takes one shared lock, and a press has to wake every idle core. 
 tasks on one thread, a lone press took about 2 µs with 4 cores, and 330 µs with 1,024. When
 nothing is being held back, `laggard` looks at every core. An offline core costs a press about as
 much as an idle one does: with 1,023 of 1,024 offline, a lone press took 50 µs on a plain `Layer`.
+`open_lot` looks at every core. Each core has `3 * depth + 2` slots, of 56 bytes with Int payloads,
+and `depth` of those are only there for the gaps of earlier lots.
 
 ## What's proved and what's tested
 **Proved** of a `Layer`, for any number of cores, any depth and tie rule, and any order of calls,
-including `take_offline` and `bring_online`:
+including `take_offline`, `bring_online` and `open_lot`:
 - **Order.** Deliveries arrive in the order of their stamps. A tie goes by the declared rule, and
   one core's presses keep their order. A ranking is accepted just when it lists each core once.
 - **Capture order.** Under `:first_captured`, no event or gap arrives before a press that was
@@ -226,7 +276,11 @@ including `take_offline` and `bring_online`:
   will end.
 - **Gaps.** A press is lost only if its core is offline or already has `depth` interrupts, or goes
   offline before processing it. A gap takes the place of its first loss. It has the count and the
-  first and last stamps of the whole run so far, and how many were lost to being offline.
+  first and last stamps of the whole run so far, up to the next opening, and how many were lost to
+  being offline.
+- **Openings.** No gap counts presses from both sides of one. `open_lot` returns the clock's time,
+  and changes no press, watermark or duty, nor whether there's something to receive. It's refused
+  just when a core has unreceived presses from more than `depth` lots, and then changes nothing.
 - **Offline cores.** `take_offline` loses just that core's unprocessed presses. An offline core is
   never prodded or given a press, and its watermark is the present. It holds back no press from an
   earlier tick, and is only told `:await_tick`, or named as the laggard, while it could beat a press
@@ -247,8 +301,9 @@ including `take_offline` and `bring_online`:
 The claims are on `Layer`'s methods in firstpress.stet, in words that press.stet defines. Those
 about whole schedules, panics and allocation are in proved.stet.
 
-Of `tasked`, it's proved that `capture`, `close`, `take_offline`, `bring_online`, `laggard` and
-`watermark` don't panic, unless the system's monotonic clock goes back or a count overflows.
+Of `tasked`, it's proved that `capture`, `close`, `take_offline`, `bring_online`, `open_lot`,
+`laggard` and `watermark` don't panic, unless the system's monotonic clock goes back or a count
+overflows.
 
 **Where the proofs stop.** They say nothing else of `tasked`, and nothing of what your `process`
 does. The methods' claims are proved for the payload types that this package uses, which include
@@ -264,12 +319,15 @@ only one task is running a core. Each is a panic, apart from `NoSuchCore`.
   it's in the way, and which of the cores with a duty `laggard` names.
 - That `finish` and a lost capture bring the watermark fully up to date, so that nothing waits for
   a prod that it didn't need.
+- Which core a refused opening names.
 - An event's exact `released_at`, the figures in `results`, and that `run_core` calls `process` once
   for each interrupt and delivers its result.
-- The rest of `tasked`: its stamps, its wakes, closing, that a result is discarded if its press was
-  lost, that an offline core needs no task, canceling, and the refusal of a second task. It's tested
-  under simulated scheduling, and all but the last two on real threads too.
+- The rest of `tasked`: its stamps, its wakes, closing, that an opening splits a gap, that a result
+  is discarded if its press was lost, that an offline core needs no task, canceling, and the refusal
+  of a second task. It's tested under simulated scheduling, and all but the last two on real threads
+  too.
 
 Random schedules, and every six-step schedule of two small cores, are compared with a plain model
 and with a record of the presses, under both `:ranked` and `:first_captured`. So are random ones in
-which cores go and come, and every such schedule of five steps.
+which cores go and come, and every such schedule of five steps. With openings, so are random ones,
+and every seven-step schedule of one small core under `:first_captured`.
