@@ -441,13 +441,7 @@ proof fn held_entry_waits<Raw: Plain, Value: Plain>(
   spec lane = merge.lanes[rank]
   claim lane.ring.held_from == lane.ring.deferred_from or merge.fronts.winner() < merge.last_ready
 
-  if lane.ring.held_from < lane.ring.deferred_from {
-    prove merge.is_offered(rank)
-    prove lane.held_instants()[0] == lane.front()
-    prove merge.front(rank) <= merge.last_ready
-    prove merge.fronts.winner().rank != rank
-    prove merge.fronts.winner() <= merge.fronts.entrants()[rank]
-  }
+  if lane.ring.held_from < lane.ring.deferred_from { prove lane.held_instants()[0] == lane.front() }
 }
 
 proof fn head_is_earliest<Raw: Plain, Value: Plain>(merge: Merge<Raw, Value>, now: Instant) {
