@@ -271,21 +271,22 @@ including `take_offline`, `bring_online` and `open_lot`:
   none has a prod or a press to process, everything has been released.
 - **Nothing comes early.** When you receive something, no core has an earlier press, and none could
   still capture one. A watermark is true: nothing from before it is still deferred on that core.
-- **No press vanishes or comes twice.** An event is its core's oldest waiting press, with the stamp
-  that `capture` gave it and the value that `finish` did. `duty` offers the interrupt that `finish`
-  will end.
-- **Gaps.** A press is lost only if its core is offline or already has `depth` interrupts, or goes
-  offline before processing it. A gap takes the place of its first loss. It has the count and the
-  first and last stamps of the whole run so far, up to the next opening, and how many were lost to
-  being offline.
-- **Openings.** No gap counts presses from both sides of one. `open_lot` returns the clock's time,
-  and changes no press, watermark or duty, nor whether there's something to receive. It's refused
-  just when a core has unreceived presses from more than `depth` lots, and then changes nothing.
+- **No press vanishes or comes twice.** Each is still waiting, has arrived, or was counted in one
+  gap. An event has its stamp from `capture` and its value from `finish`. `duty` offers the core's
+  oldest unprocessed press, and `finish` ends whichever is oldest when it's called. If the core went
+  offline in between, that isn't the one that was offered, so drop the result yourself.
+- **Gaps.** A press is lost only if its core is offline, already has `depth` interrupts that haven't
+  been received, or goes offline before processing it. A gap takes the place of its first loss, and
+  covers the whole run so far, up to the next opening. Its counts and stamps are exact.
+- **Openings.** No gap counts presses from both before and after an `open_lot` that succeeds. The
+  call returns the clock's time, which a press from either lot may have as its stamp. It changes no
+  press, watermark or duty, nor whether there's something to receive. It's refused just when a core
+  has unreceived presses from more than `depth` lots, and then changes nothing.
 - **Offline cores.** `take_offline` loses just that core's unprocessed presses. An offline core is
   never prodded or given a press, and its watermark is the present. It holds back no press from an
-  earlier tick, and is only told `:await_tick`, or named as the laggard, while it could beat a press
-  from this one. It comes back with its watermark at the present. Repeating either call changes
-  nothing, and no other call changes whether a core is online.
+  earlier tick. It's only told `:await_tick`, or named as the laggard, while it could win a tie with
+  a press from the current tick. `bring_online` starts its watermark at the present. Repeating
+  either call changes nothing, and no other call changes whether a core is online.
 - **A safe press is released.** Once a core's oldest press needs no processing and the other cores'
   watermarks have passed it, there's something to receive.
 - **There's always a next step.** While a press is waiting, there's something to receive or some
@@ -295,8 +296,8 @@ including `take_offline`, `bring_online` and `open_lot`:
   Otherwise it names a core that has a duty.
 - **Memory is fixed.** No method allocates or frees after `new`, and neither a ring nor the queue of
   releases can overrun.
-- **A proper call returns.** After `new`, no method panics or loops forever, apart from the misuses
-  above and the overflow of a running count or total. None of an event's delays is negative.
+- **A proper call returns.** After `new`, no method loops forever. None panics, unless it fails a
+  run-time check (below) or a running count or total overflows. No event has a negative delay.
 
 The claims are on `Layer`'s methods in firstpress.stet, in words that press.stet defines. Those
 about whole schedules, panics and allocation are in proved.stet.
