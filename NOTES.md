@@ -1,13 +1,5 @@
 # Notes
 
-## Open question
-**Is it all right that an opening can be refused?** The ticket lets me open any number of lots
-without receiving, and each can leave a gap of its own on every core. No fixed memory holds them
-all, so rule 3, 5 or 12 would have to give. They're all kept, and the opening gives way instead: it
-fails, and changes nothing, while some core has unreceived presses from more than `depth` lots. That
-number is the programmer's choice. It's the least at which a layer that loses nothing is never
-refused.
-
 ## Rules that must always hold
 1. The first press comes first: events arrive in the order of their stamps, and a tie goes by the
    rule that I declared, however far a core falls behind.
@@ -27,6 +19,8 @@ refused.
 11. On a shared layer, I only ever receive a result for the press that it was made from.
 12. No gap counts presses from both sides of an opening.
 13. A program that opens no lot gets the same deliveries as if there were no lots, as fast.
+14. An opening is refused, and changes nothing, just while some core has unreceived presses from
+    more than `depth` lots. Later presses still belong to the lot that's open.
 
 ## Other rules
 - The cores share one clock, with no skew.
