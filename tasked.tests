@@ -482,6 +482,19 @@ test "a gap from before an opening is stamped before its time, and the next one 
   }
 }
 
+test "a lot is sold to its own first press, and not to one from just before it opened" {
+  sim.set_max_delay(0ms)
+  with Buttons = SharedLayer<Int, Int>.new(2, 8, :first_captured) {
+    Buttons.capture(1, 7)
+    opened_at = Buttons.open_lot()
+    if each(true, false) { _ = tasks.sleep(1ms) }
+    Buttons.capture(0, 9)
+    Buttons.close()
+    tasks.each_index(2, core => run_core(Buttons, core, raw => raw))
+    expect receive_events().first_where(event => event.captured_at >= opened_at)?.value == 9
+  }
+}
+
 test "a refused opening stops only its caller, and one can open once a gap has been received" {
   sim.set_max_delay(0ms)
   with Buttons = SharedLayer<Int, Int>.new(1, 1, :first_captured) {
