@@ -34,7 +34,7 @@ type Trial {
   ranking: List<Int>,
   presses: List<Press> = [],
   receipts: List<Receipt> = [],
-  lot: Int = 0,
+  opening_times: List<Int> = [],
   gap_count: Int = 0,
   lost_offline: Int = 0,
 }
@@ -60,12 +60,12 @@ fn Trial.run(edit self, step: Step) {
       expect @layer.open_lot() fails TooManyLots { core } and core == full
     } else {
       expect @layer.open_lot() == @model.now.time
-      @lot += 1
+      @opening_times.push(@model.now.time)
     }
     :capture(core) => {
       number = @presses.size
       rank = @ranking.find(core) else panic("every core is ranked")
-      @presses.push(Press { number, core, time: @model.now.time, rank, lot: @lot })
+      @presses.push(Press { number, core, time: @model.now.time, rank, lot: @opening_times.size })
       @layer.capture(core, number)
       @model.capture(core, number)
     }
@@ -110,6 +110,7 @@ fn Trial.judge(edit self, delivery: Delivery<Int>) {
     expect first.time < @model.now.time or first.rank == 0
   }
 
+  expect @lot_of(delivery) == first.lot
   match delivery {
     :event(event) => {
       expect (event.core, event.captured_at, event.value) == (first.core, first.time, -first.number)
@@ -125,6 +126,16 @@ fn Trial.judge(edit self, delivery: Delivery<Int>) {
       @lost_offline += gap.lost_offline
     }
   }
+}
+
+// Returns the lot that a receiver would take this to be from.
+fn Trial.lot_of(self, delivery: Delivery<Int>) -> Int {
+  stamp = match delivery {
+    :event(event) => event.captured_at
+    :gap(gap) => gap.first_at
+  }
+
+  @opening_times.count(time => time <= stamp)
 }
 
 // Everything has to arrive if each core does just what it's asked to. A rule that ranks the cores
