@@ -56,7 +56,7 @@ waits, and each core whose stale watermark is in the way is prodded.
 | `finish(core, value)` | Ends the processing of the core's oldest interrupt, and publishes. |
 | `run_core(core, process)` | Does all of the core's duties, in no simulated time. |
 | `receive()` | Returns the next event or gap, if it has been released. |
-| `open_lot()` | Ends every core's run of losses, and returns the time. |
+| `open_lot()` | Starts the next lot, and returns its number and the time. |
 | `watermark(core)`, `laggard()` | Show how far a core has got, and which one is holding things up. |
 | `take_offline(core)`, `bring_online(core)`, `is_online(core)` | Stop waiting for a core, bring it back, and ask which it is. |
 | `results` | Counts events, gaps, losses and `lost_offline`, and splits delay into `deferral`, `ordering` and `pickup`. |
@@ -74,8 +74,9 @@ waits, and each core whose stale watermark is in the way is prodded.
   is a panic.
 
 ## Opening a lot
-`open_lot` ends every core's run of losses, so that no gap counts presses from two lots. It returns
-the time, and you can throw away any event or gap that starts before that.
+A layer starts in lot 0, and each `open_lot` that succeeds adds one, for all cores, even if nobody
+has pressed. It returns an `Opening`, with the new `lot` and the time as `opened_at`. Every event and
+gap has the `lot` in which it was captured, so no gap counts presses from two.
 
 ```stet
 import local/firstpress { Layer }
@@ -85,7 +86,7 @@ fn main() {
   for button in 1..=3 { layer.capture(1, button) }  // Core 1 is full, and loses the third.
 
   layer.advance_to(50)
-  opened_at = layer.open_lot()
+  opening = layer.open_lot()
   layer.advance_to(100)
   layer.capture(1, 7)  // The new lot's first press is lost too, and starts a gap of its own.
   layer.advance_to(105)
@@ -94,9 +95,9 @@ fn main() {
 
   while layer.receive() is some(delivery) {
     match delivery {
-      :event(event) if event.captured_at >= opened_at =>
+      :event(event) if event.lot == opening.lot =>
         return Console.print("sold to buyer {event.value}")
-      :gap(gap) if gap.first_at >= opened_at =>
+      :gap(gap) if gap.lot == opening.lot =>
         return Console.print("a press was lost at {gap.first_at}, so offer the lot again")
       else => {}  // This is from the earlier lot.
     }
@@ -109,14 +110,15 @@ a press was lost at 100, so offer the lot again
 
 - A press belongs to the lot in which it was captured, even if it's only lost later, when its core
   goes offline.
-- Within the opening's own tick, the order of your calls decides the lot. A stamp doesn't show that
-  order, so a delivery that's stamped with exactly the opening's time may be from either lot.
-  On a plain `Layer`, you can rule that out by moving the clock just before you open the lot.
+- Go by the number, and not by stamps. Within the opening's own tick, the order of your calls
+  decides the lot, and a stamp doesn't show that. Under the two rules that rank cores, such a tie
+  can even deliver the new lot's press before the earlier lot's.
 - An opening isn't a delivery. It loses no press, holds none up and leaves the tie rule alone, and
   the earlier lot's presses still arrive.
 - **It can be refused.** Each lot may leave a gap, and memory is fixed. So `open_lot` fails with
   `TooManyLots`, and changes nothing, while some core has unreceived presses from more than `depth`
-  lots. Receive them and try again, or give the layer more depth. If nothing arrives, ask `laggard`.
+  lots. Presses then still belong to the lot that's open. Receive what's waiting and try again, or
+  give the layer more depth. If nothing arrives, ask `laggard`.
 
 ## Choosing a tie rule
 Presses with the same stamp are a tie. Under every rule, one core's presses keep their order, and a
@@ -278,10 +280,11 @@ including `take_offline`, `bring_online` and `open_lot`:
 - **Gaps.** A press is lost only if its core is offline, already has `depth` interrupts that haven't
   been received, or goes offline before processing it. A gap takes the place of its first loss, and
   covers the whole run so far, up to the next opening. Its counts and stamps are exact.
-- **Openings.** No gap counts presses from both before and after an `open_lot` that succeeds. The
-  call returns the clock's time, which a press from either lot may have as its stamp. It changes no
-  press, watermark or duty, nor whether there's something to receive. It's refused just when a core
-  has unreceived presses from more than `depth` lots, and then changes nothing.
+- **Lots.** Every event and gap names the lot that was open when its presses were captured. A layer
+  starts in lot 0, and only an `open_lot` that succeeds changes that, by adding one. The call
+  returns the new number and the clock's time. It changes no press, watermark or duty, nor whether
+  there's something to receive. It's refused just when a core has unreceived presses from more than
+  `depth` lots, and then changes nothing.
 - **Offline cores.** `take_offline` loses just that core's unprocessed presses. An offline core is
   never prodded or given a press, and its watermark is the present. It holds back no press from an
   earlier tick. It's only told `:await_tick`, or named as the laggard, while it could win a tie with
@@ -323,7 +326,7 @@ only one task is running a core. Each is a panic, apart from `NoSuchCore`.
 - Which core a refused opening names.
 - An event's exact `released_at`, the figures in `results`, and that `run_core` calls `process` once
   for each interrupt and delivers its result.
-- The rest of `tasked`: its stamps, its wakes, closing, that an opening splits a gap, that a result
+- The rest of `tasked`: its stamps, its wakes, closing, its lots, that a result
   is discarded if its press was lost, that an offline core needs no task, canceling, and the refusal
   of a second task. It's tested under simulated scheduling, and all but the last two on real threads
   too.

@@ -1,6 +1,6 @@
 // What the waiting task receives.
 
-import ./order { Ticks }
+import ./order { Lot, Ticks }
 
 pub type Delivery<Value: Plain> = event(Event<Value>) | gap(Gap)
 
@@ -11,6 +11,7 @@ pub data Event<Value: Plain> {
   captured_at: Ticks,
   processed_at: Ticks,
   released_at: Ticks,  // This is when it became safe, even if it was received later.
+  lot: Lot = 0,        // This one was open when it was captured.
 }
 
 // Returns how long the event waited for other cores after its own had processed it.
@@ -29,4 +30,5 @@ pub data Gap {
   first_at: Ticks,
   last_at: Ticks,
   lost_offline: Int = 0,  // This many of `lost` were lost to being offline. The rest overflowed.
+  lot: Lot = 0,           // This one was open when each of them was captured.
 }

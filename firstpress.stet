@@ -6,7 +6,7 @@
 // to `receive` when every other core's watermark has passed it. An idle core would hold that up
 // forever, so `duty` prods it to `publish`. `run_core` does all that `duty` asks for. A core that
 // has stopped can't answer, so `take_offline` gives up its unprocessed presses and stops waiting
-// for it. `open_lot` ends every core's run of losses, so that no gap spans two lots.
+// for it. `open_lot` starts the next lot, and each event and gap names the one that it's from.
 //
 // The claims are about `waiting(core)`, a core's presses that the receiver hasn't heard of. Only
 // `capture` adds one, and only `receive` takes any away. press.stet defines their other words.
@@ -19,12 +19,12 @@ import ./merge { Merge }
 import ./order
 import ./press {
   beats, core_of, deferred_count, first_deferred, has_times_in_order, is_ahead, is_only_processed,
-  lot_count, opened_lot, press_count, reports, skips_no_lot, stamp_of, with_capture, with_finish,
-  with_outage,
+  lot_count, press_count, reports, stamp_of, with_capture, with_finish, with_outage,
 }
 import ./results
 
 pub type Ticks = order.Ticks
+pub type Lot = order.Lot
 pub type TieRule = order.TieRule
 pub type BadRanking = order.BadRanking
 pub type Delivery<Value: Plain> = delivery.Delivery<Value>
@@ -49,6 +49,9 @@ pub type Turn = order.Turn
 // - `idle`: nothing.
 pub type Duty<Raw: Plain> = prodded | process(Raw) | await_tick | idle
 
+// The lot that `open_lot` began, and when.
+pub data Opening { lot: Lot, opened_at: Ticks }
+
 // A lot couldn't open, since this core has unreceived presses from more lots than its depth, and no
 // room for another's gaps. The layer is unchanged.
 pub data TooManyLots { core: Int }
@@ -63,6 +66,7 @@ pub TooManyLots is Shown {
 // it. Cores are numbered from 0, and a method panics if it's given one that doesn't exist.
 pub type Layer<Raw: Plain, Value: Plain> {
   pub readonly now: Ticks = 0,
+  pub readonly lot: Lot = 0,  // This is the one that's open.
   pub readonly results: Results = Results.new(),
   pub readonly follows_capture_order: Bool,  // Its tie rule is `:first_captured`.
   turn: Turn = 0,
@@ -77,8 +81,7 @@ pub type Layer<Raw: Plain, Value: Plain> {
       if @follows_capture_order { press.turn < @turn } else { press.turn == 0 }
     }
   }
-  // No lot's number is skipped, so `lot_count` only counts lots that have a press.
-  claim every lane in @merge.lanes { skips_no_lot(lane.waiting, lane.ring.lot) }
+  claim every lane in @merge.lanes { lane.ring.lot == @lot }
   claim @rank_of_core.size == @merge.lanes.size
   claim every core, rank in @rank_of_core {
     rank < @merge.lanes.size and @merge.lanes[rank].core == core
@@ -93,7 +96,7 @@ pub type Layer<Raw: Plain, Value: Plain> {
   }
   claim every method except [advance_to] { @now == old @now }
   claim every method except [take_offline, bring_online] { @others_stay_as_online(old self, -1) }
-  claim every method except [open_lot] { @has_same_lots(old self) }
+  claim every method except [open_lot] { @lot == old @lot }
   claim every method except [capture, finish, receive, run_core, take_offline] {
     @has_same_presses(old self)
   }
@@ -106,6 +109,7 @@ pub fn Layer.new(core_count: Size, depth: Size, ties: TieRule) -> Layer<Raw, Val
   claim succeeds == order.is_valid_rule(ties, core_count)
   claim if succeeds {
     result.now == 0
+      and result.lot == 0
       and result.core_count() == core_count
       and result.depth() == depth
       and result.follows_capture_order == (ties is :first_captured)
@@ -161,7 +165,7 @@ pub fn Layer.capture(edit self, core: Int, raw: Raw) {
       @depth(),
       raw,
       (old self).instant(),
-      @lot(core),
+      @lot,
     ),
   )
   claim @others_have_same_presses(old self, core)
@@ -172,18 +176,21 @@ pub fn Layer.capture(edit self, core: Int, raw: Raw) {
   @merge.capture(@rank_of_core[core], raw, captured, Instant { time: @now, turn: @turn })
 }
 
-// Ends every core's run of losses, so that no gap counts presses from both before and after this
-// call, and returns the time. Each lot may leave a gap and memory is fixed, so it fails while a
-// core has unreceived presses from more than `depth` lots.
-pub fn Layer.open_lot(edit self) -> Ticks fails TooManyLots {
+// Puts every core's later presses in the next lot, which ends its run of losses. Each lot may leave
+// a gap and memory is fixed, so it fails while a core has unreceived presses from more than `depth`
+// lots.
+pub fn Layer.open_lot(edit self) -> Opening fails TooManyLots {
   claim fails == any core in 0..@core_count() { lot_count(@waiting(core)) > @depth() }
-  claim if fails { identical(self, old self) } else { result == @now }
+  claim if fails {
+    identical(self, old self)
+  } else {
+    @lot == old @lot + 1 and result == Opening { lot: @lot, opened_at: @now }
+  }
 
   // No later press is in the same lot as one that's waiting.
   claim if succeeds {
     every core in 0..@core_count() {
-      @lot(core) == opened_lot(@waiting(core), (old self).lot(core))
-        and every press in @waiting(core) { press.lot < @lot(core) }
+      every press in @waiting(core) { press.lot < @lot }
     }
   }
 
@@ -202,7 +209,8 @@ pub fn Layer.open_lot(edit self) -> Ticks fails TooManyLots {
   }
 
   @merge.open_lot(proof_only(@instant()))
-  @now
+  @lot = order.next_lot(@lot)
+  Opening { lot: @lot, opened_at: @now }
 }
 
 // Returns what the core should do next. A prod is like a level-triggered interrupt: it stays raised
@@ -259,7 +267,7 @@ pub fn Layer.run_core<Raw: Plain, Value: Plain, E>(
     decreases (deferred_count(@waiting(core)), Int(@duty(core) is :prodded))
     invariant is_only_processed(@waiting(core), (old self).waiting(core))
     invariant @others_have_same_presses(old self, core) and @others_stay_as_online(old self, -1)
-    invariant @has_same_lots(old self)
+    invariant @lot == old @lot
 
     match @duty(core) {
       :prodded => @publish(core)
@@ -471,11 +479,6 @@ pub spec fn Layer.waiting(self, core: Int) -> [Press<Raw, Value>] {
   if 0 <= core < @rank_of_core.size { @merge.lanes[@rank_of_core[core]].waiting } else { [] }
 }
 
-// Returns the lot that the core's next press will be in.
-pub spec fn Layer.lot(self, core: Int) -> Int {
-  if 0 <= core < @rank_of_core.size { @merge.lanes[@rank_of_core[core]].ring.lot } else { 0 }
-}
-
 // Returns the core's position under the tie rule, where 0 wins. Under `:first_captured` all the
 // cores are equal.
 pub spec fn Layer.rank(self, core: Int) -> Int {
@@ -501,10 +504,6 @@ pub spec fn Layer.depth(self) -> Int { @merge.depth() }
 
 pub spec fn Layer.has_same_presses(self, before: Layer<Raw, Value>) -> Bool {
   every core in 0..@rank_of_core.size { identical(@waiting(core), before.waiting(core)) }
-}
-
-pub spec fn Layer.has_same_lots(self, before: Layer<Raw, Value>) -> Bool {
-  every core in 0..@rank_of_core.size { @lot(core) == before.lot(core) }
 }
 
 pub spec fn Layer.others_have_same_presses(self, before: Layer<Raw, Value>, core: Int) -> Bool {

@@ -257,8 +257,14 @@ fn capture_at(edit layer: Numbers, time: Ticks, core: Int, number: Int) {
   layer.capture(core, number)
 }
 
-fn offline_gap(core: Int, lost: Int, first_at: Ticks, last_at: Ticks) -> Delivery<Int> {
-  :gap(Gap { core, lost, first_at, last_at, lost_offline: lost })
+fn offline_gap(
+  core: Int,
+  lost: Int,
+  first_at: Ticks,
+  last_at: Ticks,
+  lot: Lot = 0,
+) -> Delivery<Int> {
+  :gap(Gap { core, lost, first_at, last_at, lost_offline: lost, lot })
 }
 
 test "taking a stopped core offline loses its unprocessed presses, and releases the rest" {
@@ -358,7 +364,7 @@ test "a thousand lots are sold without delay while a core is offline" {
 
 fn open_lot_at(edit layer: Numbers, time: Ticks) {
   layer.advance_to(time)
-  expect layer.open_lot() == time
+  expect layer.open_lot().opened_at == time
 }
 
 fn settle_and_receive(edit layer: Numbers, time: Ticks) -> List<Delivery<Int>> {
@@ -370,12 +376,24 @@ fn settle_and_receive(edit layer: Numbers, time: Ticks) -> List<Delivery<Int>> {
 }
 
 // This is an event that was processed and released at `settled_at`.
-fn settled(core: Int, value: Int, captured_at: Ticks, settled_at: Ticks) -> Delivery<Int> {
-  :event(Event { core, value, captured_at, processed_at: settled_at, released_at: settled_at })
+fn settled(
+  core: Int,
+  value: Int,
+  captured_at: Ticks,
+  settled_at: Ticks,
+  lot: Lot = 0,
+) -> Delivery<Int> {
+  :event(Event { core, value, captured_at, processed_at: settled_at, released_at: settled_at, lot })
 }
 
-fn overflow_gap(core: Int, lost: Int, first_at: Ticks, last_at: Ticks) -> Delivery<Int> {
-  :gap(Gap { core, lost, first_at, last_at })
+fn overflow_gap(
+  core: Int,
+  lost: Int,
+  first_at: Ticks,
+  last_at: Ticks,
+  lot: Lot = 0,
+) -> Delivery<Int> {
+  :gap(Gap { core, lost, first_at, last_at, lot })
 }
 
 test "an opening splits a run of losses, so that the new lot's first press is seen to be lost" {
@@ -388,12 +406,12 @@ test "an opening splits a run of losses, so that the new lot's first press is se
 
   var expected: List<Delivery<Int>> = [settled(1, 1, 1, 110), settled(1, 2, 2, 110)]
   if has_opening {
-    expected.extend([overflow_gap(1, 1, 3, 3), overflow_gap(1, 2, 100, 102)])
+    expected.extend([overflow_gap(1, 1, 3, 3), overflow_gap(1, 2, 100, 102, lot: 1)])
   } else {
     expected.push(overflow_gap(1, 3, 3, 102))
   }
 
-  expected.push(settled(0, 9, 105, 110))
+  expected.push(settled(0, 9, 105, 110, lot: Int(has_opening)))
   expect settle_and_receive(edit layer, 110) == expected
   results = layer.results
   expect (results.events, results.gaps, results.lost) == (3, if has_opening { 2 } else { 1 }, 3)
@@ -409,7 +427,7 @@ test "a press that's lost when its core goes offline stays in the lot in which i
   layer.take_offline(1)
   capture_at(edit layer, 80, 1, 80)
   expect settle_and_receive(edit layer, 80)
-    == [offline_gap(1, 2, 10, 20), settled(0, 7, 55, 80), offline_gap(1, 2, 60, 80)]
+    == [offline_gap(1, 2, 10, 20), settled(0, 7, 55, 80, lot: 1), offline_gap(1, 2, 60, 80, lot: 1)]
 }
 
 test "within one tick, the order of the calls decides a press's lot" {
@@ -421,7 +439,7 @@ test "within one tick, the order of the calls decides a press's lot" {
   for number in [2, 3] { layer.capture(0, number) }
   layer.take_offline(0)
   expect settle_and_receive(edit layer, 10)
-    == [offline_gap(0, 1, 10, 10), offline_gap(0, 2, 10, 10)]
+    == [offline_gap(0, 1, 10, 10), offline_gap(0, 2, 10, 10, lot: 1)]
 }
 
 test "an opening leaves the tie rule alone" {
@@ -432,7 +450,7 @@ test "an opening leaves the tie rule alone" {
   layer.capture(1, 2)
   layer.capture(0, 7)
   expect settle_and_receive(edit layer, 11)
-    == [settled(0, 7, 10, 11), offline_gap(1, 1, 10, 10), offline_gap(1, 1, 10, 10)]
+    == [settled(0, 7, 10, 11, lot: 1), offline_gap(1, 1, 10, 10), offline_gap(1, 1, 10, 10, lot: 1)]
 }
 
 test "an opening isn't a delivery, and the earlier lot's presses still come first" {
@@ -447,8 +465,8 @@ test "an opening isn't a delivery, and the earlier lot's presses still come firs
   layer.run_core(0, number => number)
   expect layer.receive() is none and layer.laggard() == 1
   expect settle_and_receive(edit layer, 40) == [
-    settled(1, 1, 10, 40),
-    :event(Event { core: 0, value: 2, captured_at: 30, processed_at: 30, released_at: 40 }),
+    settled(1, 1, 10, 40, lot: 1),
+    :event(Event { core: 0, value: 2, captured_at: 30, processed_at: 30, released_at: 40, lot: 2 }),
   ]
 }
 
@@ -462,8 +480,8 @@ test "an opening ends the run of every core" {
     settled(0, 7, 5, 80),
     offline_gap(1, 1, 10, 10),
     offline_gap(2, 1, 20, 20),
-    offline_gap(2, 1, 60, 60),
-    offline_gap(1, 1, 70, 70),
+    offline_gap(2, 1, 60, 60, lot: 1),
+    offline_gap(1, 1, 70, 70, lot: 1),
   ]
 }
 
@@ -479,13 +497,44 @@ test "an opening that a core has no room for is refused, and ends no core's run"
   capture_at(edit layer, 10, 0, 7)
   expect layer.open_lot() fails TooManyLots { core: 1 }
   capture_at(edit layer, 11, 0, 7)
-  expect layer.receive() == offline_gap(2, 1, 0, 0)
+  expect layer.receive() == offline_gap(2, 1, 0, 0, lot: 10)
   expect layer.open_lot() fails TooManyLots { core: 1 }
-  expect layer.receive() == offline_gap(1, 1, 0, 0)
+  expect layer.receive() == offline_gap(1, 1, 0, 0, lot: 10)
   open_lot_at(edit layer, 12)
   layer.capture(0, 7)
+  lot = 10 * (depth + 1)
   expect settle_and_receive(edit layer, 13)[2 * depth..]
-    == [offline_gap(0, 2, 10, 11), offline_gap(0, 1, 12, 12)]
+    == [offline_gap(0, 2, 10, 11, lot), offline_gap(0, 1, 12, 12, lot + 1)]
+}
+
+test "each event names its lot, though all share a stamp and a lot has no press" {
+  (ties, time, expected) = each(
+    (TieRule.first_captured, 10, [(1, 7, 0), (0, 9, 1), (1, 5, 3)]),
+    (TieRule.lowest_core_first, 11, [(0, 9, 1), (1, 7, 0), (1, 5, 3)]),
+  )
+  var layer = Numbers.new(2, 8, ties)
+  capture_at(edit layer, 10, 1, 7)
+  expect layer.open_lot() == Opening { lot: 1, opened_at: 10 }
+  layer.capture(0, 9)
+  for lot in 2..=3 { expect layer.open_lot() == Opening { lot, opened_at: 10 } }
+  layer.capture(1, 5)
+  expect settle_and_receive(edit layer, time)
+    == expected.map(((core, number, lot)) => settled(core, number, 10, time, lot))
+}
+
+test "after a refused opening, presses still belong to the lot that's open" {
+  var layer = Numbers.new(1, 1, :first_captured)
+  layer.capture(0, 1)
+  expect layer.open_lot().lot == 1
+  layer.capture(0, 2)
+  expect layer.open_lot() fails TooManyLots { core: 0 }
+  layer.capture(0, 3)
+  layer.take_offline(0)
+  expect settle_and_receive(edit layer, 0)
+    == [offline_gap(0, 1, 0, 0, lot: 0), overflow_gap(0, 2, 0, 0, lot: 1)]
+  expect layer.open_lot().lot == 2
+  layer.capture(0, 4)
+  expect layer.receive() == offline_gap(0, 1, 0, 0, lot: 2)
 }
 
 test "any number of lots can open while the receiver keeps up" {
@@ -495,7 +544,7 @@ test "any number of lots can open while the receiver keeps up" {
   for time in 1..=1000 {
     open_lot_at(edit layer, time)
     layer.capture(0, 7)
-    expect layer.receive() == offline_gap(0, 1, time - 1, time - 1)
+    expect layer.receive() == offline_gap(0, 1, time - 1, time - 1, lot: time - 1)
   }
 }
 

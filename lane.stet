@@ -1,12 +1,12 @@
 // One core's ring and its watermark.
 
 import ./delivery { Delivery, Event, Gap }
-import ./order { Instant }
+import ./order { Instant, Lot }
 import ./press {
   Press, first_deferred, has_times_in_order, kept_count, offline_count, press_count, reports,
-  with_capture, with_finish, with_outage, core_of, lot_count, opened_lot,
+  with_capture, with_finish, with_outage, core_of, lot_count, run_count, run_counts_once,
 }
-import ./ring { Depth, Losses, Lot, Ring, Slot, is_gap }
+import ./ring { Depth, Losses, Ring, Slot, earlier_lots_fit, is_gap, lots_of }
 
 pub type Lane<Raw: Plain, Value: Plain> {
   pub readonly core: Int,
@@ -187,7 +187,8 @@ internal fn Lane.bring_online(edit self, now: Instant) {
 internal fn Lane.has_room_for_lot(self) -> Bool {
   claim result == (lot_count(@waiting) <= @ring.depth())
 
-  @ring.has_room_for_lot()
+  proof lot_counts_agree(self, @ring.entries.size)
+  @ring.lot_count() <= @ring.depth()
 }
 
 internal fn Lane.open_lot(edit self) {
@@ -237,12 +238,16 @@ fn Lane.lose_deferred(edit self) {
 
   end = @ring.size()
   @remove_deferred()
+  prove lots_of(@ring.entries) == lots_of(whole.ring.entries[..@ring.entries.size])
   for at in @ring.size()..end {
     invariant @ring.deferred_from == @ring.entries.size <= at and @ring.has_slots_of(whole.ring, at)
     invariant identical(@waiting, after[..whole.spans.starts[at]])
     invariant @has_only_grown(whole)
     invariant at == end or @watermark <= whole.ring.entries[at].instant()
+    invariant @ring.lot_count() == run_count(lots_of(whole.ring.entries[..at]))
 
+    proof earlier_lots_fit(whole.ring, at)
+    prove @ring.entries.last()?.lot == whole.ring.entries.get(at - 1)?.lot
     slot = @ring.slot_at(at)
     spec presses = after[..whole.spans.starts[at + 1]]
     @end_with_run(losses_of(slot), slot.instant(), slot.lot, proof_only(presses))
@@ -274,7 +279,7 @@ fn Lane.end_with_run(
   proved require is_run(run, lot, presses, @waiting.size, presses.size)
   proved require identical(presses[..@waiting.size], @waiting)
   proved require @watermark <= first and presses[@waiting.size].instant() == first
-  proved require @ring.lot - @ring.depth() <= lot <= @ring.lot
+  proved require @ring.fits_lot(lot)
   proved require @waiting.is_empty() or @waiting[@waiting.size - 1].lot <= lot
   proved require every press in presses { press.instant() <= @clock }
   proved require every j in 0..presses.size {
@@ -284,6 +289,7 @@ fn Lane.end_with_run(
   claim identical(@waiting, presses) and @watermark == first and @has_only_grown(old self)
   claim @ring.deferred_from == @ring.entries.size <= old @ring.entries.size + 1
   claim @ring.has_slots_of(old @ring, @ring.entries.size)
+  claim @ring.lot_count() == (old @ring).lot_count_with(lot)
 
   proof counts_join(
     presses,
@@ -324,14 +330,21 @@ fn delivery_of<Raw: Plain, Value: Plain>(slot: Slot<Raw, Value>, core: Int) -> D
   proved require slot.content is :processed(_, _, _) | :lost(_)
 
   match slot.content {
-    :processed(value, processed_at, released_at) =>
-      :event(Event { core, value, captured_at: slot.captured_at, processed_at, released_at })
+    :processed(value, processed_at, released_at) => :event(Event {
+      core,
+      value,
+      captured_at: slot.captured_at,
+      processed_at,
+      released_at,
+      lot: slot.lot,
+    })
     :lost(losses) => :gap(Gap {
       core,
       lost: losses.count,
       first_at: slot.captured_at,
       last_at: losses.last_at,
       lost_offline: losses.offline_count,
+      lot: slot.lot,
     })
     :raw(_) | :unused => panic("only an event or a gap is ever released")
   }
@@ -353,7 +366,7 @@ pub spec fn Lane.holds_up_to(self, instant: Instant) -> Bool {
 
 // Whether it's `before` once a lot has opened, which changes no entry and no watermark.
 pub spec fn Lane.is_opened(self, before: Lane<Raw, Value>) -> Bool {
-  @ring.lot == opened_lot(before.waiting, before.ring.lot)
+  @ring.lot == before.ring.lot + 1
     and (every press in @waiting { press.lot < @ring.lot })
     and identical(@waiting, before.waiting)
     and identical(@ring.entries, before.ring.entries)
@@ -477,6 +490,21 @@ proof fn lots_are_in_order<Raw: Plain, Value: Plain>(lane: Lane<Raw, Value>, cou
   decreases count
 
   if count > 0 { lots_are_in_order(lane, count - 1) }
+}
+
+// The first `count` entries are from as many lots as their presses are.
+proof fn lot_counts_agree<Raw: Plain, Value: Plain>(lane: Lane<Raw, Value>, count: Int) {
+  require 0 <= count <= lane.ring.entries.size
+
+  spec presses = lane.waiting[..lane.spans.starts[count]]
+  claim lot_count(presses) == run_count(lots_of(lane.ring.entries[..count]))
+
+  decreases count
+
+  if count > 0 {
+    lot_counts_agree(lane, count - 1)
+    run_counts_once(presses.map(press => press.lot), lane.spans.starts[count - 1])
+  }
 }
 
 // No press is earlier than what the lane will deliver next, and nor is any that's yet to come.

@@ -10,6 +10,12 @@ pub type Turn = Int where 0 <= it
 // This is apart so that a claim can allow its overflow, and no other panic of a capture.
 pub fn next_turn(turn: Turn) -> Turn { turn + 1 }
 
+// A lot's number. The first is 0, and each opening adds one. It has no say in the order.
+pub type Lot = Int where 0 <= it
+
+// This is apart so that a claim can allow its overflow, and no other panic of an opening.
+pub fn next_lot(lot: Lot) -> Lot { lot + 1 }
+
 // When a press was captured, or how far a watermark has got.
 pub data Instant { time: Ticks = 0, turn: Turn = 0 }
 

@@ -8,7 +8,7 @@ import ./order { Instant, Ticks, Turn }
 pub spec data Press<Raw: Plain, Value: Plain> {
   captured_at: Ticks,
   turn: Turn,
-  lot: Int,  // Two of a core's presses have the same one just when no lot opened between them.
+  lot: Int,  // This one was open at the time.
   fate: Fate<Raw, Value>,
 }
 
@@ -34,22 +34,16 @@ pub spec fn offline_count<Raw: Plain, Value: Plain>(presses: [Press<Raw, Value>]
 
 // Returns how many lots a core's presses are from.
 pub spec fn lot_count<Raw: Plain, Value: Plain>(presses: [Press<Raw, Value>]) -> Int {
-  if presses.is_empty() { 0 } else { presses[presses.size - 1].lot - presses[0].lot + 1 }
+  run_count(presses.map(press => press.lot))
 }
 
-// Whether each press is followed by one in the same lot or the next, if the next capture is in
-// `lot`.
-pub spec fn skips_no_lot<Raw: Plain, Value: Plain>(presses: [Press<Raw, Value>], lot: Int) -> Bool {
-  every at, press in presses {
-    next = if at + 1 < presses.size { presses[at + 1].lot } else { lot }
-    next <= press.lot + 1
-  }
-}
+// Returns how many runs of equal numbers there are. If they're in order, that's how many differ.
+pub spec fn run_count(lots: [Int]) -> Int {
+  claim result >= 0
 
-// Returns the lot of a core's next press once one has opened. A core numbers only the lots in which
-// it has a press.
-pub spec fn opened_lot<Raw: Plain, Value: Plain>(presses: [Press<Raw, Value>], lot: Int) -> Int {
-  if presses.last()?.lot == lot { lot + 1 } else { lot }
+  last = lots.last() else return 0
+  earlier = lots[..lots.size - 1]
+  run_count(earlier) + Int(earlier.last() != last)
 }
 
 // Returns a core's presses after one more, which is lost only if the core is offline or full.
@@ -120,19 +114,18 @@ pub spec fn reports<Raw: Plain, Value: Plain>(
   match delivery {
     :event(event) => presses.size >= 1
       and presses[0].captured_at == event.captured_at
+      and presses[0].lot == event.lot
       and presses[0].fate is :processed(value, processed_at)
       and identical(value, event.value)
       and processed_at == event.processed_at
     :gap(gap) => 1 <= gap.lost <= presses.size
       and presses[0].captured_at == gap.first_at
       and presses[gap.lost - 1].captured_at == gap.last_at
-      and (every at in 0..gap.lost {
-        presses[at].fate is :lost(_) and presses[at].lot == presses[0].lot
-      })
+      and (every at in 0..gap.lost { presses[at].fate is :lost(_) and presses[at].lot == gap.lot })
       and gap.lost_offline == offline_count(presses[..gap.lost])
       and (gap.lost == presses.size
         or presses[gap.lost].fate is not :lost(_)
-        or presses[gap.lost].lot != presses[0].lot)
+        or presses[gap.lost].lot != gap.lot)
   }
 }
 
@@ -177,4 +170,20 @@ pub spec fn is_ahead<Raw: Plain, Value: Plain>(
 ) -> Bool {
   not beats(now, their_rank, time, rank)
     and every press in presses { not beats(press.captured_at, their_rank, time, rank) }
+}
+
+pub proof fn first_counts_once(lots: [Int]) {
+  require lots.size >= 1
+  claim run_count(lots) == run_count(lots[1..]) + Int(lots.get(1) != lots[0])
+  decreases lots.size
+
+  if lots.size >= 2 { first_counts_once(lots[..lots.size - 1]) }
+}
+
+pub proof fn run_counts_once(lots: [Int], from: Int) {
+  require 0 <= from < lots.size, every at in from..lots.size { lots[at] == lots[from] }
+  claim run_count(lots) == run_count(lots[..from]) + Int(lots.get(from - 1) != lots[from])
+  decreases lots.size
+
+  if from + 1 < lots.size { run_counts_once(lots[..lots.size - 1], from) }
 }

@@ -56,7 +56,7 @@ pub fn take_proper_step(edit layer: Layer<Int, Int>, step: Step) {
 
   claim never panics except [
     order.next_turn,
-    ring.next_lot,
+    order.next_lot,
     ring.Losses.add,
     results.add,
     results.Delays.record,
@@ -150,18 +150,13 @@ pub fn run_after_opening(edit layer: Layer<Int, Int>, steps: [Step]) -> List<Del
   claim if succeeds { has_no_straddling(result, start) }
 
   _ = layer.open_lot()
-  spec opened = layer
   var received = List<Delivery<Int>>()
   for step in steps {
     invariant layer.core_count() == start.core_count()
     invariant has_no_straddling(received, start)
+    invariant start.lot < layer.lot
     invariant every core in 0..start.core_count() {
-      opened.lot(core) <= layer.lot(core)
-        and splits_at_lot(
-          layer.waiting(core),
-          unheard_count(received, start, core),
-          opened.lot(core),
-        )
+      splits_at_lot(layer.waiting(core), unheard_count(received, start, core), start.lot + 1)
     }
 
     if take_step_in_lot(edit layer, step) is some(next) { received.push(next) }
@@ -207,7 +202,7 @@ fn take_step_in_turn(edit layer: Layer<Int, Int>, step: Step) -> Delivery<Int>? 
 fn take_step_in_lot(edit layer: Layer<Int, Int>, step: Step) -> Delivery<Int>? {
   spec before = old layer
   claim layer.core_count() == before.core_count()
-  claim every core in 0..layer.core_count() { before.lot(core) <= layer.lot(core) }
+  claim before.lot <= layer.lot
   claim match result {
     some(next) => 1 <= press_count(next) <= before.waiting(core_of(next)).size
       and identical(
@@ -218,7 +213,7 @@ fn take_step_in_lot(edit layer: Layer<Int, Int>, step: Step) -> Delivery<Int>? {
       and before.waiting(core_of(next))[press_count(next) - 1].lot
         == before.waiting(core_of(next))[0].lot
     none => every core in 0..layer.core_count() {
-      only_adds_in(layer.waiting(core), before.waiting(core), before.lot(core))
+      only_adds_in(layer.waiting(core), before.waiting(core), before.lot)
     }
   }
 

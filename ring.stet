@@ -3,7 +3,8 @@
 // The claims describe it as a plain list, `entries`, which has no cursors and never wraps around.
 
 import ./circle { after, before, wrapped }
-import ./order { Instant, Ticks, Turn }
+import ./order { Instant, Lot, Ticks, Turn, next_lot }
+import ./press { first_counts_once, run_count }
 
 // A slot's contents stay behind when it's freed, so only a slot that was never used is `unused`.
 // `processed` also has the times of its processing and its release, which would make every slot
@@ -22,13 +23,6 @@ internal fn Losses.add(edit self, later: Losses) {
   @offline_count += later.offline_count
   @last_at = later.last_at
 }
-
-// Each ring numbers the lots for itself, and skips those in which it had no press. So the numbers
-// of its oldest and newest entries say how many lots it holds.
-pub type Lot = Int where 0 <= it
-
-// This is apart so that a claim can allow its overflow, and no other panic of an opening.
-pub fn next_lot(lot: Lot) -> Lot { lot + 1 }
 
 pub data Slot<Raw: Plain, Value: Plain> {
   content: Content<Raw, Value>,
@@ -49,6 +43,7 @@ pub type Ring<Raw: Plain, Value: Plain> {
   slots: List<Slot<Raw, Value>>,
   pub readonly room: Size,    // This counts interrupts. A gap doesn't use any.
   pub readonly lot: Lot = 0,  // The next capture belongs to this one.
+  earlier_lots: Int = 0,      // This many of the lots before it have an entry.
   released: Size = 0,
   held: Size = 0,
   deferred: Size = 0,
@@ -77,7 +72,9 @@ pub type Ring<Raw: Plain, Value: Plain> {
     }
   }
   claim has_whole_runs(@entries)
-  claim every entry in @entries { @lot - @depth() <= entry.lot <= @lot }
+  claim every entry in @entries { entry.lot <= @lot }
+  claim @earlier_lots + Int(@entries.last()?.lot == @lot) == run_count(lots_of(@entries))
+  claim @earlier_lots <= @depth()
   claim @room == @depth() - interrupt_count(@entries)
 
 pub type Depth = Size where it >= 1
@@ -147,21 +144,21 @@ internal fn Ring.capture(edit self, raw: Raw, now: Ticks, turn: Turn = 0) -> Boo
   true
 }
 
-// Returns whether a new lot's gaps would fit, whatever were lost in it or in an earlier one.
-internal fn Ring.has_room_for_lot(self) -> Bool {
-  claim result
-    == (@entries.is_empty() or @entries[@entries.size - 1].lot - @entries[0].lot < @depth())
+// Returns how many lots the entries are from.
+internal fn Ring.lot_count(self) -> Int {
+  claim result == run_count(lots_of(@entries))
 
-  newest = @newest() else return true
-  newest.lot - @slots[@released].lot < @depth()
+  @earlier_lots + Int(@newest()?.lot == @lot)
 }
 
-// Ends the run of losses, by putting later captures in a lot that no entry is in.
+// Ends the run of losses, by putting later captures in the next lot. Its gaps have to fit, whatever
+// is lost in it or in an earlier one.
 internal fn Ring.open_lot(edit self) {
-  proved require @has_room_for_lot()
-  claim @lot == old @lot + Int(@entries.last()?.lot == old @lot)
+  proved require @lot_count() <= @depth()
+  claim @lot == old @lot + 1
 
-  if @newest()?.lot == @lot { @lot = next_lot(@lot) }
+  @earlier_lots = @lot_count()
+  @lot = next_lot(@lot)
 }
 
 fn Ring.newest(self) -> read Slot<Raw, Value>? {
@@ -236,9 +233,15 @@ internal fn Ring.remove(edit self) -> Slot<Raw, Value> {
   claim @depth() == (old self).depth() and @room == old @room + if is_gap(result) { 0 } else { 1 }
 
   if @released == @held { panic("only a released slot can be removed") }
+  proof first_counts_once(lots_of(@entries))
+  prove lots_of(@entries[1..]) == lots_of(@entries)[1..]
   slot = @slots[@released]
   @released = after(@released, @slots.size)
   if slot.content is not :lost(_) { @room += 1 }
+  if slot.lot != @lot and (@released == @free or @slots[@released].lot != slot.lot) {
+    @earlier_lots -= 1
+  }
+
   @entries = proof_only(@entries[1..])
   @held_from = proof_only(@held_from - 1)
   @deferred_from = proof_only(@deferred_from - 1)
@@ -262,6 +265,11 @@ internal fn Ring.remove_newest(edit self) -> Slot<Raw, Value> {
   @free = before(@free, @slots.size)
   slot = @slots[@free]
   if slot.content is not :lost(_) { @room += 1 }
+  newest = before(@free, @slots.size)
+  if slot.lot != @lot and (@released == @free or @slots[newest].lot != slot.lot) {
+    @earlier_lots -= 1
+  }
+
   @entries = proof_only(@entries[..@entries.size - 1])
   slot
 }
@@ -269,11 +277,12 @@ internal fn Ring.remove_newest(edit self) -> Slot<Raw, Value> {
 // Records a run of losses that began at `first`. If the newest entry is a gap of the same lot,
 // they continue it.
 internal fn Ring.record_losses(edit self, losses: Losses, first: Instant, lot: Lot) {
-  proved require @lot - @depth() <= lot <= @lot
+  proved require @fits_lot(lot)
   proved require @entries.is_empty() or @entries[@entries.size - 1].lot <= lot
   claim @depth() == (old self).depth() and @held_from == old @held_from
   claim has_more_losses(self, old self, losses, first, lot)
   claim @has_slots_of(old self, @entries.size)
+  claim @lot_count() == (old self).lot_count_with(lot)
 
   // In an empty ring, that slot could still have a gap that has been received.
   newest = before(@free, @slots.size)
@@ -287,6 +296,7 @@ internal fn Ring.record_losses(edit self, losses: Losses, first: Instant, lot: L
 
   slot = Slot<Raw, Value> { content: :lost(losses), captured_at: first.time, turn: first.turn, lot }
   has_deferred = @deferred != @free
+  if lot != @lot and @newest()?.lot != lot { @earlier_lots += 1 }
   @slots[@free] = slot
   @free = after(@free, @slots.size)
   @entries = proof_only(@entries + [slot])
@@ -295,6 +305,16 @@ internal fn Ring.record_losses(edit self, losses: Losses, first: Instant, lot: L
     @deferred = @free
     @deferred_from = proof_only(@entries.size)
   }
+}
+
+// Returns how many lots there would be with one more entry, in `lot`.
+pub spec fn Ring.lot_count_with(self, lot: Int) -> Int {
+  run_count(lots_of(@entries)) + Int(@entries.last()?.lot != lot)
+}
+
+// Whether another entry may be in this lot.
+pub spec fn Ring.fits_lot(self, lot: Int) -> Bool {
+  lot == @lot or (lot < @lot and @lot_count_with(lot) <= @depth())
 }
 
 // Whether the slots from this position on have what they had in `earlier`.
@@ -345,6 +365,10 @@ pub spec fn is_gap<Raw: Plain, Value: Plain>(entry: Slot<Raw, Value>) -> Bool {
   entry.content is :lost(_)
 }
 
+pub spec fn lots_of<Raw: Plain, Value: Plain>(entries: [Slot<Raw, Value>]) -> [Int] {
+  entries.map(entry => Int(entry.lot))
+}
+
 spec fn interrupt_count<Raw: Plain, Value: Plain>(entries: [Slot<Raw, Value>]) -> Int {
   entries.count(entry => not is_gap(entry))
 }
@@ -356,12 +380,25 @@ pub spec fn has_whole_runs<Raw: Plain, Value: Plain>(entries: [Slot<Raw, Value>]
   }
 }
 
+// Up to any entry from before the open lot, there are at most `depth` lots.
+pub proof fn earlier_lots_fit<Raw: Plain, Value: Plain>(ring: Ring<Raw, Value>, at: Int) {
+  require 0 <= at < ring.entries.size
+  claim run_count(lots_of(ring.entries[..at + 1]))
+    <= ring.depth() + Int(ring.entries[at].lot == ring.lot)
+  claim run_count(lots_of(ring.entries[..at + 1]))
+    == run_count(lots_of(ring.entries[..at]))
+      + Int(ring.entries.get(at - 1)?.lot != ring.entries[at].lot)
+  decreases ring.entries.size - at
+
+  if at + 1 < ring.entries.size { earlier_lots_fit(ring, at + 1) }
+}
+
 // This is why a ring can't overrun.
 proof fn gaps_fit<Raw: Plain, Value: Plain>(entries: [Slot<Raw, Value>]) {
   require entries.size >= 1, has_whole_runs(entries)
-  claim entries.size + Int(not is_gap(entries[0]))
-    <= 2 * interrupt_count(entries) + 1 + entries[entries.size - 1].lot - entries[0].lot
+  claim entries.size + Int(not is_gap(entries[entries.size - 1]))
+    <= 2 * interrupt_count(entries) + run_count(lots_of(entries))
   decreases entries.size
 
-  if entries.size >= 2 { gaps_fit(entries[1..]) }
+  if entries.size >= 2 { gaps_fit(entries[..entries.size - 1]) }
 }

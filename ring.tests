@@ -93,7 +93,7 @@ test "the gaps of depth earlier lots fit, with a gap on each side of every inter
   for _ in 0..3 {
     for now in 0..depth {
       ring.lose(now)
-      expect ring.has_room_for_lot()
+      expect ring.lot_count() == now + 1
       ring.open_lot()
     }
 
@@ -104,7 +104,7 @@ test "the gaps of depth earlier lots fit, with a gap on each side of every inter
     }
 
     ring.lose(3 * depth)
-    expect not ring.has_room_for_lot()
+    expect ring.lot_count() == depth + 1
     for now in 0..=3 * depth { expect ring.release_and_remove().captured_at == now }
   }
 }

@@ -9,7 +9,9 @@ pub module
 
 import semaphore { Semaphore }
 import tasks { Notify }
-import ./firstpress { BadRanking, Delivery, Duty, Layer, Results, Ticks, TieRule, TooManyLots }
+import ./firstpress {
+  BadRanking, Delivery, Duty, Layer, Opening, Results, Ticks, TieRule, TooManyLots,
+}
 import ./order
 import ./ring
 
@@ -67,10 +69,9 @@ pub fn SharedLayer.capture(edit self, core: Int, raw: Raw) fails Stopped | NoSuc
   @wake_waiters()
 }
 
-// Ends every core's run of losses and returns the time, as `Layer.open_lot` does. Any task may call
-// it.
-pub fn SharedLayer.open_lot(edit self) -> Ticks fails Stopped | TooManyLots uses Clock, tasks {
-  claim never panics except [SharedLayer.read_clock, ring.next_lot]
+// Opens the next lot, as `Layer.open_lot` does. Any task may call it.
+pub fn SharedLayer.open_lot(edit self) -> Opening fails Stopped | TooManyLots uses Clock, tasks {
+  claim never panics except [SharedLayer.read_clock, order.next_lot]
 
   if @is_closed { fail Stopped.closed }
   @catch_up()

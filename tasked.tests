@@ -1,5 +1,5 @@
 import sim
-import ./firstpress { Event, Gap }
+import ./firstpress { Event, Gap, Lot }
 
 locked port Buttons = SharedLayer<Int, Int>
 
@@ -305,8 +305,8 @@ test "naming a core that doesn't exist stops only the caller, and every press st
   }
 }
 
-fn offline_gap(core: Int, time: Ticks) -> Delivery<Int> {
-  :gap(Gap { core, lost: 1, first_at: time, last_at: time, lost_offline: 1 })
+fn offline_gap(core: Int, time: Ticks, lot: Lot = 0) -> Delivery<Int> {
+  :gap(Gap { core, lost: 1, first_at: time, last_at: time, lost_offline: 1, lot })
 }
 
 test "a result that comes after its press was lost is discarded, though the core is back" {
@@ -467,7 +467,7 @@ test "a gap from before an opening is stamped before its time, and the next one 
           Buttons.take_offline(1)
           Buttons.capture(1, 7)
           _ = tasks.sleep(1ms)
-          opened_at = Buttons.open_lot()
+          opened_at = Buttons.open_lot().opened_at
           Buttons.capture(1, 8)
           Buttons.capture(0, 9)
           Buttons.close()
@@ -486,12 +486,12 @@ test "a lot is sold to its own first press, and not to one from just before it o
   sim.set_max_delay(0ms)
   with Buttons = SharedLayer<Int, Int>.new(2, 8, :first_captured) {
     Buttons.capture(1, 7)
-    opened_at = Buttons.open_lot()
+    expect Buttons.open_lot().lot == 1
     if each(true, false) { _ = tasks.sleep(1ms) }
     Buttons.capture(0, 9)
     Buttons.close()
     tasks.each_index(2, core => run_core(Buttons, core, raw => raw))
-    expect receive_events().first_where(event => event.captured_at >= opened_at)?.value == 9
+    expect receive_events().map(event => (event.value, event.lot)) == [(7, 0), (9, 1)]
   }
 }
 
@@ -501,17 +501,17 @@ test "a refused opening stops only its caller, and one can open once a gap has b
     Buttons.take_offline(0)
     for time in [1000, 2000] {
       _ = tasks.sleep(1ms)
-      expect Buttons.open_lot() == time
+      expect Buttons.open_lot().opened_at == time
       Buttons.capture(0, 7)
     }
 
     expect Buttons.open_lot() fails TooManyLots { core: 0 }
-    expect receive(Buttons) == offline_gap(0, 1000)
-    expect Buttons.open_lot() == 2000
+    expect receive(Buttons) == offline_gap(0, 1000, lot: 1)
+    expect Buttons.open_lot() == Opening { lot: 3, opened_at: 2000 }
     Buttons.capture(0, 7)
     Buttons.close()
     expect Buttons.open_lot() fails :closed
-    expect receive_all() == [offline_gap(0, 2000), offline_gap(0, 2000)]
+    expect receive_all() == [offline_gap(0, 2000, lot: 2), offline_gap(0, 2000, lot: 3)]
   }
 }
 
@@ -520,7 +520,8 @@ fn open_lots() -> List<Ticks> {
   var times = List<Ticks>()
   for _ in 0..4 {
     _ = tasks.sleep(25ms)
-    times.push(Buttons.open_lot() catch _ { continue })
+    opening = Buttons.open_lot() catch _ { continue }
+    times.push(opening.opened_at)
   }
 
   times

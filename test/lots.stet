@@ -1,4 +1,5 @@
-// Opens lots from several real threads with the real clock, while the others lose presses.
+// Opens lots from several real threads with the real clock, while the others lose presses,
+// and checks the lots' numbers.
 
 import cores
 import tasks
@@ -10,12 +11,12 @@ const presses_per_core = 20_000
 
 locked port Buttons = SharedLayer<Int, Int>
 
-// For each core, the numbers of the presses that it made straight after opening a lot.
-type Openings { firsts: Set<(Int, Int)> = Set() }
+// For each thread, a number for each of its openings: its next press's, or else the lot's own.
+type Openings { numbers: Set<(Int, Int)> = Set() }
 
-fn Openings.add(edit self, core: Int, number: Int) { @firsts.add((core, number)) }
+fn Openings.add(edit self, thread: Int, number: Int) { @numbers.add((thread, number)) }
 
-fn Openings.has(self, core: Int, number: Int) -> Bool { @firsts.has((core, number)) }
+fn Openings.has(self, thread: Int, number: Int) -> Bool { @numbers.has((thread, number)) }
 
 locked port Opened = Openings { add, has }
 
@@ -72,7 +73,40 @@ fn run_sale(ties: TieRule) {
   }
 }
 
+fn expect_event(number: Int, lot: Int) {
+  some(:event(event)) = tasked.receive(Buttons) else panic("a press is missing")
+  if (event.value, event.lot) != (number, lot) { panic("a press is in the wrong lot") }
+}
+
+// The first press often shares the opening's microsecond, and so does the second if it's at once.
+fn press_around_an_opening(has_pause: Bool) {
+  with Buttons = SharedLayer<Int, Int>.new(2, 8, :first_captured) {
+    Buttons.capture(1, 7)
+    if Buttons.open_lot().lot != 1 { panic("the first opening isn't lot 1") }
+    if has_pause { _ = tasks.sleep(1ms) }
+    Buttons.capture(0, 9)
+    Buttons.close()
+    tasks.each_index(2, core => tasked.run_core(Buttons, core, raw => raw))
+    expect_event(7, 0)
+    expect_event(9, 1)
+  }
+}
+
+fn race_to_open() {
+  with Buttons = SharedLayer<Int, Int>.new(2, 8, :first_captured), Opened = Openings {} {
+    cores.each(2, thread => {
+      for _ in 0..1000 { Opened.add(thread, Buttons.open_lot().lot) }
+    })
+
+    for lot in 1..=2000 {
+      if Opened.has(0, lot) == Opened.has(1, lot) { panic("a lot's number wasn't given once") }
+    }
+  }
+}
+
 fn main() {
+  for run in 0..2000 { press_around_an_opening(run % 2 == 0) }
+  race_to_open()
   run_sale(:lowest_core_first)
   run_sale(:first_captured)
 }

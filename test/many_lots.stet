@@ -1,12 +1,12 @@
 // Opens a million lots on one deep core, and lots on a million cores. Neither may take time that
 // grows with the square of that.
 
-import ../firstpress { Gap, Layer, TooManyLots }
+import ../firstpress { Gap, Layer, Lot, TooManyLots }
 
 const size = 1_000_000
 
-fn expect_gap(edit layer: Layer<Int, Int>, core: Int, time: Int, lost_offline: Int = 1) {
-  gap = Gap { core, lost: 1, first_at: time, last_at: time, lost_offline }
+fn expect_gap(edit layer: Layer<Int, Int>, core: Int, time: Int, lot: Lot, lost_offline: Int = 1) {
+  gap = Gap { core, lost: 1, first_at: time, last_at: time, lost_offline, lot }
   if layer.receive() != :gap(gap) { panic("a gap is missing or out of order") }
 }
 
@@ -28,7 +28,7 @@ fn stop_a_core_with_many_lots() {
   layer.take_offline(0)
   layer.capture(0, size)
   expect_refusal(edit layer)
-  for time in 0..=size { expect_gap(edit layer, 0, time) }
+  for time in 0..=size { expect_gap(edit layer, 0, time, time) }
   _ = layer.open_lot()
 }
 
@@ -42,8 +42,8 @@ fn open_lots_on_many_cores() {
 
   expect_refusal(edit layer)
   for core in 0..size { layer.take_offline(core) }
-  for lost_offline in [1, 0] {
-    for core in 0..size { expect_gap(edit layer, core, 0, lost_offline) }
+  for (lot, lost_offline) in [(5, 1), (10, 0)] {
+    for core in 0..size { expect_gap(edit layer, core, 0, lot, lost_offline) }
   }
 }
 

@@ -137,11 +137,12 @@ pub fn Model.laggard(self) -> Int? {
 
 pub fn Model.receive(edit self) -> Delivery<Int>? {
   released_at = try (try @entries.first()).released_at
-  Entry { core, stamp, value, lost, lost_offline, last_at, processed_at, .. } = @entries.remove(0)
+  Entry { core, stamp, lot, value, lost, lost_offline, last_at, processed_at, .. } =
+    @entries.remove(0)
   match processed_at {
     some(time) =>
-      :event(Event { core, value, captured_at: stamp.time, processed_at: time, released_at })
-    none => :gap(Gap { core, lost, first_at: stamp.time, last_at, lost_offline })
+      :event(Event { core, value, captured_at: stamp.time, processed_at: time, released_at, lot })
+    none => :gap(Gap { core, lost, first_at: stamp.time, last_at, lost_offline, lot })
   }
 }
 

@@ -1,7 +1,7 @@
 // Runs the layer through many schedules. Each is compared with the plain model after every step,
 // and is also judged against a record of the presses, which knows nothing of watermarks.
 
-import firstpress { Delays, Delivery, Event, Layer, TieRule, TooManyLots }
+import firstpress { Delays, Delivery, Event, Layer, Opening, TieRule, TooManyLots }
 import random
 import ./model { Model }
 
@@ -34,7 +34,7 @@ type Trial {
   ranking: List<Int>,
   presses: List<Press> = [],
   receipts: List<Receipt> = [],
-  opening_times: List<Int> = [],
+  lot: Int = 0,
   gap_count: Int = 0,
   lost_offline: Int = 0,
 }
@@ -59,13 +59,13 @@ fn Trial.run(edit self, step: Step) {
     :open_lot => if @model.open_lot() is some(full) {
       expect @layer.open_lot() fails TooManyLots { core } and core == full
     } else {
-      expect @layer.open_lot() == @model.now.time
-      @opening_times.push(@model.now.time)
+      @lot += 1
+      expect @layer.open_lot() == Opening { lot: @lot, opened_at: @model.now.time }
     }
     :capture(core) => {
       number = @presses.size
       rank = @ranking.find(core) else panic("every core is ranked")
-      @presses.push(Press { number, core, time: @model.now.time, rank, lot: @opening_times.size })
+      @presses.push(Press { number, core, time: @model.now.time, rank, lot: @lot })
       @layer.capture(core, number)
       @model.capture(core, number)
     }
@@ -110,32 +110,22 @@ fn Trial.judge(edit self, delivery: Delivery<Int>) {
     expect first.time < @model.now.time or first.rank == 0
   }
 
-  expect @lot_of(delivery) == first.lot
   match delivery {
     :event(event) => {
       expect (event.core, event.captured_at, event.value) == (first.core, first.time, -first.number)
+      expect event.lot == first.lot
       @presses[first.number].is_accounted_for = true
       @receipts.push(Receipt { event, time: @model.now.time })
     }
     :gap(gap) => {
       lost = unheard.filter(press => press.core == gap.core)[..gap.lost]
       expect lost[0] == first and gap.first_at == first.time and lost.last()?.time == gap.last_at
-      expect lost.all(press => press.lot == first.lot)
+      expect lost.all(press => press.lot == gap.lot)
       for press in lost { @presses[press.number].is_accounted_for = true }
       @gap_count += 1
       @lost_offline += gap.lost_offline
     }
   }
-}
-
-// Returns the lot that a receiver would take this to be from.
-fn Trial.lot_of(self, delivery: Delivery<Int>) -> Int {
-  stamp = match delivery {
-    :event(event) => event.captured_at
-    :gap(gap) => gap.first_at
-  }
-
-  @opening_times.count(time => time <= stamp)
 }
 
 // Everything has to arrive if each core does just what it's asked to. A rule that ranks the cores
