@@ -291,6 +291,17 @@ test "taking a stopped core offline loses its unprocessed presses, and releases 
   expect layer.is_online(0) and not layer.is_online(1)
 }
 
+test "a result for a press that has been lost or finished changes nothing" {
+  var layer = Numbers.new(1, 8, :first_captured)
+  layer.capture(0, 7)
+  expect layer.duty(0) == :process(7)
+  layer.take_offline(0)
+  layer.bring_online(0)
+  capture_at(edit layer, 5, 0, 8)
+  layer.finish(0, 507)
+  expect layer.duty(0) == :process(8)
+}
+
 test "an overflow and an outage make one gap, which tells them apart" {
   var layer = Numbers.new(2, 2, :first_captured)
   for time in 1..=3 { capture_at(edit layer, time, 1, time) }
