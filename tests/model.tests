@@ -105,11 +105,13 @@ pub fn Model.duty(self, core: Int) -> Duty<Int> {
   if is_in_the_way { :await_tick } else { :idle }
 }
 
-pub fn Model.finish(edit self, core: Int, value: Int) {
-  at = @first_deferred(core) else panic("nothing is deferred")
+// `number` says how many presses were captured before this one.
+pub fn Model.finish(edit self, number: Int, value: Int) {
+  at = @entries.find_where(entry => entry.stamp.captures == number and entry.is_deferred())
+    else return
   @entries[at].value = value
   @entries[at].processed_at = @now.time
-  @publish(core)
+  @publish(@entries[at].core)
 }
 
 pub fn Model.publish(edit self, core: Int) {

@@ -11,6 +11,9 @@ type Step =
   | open_lot
   | capture(Int)
   | do_duty(Int)
+  | begin(Int)  // The core takes its offer, if it has one, and keeps it for later.
+  // This finishes the offer that was taken so many before the last, yet again if need be.
+  | finish(Int)
   | publish(Int)
   | take_offline(Int)
   | bring_online(Int)
@@ -33,6 +36,7 @@ type Trial {
   ties: TieRule,
   ranking: List<Int>,
   presses: List<Press> = [],
+  offers: List<Int> = [],
   receipts: List<Receipt> = [],
   lot: Int = 0,
   gap_count: Int = 0,
@@ -71,12 +75,11 @@ fn Trial.run(edit self, step: Step) {
     }
     :do_duty(core) => match @layer.duty(core) {
       :prodded => @run(:publish(core))
-      :process(number) => {
-        @layer.finish(core, -number)
-        @model.finish(core, -number)
-      }
+      :process(number) => @finish(number)
       :await_tick | :idle => {}
     }
+    :begin(core) => if @layer.duty(core) is :process(number) { @offers.push(number) }
+    :finish(age) => if @offers.get(@offers.size - 1 - age) is some(number) { @finish(number) }
     :publish(core) => {
       @layer.publish(core)
       @model.publish(core)
@@ -97,6 +100,12 @@ fn Trial.run(edit self, step: Step) {
     expect @layer.watermark(core) == @model.watermarks[core].time
     expect @layer.is_online(core) == not @model.offline.has(core)
   }
+}
+
+fn Trial.finish(edit self, number: Int) {
+  core = @presses[number].core
+  @layer.finish(core, -number)
+  @model.finish(number, -number)
 }
 
 // A delivery has to start with the first press that the receiver hasn't heard of.
@@ -189,11 +198,19 @@ test "random schedules in which lots open" (seed: u32) {
   run_at_random(trial, edit rng, has_outages: each(false, true), has_lots: true)
 }
 
+test "random schedules in which results come late or twice" (seed: u32) {
+  var rng = random.new(seed)
+  ties = each(TieRule.first_captured, :lowest_core_first)
+  trial = Trial.new(1 + rng.below(3), 1 + rng.below(4), ties)
+  run_at_random(trial, edit rng, has_outages: true, has_lots: true, has_late_results: true)
+}
+
 fn run_at_random(
   take trial: Trial,
   edit rng: random.Rng,
   has_outages: Bool = false,
   has_lots: Bool = false,
+  has_late_results: Bool = false,
 ) {
   ranking = trial.ranking
 
@@ -202,6 +219,11 @@ fn run_at_random(
     var steps: List<Step> = [:tick]
     steps.grow_by(rng.below(4 * ranking.size), :receive)
     if has_lots { steps.grow_by(rng.below(4), :open_lot) }
+    if has_late_results {
+      for core in ranking { steps.grow_by(rng.below(4), :begin(core)) }
+      for age in 0..4 { steps.grow_by(rng.below(3), :finish(age)) }
+    }
+
     for core in ranking {
       steps.grow_by(rng.below(3), :tick)
       steps.grow_by(rng.below(3), :capture(core))
