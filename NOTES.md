@@ -16,7 +16,7 @@
 9. An offline core never holds back a press from an earlier tick.
 10. However cores go and come, each press arrives once or is counted in one gap, in the declared
     order.
-11. On a shared layer, I only ever receive a result for the press that it was made from.
+11. On either layer, I only ever receive a result for the press that it was made from.
 12. Every event and gap names the lot that was open when its presses were captured. So no gap counts
     presses from both sides of an opening.
 13. A program that opens no lot gets the same deliveries as if there were no lots, as fast.

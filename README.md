@@ -51,9 +51,9 @@ waits, and each core whose stale watermark is in the way is prodded.
 |-|-|
 | `advance_to(time)` | Moves the clock that the cores share. You choose how long a tick is. |
 | `capture(core, raw)` | Stamps an interrupt and defers it. Payloads are plain values. |
-| `duty(core)` | Says what the core should do: `:prodded`, `:process(raw)`, `:await_tick` or `:idle`. |
+| `duty(core)` | Says what the core should do: `:prodded`, `:process(offer)`, `:await_tick` or `:idle`. |
 | `publish(core)` | Answers a prod. Call it before slow work too, to hold the others up less. |
-| `finish(core, value)` | Ends the processing of the core's oldest interrupt, and publishes. |
+| `finish(offer, value)` | Gives the offered interrupt the result of processing `offer.raw`, and publishes. |
 | `run_core(core, process)` | Does all of the core's duties, in no simulated time. |
 | `receive()` | Returns the next event or gap, if it has been released. |
 | `open_lot()` | Starts the next lot, and returns its number and the time. |
@@ -70,8 +70,10 @@ waits, and each core whose stale watermark is in the way is prodded.
   furthest behind, or the lowest if several are equal. Otherwise it names the one with the earliest
   unprocessed press, and a tie goes by the layer's rule. It's none just when every press and gap has
   been released, received or not. So it also names a healthy core that's partway through its work.
-- A core number that doesn't exist, a clock that's set back, or a `finish` with nothing deferred
-  is a panic.
+- **A result belongs to the press that was offered.** If that has since been lost or finished,
+  `finish` discards the result and changes nothing. A layer can't tell another layer's offers from
+  its own, so give each back to the one that made it.
+- A core number that doesn't exist, or a clock that's set back, is a panic.
 
 ## Opening a lot
 A layer starts in lot 0, and each `open_lot` that succeeds adds one, for all cores, even if nobody
@@ -148,8 +150,6 @@ Cores start online. Any or all of them may be offline, and repeating either call
 - **`bring_online`** starts its watermark at the present. Nothing lost comes back.
 - Between openings, an unbroken run of losses is one `Gap`, whatever caused them. Its `lost_offline`
   says how many were lost to being offline, and the rest of `lost` overflowed.
-- On a plain `Layer`, `finish` always ends the core's oldest interrupt. So if you take a core
-  offline between `duty` and `finish`, drop that result yourself.
 
 ## With tasks or threads
 `firstpress/tasked` shares a layer between tasks, and stamps by the monotonic clock in microseconds.
@@ -275,8 +275,7 @@ including `take_offline`, `bring_online` and `open_lot`:
   still capture one. A watermark is true: nothing from before it is still deferred on that core.
 - **No press vanishes or comes twice.** Each is still waiting, has arrived, or was counted in one
   gap. An event has its stamp from `capture` and its value from `finish`. `duty` offers the core's
-  oldest unprocessed press, and `finish` ends whichever is oldest when it's called. If the core went
-  offline in between, that isn't the one that was offered, so drop the result yourself.
+  oldest unprocessed press.
 - **Gaps.** A press is lost only if its core is offline, already has `depth` interrupts that haven't
   been received, or goes offline before processing it. A gap takes the place of its first loss, and
   covers the whole run so far, up to the next opening. Its counts and stamps are exact.
@@ -314,9 +313,9 @@ does. The methods' claims are proved for the payload types that this package use
 integers, floats and a record, and those in proved.stet for Ints. The code never looks inside a
 payload. Your own release doesn't repeat the proofs, unless a claim of yours relies on one.
 
-**Checked at run time:** a core's number, that the clock doesn't go back, that `finish` has
-something to finish, that `new` is given at least one core and a depth of one, and in `tasked`, that
-only one task is running a core. Each is a panic, apart from `NoSuchCore`.
+**Checked at run time:** a core's number, that the clock doesn't go back, that `new` is given at
+least one core and a depth of one, and in `tasked`, that only one task is running a core. Each is a
+panic, apart from `NoSuchCore`.
 
 **Only tested:**
 - That answering the duties gets everything delivered in the end, that a core is prodded only when

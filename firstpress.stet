@@ -18,8 +18,9 @@ import ./lane { horizon_is_first_deferred, oldest_is_held }
 import ./merge { Merge }
 import ./order
 import ./press {
-  beats, core_of, deferred_count, first_deferred, has_times_in_order, is_ahead, is_only_processed,
-  lot_count, press_count, reports, stamp_of, with_capture, with_finish, with_outage,
+  beats, core_of, deferred_count, first_deferred, has_times_in_order, is_ahead, is_deferred_at,
+  is_only_processed, lot_count, press_count, reports, stamp_of, with_capture, with_finish,
+  with_outage,
 }
 import ./results
 
@@ -47,7 +48,12 @@ pub type Turn = order.Turn
 // - `await_tick`: it holds something back only because it could still win a tie in this tick. It
 //   will be prodded when the clock moves, unless it's offline, when the move alone is enough.
 // - `idle`: nothing.
-pub type Duty<Raw: Plain> = prodded | process(Raw) | await_tick | idle
+pub type Duty<Raw: Plain> = prodded | process(Offer<Raw>) | await_tick | idle
+
+// An interrupt that `duty` has given a core to process. Pass it back to the same layer's `finish`.
+pub type Offer<Raw: Plain> { pub readonly core: Int, pub readonly raw: Raw, number: Int }
+
+pub Offer is Equal
 
 // The lot that `open_lot` began, and when.
 pub data Opening { lot: Lot, opened_at: Ticks }
@@ -71,6 +77,7 @@ pub type Layer<Raw: Plain, Value: Plain> {
   pub readonly follows_capture_order: Bool,  // Its tie rule is `:first_captured`.
   turn: Turn = 0,
   rank_of_core: List<Size>,
+  offer_numbers: List<Int>,  // Each core's oldest deferred interrupt is offered under this number.
   merge: Merge<Raw, Value>,
 }
   claim @merge.is_settled(Instant { time: @now, turn: @turn })
@@ -82,7 +89,7 @@ pub type Layer<Raw: Plain, Value: Plain> {
     }
   }
   claim every lane in @merge.lanes { lane.ring.lot == @lot }
-  claim @rank_of_core.size == @merge.lanes.size
+  claim @rank_of_core.size == @merge.lanes.size and @offer_numbers.size == @merge.lanes.size
   claim every core, rank in @rank_of_core {
     rank < @merge.lanes.size and @merge.lanes[rank].core == core
   }
@@ -99,6 +106,9 @@ pub type Layer<Raw: Plain, Value: Plain> {
   claim every method except [open_lot] { @lot == old @lot }
   claim every method except [capture, finish, receive, run_core, take_offline] {
     @has_same_presses(old self)
+  }
+  claim every method except [finish, run_core, take_offline] {
+    @offer_numbers == old @offer_numbers
   }
 
 // Returns a layer at time 0, with all the memory that it will ever use. Each core has room for
@@ -131,6 +141,7 @@ pub fn Layer.new(core_count: Size, depth: Size, ties: TieRule) -> Layer<Raw, Val
   Layer {
     follows_capture_order: ties is :first_captured,
     rank_of_core,
+    offer_numbers: List.filled(core_count, 0),
     merge: Merge<Raw, Value>.new(cores, depth),
   }
 }
@@ -222,7 +233,10 @@ pub fn Layer.duty(self, core: Int) -> Duty<Raw> {
   // A core is given its oldest deferred interrupt, which is the one that `finish` will end.
   claim match first_deferred(@waiting(core)) {
     some(at) => result is :prodded
-      or (result is :process(raw) and identical(@waiting(core)[at].fate, :deferred(raw)))
+      or (result is :process(offer)
+        and offer.core == core
+        and @is_open(offer)
+        and identical(@waiting(core)[at].fate, :deferred(offer.raw)))
     none => result is not :process(_)
   }
 
@@ -245,7 +259,10 @@ pub fn Layer.duty(self, core: Int) -> Duty<Raw> {
     return :prodded
   }
 
-  if lane.ring.oldest_deferred()?.content is some(:raw(raw)) { return :process(raw) }
+  if lane.ring.oldest_deferred()?.content is some(:raw(raw)) {
+    return :process(Offer { core, raw, number: @offer_numbers[core] })
+  }
+
   if is_in_the_way { :await_tick } else { :idle }
 }
 
@@ -262,31 +279,37 @@ pub fn Layer.run_core<Raw: Plain, Value: Plain, E>(
   claim is_only_processed(@waiting(core), (old self).waiting(core))
   claim @others_have_same_presses(old self, core)
   claim if succeeds { first_deferred(@waiting(core)) is none }
+  claim @keeps_offers_true(old self, core)
 
   loop {
     decreases (deferred_count(@waiting(core)), Int(@duty(core) is :prodded))
     invariant is_only_processed(@waiting(core), (old self).waiting(core))
     invariant @others_have_same_presses(old self, core) and @others_stay_as_online(old self, -1)
-    invariant @lot == old @lot
+    invariant @lot == old @lot and @keeps_offers_true(old self, core)
 
     match @duty(core) {
       :prodded => @publish(core)
-      :process(raw) => @finish(core, process(raw))
+      :process(offer) => @finish(offer, process(offer.raw))
       :await_tick | :idle => return
     }
   }
 }
 
-// Ends the processing of the core's oldest deferred interrupt, with `value` as the result, and
-// publishes the core's watermark. It panics if the core has nothing deferred. If the core has been
-// taken offline since `duty` gave it the interrupt, drop the result and don't call this.
-pub fn Layer.finish(edit self, core: Int, value: Value) {
-  require 0 <= core < @core_count()
-  require @has_deferred(core), "the core has no deferred interrupt to finish"
-  claim identical(@waiting(core), with_finish((old self).waiting(core), value, @now))
-  claim @others_have_same_presses(old self, core)
+// Ends the processing of the interrupt that was offered, with `value` as the result, and publishes
+// its core's watermark. It does nothing if that interrupt has since been lost or finished.
+pub fn Layer.finish(edit self, offer: Offer<Raw>, value: Value) {
+  require 0 <= offer.core < @core_count()
+  claim if (old self).is_open(offer) {
+    identical(@waiting(offer.core), with_finish((old self).waiting(offer.core), value, @now))
+  } else {
+    identical(self, old self)
+  }
 
-  @merge.finish(@rank_of_core[core], value, @instant())
+  claim @others_have_same_presses(old self, offer.core) and @keeps_offers_true(old self, offer.core)
+
+  if not @is_open(offer) { return }
+  @merge.finish(@rank_of_core[offer.core], value, @instant())
+  count_one(edit @offer_numbers[offer.core])
 }
 
 // Moves the core's watermark up to its oldest deferred interrupt, or to now if it has none, and
@@ -318,8 +341,11 @@ pub fn Layer.take_offline(edit self, core: Int) {
   claim identical(@waiting(core), with_outage((old self).waiting(core)))
   claim @others_have_same_presses(old self, core)
   claim if not (old self).is_online(core) { identical(self, old self) }
+  claim @keeps_offers_true(old self, core)
 
-  if @is_online(core) { @merge.take_offline(@rank_of_core[core], @instant()) }
+  if not @is_online(core) { return }
+  @merge.take_offline(@rank_of_core[core], @instant())
+  count_one(edit @offer_numbers[core])
 }
 
 // Brings an offline core back, with its watermark at the present. It does nothing if the core is
@@ -417,11 +443,17 @@ internal fn Layer.waits_for_offline_core(self) -> Bool { @merge.waits_for_offlin
 
 internal fn Layer.instant(self) -> Instant { Instant { time: @now, turn: @turn } }
 
-fn Layer.has_deferred(self, core: Int) -> Bool {
-  require 0 <= core < @core_count()
+// Returns whether the offer's interrupt is still to be processed. Its number is enough to tell,
+// unless it came from another layer.
+internal fn Layer.is_open(self, offer: Offer<Raw>) -> Bool {
+  require 0 <= offer.core < @core_count()
 
-  @merge.lanes[@rank_of_core[core]].has_deferred()
+  offer.number == @offer_numbers[offer.core]
+    and @merge.lanes[@rank_of_core[offer.core]].has_deferred()
 }
+
+// This is apart so that a claim can allow its overflow, and no other panic of its callers.
+fn count_one(edit count: Int) { count += 1 }
 
 // A press isn't held for longer than it has to be. If it needs no processing, and every other
 // core's watermark has passed it, then there's something to receive.
@@ -501,6 +533,26 @@ pub spec fn Layer.has_released_all(self, core: Int) -> Bool {
 }
 
 pub spec fn Layer.depth(self) -> Int { @merge.depth() }
+
+// Whether the offer can never be open again.
+pub spec fn Layer.has_withdrawn(self, offer: Offer<Raw>) -> Bool {
+  @offer_numbers.get(offer.core) is some(number) and offer.number < number
+}
+
+// Whether the core's offer has been withdrawn just if its press is no longer deferred. No other
+// core's has, and no earlier offer has come back.
+pub spec fn Layer.keeps_offers_true(self, before: Layer<Raw, Value>, core: Int) -> Bool {
+  @offer_numbers.size == before.offer_numbers.size and every other, number in @offer_numbers {
+    was = before.offer_numbers[other]
+    if other != core {
+      number == was
+    } else if first_deferred(before.waiting(core)) is some(at) {
+      if is_deferred_at(@waiting(core), at) { number == was } else { number > was }
+    } else {
+      number >= was
+    }
+  }
+}
 
 pub spec fn Layer.has_same_presses(self, before: Layer<Raw, Value>) -> Bool {
   every core in 0..@rank_of_core.size { identical(@waiting(core), before.waiting(core)) }

@@ -3,11 +3,19 @@ import tasks
 
 type Letters = Layer<Char, Char>
 
+// Returns what the core is offered, once it has answered any prod.
+fn take_offer<Value: Plain>(edit layer: Layer<Value, Value>, core: Int) -> Offer<Value> {
+  if layer.duty(core) is :prodded { layer.publish(core) }
+  :process(offer) = layer.duty(core) else panic("the core has nothing to process")
+  offer
+}
+
 // Captures an interrupt and processes it at once.
 fn press(edit layer: Letters, time: Ticks, core: Int, letter: Char) {
   layer.advance_to(time)
   layer.capture(core, letter)
-  layer.finish(core, letter)
+  offer = take_offer(edit layer, core)
+  layer.finish(offer, letter)
 }
 
 fn publish_all(edit layer: Letters, time: Ticks) {
@@ -45,7 +53,7 @@ test "the first press wins, though its core is busy" {
   expect layer.watermark(0) == 400 and layer.watermark(1) == 10
   expect drain(edit layer) == ""
 
-  layer.finish(1, 'A')
+  layer.run_core(1, _ => 'A')
   expect drain(edit layer) == "Ab"
 }
 
@@ -196,7 +204,7 @@ test "a core's later interrupt needn't be processed for an earlier event to go" 
   layer.capture(0, 'b')
   expect layer.duty(0) == :prodded
   layer.publish(0)
-  expect drain(edit layer) == "a" and layer.duty(0) == :process('b')
+  expect drain(edit layer) == "a" and layer.duty(0) is :process(offer) and offer.raw == 'b'
 }
 
 test "a stopped core is the laggard, though it has the only press" {
@@ -294,12 +302,35 @@ test "taking a stopped core offline loses its unprocessed presses, and releases 
 test "a result for a press that has been lost or finished changes nothing" {
   var layer = Numbers.new(1, 8, :first_captured)
   layer.capture(0, 7)
-  expect layer.duty(0) == :process(7)
+  seven = take_offer(edit layer, 0)
+  layer.take_offline(0)
+  layer.finish(seven, 507)
+  layer.bring_online(0)
+
+  capture_at(edit layer, 5, 0, 8)
+  eight = take_offer(edit layer, 0)
+  layer.finish(seven, 507)
+  expect layer.duty(0) == :process(eight) and eight.raw == 8 and layer.watermark(0) == 0
+  layer.finish(eight, 508)
+
+  capture_at(edit layer, 6, 0, 8)
+  layer.finish(eight, 999)
+  expect settle_and_receive(edit layer, 6)
+    == [offline_gap(0, 1, 0, 0), undelayed(0, 508, 5), undelayed(0, 8, 6)]
+}
+
+test "a late result isn't given to a press with the same stamp and payload, or to a gap" {
+  var layer = Letters.new(1, 1, :lowest_core_first)
+  layer.capture(0, 'a')
+  lost = take_offer(edit layer, 0)
   layer.take_offline(0)
   layer.bring_online(0)
-  capture_at(edit layer, 5, 0, 8)
-  layer.finish(0, 507)
-  expect layer.duty(0) == :process(8)
+  layer.finish(lost, 'x')
+  for _ in 0..2 { layer.capture(0, 'a') }
+  layer.finish(lost, 'y')
+  kept = take_offer(edit layer, 0)
+  for letter in "Az".chars { layer.finish(kept, letter) }
+  expect drain(edit layer) == "1A1"
 }
 
 test "an overflow and an outage make one gap, which tells them apart" {
@@ -581,7 +612,7 @@ test "ordering isn't blamed for a slow core's own work, or for a late receiver" 
   layer.capture(1, 'a')
   press(edit layer, 15, 0, 'b')
   layer.advance_to(100)
-  layer.finish(1, 'a')
+  layer.run_core(1, letter => letter)
   layer.advance_to(1100)
   expect drain(edit layer) == "ab"
   expect "{layer.results.deferral}" == "mean 45.0, longest 90"
@@ -618,9 +649,6 @@ test "each interrupt is processed once, in order, and a lost one isn't at all" {
 
 type Misuse =
   | set_clock_back
-  | finish_nothing
-  | finish_twice
-  | finish_lost
   | use_core(Int)
   | take_offline(Int)
   | bring_online(Int)
@@ -632,18 +660,6 @@ fn commit(misuse: Misuse) {
   layer.advance_to(10)
   match misuse {
     :set_clock_back => layer.advance_to(9)
-    :finish_nothing => layer.finish(0, 'a')
-    :finish_twice => {
-      press(edit layer, 10, 1, 'a')
-      layer.capture(1, 'x')  // This leaves a gap, which isn't something to finish.
-      layer.finish(1, 'x')
-    }
-    :finish_lost => {
-      layer.capture(1, 'a')
-      layer.take_offline(1)
-      layer.bring_online(1)
-      layer.finish(1, 'a')
-    }
     :use_core(core) => layer.capture(core, 'a')
     :take_offline(core) => layer.take_offline(core)
     :bring_online(core) => layer.bring_online(core)
@@ -655,9 +671,6 @@ fn commit(misuse: Misuse) {
 test "a misuse is a panic" {
   misuse = each(
     Misuse.set_clock_back,
-    :finish_nothing,
-    :finish_twice,
-    :finish_lost,
     :use_core(-1),
     :use_core(2),
     :take_offline(2),

@@ -82,6 +82,13 @@ pub spec fn first_deferred<Raw: Plain, Value: Plain>(presses: [Press<Raw, Value>
   presses.find_where(press => press.fate is :deferred(_))
 }
 
+pub spec fn is_deferred_at<Raw: Plain, Value: Plain>(
+  presses: [Press<Raw, Value>],
+  at: Int,
+) -> Bool {
+  0 <= at < presses.size and presses[at].fate is :deferred(_)
+}
+
 // Returns a core's presses once the oldest deferred one has been processed.
 pub spec fn with_finish<Raw: Plain, Value: Plain>(
   presses: [Press<Raw, Value>],

@@ -1,10 +1,10 @@
 // This file is only here for its proofs, and the package's users can't import it.
 
-import ./firstpress { BadRanking, Delivery, Instant, Layer, Press, Ticks, TooManyLots }
+import ./firstpress { BadRanking, Delivery, Instant, Layer, Offer, Press, Ticks, TooManyLots }
 import ./order
 import ./results
 import ./ring
-import ./press { beats, core_of, first_deferred, is_ahead, press_count, stamp_of }
+import ./press { beats, core_of, is_ahead, press_count, stamp_of }
 
 // Memory is fixed: whatever state a layer is in, none of its methods uses the heap.
 pub fn call_every_method(edit layer: Layer<Int, Int>, core: Int, time: Ticks, payload: Int) {
@@ -13,7 +13,7 @@ pub fn call_every_method(edit layer: Layer<Int, Int>, core: Int, time: Ticks, pa
 
   layer.advance_to(time)
   layer.capture(core, payload)
-  layer.finish(core, payload)
+  if layer.duty(core) is :process(offer) { layer.finish(offer, payload) }
   layer.publish(core)
   layer.run_core(core, raw => raw)
   layer.take_offline(core)
@@ -33,7 +33,7 @@ pub fn call_every_method(edit layer: Layer<Int, Int>, core: Int, time: Ticks, pa
 pub type Step =
   | advance_to(Ticks)
   | capture(Int, Int)
-  | finish(Int, Int)
+  | finish(Offer<Int>, Int)
   | publish(Int)
   | run_core(Int)
   | take_offline(Int)
@@ -50,11 +50,12 @@ pub fn take_proper_step(edit layer: Layer<Int, Int>, step: Step) {
       | :run_core(core)
       | :take_offline(core)
       | :bring_online(core) => 0 <= core < layer.core_count()
-    :finish(core, _) => first_deferred(layer.waiting(core)) is not none
+    :finish(offer, _) => 0 <= offer.core < layer.core_count()
     :open_lot | :receive => true
   }
 
   claim never panics except [
+    firstpress.count_one,
     order.next_turn,
     order.next_lot,
     ring.Losses.add,
@@ -224,7 +225,7 @@ inline fn take_step(edit layer: Layer<Int, Int>, step: Step) -> Delivery<Int>? {
   match step {
     :advance_to(time) => layer.advance_to(time)
     :capture(core, raw) => layer.capture(core, raw)
-    :finish(core, value) => layer.finish(core, value)
+    :finish(offer, value) => layer.finish(offer, value)
     :publish(core) => layer.publish(core)
     :run_core(core) => layer.run_core(core, raw => raw)
     :take_offline(core) => layer.take_offline(core)

@@ -10,7 +10,7 @@ pub module
 import semaphore { Semaphore }
 import tasks { Notify }
 import ./firstpress {
-  BadRanking, Delivery, Duty, Layer, Opening, Results, Ticks, TieRule, TooManyLots,
+  BadRanking, Delivery, Duty, Layer, Offer, Opening, Results, Ticks, TieRule, TooManyLots,
 }
 import ./order
 import ./ring
@@ -23,12 +23,10 @@ pub port type SharedLayer<Raw: Plain, Value: Plain> {
   core_wakers: List<Notify>,
   receiver_waker: Notify,
   runners: List<Semaphore>,  // The task that's running a core holds its one permit.
-  // Whether each core has gone offline since its task was last given a press to process.
-  has_lost_press: List<Bool>,
   is_closed: Bool = false,
   has_ended: Bool = false,  // It's closed, and everything has been released.
 }
-  claim @core_wakers.size == @layer.core_count() and @has_lost_press.size == @layer.core_count()
+  claim @core_wakers.size == @layer.core_count()
 
 // `closed` is for a capture or an opening after `close`, and `canceled` for a wait that a cancel or
 // a deadline ended. Neither loses anything that had been captured.
@@ -50,7 +48,6 @@ pub fn SharedLayer.new(core_count: Size, depth: Size, ties: TieRule) -> SharedLa
     core_wakers: List.filled_by(core_count, _ => Notify.new()),
     receiver_waker: Notify.new(),
     runners: List.filled_by(core_count, _ => Semaphore.new(1)),
-    has_lost_press: List.filled(core_count, false),
   }
 }
 
@@ -90,12 +87,11 @@ pub fn SharedLayer.close(edit self) uses tasks {
 // Stops waiting for a core, as `Layer.take_offline` does. Any task may call it, even after `close`.
 // It doesn't wait for the core's `process`, whose result will be discarded.
 pub fn SharedLayer.take_offline(edit self, core: Int) fails NoSuchCore uses Clock, tasks {
-  claim never panics except [SharedLayer.read_clock, ring.Losses.add]
+  claim never panics except [SharedLayer.read_clock, firstpress.count_one, ring.Losses.add]
 
   @check_core(core)
   @catch_up()
   @layer.take_offline(core)
-  @has_lost_press[core] = true
   @wake_waiters()
 }
 
@@ -138,7 +134,7 @@ pub fn SharedLayer.watermark(edit self, core: Int) -> Ticks fails NoSuchCore use
 // sleeps while the core is offline.
 //
 // It panics, and changes nothing, if another task is still running that core. Both would process
-// the same interrupt, and the second result would replace the next press.
+// the same interrupt.
 pub fn run_core<Raw: Plain, Value: Plain, E>(
   layer: port SharedLayer<Raw, Value>,
   core: Int,
@@ -166,7 +162,7 @@ fn do_duties<Raw: Plain, Value: Plain, E>(
     :ok(duty) = waker.wait_for_item(() => layer.poll_duty(core)) else fail Stopped.canceled
     match duty {
       :prodded => layer.publish(core)
-      :process(raw) => layer.finish(core, process(raw))
+      :process(offer) => layer.finish(offer, process(offer.raw))
       :await_tick => await_tick()
       :idle => return
     }
@@ -206,16 +202,13 @@ internal fn SharedLayer.poll_receipt(edit self) -> Receipt<Value>? uses Clock, t
 internal fn SharedLayer.poll_duty(edit self, core: Int) -> Duty<Raw>? uses Clock, tasks {
   @catch_up()
   duty = @layer.duty(core)
-  if duty is :process(_) { @has_lost_press[core] = false }
   if duty is not :idle or @has_ended { return duty }
   if @end_awaits_tick() { :await_tick } else { none }
 }
 
-// Discards the value if its press has been lost, since the core's oldest may now be another.
-internal fn SharedLayer.finish(edit self, core: Int, value: Value) uses Clock, tasks {
-  if @has_lost_press[core] { return }
+internal fn SharedLayer.finish(edit self, offer: Offer<Raw>, value: Value) uses Clock, tasks {
   @catch_up()
-  @layer.finish(core, value)
+  @layer.finish(offer, value)
   @wake_waiters()
 }
 

@@ -195,13 +195,18 @@ test "a shared layer's core has room for exactly its depth" {
   }
 }
 
+fn finish_next(core: Int) {
+  some(:process(offer)) = Buttons.poll_duty(core) else panic("the core has nothing to process")
+  Buttons.finish(offer, offer.raw)
+}
+
 // On a thread, time can pass between any two of a core's steps, so this takes them one at a time.
 test "each delay is measured up to the moment that it ends" {
   sim.set_max_delay(0ms)
   with Buttons = SharedLayer<Int, Int>.new(2, 4, :lowest_core_first) {
     Buttons.capture(1, 7)
     _ = tasks.sleep(2ms)
-    Buttons.finish(1, 7)
+    finish_next(1)
     expect Buttons.poll_duty(0) == :prodded
     _ = tasks.sleep(3ms)
     Buttons.publish(0)
@@ -219,7 +224,7 @@ test "a core that's canceled while it waits out a tie doesn't look as if it had 
   sim.set_max_delay(0ms)
   with Buttons = new_layer(4) {
     Buttons.capture(2, 7)
-    Buttons.finish(2, 7)
+    finish_next(2)
     expect Buttons.poll_duty(0) == :await_tick
     _ = tasks.cancel_when(
       () => { expect run_core(Buttons, 0, raw => raw) fails :canceled },
@@ -410,7 +415,7 @@ test "an offline core's tie lasts one tick, however late anyone looks" {
   with Buttons = SharedLayer<Int, Int>.new(2, 8, :lowest_core_first) {
     Buttons.take_offline(0)
     Buttons.capture(1, 7)
-    Buttons.finish(1, 7)
+    finish_next(1)
     expect Buttons.laggard() == 0
     _ = tasks.sleep(1s)
     if each(false, true) { expect Buttons.laggard() is none }
@@ -564,7 +569,7 @@ test "a core is woken when it gets a duty, and not by another's answer to a prod
           :tick => _ = tasks.sleep(1ms)
           :capture(core) => Buttons.capture(core, 7)
           :do_duty(core) => match Buttons.poll_duty(core) {
-            some(:process(raw)) => Buttons.finish(core, raw)
+            some(:process(offer)) => Buttons.finish(offer, offer.raw)
             some(:prodded) => {
               Buttons.publish(core)
               expect not watch.was_woken()
@@ -609,7 +614,7 @@ test "a core or the receiver is woken when it gets work, however cores go and co
           :step(:tick) => _ = tasks.sleep(1ms)
           :step(:capture(core)) => Buttons.capture(core, 7) catch Stopped(_) {}
           :step(:do_duty(core)) => match Buttons.poll_duty(core) {
-            some(:process(raw)) => Buttons.finish(core, raw)
+            some(:process(offer)) => Buttons.finish(offer, offer.raw)
             some(:prodded) => Buttons.publish(core)
             else => _ = Buttons.poll_receipt()
           }

@@ -71,7 +71,7 @@ fn sell(lot: Lot) -> (List<Delivery<Buyer>>, Results) {
       if now < busy_until[core] { continue }
       match layer.duty(core) {
         :prodded => layer.publish(core)
-        :process(buyer) => layer.finish(core, buyer)
+        :process(offer) => layer.finish(offer, offer.raw)
         :await_tick | :idle => {}
       }
 

@@ -1,7 +1,9 @@
 // A plain version of the layer, with one sorted list and no rings or tree. It calls none of the
 // package's code.
 
-import firstpress { Delivery, Duty, Event, Gap }
+import firstpress { Delivery, Event, Gap }
+
+pub type Duty = prodded | process(Int) | await_tick | idle
 
 // A reading of the clock, and how many presses had been captured by then.
 pub data Mark { time: Int = 0, captures: Int = 0 }
@@ -97,7 +99,7 @@ pub fn Model.take_offline(edit self, core: Int) {
 
 pub fn Model.bring_online(edit self, core: Int) { @offline.swap_remove(core) }
 
-pub fn Model.duty(self, core: Int) -> Duty<Int> {
+pub fn Model.duty(self, core: Int) -> Duty {
   is_in_the_way = @is_in_the_way(core)
   is_stale = @place(core, @watermarks[core]) < @place(core, @true_watermark(core))
   if is_in_the_way and is_stale { return :prodded }

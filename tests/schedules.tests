@@ -1,9 +1,9 @@
 // Runs the layer through many schedules. Each is compared with the plain model after every step,
 // and is also judged against a record of the presses, which knows nothing of watermarks.
 
-import firstpress { Delays, Delivery, Event, Layer, Opening, TieRule, TooManyLots }
+import firstpress { Delays, Delivery, Event, Layer, Offer, Opening, TieRule, TooManyLots }
 import random
-import ./model { Model }
+import ./model { Duty, Model }
 
 type Step =
   | tick
@@ -36,7 +36,7 @@ type Trial {
   ties: TieRule,
   ranking: List<Int>,
   presses: List<Press> = [],
-  offers: List<Int> = [],
+  offers: List<Offer<Int>> = [],
   receipts: List<Receipt> = [],
   lot: Int = 0,
   gap_count: Int = 0,
@@ -75,11 +75,11 @@ fn Trial.run(edit self, step: Step) {
     }
     :do_duty(core) => match @layer.duty(core) {
       :prodded => @run(:publish(core))
-      :process(number) => @finish(number)
+      :process(offer) => @finish(offer)
       :await_tick | :idle => {}
     }
-    :begin(core) => if @layer.duty(core) is :process(number) { @offers.push(number) }
-    :finish(age) => if @offers.get(@offers.size - 1 - age) is some(number) { @finish(number) }
+    :begin(core) => if @layer.duty(core) is :process(offer) { @offers.push(offer) }
+    :finish(age) => if @offers.get(@offers.size - 1 - age) is some(offer) { @finish(offer) }
     :publish(core) => {
       @layer.publish(core)
       @model.publish(core)
@@ -96,16 +96,25 @@ fn Trial.run(edit self, step: Step) {
 
   expect @layer.laggard() == @model.laggard()
   for core in @ranking {
-    expect @layer.duty(core) == @model.duty(core)
+    expect @duty(core) == @model.duty(core)
     expect @layer.watermark(core) == @model.watermarks[core].time
     expect @layer.is_online(core) == not @model.offline.has(core)
   }
 }
 
-fn Trial.finish(edit self, number: Int) {
-  core = @presses[number].core
-  @layer.finish(core, -number)
-  @model.finish(number, -number)
+fn Trial.finish(edit self, offer: Offer<Int>) {
+  @layer.finish(offer, -offer.raw)
+  @model.finish(offer.raw, -offer.raw)
+}
+
+// Returns the layer's duty in the model's terms.
+fn Trial.duty(self, core: Int) -> Duty {
+  match @layer.duty(core) {
+    :prodded => :prodded
+    :process(offer) => :process(offer.raw)
+    :await_tick => :await_tick
+    :idle => :idle
+  }
 }
 
 // A delivery has to start with the first press that the receiver hasn't heard of.
