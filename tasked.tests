@@ -551,6 +551,44 @@ test "no gap spans an opening, however tasks press, open lots and take cores off
   }
 }
 
+// This is the README's watchdog.
+fn run_watchdog() {
+  var last: (Int, Int)? = none
+  while tasks.sleep(100ms) is :woke {
+    reading = Buttons.laggard().map(core => (core, Buttons.watermark(core)))
+    if reading == last and reading is some((core, _)) { Buttons.take_offline(core) }
+    last = reading
+  }
+}
+
+test "the watchdog lets a core work through a burst, and still catches one with no task" {
+  sim.set_max_delay(0ms)
+  has_task = each(true, false)
+  with Buttons = SharedLayer<Int, Int>.new(2, 8, :first_captured) {
+    _ = tasks.cancel_when(
+      () => tasks.all(
+        () => {
+          _ = tasks.sleep(20ms)
+          for number in 0..8 { Buttons.capture(1, number) }
+          Buttons.close()
+          if has_task {
+            expect receive_events().map(event => event.value) == [0, 1, 2, 3, 4, 5, 6, 7]
+          } else {
+            expect receive_all() is [:gap(gap)] and gap.lost == 8 and gap.lost_offline == 8
+          }
+        },
+        () => tasks.each_index(1 + Int(has_task), core => run_core(Buttons, core, raw => {
+          _ = tasks.sleep(50ms)
+          raw
+        })),
+      ),
+      () => run_watchdog() catch _ { panic("the watchdog failed") },
+    )
+
+    expect Buttons.is_online(0) and Buttons.is_online(1) == has_task
+  }
+}
+
 type Core = Int where 0 <= it < 3
 type Step = tick | capture(Core) | do_duty(Core)
 
