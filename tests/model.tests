@@ -30,6 +30,8 @@ pub type Model {
   pub watermarks: List<Mark>,
   pub now: Mark = Mark {},
   pub offline: Set<Int> = Set(),
+  // A core is added each time that it finishes a press, answers a prod or goes offline.
+  pub activity: List<Int> = [],
   lot: Int = 0,  // This counts the openings.
   entries: List<Entry> = [],
 }
@@ -64,7 +66,7 @@ pub fn Model.capture(edit self, core: Int, value: Int) {
   })
 
   @join_gaps(core)
-  @publish(core)
+  @move_watermark(core)
 }
 
 // Returns the lowest core that has unreceived presses from too many lots, and then opens none.
@@ -79,6 +81,7 @@ pub fn Model.open_lot(edit self) -> Int? {
 }
 
 pub fn Model.take_offline(edit self, core: Int) {
+  if not @offline.has(core) { @activity.push(core) }
   @offline.add(core)
   for edit entry in @entries {
     if entry.core == core and entry.is_deferred() {
@@ -113,10 +116,16 @@ pub fn Model.finish(edit self, number: Int, value: Int) {
     else return
   @entries[at].value = value
   @entries[at].processed_at = @now.time
-  @publish(@entries[at].core)
+  @activity.push(@entries[at].core)
+  @move_watermark(@entries[at].core)
 }
 
 pub fn Model.publish(edit self, core: Int) {
+  if @duty(core) is :prodded { @activity.push(core) }
+  @move_watermark(core)
+}
+
+fn Model.move_watermark(edit self, core: Int) {
   @watermarks[core] = @true_watermark(core)
   @release()
 }

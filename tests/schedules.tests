@@ -30,6 +30,9 @@ data Press {
 
 data Receipt { event: Event<Int>, time: Int }
 
+// A watchdog's reading, and how much its core had done by then.
+data Sighting { reading: (Int, Int), time: Int, activity: Int }
+
 type Trial {
   layer: Layer<Int, Int>,
   model: Model,
@@ -38,6 +41,7 @@ type Trial {
   presses: List<Press> = [],
   offers: List<Offer<Int>> = [],
   receipts: List<Receipt> = [],
+  sightings: Map<Int, Sighting> = Map(),  // This has the latest of each core.
   lot: Int = 0,
   gap_count: Int = 0,
   lost_offline: Int = 0,
@@ -95,6 +99,7 @@ fn Trial.run(edit self, step: Step) {
   }
 
   expect @layer.laggard() == @model.laggard()
+  @judge_reading()
   for core in @ranking {
     expect @duty(core) == @model.duty(core)
     expect @layer.watermark(core) == @model.watermarks[core].time
@@ -115,6 +120,24 @@ fn Trial.duty(self, core: Int) -> Duty {
     :await_tick => :await_tick
     :idle => :idle
   }
+}
+
+// An online core looks stuck just if it has done nothing, and an offline one only within a tick.
+fn Trial.judge_reading(edit self) {
+  core = @layer.laggard() else return
+  reading = (core, Int(@layer.watermark(core)))
+  now = Sighting {
+    reading,
+    time: @model.now.time,
+    activity: @model.activity.count(other => other == core),
+  }
+
+  if @sightings.get(core) is some(last) {
+    expect (now.reading == last.reading)
+      == (now.activity == last.activity and (@layer.is_online(core) or now.time == last.time))
+  }
+
+  @sightings[core] = now
 }
 
 // A delivery has to start with the first press that the receiver hasn't heard of.
