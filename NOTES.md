@@ -22,6 +22,8 @@
 13. A program that opens no lot gets the same deliveries as if there were no lots, as fast.
 14. An opening is refused, and changes nothing, just while some core has unreceived presses from
     more than `depth` lots. Later presses still belong to the lot that's open.
+15. A core that finishes a press or answers a prod between two readings never looks stuck, and one
+    that has stopped still does.
 
 ## Other rules
 - The cores share one clock, with no skew.
@@ -42,6 +44,10 @@
 - In `tasked`, an opening after `close` fails as closed, even if it would also have been refused.
 - A capture on an offline core counts as lost to being offline, even if the core is also full.
 - `publish` and `run_core` on an offline core are allowed, and change nothing.
+- A `publish` with no prod to answer changes no reading, and nor does a capture that moves its
+  core's watermark. In `tasked`, a core's task that wakes to find its prod gone has answered it.
+- Readings from before and after a core goes or comes differ, so one that's brought back gets a
+  fresh start. An offline core's readings differ once the clock has moved.
 - In `tasked`, a capture after `close` fails on an offline core too, and isn't counted.
 - In `tasked`, an event that only waits out an offline core's tie is released at the very next
   microsecond, however late the next call comes. So a late receiver isn't blamed on ordering.

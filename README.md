@@ -58,6 +58,7 @@ waits, and each core whose stale watermark is in the way is prodded.
 | `receive()` | Returns the next event or gap, if it has been released. |
 | `open_lot()` | Starts the next lot, and returns its number and the time. |
 | `watermark(core)`, `laggard()` | Show how far a core has got, and which one is holding things up. |
+| `reading()` | Names the laggard, in a value that changes whenever that core gets something done. |
 | `take_offline(core)`, `bring_online(core)`, `is_online(core)` | Stop waiting for a core, bring it back, and ask which it is. |
 | `results` | Counts events, gaps, losses and `lost_offline`, and splits delay into `deferral`, `ordering` and `pickup`. |
 
@@ -65,11 +66,12 @@ waits, and each core whose stale watermark is in the way is prodded.
   newer ones. An unbroken run of losses arrives as one `Gap`, in the place of the first. The
   others may be much later, so call `open_lot` as each lot opens, or else check the gap's `last_at`
   before you take a later event for a first press.
-- **A core that stops** holds everything up until you take it offline. There's no timeout, so have a
-  watchdog ask `laggard`. If a processed event or a gap is being held back, it names the core that's
-  furthest behind, or the lowest if several are equal. Otherwise it names the one with the earliest
-  unprocessed press, and a tie goes by the layer's rule. It's none just when every press and gap has
-  been released, received or not. So it also names a healthy core that's partway through its work.
+- **A core that stops** holds everything up until you take it offline. There's no timeout, so run a
+  watchdog (below). If a processed event or a gap is being held back, `laggard` names the core
+  that's furthest behind. Of several that are equal it names the lowest, or under `:ranked` the
+  first in your list. Otherwise it names the one with the earliest unprocessed press, and a tie goes
+  by the layer's rule. It's none just when every press and gap has been released, received or not.
+  So it also names a healthy core that's partway through its work.
 - **A result belongs to the press that was offered.** If that has since been lost or finished,
   `finish` discards the result and changes nothing. A layer can't tell another layer's offers from
   its own, so give each back to the one that made it.
@@ -202,23 +204,34 @@ fn main() {
 ```
 
 ### A watchdog
-A busy core's watermark moves, and a stuck one's doesn't. This watchdog takes a core offline when
-two readings name the same laggard with the same watermark. Leave longer between readings than a
-healthy core takes over the presses of one tick.
+On either layer, `reading()` is none just when there's no laggard, and otherwise its `core` names
+the laggard. Two readings of a core differ if it finished a press or answered a prod between them,
+even within one tick. An online core that has stopped gives equal readings, whatever is captured on
+it. This watchdog takes a core offline when two readings in a row are equal.
+
+**Leave longer between readings than a healthy core's slowest single press,** plus any time that it
+may have to wait before it can run. Twice that is a fair margin, so 100 ms suits the core above that
+takes 50 ms. The size of a burst doesn't matter. On a plain `Layer`, also let the clock move and run
+the cores between readings.
+
+A `process` that computes without waiting holds up every task on its thread. So add in whatever the
+other cores on a core's thread may compute in a row, or give each its own. To catch a core that
+computes forever, give the watchdog its own thread too.
 
 ```stet
 import tasks
+import local/firstpress { Reading }
 import local/firstpress/tasked { SharedLayer }
 
 locked port Buttons = SharedLayer<Int, Int>
 
 fn watch() {
-  var last: (Int, Int)? = none
+  var last: Reading? = none
   while tasks.sleep(100ms) is :woke {
-    reading = Buttons.laggard().map(core => (core, Buttons.watermark(core)))
-    if reading == last and reading is some((core, _)) {
-      Console.print("core {core} is stuck")
-      Buttons.take_offline(core)
+    reading = Buttons.reading()
+    if reading == last and reading is some(stuck) {
+      Console.print("core {stuck.core} is stuck")
+      Buttons.take_offline(stuck.core)
     }
 
     last = reading

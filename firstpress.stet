@@ -55,6 +55,16 @@ pub type Offer<Raw: Plain> { pub readonly core: Int, pub readonly raw: Raw, numb
 
 pub Offer is Equal
 
+// What a watchdog sees of the laggard. Two readings are equal only if they name the same core, and
+// it hasn't finished a press or answered a prod between them.
+pub type Reading {
+  pub readonly core: Int,
+  activity: i128,
+  offline_at: Ticks?,  // An offline core only waits for the clock, so it isn't stuck if that moves.
+}
+
+pub Reading is Equal
+
 // The lot that `open_lot` began, and when.
 pub data Opening { lot: Lot, opened_at: Ticks }
 
@@ -78,6 +88,7 @@ pub type Layer<Raw: Plain, Value: Plain> {
   turn: Turn = 0,
   rank_of_core: List<Size>,
   offer_numbers: List<Int>,  // Each core's oldest deferred interrupt is offered under this number.
+  answer_counts: List<Int>,  // Each core has answered this many prods.
   merge: Merge<Raw, Value>,
 }
   claim @merge.is_settled(Instant { time: @now, turn: @turn })
@@ -89,7 +100,8 @@ pub type Layer<Raw: Plain, Value: Plain> {
     }
   }
   claim every lane in @merge.lanes { lane.ring.lot == @lot }
-  claim @rank_of_core.size == @merge.lanes.size and @offer_numbers.size == @merge.lanes.size
+  claim @rank_of_core.size == @merge.lanes.size
+  claim @offer_numbers.size == @merge.lanes.size and @answer_counts.size == @merge.lanes.size
   claim every core, rank in @rank_of_core {
     rank < @merge.lanes.size and @merge.lanes[rank].core == core
   }
@@ -109,6 +121,9 @@ pub type Layer<Raw: Plain, Value: Plain> {
   }
   claim every method except [finish, run_core, take_offline] {
     @offer_numbers == old @offer_numbers
+  }
+  claim every method except [publish, run_core, count_answer] {
+    @answer_counts == old @answer_counts
   }
 
 // Returns a layer at time 0, with all the memory that it will ever use. Each core has room for
@@ -142,6 +157,7 @@ pub fn Layer.new(core_count: Size, depth: Size, ties: TieRule) -> Layer<Raw, Val
     follows_capture_order: ties is :first_captured,
     rank_of_core,
     offer_numbers: List.filled(core_count, 0),
+    answer_counts: List.filled(core_count, 0),
     merge: Merge<Raw, Value>.new(cores, depth),
   }
 }
@@ -328,7 +344,8 @@ pub fn Layer.publish(edit self, core: Int) {
     if (old self).duty(other) is :idle { @duty(other) is :idle }
   }
 
-  @merge.publish(@rank_of_core[core], @instant())
+  if @duty(core) is :prodded { @count_answer(core) }
+  @publish_for(core)
   proof horizon_is_first_deferred(@merge.lanes[@rank_of_core[core]], @instant())
 }
 
@@ -396,6 +413,19 @@ pub fn Layer.laggard(self) -> Int? {
   @merge.laggard(proof_only(@instant()))
 }
 
+// Returns a watchdog's reading of the laggard, or none if there's no laggard. An online core that
+// has stopped gives equal readings, whatever is captured on it.
+pub fn Layer.reading(self) -> Reading? {
+  claim result?.core == @laggard()
+
+  core = try @laggard()
+  Reading {
+    core,
+    activity: @activity(core),
+    offline_at: if @is_online(core) { none } else { @now },
+  }
+}
+
 // Returns whether `receive` would return something.
 pub fn Layer.can_receive(self) -> Bool { @merge.can_receive() }
 
@@ -436,6 +466,27 @@ pub fn Layer.receive(edit self) -> Delivery<Value>? {
   next = try @merge.receive(proof_only(@instant()))
   @results.record(next, @now)
   next
+}
+
+// Publishes on the core's behalf, which is no sign that it's running.
+internal fn Layer.publish_for(edit self, core: Int) {
+  require 0 <= core < @core_count()
+
+  @merge.publish(@rank_of_core[core], @instant())
+}
+
+internal fn Layer.count_answer(edit self, core: Int) {
+  require 0 <= core < @core_count()
+
+  count_one(edit @answer_counts[core])
+}
+
+// Returns how many times the core has finished a press, answered a prod or gone offline. The last
+// gives a core that's brought back a fresh start with a watchdog.
+internal fn Layer.activity(self, core: Int) -> i128 {
+  require 0 <= core < @core_count()
+
+  i128(@offer_numbers[core]) + @answer_counts[core]
 }
 
 // Returns whether an offline core is holding something back, which the clock's next move will end.

@@ -590,21 +590,19 @@ test "any number of lots can open while the receiver keeps up" {
   }
 }
 
-fn Layer.reading(self) -> (Int, Ticks)? { @laggard().map(core => (core, @watermark(core))) }
-
 test "a finished press changes the reading within one tick, and presses that pile up don't" {
   var layer = Numbers.new(2, 8, :first_captured)
   expect layer.reading() is none
   for number in 1..=3 { capture_at(edit layer, 10, 1, number) }
   layer.publish(1)
   first = layer.reading()
-  expect first?.0 == 1 and layer.watermark(1) == 10
+  expect first?.core == 1 and layer.watermark(1) == 10
 
   offer = take_offer(edit layer, 1)
   layer.finish(offer, 1)
   layer.run_core(0, number => number)
   second = layer.reading()
-  expect second?.0 == 1 and layer.watermark(1) == 10 and second != first
+  expect second?.core == 1 and layer.watermark(1) == 10 and second != first
 
   for number in 0..20 { capture_at(edit layer, 500, 1, number) }
   layer.publish(1)
@@ -613,7 +611,7 @@ test "a finished press changes the reading within one tick, and presses that pil
   expect layer.reading() is none
 }
 
-fn press_and_read(edit layer: Numbers, time: Ticks) -> (Int, Ticks)? {
+fn press_and_read(edit layer: Numbers, time: Ticks) -> Reading? {
   capture_at(edit layer, time, 1, 7)
   layer.run_core(1, number => number)
   layer.reading()
@@ -624,11 +622,11 @@ test "an answer to a prod changes the reading within one tick, and another prod 
   capture_at(edit layer, 10, 1, 7)
   settle(edit layer)
   first = press_and_read(edit layer, 10)
-  expect first?.0 == 0 and layer.watermark(0) == 10
+  expect first?.core == 0 and layer.watermark(0) == 10
 
   layer.run_core(0, number => number)
   second = press_and_read(edit layer, 10)
-  expect second?.0 == 0 and layer.watermark(0) == 10 and second != first
+  expect second?.core == 0 and layer.watermark(0) == 10 and second != first
   expect press_and_read(edit layer, 500) == second
 }
 

@@ -24,6 +24,7 @@ pub fn call_every_method(edit layer: Layer<Int, Int>, core: Int, time: Ticks, pa
     layer.duty(core),
     layer.watermark(core),
     layer.laggard(),
+    layer.reading(),
     layer.core_count(),
     layer.is_online(core),
   )
@@ -76,6 +77,7 @@ pub fn look_at(layer: Layer<Int, Int>, core: Int) {
     layer.duty(core),
     layer.watermark(core),
     layer.laggard(),
+    layer.reading(),
     layer.can_receive(),
     layer.is_online(core),
   )

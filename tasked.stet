@@ -10,7 +10,7 @@ pub module
 import semaphore { Semaphore }
 import tasks { Notify }
 import ./firstpress {
-  BadRanking, Delivery, Duty, Layer, Offer, Opening, Results, Ticks, TieRule, TooManyLots,
+  BadRanking, Delivery, Duty, Layer, Offer, Opening, Reading, Results, Ticks, TieRule, TooManyLots,
 }
 import ./order
 import ./ring
@@ -62,7 +62,7 @@ pub fn SharedLayer.capture(edit self, core: Int, raw: Raw) fails Stopped | NoSuc
   @layer.capture(core, raw)
 
   // The core can't answer a prod while it's processing, so its watermark is brought up to date now.
-  @layer.publish(core)
+  @layer.publish_for(core)
   @wake_waiters()
 }
 
@@ -112,7 +112,7 @@ pub fn SharedLayer.is_online(self, core: Int) -> Bool fails NoSuchCore {
 
 pub fn SharedLayer.results(self) -> Results { @layer.results }
 
-// This and `watermark` read the clock, so that an offline core never looks stuck.
+// This, `reading` and `watermark` read the clock, so that an offline core never looks stuck.
 pub fn SharedLayer.laggard(edit self) -> Int? uses Clock, tasks {
   claim never panics except [SharedLayer.read_clock]
 
@@ -120,7 +120,14 @@ pub fn SharedLayer.laggard(edit self) -> Int? uses Clock, tasks {
   @layer.laggard()
 }
 
-// A laggard whose watermark moves is busy, and one whose watermark stays put may be stuck.
+// Returns a watchdog's reading, as `Layer.reading` does.
+pub fn SharedLayer.reading(edit self) -> Reading? uses Clock, tasks {
+  claim never panics except [SharedLayer.read_clock]
+
+  @catch_up()
+  @layer.reading()
+}
+
 pub fn SharedLayer.watermark(edit self, core: Int) -> Ticks fails NoSuchCore uses Clock, tasks {
   claim never panics except [SharedLayer.read_clock]
 
@@ -203,6 +210,9 @@ internal fn SharedLayer.poll_duty(edit self, core: Int) -> Duty<Raw>? uses Clock
   @catch_up()
   duty = @layer.duty(core)
   if duty is not :idle or @has_ended { return duty }
+
+  // The task may have woken to answer a prod that a lost capture has since cleared.
+  @layer.count_answer(core)
   if @end_awaits_tick() { :await_tick } else { none }
 }
 
@@ -216,7 +226,10 @@ internal fn SharedLayer.finish(edit self, offer: Offer<Raw>, value: Value) uses 
 // `Layer.publish` gives none of them a duty.
 internal fn SharedLayer.publish(edit self, core: Int) uses Clock, tasks {
   @catch_up()
-  @layer.publish(core)
+
+  // This is an answer even if a capture has cleared the prod since the task saw it.
+  @layer.count_answer(core)
+  @layer.publish_for(core)
   @announce_progress()
 }
 

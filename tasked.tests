@@ -553,10 +553,10 @@ test "no gap spans an opening, however tasks press, open lots and take cores off
 
 // This is the README's watchdog.
 fn run_watchdog() {
-  var last: (Int, Int)? = none
+  var last: Reading? = none
   while tasks.sleep(100ms) is :woke {
-    reading = Buttons.laggard().map(core => (core, Buttons.watermark(core)))
-    if reading == last and reading is some((core, _)) { Buttons.take_offline(core) }
+    reading = Buttons.reading()
+    if reading == last and reading is some(stuck) { Buttons.take_offline(stuck.core) }
     last = reading
   }
 }
@@ -586,6 +586,26 @@ test "the watchdog lets a core work through a burst, and still catches one with 
     )
 
     expect Buttons.is_online(0) and Buttons.is_online(1) == has_task
+  }
+}
+
+test "a core's task gets the credit for a prod that a capture cleared first" {
+  has_seen_prod = each(true, false)
+  with Buttons = SharedLayer<Int, Int>.new(2, 2, :first_captured) {
+    for core in [0, 0, 1] {
+      Buttons.capture(core, 7)
+      finish_next(core)
+    }
+
+    if has_seen_prod { expect Buttons.poll_duty(0) == :prodded }
+    first = Buttons.reading()
+    Buttons.capture(0, 8)  // Core 0 is full, so this leaves it nothing to finish.
+    if has_seen_prod { Buttons.publish(0) } else { expect Buttons.poll_duty(0) is none }
+
+    Buttons.capture(1, 9)
+    finish_next(1)
+    second = Buttons.reading()
+    expect first?.core == 0 and second?.core == 0 and second != first
   }
 }
 
@@ -622,6 +642,38 @@ test "a core is woken when it gets a duty, and not by another's answer to a prod
   }
 }
 
+test "a core with no task gives equal readings, though a capture moves its watermark" (
+  steps: List<Step>,
+  stopped: Core,
+) {
+  ties = each(TieRule.lowest_core_first, :first_captured)
+  with Buttons = SharedLayer<Int, Int>.new(3, 1, ties) {
+    var last: Reading? = none
+    for step in steps {
+      match step {
+        :tick => _ = tasks.sleep(1ms)
+        :capture(core) => Buttons.capture(core, 7)
+        :do_duty(core) => if core != stopped { do_duty(core) }
+      }
+
+      reading = Buttons.reading()
+      expect reading?.core == Buttons.laggard()
+      if reading?.core != stopped { continue }
+      expect last is none or reading == last
+      last = reading
+    }
+  }
+}
+
+// If the core has nothing to do, the receiver takes a step instead.
+fn do_duty(core: Int) {
+  match Buttons.poll_duty(core) {
+    some(:process(offer)) => Buttons.finish(offer, offer.raw)
+    some(:prodded) => Buttons.publish(core)
+    else => _ = Buttons.poll_receipt()
+  }
+}
+
 type Outage = step(Step) | take_offline(Core) | bring_online(Core) | open_lot | close
 
 // The task is a core's, or else the receiver.
@@ -651,11 +703,7 @@ test "a core or the receiver is woken when it gets work, however cores go and co
         match step {
           :step(:tick) => _ = tasks.sleep(1ms)
           :step(:capture(core)) => Buttons.capture(core, 7) catch Stopped(_) {}
-          :step(:do_duty(core)) => match Buttons.poll_duty(core) {
-            some(:process(offer)) => Buttons.finish(offer, offer.raw)
-            some(:prodded) => Buttons.publish(core)
-            else => _ = Buttons.poll_receipt()
-          }
+          :step(:do_duty(core)) => do_duty(core)
           :take_offline(core) => Buttons.take_offline(core)
           :bring_online(core) => Buttons.bring_online(core)
           :open_lot => _ = Buttons.open_lot() catch _ {}

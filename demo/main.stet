@@ -2,7 +2,7 @@
 // are sometimes busy with other work. A watchdog takes one offline if it stops. A tick is a
 // microsecond.
 
-import firstpress { Delivery, Layer, Results, Ticks }
+import firstpress { Delivery, Layer, Reading, Results, Ticks }
 
 const core_count = 4
 const depth = 3
@@ -60,7 +60,7 @@ const lots: List<Lot> = [
 fn sell(lot: Lot) -> (List<Delivery<Buyer>>, Results) {
   var layer = Layer<Buyer, Buyer>.new(core_count, depth, :lowest_core_first)
   var busy_until = lot.busy_until, received = List<Delivery<Buyer>>()
-  var last_reading: (Int, Ticks)? = none
+  var last_reading: Reading? = none
   for now in 0..ticks_per_lot {
     layer.advance_to(now)
     for (time, buyer) in lot.presses {
@@ -79,8 +79,8 @@ fn sell(lot: Lot) -> (List<Delivery<Buyer>>, Results) {
     }
 
     if now % ticks_per_reading == 0 {
-      reading = layer.laggard().map(core => (core, layer.watermark(core)))
-      if reading == last_reading and reading is some((stuck, _)) { layer.take_offline(stuck) }
+      reading = layer.reading()
+      if reading == last_reading and reading is some(stuck) { layer.take_offline(stuck.core) }
       last_reading = reading
     }
 

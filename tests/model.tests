@@ -30,7 +30,7 @@ pub type Model {
   pub watermarks: List<Mark>,
   pub now: Mark = Mark {},
   pub offline: Set<Int> = Set(),
-  // A core is added each time that it finishes a press, answers a prod or goes offline.
+  // A core is added each time that it finishes a press, answers a prod, goes or comes.
   pub activity: List<Int> = [],
   lot: Int = 0,  // This counts the openings.
   entries: List<Entry> = [],
@@ -100,7 +100,10 @@ pub fn Model.take_offline(edit self, core: Int) {
   @release()
 }
 
-pub fn Model.bring_online(edit self, core: Int) { @offline.swap_remove(core) }
+pub fn Model.bring_online(edit self, core: Int) {
+  if @offline.has(core) { @activity.push(core) }
+  @offline.swap_remove(core)
+}
 
 pub fn Model.duty(self, core: Int) -> Duty {
   is_in_the_way = @is_in_the_way(core)

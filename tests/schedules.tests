@@ -1,7 +1,7 @@
 // Runs the layer through many schedules. Each is compared with the plain model after every step,
 // and is also judged against a record of the presses, which knows nothing of watermarks.
 
-import firstpress { Delays, Delivery, Event, Layer, Offer, Opening, TieRule, TooManyLots }
+import firstpress { Delays, Delivery, Event, Layer, Offer, Opening, Reading, TieRule, TooManyLots }
 import random
 import ./model { Duty, Model }
 
@@ -31,7 +31,7 @@ data Press {
 data Receipt { event: Event<Int>, time: Int }
 
 // A watchdog's reading, and how much its core had done by then.
-data Sighting { reading: (Int, Int), time: Int, activity: Int }
+data Sighting { reading: Reading, time: Int, activity: Int }
 
 type Trial {
   layer: Layer<Int, Int>,
@@ -124,8 +124,9 @@ fn Trial.duty(self, core: Int) -> Duty {
 
 // An online core looks stuck just if it has done nothing, and an offline one only within a tick.
 fn Trial.judge_reading(edit self) {
-  core = @layer.laggard() else return
-  reading = (core, Int(@layer.watermark(core)))
+  expect @layer.reading()?.core == @layer.laggard()
+  reading = @layer.reading() else return
+  core = reading.core
   now = Sighting {
     reading,
     time: @model.now.time,
