@@ -609,6 +609,26 @@ test "a core's task gets the credit for a prod that a capture cleared first" {
   }
 }
 
+test "an event doesn't sit through its own core's next press while an idle core could answer" {
+  sim.set_max_delay(0ms)
+  with Buttons = SharedLayer<Int, Int>.new(2, 8, :first_captured) {
+    (events, _) = tasks.all(
+      () => {
+        for number in [7, 8] { Buttons.capture(1, number) }
+        Buttons.close()
+        receive_events()
+      },
+      () => tasks.each_index(2, core => run_core(Buttons, core, raw => {
+        Sim.delay(50)  // Like computing, this lets no other task run.
+        raw
+      })),
+    )
+
+    expect events.map(event => (event.value, event.released_at, event.ordering_delay()))
+      == [(7, 50_000, 0), (8, 100_000, 0)]
+  }
+}
+
 type Core = Int where 0 <= it < 3
 type Step = tick | capture(Core) | do_duty(Core)
 
