@@ -632,6 +632,44 @@ test "an event doesn't sit through its own core's next press while an idle core 
 type Core = Int where 0 <= it < 3
 type Step = tick | capture(Core) | do_duty(Core)
 
+data Job { is_slow: Bool, follows_pause: Bool }
+
+test "with the other cores idle, an event waits for nothing but the end of its tick" (
+  jobs: [Job; 6],
+  busy: Core,
+  offline: Core?,
+) {
+  sim.set_max_delay(0ms)
+
+  // The simulator rounds the wait for a tick up to a millisecond.
+  (ties, longest) = each(
+    (TieRule.first_captured, 0),
+    (TieRule.lowest_core_first, 1000),
+    (TieRule.ranked([2, 0, 1]), 1000),
+  )
+  with Buttons = SharedLayer<Int, Int>.new(3, jobs.size, ties) {
+    if offline is some(core) and core != busy { Buttons.take_offline(core) }
+    (events, _, _) = tasks.all(
+      receive_events,
+      () => tasks.each_index(3, core => run_core(Buttons, core, milliseconds => {
+        Sim.delay(milliseconds)
+        milliseconds
+      })),
+      () => {
+        for job in jobs {
+          if job.follows_pause { _ = tasks.sleep(1ms) }
+          Buttons.capture(busy, if job.is_slow { 50 } else { 0 })
+        }
+
+        Buttons.close()
+      },
+    )
+
+    expect events.size == jobs.size
+    for event in events { expect event.ordering_delay() <= longest }
+  }
+}
+
 // A missed wake would strand a press. And every idle core answers a prod for each press, so if an
 // answer woke the others, the work would grow with the square of their number.
 test "a core is woken when it gets a duty, and not by another's answer to a prod" (
