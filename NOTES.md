@@ -24,6 +24,8 @@
     more than `depth` lots. Later presses still belong to the lot that's open.
 15. A core that finishes a press or answers a prod between two readings never looks stuck, and one
     that has stopped still does.
+16. An event that only waits for idle cores, whose tasks are ready to answer, doesn't sit through
+    its own core's next slow press.
 
 ## Other rules
 - The cores share one clock, with no skew.
@@ -49,5 +51,7 @@
 - Readings from before and after a core goes or comes differ, so one that's brought back gets a
   fresh start. An offline core's readings differ once the clock has moved.
 - In `tasked`, a capture after `close` fails on an offline core too, and isn't counted.
+- In `tasked`, a core whose event is tied with an idle core waits for the next microsecond before it
+  starts another press.
 - In `tasked`, an event that only waits out an offline core's tie is released at the very next
   microsecond, however late the next call comes. So a late receiver isn't blamed on ordering.

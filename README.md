@@ -167,6 +167,9 @@ To use it, put `may use Clock, tasks` below this package's entry in your package
   offline meanwhile. To leave the interrupt for the next task, have it fail.
 - Any task may take a core offline or bring it back, even after `close`, and never waits for its
   `process`. A result whose press was lost is discarded, even if the core is back by then.
+- Before its next press, a core lets the idle cores on its thread answer the prods for its last, and
+  the receiver take what that releases. After a press that took a millisecond or more, it gives every
+  task that's ready a turn. It never waits for an answer.
 - Any task may open a lot. After `close`, `open_lot` fails as `capture` does.
 - An offline core needs no task. If it has one, that sleeps until the core is back. A core that you
   bring back holds the others up until it has a task that's free to answer a prod.

@@ -492,6 +492,13 @@ internal fn Layer.activity(self, core: Int) -> i128 {
 // Returns whether an offline core is holding something back, which the clock's next move will end.
 internal fn Layer.waits_for_offline_core(self) -> Bool { @merge.waits_for_offline_lane() }
 
+// Returns the stamp of the core's newest event or gap that's waiting for other cores.
+internal fn Layer.newest_held_at(self, core: Int) -> Ticks? {
+  require 0 <= core < @core_count()
+
+  @merge.lanes[@rank_of_core[core]].newest_held_at()?.time
+}
+
 internal fn Layer.instant(self) -> Instant { Instant { time: @now, turn: @turn } }
 
 // Returns whether the offer's interrupt is still to be processed. Its number is enough to tell,

@@ -15,6 +15,10 @@ import ./firstpress {
 import ./order
 import ./ring
 
+// After a press that took this long, a core also gives way to tasks other than idle cores'. Doing
+// so after every press would halve the speed of a burst of quick ones.
+const slow_press: Ticks = 1000
+
 // A panic in a method that edits this would end the whole process, whoever had called it. So the
 // ones that a user can call claim not to, unless the clock goes back or a count overflows.
 pub port type SharedLayer<Raw: Plain, Value: Plain> {
@@ -165,15 +169,46 @@ fn do_duties<Raw: Plain, Value: Plain, E>(
   waker: Notify,
   process: fn(Raw) -> Value fails E,
 ) fails Stopped | E uses tasks {
+  var has_given_way = false, was_slow = false, last_finished_at = 0
   loop {
     :ok(duty) = waker.wait_for_item(() => layer.poll_duty(core)) else fail Stopped.canceled
     match duty {
       :prodded => layer.publish(core)
-      :process(offer) => layer.finish(offer, process(offer.raw))
-      :await_tick => await_tick()
+      // The press may be lost meanwhile, so the core then asks for its duty again.
+      :process(_) if not has_given_way and (was_slow or layer.waits_for_idle_core(core)) => {
+        give_way(layer, core)
+        has_given_way = true
+      }
+      :process(offer) => {
+        now = layer.finish(offer, process(offer.raw))
+        was_slow = now - last_finished_at >= slow_press
+        last_finished_at = now
+        has_given_way = false
+      }
+      // A timer alone may not fire in time for a core that gives way, so a wake ends this too.
+      :await_tick => _ = waker.wait(1us)
       :idle => return
     }
   }
+}
+
+// Lets this thread's other tasks deliver what the core has finished, since its next press may keep
+// them from running. It doesn't wait for an answer, which a stopped core would never give.
+fn give_way<Raw: Plain, Value: Plain>(layer: port SharedLayer<Raw, Value>, core: Int) fails Stopped
+    uses tasks {
+  let_others_run()
+  if layer.is_tied_with_idle_core(core) {
+    await_tick()
+    layer.wake_waiters()
+    let_others_run()
+  }
+
+  // The receiver is only woken by the last answer, so it needs a turn of its own.
+  let_others_run()
+}
+
+fn let_others_run() fails Stopped {
+  if tasks.sleep(0s) is not :woke { fail Stopped.canceled }
 }
 
 // Waits for the next event or gap. Returns none once the layer is closed and has delivered all.
@@ -216,10 +251,13 @@ internal fn SharedLayer.poll_duty(edit self, core: Int) -> Duty<Raw>? uses Clock
   if @end_awaits_tick() { :await_tick } else { none }
 }
 
-internal fn SharedLayer.finish(edit self, offer: Offer<Raw>, value: Value) uses Clock, tasks {
+// Returns the time.
+internal fn SharedLayer.finish(edit self, offer: Offer<Raw>, value: Value) -> Ticks
+    uses Clock, tasks {
   @catch_up()
   @layer.finish(offer, value)
   @wake_waiters()
+  @layer.now
 }
 
 // Every idle core does this for each press, so it mustn't look at the others. It needn't, since
@@ -231,6 +269,30 @@ internal fn SharedLayer.publish(edit self, core: Int) uses Clock, tasks {
   @layer.count_answer(core)
   @layer.publish_for(core)
   @announce_progress()
+}
+
+// Returns whether the core has an event or a gap that's held, and the laggard has no press to
+// process before it can answer.
+internal fn SharedLayer.waits_for_idle_core(self, core: Int) -> Bool {
+  @layer.newest_held_at(core) is not none
+    and @layer.laggard() is some(laggard)
+    and @layer.duty(laggard) is not :process(_)
+}
+
+// Returns whether an idle core has answered as far as it could, but needs a later tick to let this
+// core's newest event go.
+internal fn SharedLayer.is_tied_with_idle_core(self, core: Int) -> Bool {
+  if @layer.follows_capture_order { return false }
+  stamp = @layer.newest_held_at(core) else return false
+  for other in 0..@layer.core_count() {
+    if @layer.is_online(other)
+        and @layer.watermark(other) == stamp
+        and @layer.duty(other) is :await_tick | :prodded {
+      return true
+    }
+  }
+
+  false
 }
 
 internal fn SharedLayer.handle_runner(
@@ -288,7 +350,7 @@ fn SharedLayer.announce_progress(edit self) {
   }
 }
 
-fn SharedLayer.wake_waiters(edit self) {
+internal fn SharedLayer.wake_waiters(edit self) uses tasks {
   @announce_progress()
   for core, waker in @core_wakers {
     if @layer.duty(core) is not :idle { waker.wake_all() }

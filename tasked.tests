@@ -197,7 +197,7 @@ test "a shared layer's core has room for exactly its depth" {
 
 fn finish_next(core: Int) {
   some(:process(offer)) = Buttons.poll_duty(core) else panic("the core has nothing to process")
-  Buttons.finish(offer, offer.raw)
+  _ = Buttons.finish(offer, offer.raw)
 }
 
 // On a thread, time can pass between any two of a core's steps, so this takes them one at a time.
@@ -629,6 +629,48 @@ test "an event doesn't sit through its own core's next press while an idle core 
   }
 }
 
+test "after a slow press, a core lets another on its thread process an earlier one" {
+  sim.set_max_delay(0ms)
+  slow = each(0, 1)
+  with Buttons = SharedLayer<Int, Int>.new(2, 8, :first_captured) {
+    Buttons.capture(1 - slow, 9)
+    for number in [7, 8] { Buttons.capture(slow, number) }
+    Buttons.close()
+    tasks.each_index(2, core => run_core(Buttons, core, raw => {
+      if core == slow { Sim.delay(50) }
+      raw
+    }))
+
+    expect receive_events().map(event => (event.value, event.ordering_delay()))
+      == [(9, 0), (7, 0), (8, 0)]
+  }
+}
+
+test "a core that gives way doesn't wait for a stopped one, or process a press that's lost meanwhile" {
+  sim.set_max_delay(0ms)
+  is_lost = each(false, true)
+  with Buttons = SharedLayer<Int, Int>.new(2, 8, :first_captured) {
+    for number in [7, 8] { Buttons.capture(1, number) }
+    Buttons.close()
+    _ = tasks.all(
+      () => {
+        _ = tasks.sleep(1ms)
+        run_core(Buttons, 1, raw => {
+          expect Buttons.is_online(1)
+          raw
+        })
+      },
+      () => {
+        _ = Buttons.waker_of_core(0).wait()
+        if not is_lost { _ = tasks.sleep(1ms) }
+        for core in 0..2 { Buttons.take_offline(core) }
+      },
+    )
+
+    expect receive_all().size == 2 and Buttons.results().lost == Int(is_lost)
+  }
+}
+
 type Core = Int where 0 <= it < 3
 type Step = tick | capture(Core) | do_duty(Core)
 
@@ -685,7 +727,7 @@ test "a core is woken when it gets a duty, and not by another's answer to a prod
           :tick => _ = tasks.sleep(1ms)
           :capture(core) => Buttons.capture(core, 7)
           :do_duty(core) => match Buttons.poll_duty(core) {
-            some(:process(offer)) => Buttons.finish(offer, offer.raw)
+            some(:process(offer)) => _ = Buttons.finish(offer, offer.raw)
             some(:prodded) => {
               Buttons.publish(core)
               expect not watch.was_woken()
@@ -726,7 +768,7 @@ test "a core with no task gives equal readings, though a capture moves its water
 // If the core has nothing to do, the receiver takes a step instead.
 fn do_duty(core: Int) {
   match Buttons.poll_duty(core) {
-    some(:process(offer)) => Buttons.finish(offer, offer.raw)
+    some(:process(offer)) => _ = Buttons.finish(offer, offer.raw)
     some(:prodded) => Buttons.publish(core)
     else => _ = Buttons.poll_receipt()
   }

@@ -43,7 +43,7 @@ fn sell(core_count: Size, ties: TieRule, times: [Duration]) {
 fn main() {
   for ties in [TieRule.first_captured, :lowest_core_first] {
     sell(2, ties, [50ms, 50ms])
-    sell(1000, ties, [1ms, 1ms, 1ms])
+    sell(1000, ties, [50ms, 50ms, 50ms])
 
     // A quick press may be finished in the microsecond of its capture, and have a tie to wait out.
     for _ in 0..10_000 { sell(2, ties, [0s, 0s]) }
