@@ -79,8 +79,8 @@ waits, and each core whose stale watermark is in the way is prodded.
 
 ## Opening a lot
 A layer starts in lot 0, and each `open_lot` that succeeds adds one, for all cores, even if nobody
-has pressed. It returns an `Opening`, with the new `lot` and the time as `opened_at`. Every event and
-gap has the `lot` in which it was captured, so no gap counts presses from two.
+has pressed. It returns an `Opening`, with the new `lot` and the time as `opened_at`. Every event
+and gap has the `lot` in which it was captured, so no gap counts presses from two.
 
 ```stet
 import local/firstpress { Layer }
@@ -168,8 +168,8 @@ To use it, put `may use Clock, tasks` below this package's entry in your package
 - Any task may take a core offline or bring it back, even after `close`, and never waits for its
   `process`. A result whose press was lost is discarded, even if the core is back by then.
 - Before its next press, a core lets the idle cores on its thread answer the prods for its last, and
-  the receiver take what that releases. After a press that took a millisecond or more, it gives every
-  task that's ready a turn. It never waits for an answer.
+  the receiver take what that releases. After a press that took a millisecond or more, it gives
+  every task that's ready a turn. It never waits for an answer.
 - Any task may open a lot. After `close`, `open_lot` fails as `capture` does.
 - An offline core needs no task. If it has one, that sleeps until the core is back. A core that you
   bring back holds the others up until it has a task that's free to answer a prod.
@@ -215,7 +215,8 @@ it. This watchdog takes a core offline when two readings in a row are equal.
 **Leave longer between readings than a healthy core's slowest single press,** plus any time that it
 may have to wait before it can run. Twice that is a fair margin, so 100 ms suits the core above that
 takes 50 ms. The size of a burst doesn't matter. On a plain `Layer`, also let the clock move and run
-the cores between readings.
+the cores between readings. A core that you bring back may still be busy with a press that it lost,
+and gets no credit for finishing that.
 
 A `process` that computes without waiting holds up every task on its thread. So add in whatever the
 other cores on a core's thread may compute in a row, or give each its own. To catch a core that
@@ -292,6 +293,8 @@ including `take_offline`, `bring_online` and `open_lot`:
 - **No press vanishes or comes twice.** Each is still waiting, has arrived, or was counted in one
   gap. An event has its stamp from `capture` and its value from `finish`. `duty` offers the core's
   oldest unprocessed press.
+- **A result is its own press's.** Whatever is done between `duty` and `finish`, the result goes to
+  the press that was offered if that's still unprocessed. Otherwise nothing changes.
 - **Gaps.** A press is lost only if its core is offline, already has `depth` interrupts that haven't
   been received, or goes offline before processing it. A gap takes the place of its first loss, and
   covers the whole run so far, up to the next opening. Its counts and stamps are exact.
@@ -312,6 +315,9 @@ including `take_offline`, `bring_online` and `open_lot`:
   idle core a duty. A move of the clock ends every `:await_tick`.
 - **A hold-up has a name.** `laggard` is none just when every press and gap has been released.
   Otherwise it names a core that has a duty.
+- **Readings.** `reading` names the laggard, and is none just when there's none. Two readings of a
+  core differ if it finished a press or answered a prod between them. They're equal if it stayed
+  online and you made no call of `finish`, `publish` or `run_core` for it.
 - **Memory is fixed.** No method allocates or frees after `new`, and neither a ring nor the queue of
   releases can overrun.
 - **A proper call returns.** After `new`, no method loops forever. None panics, unless it fails a
@@ -321,8 +327,8 @@ The claims are on `Layer`'s methods in firstpress.stet, in words that press.stet
 about whole schedules, panics and allocation are in proved.stet.
 
 Of `tasked`, it's proved that `capture`, `close`, `take_offline`, `bring_online`, `open_lot`,
-`laggard` and `watermark` don't panic, unless the system's monotonic clock goes back or a count
-overflows.
+`laggard`, `reading` and `watermark` don't panic, unless the system's monotonic clock goes back or a
+count overflows.
 
 **Where the proofs stop.** They say nothing else of `tasked`, and nothing of what your `process`
 does. The methods' claims are proved for the payload types that this package uses, which include
@@ -338,15 +344,16 @@ panic, apart from `NoSuchCore`.
   it's in the way, and which of the cores with a duty `laggard` names.
 - That `finish` and a lost capture bring the watermark fully up to date, so that nothing waits for
   a prod that it didn't need.
-- Which core a refused opening names.
+- Which core a refused opening names, and the readings of a core that's offline, goes or comes.
 - An event's exact `released_at`, the figures in `results`, and that `run_core` calls `process` once
   for each interrupt and delivers its result.
-- The rest of `tasked`: its stamps, its wakes, closing, its lots, that a result
-  is discarded if its press was lost, that an offline core needs no task, canceling, and the refusal
-  of a second task. It's tested under simulated scheduling, and all but the last two on real threads
-  too.
+- The rest of `tasked`: its stamps, lots, readings and wakes, closing, that a result is discarded if
+  its press was lost, that a core gives way before its next press, that an offline core needs no
+  task, canceling, and the refusal of a second task. It's tested under simulated scheduling, and all
+  but the last two on the real clock too.
 
 Random schedules, and every six-step schedule of two small cores, are compared with a plain model
 and with a record of the presses, under both `:ranked` and `:first_captured`. So are random ones in
 which cores go and come, and every such schedule of five steps. With openings, so are random ones,
-and every seven-step schedule of one small core under `:first_captured`.
+and every seven-step schedule of one small core under `:first_captured`. So are random ones in which
+results come late or twice. In all of them, each step's reading is checked too.

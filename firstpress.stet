@@ -5,8 +5,9 @@
 // publishes a *watermark*, a time before which it has nothing left to process. An event is released
 // to `receive` when every other core's watermark has passed it. An idle core would hold that up
 // forever, so `duty` prods it to `publish`. `run_core` does all that `duty` asks for. A core that
-// has stopped can't answer, so `take_offline` gives up its unprocessed presses and stops waiting
-// for it. `open_lot` starts the next lot, and each event and gap names the one that it's from.
+// has stopped can't answer, which `reading` shows, so `take_offline` gives up its unprocessed
+// presses and stops waiting for it. `open_lot` starts the next lot, and each event and gap names
+// the one that it's from.
 //
 // The claims are about `waiting(core)`, a core's presses that the receiver hasn't heard of. Only
 // `capture` adds one, and only `receive` takes any away. press.stet defines their other words.
@@ -296,12 +297,18 @@ pub fn Layer.run_core<Raw: Plain, Value: Plain, E>(
   claim @others_have_same_presses(old self, core)
   claim if succeeds { first_deferred(@waiting(core)) is none }
   claim @keeps_offers_true(old self, core)
+  claim @only_adds_activity(old self, core)
+  claim if succeeds and (old self).duty(core) is :prodded | :process(_) {
+    @activity(core) > (old self).activity(core)
+  }
 
   loop {
     decreases (deferred_count(@waiting(core)), Int(@duty(core) is :prodded))
     invariant is_only_processed(@waiting(core), (old self).waiting(core))
     invariant @others_have_same_presses(old self, core) and @others_stay_as_online(old self, -1)
     invariant @lot == old @lot and @keeps_offers_true(old self, core)
+    invariant @only_adds_activity(old self, core)
+    invariant identical(self, old self) or @activity(core) > (old self).activity(core)
 
     match @duty(core) {
       :prodded => @publish(core)
@@ -322,6 +329,8 @@ pub fn Layer.finish(edit self, offer: Offer<Raw>, value: Value) {
   }
 
   claim @others_have_same_presses(old self, offer.core) and @keeps_offers_true(old self, offer.core)
+  claim @only_adds_activity(old self, offer.core)
+  claim if (old self).is_open(offer) { @activity(offer.core) > (old self).activity(offer.core) }
 
   if not @is_open(offer) { return }
   @merge.finish(@rank_of_core[offer.core], value, @instant())
@@ -344,6 +353,9 @@ pub fn Layer.publish(edit self, core: Int) {
     if (old self).duty(other) is :idle { @duty(other) is :idle }
   }
 
+  claim @only_adds_activity(old self, core)
+  claim (@activity(core) > (old self).activity(core)) == ((old self).duty(core) is :prodded)
+
   if @duty(core) is :prodded { @count_answer(core) }
   @publish_for(core)
   proof horizon_is_first_deferred(@merge.lanes[@rank_of_core[core]], @instant())
@@ -358,7 +370,7 @@ pub fn Layer.take_offline(edit self, core: Int) {
   claim identical(@waiting(core), with_outage((old self).waiting(core)))
   claim @others_have_same_presses(old self, core)
   claim if not (old self).is_online(core) { identical(self, old self) }
-  claim @keeps_offers_true(old self, core)
+  claim @keeps_offers_true(old self, core) and @only_adds_activity(old self, core)
 
   if not @is_online(core) { return }
   @merge.take_offline(@rank_of_core[core], @instant())
@@ -609,6 +621,14 @@ pub spec fn Layer.keeps_offers_true(self, before: Layer<Raw, Value>, core: Int) 
     } else {
       number >= was
     }
+  }
+}
+
+// Whether this core's activity hasn't gone down, and no other's has changed.
+pub spec fn Layer.only_adds_activity(self, before: Layer<Raw, Value>, core: Int) -> Bool {
+  @core_count() == before.core_count() and every other in 0..@core_count() {
+    @activity(other) == before.activity(other)
+      or (other == core and @activity(other) > before.activity(other))
   }
 }
 

@@ -1,10 +1,12 @@
 // This file is only here for its proofs, and the package's users can't import it.
 
-import ./firstpress { BadRanking, Delivery, Instant, Layer, Offer, Press, Ticks, TooManyLots }
+import ./firstpress {
+  BadRanking, Delivery, Instant, Layer, Offer, Press, Reading, Ticks, TooManyLots,
+}
 import ./order
 import ./results
 import ./ring
-import ./press { beats, core_of, is_ahead, press_count, stamp_of }
+import ./press { beats, core_of, first_deferred, is_ahead, is_deferred_at, press_count, stamp_of }
 
 // Memory is fixed: whatever state a layer is in, none of its methods uses the heap.
 pub fn call_every_method(edit layer: Layer<Int, Int>, core: Int, time: Ticks, payload: Int) {
@@ -168,6 +170,88 @@ pub fn run_after_opening(edit layer: Layer<Int, Int>, steps: [Step]) -> List<Del
   received
 }
 
+// A result belongs to the press that was offered, whatever is done between `duty` and `finish`. It
+// goes to that press if it's still deferred, and otherwise changes nothing. The press is known here
+// just by its position among its core's.
+pub fn finish_after_any_schedule(
+  edit layer: Layer<Int, Int>,
+  core: Int,
+  steps: [Step],
+  value: Int,
+) -> ProofOnly<Bool> {
+  require 0 <= core < layer.core_count()
+  claim result
+
+  :process(offer) = layer.duty(core) else return proof_only(true)
+  spec var at = first_deferred(layer.waiting(core)) else -1
+  spec offered = layer.waiting(core)[at]
+  for step in steps {
+    invariant core < layer.core_count() and is_offer_of(layer, offer, offered, at)
+
+    next = take_step_with_offer(
+      edit layer,
+      step,
+      offer,
+      proof_only(offered),
+      proof_only(Position { at }),
+    )
+    spec at -= heard_in(next, core)
+  }
+
+  spec before = layer
+  layer.finish(offer, value)
+  proof_only(
+    offered.fate == :deferred(offer.raw)
+      and if is_deferred_at(before.waiting(core), at) {
+        identical(
+          layer.waiting(core),
+          before.waiting(core)
+            .with_item_at(at, Press { ..offered, fate: :processed(value, layer.now) }),
+        )
+      } else {
+        identical(layer, before)
+      }
+  )
+}
+
+// A core that finishes a press or answers a prod between two readings never looks stuck, whatever
+// else is done before and after that.
+pub fn read_around_work(
+  edit layer: Layer<Int, Int>,
+  earlier: [Step],
+  core: Int,
+  later: [Step],
+) -> Bool {
+  require 0 <= core < layer.core_count()
+  claim result
+
+  first = layer.reading()
+  take_steps(edit layer, earlier, core)
+  match layer.duty(core) {
+    :prodded => layer.publish(core)
+    :process(offer) => layer.finish(offer, offer.raw)
+    :await_tick | :idle => return true
+  }
+
+  take_steps(edit layer, later, core)
+  first?.core != core or layer.reading() != first
+}
+
+// An online core that has stopped gives equal readings, whatever is captured and the others do.
+pub fn read_stopped_core(
+  edit layer: Layer<Int, Int>,
+  core: Int,
+  steps: [Step],
+) -> (Reading?, Reading?) {
+  require 0 <= core < layer.core_count(), layer.is_online(core)
+  proved require is_stopped_in(steps, core)
+  claim if result.0?.core == core and result.1?.core == core { result.0 == result.1 }
+
+  first = layer.reading()
+  take_steps(edit layer, steps, core)
+  (first, layer.reading())
+}
+
 // Under `:first_captured`, nothing waits for the clock. Once no core has a prod or a press to
 // process, everything has been released.
 pub proof fn needs_no_tick(layer: Layer<Int, Int>) {
@@ -221,6 +305,42 @@ fn take_step_in_lot(edit layer: Layer<Int, Int>, step: Step) -> Delivery<Int>? {
   }
 
   take_step(edit layer, step)
+}
+
+// This is `take_step`, with just what the proof about offers needs to know of it.
+fn take_step_with_offer(
+  edit layer: Layer<Int, Int>,
+  step: Step,
+  offer: Offer<Int>,
+  offered: ProofOnly<Press<Int, Int>>,
+  position: ProofOnly<Position>,
+) -> Delivery<Int>? {
+  proved require 0 <= offer.core < layer.core_count()
+    and is_offer_of(layer, offer, offered, position.at)
+  claim layer.core_count() == (old layer).core_count()
+  claim is_offer_of(layer, offer, offered, position.at - heard_in(result, offer.core))
+
+  take_step(edit layer, step)
+}
+
+// This takes each step, with just what the proofs about readings need to know of that.
+fn take_steps(edit layer: Layer<Int, Int>, steps: [Step], core: Int) {
+  spec start = old layer
+  require 0 <= core < layer.core_count()
+  claim layer.core_count() == start.core_count() and layer.activity(core) >= start.activity(core)
+  claim if start.is_online(core) and is_stopped_in(steps, core) {
+    layer.is_online(core) and layer.activity(core) == start.activity(core)
+  }
+
+  for step in steps {
+    invariant layer.core_count() == start.core_count()
+      and layer.activity(core) >= start.activity(core)
+    invariant if start.is_online(core) and is_stopped_in(steps, core) {
+      layer.is_online(core) and layer.activity(core) == start.activity(core)
+    }
+
+    _ = take_step(edit layer, step)
+  }
 }
 
 inline fn take_step(edit layer: Layer<Int, Int>, step: Step) -> Delivery<Int>? {
@@ -298,6 +418,39 @@ spec fn only_adds_in(presses: [Press<Int, Int>], before: [Press<Int, Int>], lot:
   before.size <= presses.size and every at, press in presses {
     press.lot == if at < before.size { before[at].lot } else { lot }
   }
+}
+
+// A place among a core's waiting presses. It's negative once that press has been heard of.
+spec data Position { at: Int }
+
+// Whether the offer is open while the press at `at` is deferred, and withdrawn once it isn't.
+spec fn is_offer_of(
+  layer: Layer<Int, Int>,
+  offer: Offer<Int>,
+  offered: Press<Int, Int>,
+  at: Int,
+) -> Bool {
+  presses = layer.waiting(offer.core)
+  if is_deferred_at(presses, at) {
+    first_deferred(presses) == at and identical(presses[at], offered) and layer.is_open(offer)
+  } else {
+    at < presses.size and layer.has_withdrawn(offer)
+  }
+}
+
+// Whether the core does nothing in these steps, and isn't taken offline.
+spec fn is_stopped_in(steps: [Step], core: Int) -> Bool {
+  every step in steps {
+    match step {
+      :finish(offer, _) => offer.core != core
+      :publish(target) | :run_core(target) | :take_offline(target) => target != core
+      :advance_to(_) | :capture(_, _) | :bring_online(_) | :open_lot | :receive => true
+    }
+  }
+}
+
+spec fn heard_in(next: Delivery<Int>?, core: Int) -> Int {
+  if next is some(delivery) and core_of(delivery) == core { press_count(delivery) } else { 0 }
 }
 
 spec fn heard_count(received: [Delivery<Int>], core: Int) -> Int {

@@ -646,7 +646,7 @@ test "after a slow press, a core lets another on its thread process an earlier o
   }
 }
 
-test "a core that gives way doesn't wait for a stopped one, or process a press that's lost meanwhile" {
+test "a core that gives way waits for no stopped one, and skips a press that's lost meanwhile" {
   sim.set_max_delay(0ms)
   is_lost = each(false, true)
   with Buttons = SharedLayer<Int, Int>.new(2, 8, :first_captured) {
