@@ -464,8 +464,6 @@ pub proof fn horizon_is_first_deferred<Raw: Plain, Value: Plain>(
     some(at) => lane.waiting[at].instant()
     none => now
   }
-
-  finds_first_deferred(lane)
 }
 
 proof fn gaps_are_lost<Raw: Plain, Value: Plain>(lane: Lane<Raw, Value>, from: Int, to: Int) {

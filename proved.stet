@@ -101,6 +101,8 @@ pub fn run_any_schedule(edit layer: Layer<Int, Int>, steps: [Step]) -> List<Deli
   var received = List<Delivery<Int>>()
   for done, step in steps {
     invariant every core in 0..start.core_count() { layer.rank(core) == start.rank(core) }
+
+    // What has arrived is in order, and ahead of all that's still to come.
     invariant is_in_order(received, start)
     invariant every earlier in received {
       every core in 0..start.core_count() {
@@ -186,6 +188,7 @@ pub fn finish_after_any_schedule(
   spec var at = first_deferred(layer.waiting(core)) else -1
   spec offered = layer.waiting(core)[at]
   for step in steps {
+    // Each step keeps the offer tied to its press, which moves up as earlier ones are received.
     invariant core < layer.core_count() and is_offer_of(layer, offer, offered, at)
 
     next = take_step_with_offer(
