@@ -75,6 +75,8 @@ waits, and each core whose stale watermark is in the way is prodded.
 - **A result belongs to the press that was offered.** If that has since been lost or finished,
   `finish` discards the result and changes nothing. A layer can't tell another layer's offers from
   its own, so give each back to the one that made it.
+- **A press whose `process` always fails** holds up those behind it, and taking its core offline
+  loses them too. To give up on just that press, return a value that marks it as bad.
 - A core number that doesn't exist, or a clock that's set back, is a panic.
 
 ## Opening a lot
@@ -122,7 +124,9 @@ a press was lost at 100, so offer the lot again
 - **It can be refused.** Each lot may leave a gap, and memory is fixed. So `open_lot` fails with
   `TooManyLots`, and changes nothing, while some core has unreceived presses from more than `depth`
   lots. Presses then still belong to the lot that's open. Receive what's waiting and try again, or
-  give the layer more depth. If nothing arrives, ask `laggard`.
+  give the layer more depth.
+- A refused opening names the core that's full. That may be a healthy core behind a stopped one,
+  which `laggard` names.
 
 ## Choosing a tie rule
 Presses with the same stamp are a tie. Under every rule, one core's presses keep their order, and a
@@ -170,7 +174,8 @@ To use it, put `may use Clock, tasks` below this package's entry in your package
 - Before its next press, a core lets the idle cores on its thread answer the prods for its last, and
   the receiver take what that releases. After a press that took a millisecond or more, it gives
   every task that's ready a turn. It never waits for an answer.
-- Any task may open a lot. After `close`, `open_lot` fails as `capture` does.
+- Any task may open a lot.
+- After `close`, `capture` and `open_lot` fail, and everything from before it is still delivered.
 - An offline core needs no task. If it has one, that sleeps until the core is back. A core that you
   bring back holds the others up until it has a task that's free to answer a prod.
 - `capture`, `take_offline`, `bring_online`, `is_online` and `watermark` fail with `NoSuchCore` for
