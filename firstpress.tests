@@ -260,6 +260,20 @@ test "under :first_captured, the laggard is the lowest of the cores that are fur
   expect layer.laggard() is none
 }
 
+test "under :ranked, the laggard is the first in the list of the cores that are equally behind" {
+  var layer = Numbers.new(3, 8, :ranked([2, 1, 0]))
+  capture_at(edit layer, 10, 0, 7)
+  layer.run_core(0, number => number)
+  expect layer.laggard() == 2
+
+  layer.advance_to(11)
+  layer.run_core(2, number => number)
+  expect layer.laggard() == 1
+  layer.run_core(1, number => number)
+  expect layer.laggard() is none
+  expect layer.receive() is some(:event(event)) and event.value == 7 and event.ordering_delay() == 1
+}
+
 fn capture_at(edit layer: Numbers, time: Ticks, core: Int, number: Int) {
   layer.advance_to(time)
   layer.capture(core, number)
@@ -577,6 +591,32 @@ test "after a refused opening, presses still belong to the lot that's open" {
   expect layer.open_lot().lot == 2
   layer.capture(0, 4)
   expect layer.receive() == offline_gap(0, 1, 0, 0, lot: 2)
+}
+
+test "a refused opening names the core that's full, and not the stopped one that it's behind" {
+  var layer = Numbers.new(2, 8, :first_captured)
+  for time in 1..=10 {
+    layer.advance_to(time)
+    if time < 10 {
+      expect layer.open_lot().lot == time
+    } else {
+      expect layer.open_lot() fails TooManyLots { core: 1 }
+      expect layer.laggard() == 0
+    }
+
+    layer.capture(1, time)
+    layer.run_core(1, number => number)
+    expect layer.receive() is none
+  }
+
+  layer.take_offline(0)
+  for lot in 1..=8 {
+    expect layer.receive() is some(:event(event)) and event.lot == lot
+  }
+
+  expect layer.receive() == overflow_gap(1, 2, 9, 10, lot: 9)
+  expect layer.receive() is none
+  expect layer.open_lot().lot == 10
 }
 
 test "any number of lots can open while the receiver keeps up" {

@@ -423,6 +423,34 @@ test "an offline core's tie lasts one tick, however late anyone looks" {
   }
 }
 
+test "an event is released when the core that held it goes offline, and not when it's received" {
+  sim.set_max_delay(0ms)
+  with Buttons = SharedLayer<Int, Int>.new(2, 8, :first_captured) {
+    Buttons.capture(1, 7)
+    finish_next(1)
+    _ = tasks.sleep(10ms)
+    Buttons.take_offline(0)
+    _ = tasks.sleep(5ms)
+    expect receive(Buttons)
+      == :event(Event { core: 1, value: 7, captured_at: 0, processed_at: 0, released_at: 10_000 })
+    results = Buttons.results()
+    expect results.ordering.total == 10_000 and results.pickup.total == 5000
+  }
+}
+
+test "a core's watermark follows the clock while it's offline, and stops once it's back" {
+  sim.set_max_delay(0ms)
+  with Buttons = SharedLayer<Int, Int>.new(2, 8, :first_captured) {
+    Buttons.take_offline(0)
+    _ = tasks.sleep(10ms)
+    expect Buttons.watermark(0) == 10_000
+    _ = tasks.sleep(10ms)
+    Buttons.bring_online(0)
+    _ = tasks.sleep(10ms)
+    expect Buttons.watermark(0) == 20_000
+  }
+}
+
 test "a core's task sleeps through an outage, and keeps a result that no outage touched" {
   sim.set_max_delay(0ms)
   with Buttons = new_layer(4) {
@@ -609,6 +637,50 @@ test "a core's task gets the credit for a prod that a capture cleared first" {
   }
 }
 
+test "a reading ends an offline core's tie, though nothing else has read the clock" {
+  sim.set_max_delay(0ms)
+  with Buttons = SharedLayer<Int, Int>.new(2, 8, :lowest_core_first) {
+    Buttons.take_offline(0)
+    Buttons.capture(1, 7)
+    finish_next(1)
+    expect Buttons.reading()?.core == 0
+    _ = tasks.sleep(10ms)
+    expect Buttons.reading() is none
+    expect receive(Buttons) is some(:event(event)) and event.value == 7 and event.released_at == 1
+  }
+}
+
+data Jammed {}
+
+test "a core whose press always fails looks stuck, and loses the next one too if it goes offline" {
+  sim.set_max_delay(0ms)
+  with Buttons = SharedLayer<Int, Int>.new(2, 8, :first_captured) {
+    for (core, number) in [(1, 7), (1, 8), (0, 9)] { Buttons.capture(core, number) }
+    Buttons.close()
+    _ = tasks.all(
+      () => run_core(Buttons, 0, raw => raw),
+      () => {
+        _ = tasks.sleep(1ms)
+        first = Buttons.reading()
+        expect first?.core == 1
+        for _ in 0..3 {
+          expect run_core(Buttons, 1, raw => if raw == 7 {
+            fail Jammed {}
+          } else {
+            raw
+          }) fails Jammed {}
+
+          expect Buttons.reading() == first
+        }
+
+        Buttons.take_offline(1)
+        expect receive_all() is [:gap(gap), :event(event)]
+          and (gap.core, gap.lost, gap.lost_offline, event.value) == (1, 2, 2, 9)
+      },
+    )
+  }
+}
+
 test "an event doesn't sit through its own core's next press while an idle core could answer" {
   sim.set_max_delay(0ms)
   with Buttons = SharedLayer<Int, Int>.new(2, 8, :first_captured) {
@@ -632,17 +704,19 @@ test "an event doesn't sit through its own core's next press while an idle core 
 test "after a slow press, a core lets another on its thread process an earlier one" {
   sim.set_max_delay(0ms)
   slow = each(0, 1)
+  milliseconds = each(1, 50)
   with Buttons = SharedLayer<Int, Int>.new(2, 8, :first_captured) {
     Buttons.capture(1 - slow, 9)
     for number in [7, 8] { Buttons.capture(slow, number) }
     Buttons.close()
     tasks.each_index(2, core => run_core(Buttons, core, raw => {
-      if core == slow { Sim.delay(50) }
+      if core == slow { Sim.delay(milliseconds) }
       raw
     }))
 
-    expect receive_events().map(event => (event.value, event.ordering_delay()))
-      == [(9, 0), (7, 0), (8, 0)]
+    events = receive_events()
+    expect events.map(event => (event.value, event.ordering_delay())) == [(9, 0), (7, 0), (8, 0)]
+    expect events[1..].map(event => event.released_at) == [1000 * milliseconds, 2000 * milliseconds]
   }
 }
 
