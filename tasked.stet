@@ -7,17 +7,15 @@
 
 pub module
 
+part giving_way
+
 import semaphore { Semaphore }
 import tasks { Notify }
 import ./firstpress {
-  BadRanking, Delivery, Duty, Layer, Offer, Opening, Reading, Results, Ticks, TieRule, TooManyLots,
+  BadRanking, Delivery, Layer, Offer, Opening, Reading, Results, Ticks, TieRule, TooManyLots,
 }
 import ./order
 import ./ring
-
-// After a press that took this long, a core also gives way to tasks other than idle cores'. Doing
-// so after every press would halve the speed of a burst of quick ones.
-const slow_press: Ticks = 1000
 
 // A panic in a method that edits this would end the whole process, whoever had called it. So the
 // ones that a user can call claim not to, unless the clock goes back or a count overflows.
@@ -27,6 +25,7 @@ pub port type SharedLayer<Raw: Plain, Value: Plain> {
   core_wakers: List<Notify>,
   receiver_waker: Notify,
   runners: List<Semaphore>,  // The task that's running a core holds its one permit.
+  paces: List<Pace>,         // These say when each core's task gives way.
   is_closed: Bool = false,
   has_ended: Bool = false,  // It's closed, and everything has been released.
 }
@@ -52,6 +51,7 @@ pub fn SharedLayer.new(core_count: Size, depth: Size, ties: TieRule) -> SharedLa
     core_wakers: List.filled_by(core_count, _ => Notify.new()),
     receiver_waker: Notify.new(),
     runners: List.filled_by(core_count, _ => Semaphore.new(1)),
+    paces: List.filled(core_count, Pace {}),
   }
 }
 
@@ -169,46 +169,18 @@ fn do_duties<Raw: Plain, Value: Plain, E>(
   waker: Notify,
   process: fn(Raw) -> Value fails E,
 ) fails Stopped | E uses tasks {
-  var has_given_way = false, was_slow = false, last_finished_at = 0
+  layer.reset_pace(core)
   loop {
-    :ok(duty) = waker.wait_for_item(() => layer.poll_duty(core)) else fail Stopped.canceled
-    match duty {
-      :prodded => layer.publish(core)
-      // The press may be lost meanwhile, so the core then asks for its duty again.
-      :process(_) if not has_given_way and (was_slow or layer.waits_for_idle_core(core)) => {
-        give_way(layer, core)
-        has_given_way = true
-      }
-      :process(offer) => {
-        now = layer.finish(offer, process(offer.raw))
-        was_slow = now - last_finished_at >= slow_press
-        last_finished_at = now
-        has_given_way = false
-      }
+    :ok(chore) = waker.wait_for_item(() => layer.poll_chore(core)) else fail Stopped.canceled
+    match chore {
+      :answer_prod => layer.publish(core)
+      :give_way => give_way(layer, core)
+      :process(offer) => layer.finish(offer, process(offer.raw))
       // A timer alone may not fire in time for a core that gives way, so a wake ends this too.
       :await_tick => _ = waker.wait(1us)
-      :idle => return
+      :end => return
     }
   }
-}
-
-// Lets this thread's other tasks deliver what the core has finished, since its next press may keep
-// them from running. It doesn't wait for an answer, which a stopped core would never give.
-fn give_way<Raw: Plain, Value: Plain>(layer: port SharedLayer<Raw, Value>, core: Int) fails Stopped
-    uses tasks {
-  let_others_run()
-  if layer.is_tied_with_idle_core(core) {
-    await_tick()
-    layer.wake_waiters()
-    let_others_run()
-  }
-
-  // The receiver is only woken by the last answer, so it needs a turn of its own.
-  let_others_run()
-}
-
-fn let_others_run() fails Stopped {
-  if tasks.sleep(0s) is not :woke { fail Stopped.canceled }
 }
 
 // Waits for the next event or gap. Returns none once the layer is closed and has delivered all.
@@ -240,24 +212,30 @@ internal fn SharedLayer.poll_receipt(edit self) -> Receipt<Value>? uses Clock, t
   if @has_ended { :end } else { none }
 }
 
-// Returns none if the core should sleep, and :idle only if it will never be needed again.
-internal fn SharedLayer.poll_duty(edit self, core: Int) -> Duty<Raw>? uses Clock, tasks {
-  @catch_up()
-  duty = @layer.duty(core)
-  if duty is not :idle or @has_ended { return duty }
+// What a core's task should do next. `end` means that it will never be needed again.
+internal type Chore<Raw: Plain> = answer_prod | give_way | process(Offer<Raw>) | await_tick | end
 
-  // The task may have woken to answer a prod that a lost capture has since cleared.
-  @layer.count_answer(core)
-  if @end_awaits_tick() { :await_tick } else { none }
+// Returns none if the core's task should sleep.
+internal fn SharedLayer.poll_chore(edit self, core: Int) -> Chore<Raw>? uses Clock, tasks {
+  @catch_up()
+  match @layer.duty(core) {
+    :prodded => :answer_prod
+    :process(offer) => if @starts_giving_way(core) { :give_way } else { :process(offer) }
+    :await_tick => :await_tick
+    :idle if @has_ended => :end
+    :idle => {
+      // The task may have woken to answer a prod that a lost capture has since cleared.
+      @layer.count_answer(core)
+      if @end_awaits_tick() { :await_tick } else { none }
+    }
+  }
 }
 
-// Returns the time.
-internal fn SharedLayer.finish(edit self, offer: Offer<Raw>, value: Value) -> Ticks
-    uses Clock, tasks {
+internal fn SharedLayer.finish(edit self, offer: Offer<Raw>, value: Value) uses Clock, tasks {
   @catch_up()
   @layer.finish(offer, value)
+  @paces[offer.core].record_finish(@layer.now)
   @wake_waiters()
-  @layer.now
 }
 
 // Every idle core does this for each press, so it mustn't look at the others. It needn't, since
@@ -269,30 +247,6 @@ internal fn SharedLayer.publish(edit self, core: Int) uses Clock, tasks {
   @layer.count_answer(core)
   @layer.publish_for(core)
   @announce_progress()
-}
-
-// Returns whether the core has an event or a gap that's held, and the laggard has no press to
-// process before it can answer.
-internal fn SharedLayer.waits_for_idle_core(self, core: Int) -> Bool {
-  @layer.newest_held_at(core) is not none
-    and @layer.laggard() is some(laggard)
-    and @layer.duty(laggard) is not :process(_)
-}
-
-// Returns whether an idle core has answered as far as it could, but needs a later tick to let this
-// core's newest event go.
-internal fn SharedLayer.is_tied_with_idle_core(self, core: Int) -> Bool {
-  if @layer.follows_capture_order { return false }
-  stamp = @layer.newest_held_at(core) else return false
-  for other in 0..@layer.core_count() {
-    if @layer.is_online(other)
-        and @layer.watermark(other) == stamp
-        and @layer.duty(other) is :await_tick | :prodded {
-      return true
-    }
-  }
-
-  false
 }
 
 internal fn SharedLayer.handle_runner(

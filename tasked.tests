@@ -195,9 +195,15 @@ test "a shared layer's core has room for exactly its depth" {
   }
 }
 
+// A test that takes a core's steps itself has no other task to give way to.
+fn next_chore(core: Int) -> Chore<Int>? {
+  chore = Buttons.poll_chore(core)
+  if chore is some(:give_way) { Buttons.poll_chore(core) } else { chore }
+}
+
 fn finish_next(core: Int) {
-  some(:process(offer)) = Buttons.poll_duty(core) else panic("the core has nothing to process")
-  _ = Buttons.finish(offer, offer.raw)
+  some(:process(offer)) = next_chore(core) else panic("the core has nothing to process")
+  Buttons.finish(offer, offer.raw)
 }
 
 // On a thread, time can pass between any two of a core's steps, so this takes them one at a time.
@@ -207,7 +213,7 @@ test "each delay is measured up to the moment that it ends" {
     Buttons.capture(1, 7)
     _ = tasks.sleep(2ms)
     finish_next(1)
-    expect Buttons.poll_duty(0) == :prodded
+    expect Buttons.poll_chore(0) == :answer_prod
     _ = tasks.sleep(3ms)
     Buttons.publish(0)
     _ = tasks.sleep(4ms)
@@ -225,7 +231,7 @@ test "a core that's canceled while it waits out a tie doesn't look as if it had 
   with Buttons = new_layer(4) {
     Buttons.capture(2, 7)
     finish_next(2)
-    expect Buttons.poll_duty(0) == :await_tick
+    expect Buttons.poll_chore(0) == :await_tick
     _ = tasks.cancel_when(
       () => { expect run_core(Buttons, 0, raw => raw) fails :canceled },
       () => { _ = tasks.sleep(0ms) },
@@ -625,10 +631,10 @@ test "a core's task gets the credit for a prod that a capture cleared first" {
       finish_next(core)
     }
 
-    if has_seen_prod { expect Buttons.poll_duty(0) == :prodded }
+    if has_seen_prod { expect Buttons.poll_chore(0) == :answer_prod }
     first = Buttons.reading()
     Buttons.capture(0, 8)  // Core 0 is full, so this leaves it nothing to finish.
-    if has_seen_prod { Buttons.publish(0) } else { expect Buttons.poll_duty(0) is none }
+    if has_seen_prod { Buttons.publish(0) } else { expect Buttons.poll_chore(0) is none }
 
     Buttons.capture(1, 9)
     finish_next(1)
@@ -720,6 +726,23 @@ test "after a slow press, a core lets another on its thread process an earlier o
   }
 }
 
+test "a task that takes over a core gives way, even if the last one already had" {
+  sim.set_max_delay(0ms)
+  with Buttons = SharedLayer<Int, Int>.new(2, 8, :first_captured) {
+    for number in [7, 8] { Buttons.capture(1, number) }
+    Buttons.close()
+    expect run_core(Buttons, 1, raw => if raw == 8 { fail Jammed {} } else { raw }) fails Jammed {}
+
+    // Core 1's task starts first, so core 0 only answers in time if it's given a turn.
+    tasks.each_index(2, task => run_core(Buttons, 1 - task, raw => {
+      Sim.delay(50)
+      raw
+    }))
+
+    expect receive_events().map(event => event.released_at) == [0, 50_000]
+  }
+}
+
 test "a core that gives way waits for no stopped one, and skips a press that's lost meanwhile" {
   sim.set_max_delay(0ms)
   is_lost = each(false, true)
@@ -795,14 +818,14 @@ test "a core is woken when it gets a duty, and not by another's answer to a prod
   ties = each(TieRule.lowest_core_first, :first_captured)
   with Buttons = SharedLayer<Int, Int>.new(3, 1, ties) {
     for step in steps {
-      had_duty = Buttons.poll_duty(watched) is not none
+      had_duty = Buttons.poll_chore(watched) is not none
       Buttons.waker_of_core(watched).watch(watch => {
         match step {
           :tick => _ = tasks.sleep(1ms)
           :capture(core) => Buttons.capture(core, 7)
-          :do_duty(core) => match Buttons.poll_duty(core) {
-            some(:process(offer)) => _ = Buttons.finish(offer, offer.raw)
-            some(:prodded) => {
+          :do_duty(core) => match next_chore(core) {
+            some(:process(offer)) => Buttons.finish(offer, offer.raw)
+            some(:answer_prod) => {
               Buttons.publish(core)
               expect not watch.was_woken()
             }
@@ -810,7 +833,7 @@ test "a core is woken when it gets a duty, and not by another's answer to a prod
           }
         }
 
-        expect had_duty or Buttons.poll_duty(watched) is none or watch.was_woken()
+        expect had_duty or Buttons.poll_chore(watched) is none or watch.was_woken()
       })
     }
   }
@@ -841,9 +864,9 @@ test "a core with no task gives equal readings, though a capture moves its water
 
 // If the core has nothing to do, the receiver takes a step instead.
 fn do_duty(core: Int) {
-  match Buttons.poll_duty(core) {
-    some(:process(offer)) => _ = Buttons.finish(offer, offer.raw)
-    some(:prodded) => Buttons.publish(core)
+  match next_chore(core) {
+    some(:process(offer)) => Buttons.finish(offer, offer.raw)
+    some(:answer_prod) => Buttons.publish(core)
     else => _ = Buttons.poll_receipt()
   }
 }
@@ -853,7 +876,7 @@ type Outage = step(Step) | take_offline(Core) | bring_online(Core) | open_lot | 
 // The task is a core's, or else the receiver.
 fn has_work(task: Core?) -> Bool {
   if task is some(core) {
-    Buttons.poll_duty(core) is not none
+    Buttons.poll_chore(core) is not none
   } else {
     Buttons.poll_receipt() is not none
   }
