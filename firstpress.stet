@@ -14,6 +14,8 @@
 
 pub module
 
+part progress
+
 import ./delivery
 import ./lane { horizon_is_first_deferred, oldest_is_held }
 import ./merge { Merge }
@@ -56,16 +58,6 @@ pub type Offer<Raw: Plain> { pub readonly core: Int, pub readonly raw: Raw, numb
 
 pub Offer is Equal
 
-// What a watchdog sees of the laggard. Two readings are equal only if they name the same core, and
-// it hasn't finished a press or answered a prod between them.
-pub type Reading {
-  pub readonly core: Int,
-  activity: i128,
-  offline_at: Ticks?,  // An offline core only waits for the clock, so it isn't stuck if that moves.
-}
-
-pub Reading is Equal
-
 // The lot that `open_lot` began, and when.
 pub data Opening { lot: Lot, opened_at: Ticks }
 
@@ -88,8 +80,7 @@ pub type Layer<Raw: Plain, Value: Plain> {
   pub readonly follows_capture_order: Bool,  // Its tie rule is `:first_captured`.
   turn: Turn = 0,
   rank_of_core: List<Size>,
-  offer_numbers: List<Int>,  // Each core's oldest deferred interrupt is offered under this number.
-  answer_counts: List<Int>,  // Each core has answered this many prods.
+  counts: List<Counts>,  // These are in order of core.
   merge: Merge<Raw, Value>,
 }
   claim @merge.is_settled(Instant { time: @now, turn: @turn })
@@ -102,7 +93,7 @@ pub type Layer<Raw: Plain, Value: Plain> {
   }
   claim every lane in @merge.lanes { lane.ring.lot == @lot }
   claim @rank_of_core.size == @merge.lanes.size
-  claim @offer_numbers.size == @merge.lanes.size and @answer_counts.size == @merge.lanes.size
+  claim @counts.size == @merge.lanes.size
   claim every core, rank in @rank_of_core {
     rank < @merge.lanes.size and @merge.lanes[rank].core == core
   }
@@ -121,11 +112,17 @@ pub type Layer<Raw: Plain, Value: Plain> {
     @has_same_presses(old self)
   }
   claim every method except [finish, run_core, take_offline] {
-    @offer_numbers == old @offer_numbers
+    every core, counts in @counts { counts.offer_number == (old @counts)[core].offer_number }
   }
-  claim every method except [publish, run_core, count_answer] {
-    @answer_counts == old @answer_counts
+  claim every method except [finish, publish, run_core, take_offline, publish_as, record] {
+    every core, counts in @counts { counts.progress == (old @counts)[core].progress }
   }
+
+// One core's two counts, which are side by side since `finish` adds to both.
+data Counts {
+  offer_number: Int = 0,  // Its oldest deferred interrupt is offered under this number.
+  progress: Int = 0,      // progress.stet says what adds to this.
+}
 
 // Returns a layer at time 0, with all the memory that it will ever use. Each core has room for
 // `depth` interrupts, and one takes up room from its capture until it's received.
@@ -157,8 +154,7 @@ pub fn Layer.new(core_count: Size, depth: Size, ties: TieRule) -> Layer<Raw, Val
   Layer {
     follows_capture_order: ties is :first_captured,
     rank_of_core,
-    offer_numbers: List.filled(core_count, 0),
-    answer_counts: List.filled(core_count, 0),
+    counts: List.filled(core_count, Counts {}),
     merge: Merge<Raw, Value>.new(cores, depth),
   }
 }
@@ -277,7 +273,7 @@ pub fn Layer.duty(self, core: Int) -> Duty<Raw> {
   }
 
   if lane.ring.oldest_deferred()?.content is some(:raw(raw)) {
-    return :process(Offer { core, raw, number: @offer_numbers[core] })
+    return :process(Offer { core, raw, number: @counts[core].offer_number })
   }
 
   if is_in_the_way { :await_tick } else { :idle }
@@ -334,7 +330,8 @@ pub fn Layer.finish(edit self, offer: Offer<Raw>, value: Value) {
 
   if not @is_open(offer) { return }
   @merge.finish(@rank_of_core[offer.core], value, @instant())
-  count_one(edit @offer_numbers[offer.core])
+  count_one(edit @counts[offer.core].offer_number)
+  @record(offer.core, :finished_press)
 }
 
 // Moves the core's watermark up to its oldest deferred interrupt, or to now if it has none, and
@@ -356,8 +353,7 @@ pub fn Layer.publish(edit self, core: Int) {
   claim @only_adds_activity(old self, core)
   claim (@activity(core) > (old self).activity(core)) == ((old self).duty(core) is :prodded)
 
-  if @duty(core) is :prodded { @count_answer(core) }
-  @publish_for(core)
+  @publish_as(core, if @duty(core) is :prodded { :answered_prod } else { :published_unprodded })
   proof horizon_is_first_deferred(@merge.lanes[@rank_of_core[core]], @instant())
 }
 
@@ -374,7 +370,8 @@ pub fn Layer.take_offline(edit self, core: Int) {
 
   if not @is_online(core) { return }
   @merge.take_offline(@rank_of_core[core], @instant())
-  count_one(edit @offer_numbers[core])
+  count_one(edit @counts[core].offer_number)
+  @record(core, :went_offline)
 }
 
 // Brings an offline core back, with its watermark at the present. It does nothing if the core is
@@ -425,19 +422,6 @@ pub fn Layer.laggard(self) -> Int? {
   @merge.laggard(proof_only(@instant()))
 }
 
-// Returns a watchdog's reading of the laggard, or none if there's no laggard. An online core that
-// has stopped gives equal readings, whatever is captured on it.
-pub fn Layer.reading(self) -> Reading? {
-  claim result?.core == @laggard()
-
-  core = try @laggard()
-  Reading {
-    core,
-    activity: @activity(core),
-    offline_at: if @is_online(core) { none } else { @now },
-  }
-}
-
 // Returns whether `receive` would return something.
 pub fn Layer.can_receive(self) -> Bool { @merge.can_receive() }
 
@@ -480,25 +464,12 @@ pub fn Layer.receive(edit self) -> Delivery<Value>? {
   next
 }
 
-// Publishes on the core's behalf, which is no sign that it's running.
-internal fn Layer.publish_for(edit self, core: Int) {
+// Publishes the core's watermark. `act` says why, which decides whether that counts as progress.
+internal fn Layer.publish_as(edit self, core: Int, act: Act) {
   require 0 <= core < @core_count()
 
+  @record(core, act)
   @merge.publish(@rank_of_core[core], @instant())
-}
-
-internal fn Layer.count_answer(edit self, core: Int) {
-  require 0 <= core < @core_count()
-
-  count_one(edit @answer_counts[core])
-}
-
-// Returns how many times the core has finished a press, answered a prod or gone offline. The last
-// gives a core that's brought back a fresh start with a watchdog.
-internal fn Layer.activity(self, core: Int) -> i128 {
-  require 0 <= core < @core_count()
-
-  i128(@offer_numbers[core]) + @answer_counts[core]
 }
 
 // Returns whether an offline core is holding something back, which the clock's next move will end.
@@ -518,7 +489,7 @@ internal fn Layer.instant(self) -> Instant { Instant { time: @now, turn: @turn }
 internal fn Layer.is_open(self, offer: Offer<Raw>) -> Bool {
   require 0 <= offer.core < @core_count()
 
-  offer.number == @offer_numbers[offer.core]
+  offer.number == @counts[offer.core].offer_number
     and @merge.lanes[@rank_of_core[offer.core]].has_deferred()
 }
 
@@ -606,14 +577,14 @@ pub spec fn Layer.depth(self) -> Int { @merge.depth() }
 
 // Whether the offer can never be open again.
 pub spec fn Layer.has_withdrawn(self, offer: Offer<Raw>) -> Bool {
-  @offer_numbers.get(offer.core) is some(number) and offer.number < number
+  @counts.get(offer.core) is some(counts) and offer.number < counts.offer_number
 }
 
 // Whether the core's offer has been withdrawn just if its press is no longer deferred. No other
 // core's has, and no earlier offer has come back.
 pub spec fn Layer.keeps_offers_true(self, before: Layer<Raw, Value>, core: Int) -> Bool {
-  @offer_numbers.size == before.offer_numbers.size and every other, number in @offer_numbers {
-    was = before.offer_numbers[other]
+  @counts.size == before.counts.size and every other, counts in @counts {
+    (number, was) = (counts.offer_number, before.counts[other].offer_number)
     if other != core {
       number == was
     } else if first_deferred(before.waiting(core)) is some(at) {
@@ -621,14 +592,6 @@ pub spec fn Layer.keeps_offers_true(self, before: Layer<Raw, Value>, core: Int) 
     } else {
       number >= was
     }
-  }
-}
-
-// Whether this core's activity hasn't gone down, and no other's has changed.
-pub spec fn Layer.only_adds_activity(self, before: Layer<Raw, Value>, core: Int) -> Bool {
-  @core_count() == before.core_count() and every other in 0..@core_count() {
-    @activity(other) == before.activity(other)
-      or (other == core and @activity(other) > before.activity(other))
   }
 }
 

@@ -66,7 +66,7 @@ pub fn SharedLayer.capture(edit self, core: Int, raw: Raw) fails Stopped | NoSuc
   @layer.capture(core, raw)
 
   // The core can't answer a prod while it's processing, so its watermark is brought up to date now.
-  @layer.publish_for(core)
+  @layer.publish_as(core, :published_by_capture)
   @wake_waiters()
 }
 
@@ -224,8 +224,7 @@ internal fn SharedLayer.poll_chore(edit self, core: Int) -> Chore<Raw>? uses Clo
     :await_tick => :await_tick
     :idle if @has_ended => :end
     :idle => {
-      // The task may have woken to answer a prod that a lost capture has since cleared.
-      @layer.count_answer(core)
+      @layer.record(core, :found_no_duty)
       if @end_awaits_tick() { :await_tick } else { none }
     }
   }
@@ -242,10 +241,7 @@ internal fn SharedLayer.finish(edit self, offer: Offer<Raw>, value: Value) uses 
 // `Layer.publish` gives none of them a duty.
 internal fn SharedLayer.publish(edit self, core: Int) uses Clock, tasks {
   @catch_up()
-
-  // This is an answer even if a capture has cleared the prod since the task saw it.
-  @layer.count_answer(core)
-  @layer.publish_for(core)
+  @layer.publish_as(core, :answered_prod)
   @announce_progress()
 }
 
