@@ -82,7 +82,7 @@ pub type Layer<Raw: Plain, Value: Plain> {
   rank_of_core: List<Size>,
   counts: List<Counts>,  // These are in order of core.
   merge: Merge<Raw, Value>,
-}
+} where counts.size == rank_of_core.size  // Unlike a claim, this saves guards on every press.
   claim @merge.is_settled(Instant { time: @now, turn: @turn })
   // Under `:first_captured`, each press has used up its turn. Otherwise turns decide nothing.
   claim @follows_capture_order or @turn == 0
@@ -329,9 +329,9 @@ pub fn Layer.finish(edit self, offer: Offer<Raw>, value: Value) {
   claim if (old self).is_open(offer) { @activity(offer.core) > (old self).activity(offer.core) }
 
   if not @is_open(offer) { return }
-  @merge.finish(@rank_of_core[offer.core], value, @instant())
   count_one(edit @counts[offer.core].offer_number)
   @record(offer.core, :finished_press)
+  @merge.finish(@rank_of_core[offer.core], value, @instant())
 }
 
 // Moves the core's watermark up to its oldest deferred interrupt, or to now if it has none, and

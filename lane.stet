@@ -119,15 +119,7 @@ internal fn Lane.capture(edit self, raw: Raw, captured: Instant, now: Instant) -
   claim if (old self).newest_held_at() is some(newest) { @holds_up_to(newest) }
 
   prove @watermark <= @horizon(captured)
-  is_kept = @is_online and @ring.capture(raw, captured.time, captured.turn)
-  if not @is_online {
-    @ring.record_losses(
-      Losses { count: 1, offline_count: 1, last_at: captured.time },
-      captured,
-      @ring.lot,
-    )
-  }
-
+  is_kept = @ring.capture(raw, captured, @is_online)
   @waiting = proof_only(with_capture(@waiting, @is_online, @ring.depth(), raw, captured, @ring.lot))
   @spans = proof_only(Spans { starts: @spans.starts[..@ring.entries.size] + [@waiting.size] })
   @clock = proof_only(now)

@@ -31,7 +31,14 @@ pub data Slot<Raw: Plain, Value: Plain> {
   lot: Lot = 0,
 }
 
+fn Slot.new(content: Content<Raw, Value>, captured: Instant, lot: Lot) -> Slot<Raw, Value> {
+  Slot { content, captured_at: captured.time, turn: captured.turn, lot }
+}
+
 internal fn Slot.instant(self) -> Instant { Instant { time: @captured_at, turn: @turn } }
+
+// This is what `new` makes for the smallest depth, 1. The other claims would allow a depth of 0.
+const min_slots = max_entries(1) + 1
 
 // Four cursors chase each other around the slots. Each is at the oldest slot of its stage:
 //
@@ -52,7 +59,7 @@ pub type Ring<Raw: Plain, Value: Plain> {
   pub readonly entries: ProofOnly<List<Slot<Raw, Value>>> = proof_only([]),
   pub readonly held_from: ProofOnly<Int> = proof_only(0),
   pub readonly deferred_from: ProofOnly<Int> = proof_only(0),
-} where slots.size >= 5
+} where slots.size >= min_slots
   claim @slots.size == 3 * @depth() + 2
   claim 0 <= @held_from <= @deferred_from <= @entries.size <= 3 * @depth() + 1
   // The real slots and cursors agree with the list.
@@ -92,6 +99,7 @@ internal fn Ring.new(depth: Depth) -> Ring<Raw, Value> {
   Ring { slots: List.filled(size, Slot<Raw, Value> { content: :unused }), room: depth }
 }
 
+// The depth isn't stored, since `new` makes `3 * depth + 2` slots and this rounds down.
 pub fn Ring.depth(self) -> Int { @slots.size / 3 }
 
 // Returns how many entries there are.
@@ -109,14 +117,15 @@ internal fn Ring.slot_at(self, at: Int) -> read Slot<Raw, Value> {
   @slots[if at < until_end { @released + at } else { at - until_end }]
 }
 
-// Stores an interrupt, or counts it in a gap and returns false.
-internal fn Ring.capture(edit self, raw: Raw, now: Ticks, turn: Turn = 0) -> Bool {
-  claim result == (old @room > 0)
+// Stores an interrupt. If its core is offline or full, it counts it in a gap and returns false.
+internal fn Ring.capture(edit self, raw: Raw, captured: Instant, is_online: Bool) -> Bool {
+  claim result == (is_online and old @room > 0)
   claim @depth() == (old self).depth() and @held_from == old @held_from
   claim if result {
+    Instant { time, turn } = captured
     identical(
       @entries,
-      old @entries + [Slot<Raw, Value> { content: :raw(raw), captured_at: now, turn, lot: @lot }],
+      old @entries + [Slot<Raw, Value> { content: :raw(raw), captured_at: time, turn, lot: @lot }],
     )
       and @deferred_from == old @deferred_from
       and @room == old @room - 1
@@ -124,18 +133,19 @@ internal fn Ring.capture(edit self, raw: Raw, now: Ticks, turn: Turn = 0) -> Boo
     has_more_losses(
       self,
       old self,
-      Losses { count: 1, last_at: now },
-      Instant { time: now, turn },
+      Losses { count: 1, offline_count: if is_online { 0 } else { 1 }, last_at: captured.time },
+      captured,
       @lot,
     )
   }
 
-  if @room == 0 {
-    @record_losses(Losses { count: 1, last_at: now }, Instant { time: now, turn }, @lot)
+  if @room == 0 or not is_online {
+    loss = Losses { count: 1, offline_count: Int(not is_online), last_at: captured.time }
+    @record_losses(loss, captured, @lot)
     return false
   }
 
-  slot = Slot<Raw, Value> { content: :raw(raw), captured_at: now, turn, lot: @lot }
+  slot = Slot<Raw, Value>.new(:raw(raw), captured, @lot)
   @room -= 1
   @slots[@free] = slot
   @free = after(@free, @slots.size)
@@ -148,7 +158,7 @@ internal fn Ring.capture(edit self, raw: Raw, now: Ticks, turn: Turn = 0) -> Boo
 internal fn Ring.lot_count(self) -> Int {
   claim result == run_count(lots_of(@entries))
 
-  @earlier_lots + Int(@newest()?.lot == @lot)
+  @earlier_lots + Int(@ends_in_lot(@lot))
 }
 
 // Ends the run of losses, by putting later captures in the next lot. Its gaps have to fit, whatever
@@ -161,9 +171,12 @@ internal fn Ring.open_lot(edit self) {
   @lot = next_lot(@lot)
 }
 
-fn Ring.newest(self) -> read Slot<Raw, Value>? {
-  if @released == @free { none } else { @slots[before(@free, @slots.size)] }
-}
+// Returns the newest entry's position in `slots`, if there is an entry.
+fn Ring.newest(self) -> Size { before(@free, @slots.size) }
+
+// Returns whether the newest entry is in this lot. In an empty ring, that slot could still have one
+// that has been removed.
+fn Ring.ends_in_lot(self, lot: Lot) -> Bool { @released != @free and @slots[@newest()].lot == lot }
 
 internal fn Ring.oldest_deferred(self) -> read Slot<Raw, Value>? {
   if @deferred == @free { none } else { @slots[@deferred] }
@@ -233,18 +246,7 @@ internal fn Ring.remove(edit self) -> Slot<Raw, Value> {
   claim @depth() == (old self).depth() and @room == old @room + if is_gap(result) { 0 } else { 1 }
 
   if @released == @held { panic("only a released slot can be removed") }
-  proof first_counts_once(lots_of(@entries))
-  prove lots_of(@entries[1..]) == lots_of(@entries)[1..]
-  slot = @slots[@released]
-  @released = after(@released, @slots.size)
-  if slot.content is not :lost(_) { @room += 1 }
-  if slot.lot != @lot and (@released == @free or @slots[@released].lot != slot.lot) {
-    @earlier_lots -= 1
-  }
-
-  @entries = proof_only(@entries[1..])
-  @held_from = proof_only(@held_from - 1)
-  @deferred_from = proof_only(@deferred_from - 1)
+  slot = @remove_at(:oldest)
 
   // An empty ring starts over, so that slots which it has no use for stay out of the cache.
   if @released == @free { (@released, @held, @deferred, @free) = (0, 0, 0, 0) }
@@ -262,15 +264,40 @@ internal fn Ring.remove_newest(edit self) -> Slot<Raw, Value> {
   claim @depth() == (old self).depth() and @room == old @room + if is_gap(result) { 0 } else { 1 }
 
   if @deferred == @free { panic("only a deferred slot can be given up") }
-  @free = before(@free, @slots.size)
-  slot = @slots[@free]
+  @remove_at(:newest)
+}
+
+type End = oldest | newest
+
+// Frees the slot at one end, and gives back its entry's room and its share of `earlier_lots`.
+inline fn Ring.remove_at(edit self, end: End) -> Slot<Raw, Value> {
+  proved require if end is :oldest { @held_from > 0 } else { @deferred_from < @entries.size }
+
+  slot = @slots[if end is :oldest { @released } else { @newest() }]
+  neighbor = match end {
+    :oldest => {
+      proof first_counts_once(lots_of(@entries))
+      prove lots_of(@entries[1..]) == lots_of(@entries)[1..]
+      @entries = proof_only(@entries[1..])
+      @held_from = proof_only(@held_from - 1)
+      @deferred_from = proof_only(@deferred_from - 1)
+      @released = after(@released, @slots.size)
+      @released
+    }
+    :newest => {
+      @free = @newest()
+      @entries = proof_only(@entries[..@entries.size - 1])
+      before(@free, @slots.size)
+    }
+  }
+
   if slot.content is not :lost(_) { @room += 1 }
-  newest = before(@free, @slots.size)
-  if slot.lot != @lot and (@released == @free or @slots[newest].lot != slot.lot) {
+
+  // A lot's entries are together, so if it has another, that's the neighbor.
+  if slot.lot != @lot and (@released == @free or @slots[neighbor].lot != slot.lot) {
     @earlier_lots -= 1
   }
 
-  @entries = proof_only(@entries[..@entries.size - 1])
   slot
 }
 
@@ -284,19 +311,17 @@ internal fn Ring.record_losses(edit self, losses: Losses, first: Instant, lot: L
   claim @has_slots_of(old self, @entries.size)
   claim @lot_count() == (old self).lot_count_with(lot)
 
-  // In an empty ring, that slot could still have a gap that has been received.
-  newest = before(@free, @slots.size)
-  if @released != @free
-      and @slots[newest].lot == lot
-      and edit @slots[newest].content is :lost(earlier) {
+  newest = @newest()
+  continues_lot = @ends_in_lot(lot)
+  if continues_lot and edit @slots[newest].content is :lost(earlier) {
     earlier.add(losses)
     @entries = proof_only(@entries.with_item_at(@entries.size - 1, @slots[newest]))
     return
   }
 
-  slot = Slot<Raw, Value> { content: :lost(losses), captured_at: first.time, turn: first.turn, lot }
+  slot = Slot<Raw, Value>.new(:lost(losses), first, lot)
   has_deferred = @deferred != @free
-  if lot != @lot and @newest()?.lot != lot { @earlier_lots += 1 }
+  if lot != @lot and not continues_lot { @earlier_lots += 1 }
   @slots[@free] = slot
   @free = after(@free, @slots.size)
   @entries = proof_only(@entries + [slot])

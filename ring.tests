@@ -1,5 +1,9 @@
 type Letters = Ring<Int, Char>
 
+fn Ring.capture_at(edit self, raw: Raw, time: Ticks) -> Bool {
+  @capture(raw, Instant { time }, is_online: true)
+}
+
 fn Ring.release_and_remove(edit self) -> Slot<Raw, Value> {
   @release(0)
   @remove()
@@ -8,7 +12,7 @@ fn Ring.release_and_remove(edit self) -> Slot<Raw, Value> {
 test "an interrupt passes through each stage, lap after lap" {
   var ring = Letters.new(2)
   for lap in 0..20 {
-    expect ring.capture(lap, 10)
+    expect ring.capture_at(lap, 10)
     expect ring.oldest_deferred()?.content == :raw(lap) and ring.oldest_held() is none
     ring.finish('a', 20)
     expect ring.oldest_deferred() is none and ring.oldest_held()?.captured_at == 10
@@ -20,8 +24,8 @@ test "an interrupt passes through each stage, lap after lap" {
 
 test "a run of losses is one gap, stamped by the first" {
   var ring = Letters.new(1)
-  expect ring.capture(0, 1)
-  for now in 2..=4 { expect not ring.capture(0, now) }
+  expect ring.capture_at(0, 1)
+  for now in 2..=4 { expect not ring.capture_at(0, now) }
   ring.finish('a', 5)
   expect ring.release_and_remove().content == :processed('a', 5, 0)
   expect ring.release_and_remove()
@@ -33,7 +37,7 @@ test "a gap fits on each side of every interrupt" {
   var ring = Letters.new(depth), now = 0, accounted_for = 0
   for _ in 0..5 * depth {
     // This fills the ring and loses one more, with one interrupt to a tick.
-    while ring.capture(0, now) {
+    while ring.capture_at(0, now) {
       ring.finish('a', now)
       now += 1
     }
@@ -50,7 +54,7 @@ test "a gap fits on each side of every interrupt" {
 
 test "giving up the newest interrupt frees its room at once, and a gap had none" {
   var ring = Letters.new(2)
-  for now in 1..=3 { _ = ring.capture(now, now) }
+  for now in 1..=3 { _ = ring.capture_at(now, now) }
   expect ring.remove_newest().content is :lost(_) and ring.room == 0
   expect ring.remove_newest().content == :raw(2) and ring.room == 1
   expect ring.oldest_deferred()?.content == :raw(1)
@@ -99,7 +103,7 @@ test "the gaps of depth earlier lots fit, with a gap on each side of every inter
 
     for now in depth..3 * depth by 2 {
       ring.lose(now)
-      expect ring.capture(0, now + 1)
+      expect ring.capture_at(0, now + 1)
       ring.finish('a', now + 1)
     }
 
