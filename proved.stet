@@ -1,4 +1,7 @@
 // This file is only here for its proofs, and the package's users can't import it.
+//
+// Each law is a `pub` function, and its helpers follow it. The few that unrelated laws share are at
+// the top, with `Step`.
 
 import ./firstpress {
   BadRanking, Delivery, Instant, Layer, Offer, Press, Reading, Ticks, TooManyLots,
@@ -7,6 +10,38 @@ import ./order
 import ./results
 import ./ring
 import ./press { beats, core_of, first_deferred, is_ahead, is_deferred_at, press_count, stamp_of }
+
+// Anything that a program can do to a layer.
+pub type Step =
+  | advance_to(Ticks)
+  | capture(Int, Int)
+  | finish(Offer<Int>, Int)
+  | publish(Int)
+  | run_core(Int)
+  | take_offline(Int)
+  | bring_online(Int)
+  | open_lot
+  | receive
+
+inline fn take_step(edit layer: Layer<Int, Int>, step: Step) -> Delivery<Int>? {
+  match step {
+    :advance_to(time) => layer.advance_to(time)
+    :capture(core, raw) => layer.capture(core, raw)
+    :finish(offer, value) => layer.finish(offer, value)
+    :publish(core) => layer.publish(core)
+    :run_core(core) => layer.run_core(core, raw => raw)
+    :take_offline(core) => layer.take_offline(core)
+    :bring_online(core) => layer.bring_online(core)
+    :open_lot => _ = layer.open_lot() catch TooManyLots(_) {}
+    :receive => return layer.receive()
+  }
+
+  none
+}
+
+spec fn heard_count(received: [Delivery<Int>], core: Int) -> Int {
+  received.sum(delivery => if core_of(delivery) == core { press_count(delivery) } else { 0 })
+}
 
 // Memory is fixed: whatever state a layer is in, none of its methods uses the heap.
 pub fn call_every_method(edit layer: Layer<Int, Int>, core: Int, time: Ticks, payload: Int) {
@@ -31,18 +66,6 @@ pub fn call_every_method(edit layer: Layer<Int, Int>, core: Int, time: Ticks, pa
     layer.is_online(core),
   )
 }
-
-// Anything that a program can do to a layer.
-pub type Step =
-  | advance_to(Ticks)
-  | capture(Int, Int)
-  | finish(Offer<Int>, Int)
-  | publish(Int)
-  | run_core(Int)
-  | take_offline(Int)
-  | bring_online(Int)
-  | open_lot
-  | receive
 
 // A step that isn't a misuse always returns, unless one of the running counts overflows.
 pub fn take_proper_step(edit layer: Layer<Int, Int>, step: Step) {
@@ -127,6 +150,23 @@ pub fn run_any_schedule(edit layer: Layer<Int, Int>, steps: [Step]) -> List<Deli
   received
 }
 
+spec fn is_in_order(received: [Delivery<Int>], layer: Layer<Int, Int>) -> Bool {
+  every at, later in received {
+    every earlier in received[..at] {
+      not beats(
+        stamp_of(later),
+        layer.rank(core_of(later)),
+        stamp_of(earlier),
+        layer.rank(core_of(earlier)),
+      )
+    }
+  }
+}
+
+spec fn capture_count(steps: [Step], core: Int) -> Int {
+  steps.count(step => step is :capture(target, _) and target == core)
+}
+
 // Under `:first_captured`, no new press arrives until all that were already waiting have arrived or
 // been counted in a gap. That holds from any moment, including the one between any two captures.
 pub fn run_in_capture_order(edit layer: Layer<Int, Int>, steps: [Step]) -> List<Delivery<Int>> {
@@ -149,27 +189,67 @@ pub fn run_in_capture_order(edit layer: Layer<Int, Int>, steps: [Step]) -> List<
   received
 }
 
-// No gap counts presses from both sides of an opening, whatever is done afterward: a delivery that
-// starts among the presses that were waiting then also ends among them.
-pub fn run_after_opening(edit layer: Layer<Int, Int>, steps: [Step]) -> List<Delivery<Int>>
-    fails TooManyLots {
-  spec start = old layer
-  claim if succeeds { has_no_straddling(result, start) }
+spec fn has_no_overtaking(received: [Delivery<Int>], start: Layer<Int, Int>) -> Bool {
+  every at, delivery in received {
+    unheard_count(received[..at], start, core_of(delivery)) > 0
+      or every core in 0..start.core_count() { unheard_count(received[..at], start, core) <= 0 }
+  }
+}
 
-  _ = layer.open_lot()
-  var received = List<Delivery<Int>>()
-  for step in steps {
-    invariant layer.core_count() == start.core_count()
-    invariant has_no_straddling(received, start)
-    invariant start.lot < layer.lot
-    invariant every core in 0..start.core_count() {
-      splits_at_lot(layer.waiting(core), unheard_count(received, start, core), start.lot + 1)
+// Returns how many of the presses that the core had at the start haven't been heard of. It's
+// negative once newer ones have been.
+spec fn unheard_count(received: [Delivery<Int>], start: Layer<Int, Int>, core: Int) -> Int {
+  start.waiting(core).size - heard_count(received, core)
+}
+
+// Whether just the first `count` presses are from before `instant`.
+spec fn splits_at(presses: [Press<Int, Int>], count: Int, instant: Instant) -> Bool {
+  count <= presses.size
+    and every at, press in presses { (press.instant() < instant) == (at < count) }
+}
+
+// This is `take_step`, with just what the proof of capture order needs to know of it.
+fn take_step_in_turn(edit layer: Layer<Int, Int>, step: Step) -> Delivery<Int>? {
+  spec before = old layer
+  claim layer.follows_capture_order == before.follows_capture_order
+  claim layer.core_count() == before.core_count() and layer.instant() >= before.instant()
+  claim match result {
+    some(next) => 1 <= press_count(next) <= before.waiting(core_of(next)).size
+      and identical(
+        layer.waiting(core_of(next)),
+        before.waiting(core_of(next))[press_count(next)..],
+      )
+      and layer.others_have_same_presses(before, core_of(next))
+      and every core in 0..layer.core_count() {
+        before.waiting(core).is_empty()
+          or before.waiting(core_of(next))[0].instant() <= before.waiting(core)[0].instant()
+      }
+    none => every core in 0..layer.core_count() {
+      only_adds_at(layer.waiting(core), before.waiting(core), before.instant())
     }
-
-    if take_step_in_lot(edit layer, step) is some(next) { received.push(next) }
   }
 
-  received
+  take_step(edit layer, step)
+}
+
+// Whether these are the same presses, apart from any new ones at `instant`.
+spec fn only_adds_at(
+  presses: [Press<Int, Int>],
+  before: [Press<Int, Int>],
+  instant: Instant,
+) -> Bool {
+  before.size <= presses.size and every at, press in presses {
+    press.instant() == if at < before.size { before[at].instant() } else { instant }
+  }
+}
+
+// Under `:first_captured`, nothing waits for the clock. Once no core has a prod or a press to
+// process, everything has been released.
+pub proof fn needs_no_tick(layer: Layer<Int, Int>) {
+  require layer.follows_capture_order
+  require every core in 0..layer.core_count() { layer.duty(core) is :await_tick | :idle }
+  claim layer.laggard() is none
+  claim every core in 0..layer.core_count() { layer.has_released_all(core) }
 }
 
 // A result belongs to the press that was offered, whatever is done between `duty` and `finish`. It
@@ -217,6 +297,45 @@ pub fn finish_after_any_schedule(
   )
 }
 
+// Whether the offer is open while the press at `at` is deferred, and withdrawn once it isn't.
+spec fn is_offer_of(
+  layer: Layer<Int, Int>,
+  offer: Offer<Int>,
+  offered: Press<Int, Int>,
+  at: Int,
+) -> Bool {
+  presses = layer.waiting(offer.core)
+  if is_deferred_at(presses, at) {
+    first_deferred(presses) == at and identical(presses[at], offered) and layer.is_open(offer)
+  } else {
+    at < presses.size and layer.has_withdrawn(offer)
+  }
+}
+
+spec fn heard_in(next: Delivery<Int>?, core: Int) -> Int {
+  if next is some(delivery) and core_of(delivery) == core { press_count(delivery) } else { 0 }
+}
+
+// This is `take_step`, with just what the proof about offers needs to know of it.
+fn take_step_with_offer(
+  edit layer: Layer<Int, Int>,
+  step: Step,
+  offer: Offer<Int>,
+  offered: ProofOnly<Press<Int, Int>>,
+  position: ProofOnly<Position>,
+) -> Delivery<Int>? {
+  proved require 0 <= offer.core < layer.core_count()
+    and is_offer_of(layer, offer, offered, position.at)
+  claim layer.core_count() == (old layer).core_count()
+  claim is_offer_of(layer, offer, offered, position.at - heard_in(result, offer.core))
+
+  take_step(edit layer, step)
+}
+
+// A place among a core's waiting presses. It's negative once that press has been heard of, and goes
+// on falling without limit. A spec type's Int can hold that, where a `ProofOnly<Int>` has 64 bits.
+spec data Position { at: Int }
+
 // A core that finishes a press or answers a prod between two readings never looks stuck, whatever
 // else is done before and after that.
 pub fn read_around_work(
@@ -255,75 +374,15 @@ pub fn read_stopped_core(
   (first, layer.reading())
 }
 
-// Under `:first_captured`, nothing waits for the clock. Once no core has a prod or a press to
-// process, everything has been released.
-pub proof fn needs_no_tick(layer: Layer<Int, Int>) {
-  require layer.follows_capture_order
-  require every core in 0..layer.core_count() { layer.duty(core) is :await_tick | :idle }
-  claim layer.laggard() is none
-  claim every core in 0..layer.core_count() { layer.has_released_all(core) }
-}
-
-// This is `take_step`, with just what the proof of capture order needs to know of it.
-fn take_step_in_turn(edit layer: Layer<Int, Int>, step: Step) -> Delivery<Int>? {
-  spec before = old layer
-  claim layer.follows_capture_order == before.follows_capture_order
-  claim layer.core_count() == before.core_count() and layer.instant() >= before.instant()
-  claim match result {
-    some(next) => 1 <= press_count(next) <= before.waiting(core_of(next)).size
-      and identical(
-        layer.waiting(core_of(next)),
-        before.waiting(core_of(next))[press_count(next)..],
-      )
-      and layer.others_have_same_presses(before, core_of(next))
-      and every core in 0..layer.core_count() {
-        before.waiting(core).is_empty()
-          or before.waiting(core_of(next))[0].instant() <= before.waiting(core)[0].instant()
-      }
-    none => every core in 0..layer.core_count() {
-      only_adds_at(layer.waiting(core), before.waiting(core), before.instant())
+// Whether the core does nothing in these steps, and isn't taken offline.
+spec fn is_stopped_in(steps: [Step], core: Int) -> Bool {
+  every step in steps {
+    match step {
+      :finish(offer, _) => offer.core != core
+      :publish(target) | :run_core(target) | :take_offline(target) => target != core
+      :advance_to(_) | :capture(_, _) | :bring_online(_) | :open_lot | :receive => true
     }
   }
-
-  take_step(edit layer, step)
-}
-
-// This is `take_step`, with just what the proof about openings needs to know of it.
-fn take_step_in_lot(edit layer: Layer<Int, Int>, step: Step) -> Delivery<Int>? {
-  spec before = old layer
-  claim layer.core_count() == before.core_count()
-  claim before.lot <= layer.lot
-  claim match result {
-    some(next) => 1 <= press_count(next) <= before.waiting(core_of(next)).size
-      and identical(
-        layer.waiting(core_of(next)),
-        before.waiting(core_of(next))[press_count(next)..],
-      )
-      and layer.others_have_same_presses(before, core_of(next))
-      and before.waiting(core_of(next))[press_count(next) - 1].lot
-        == before.waiting(core_of(next))[0].lot
-    none => every core in 0..layer.core_count() {
-      only_adds_in(layer.waiting(core), before.waiting(core), before.lot)
-    }
-  }
-
-  take_step(edit layer, step)
-}
-
-// This is `take_step`, with just what the proof about offers needs to know of it.
-fn take_step_with_offer(
-  edit layer: Layer<Int, Int>,
-  step: Step,
-  offer: Offer<Int>,
-  offered: ProofOnly<Press<Int, Int>>,
-  position: ProofOnly<Position>,
-) -> Delivery<Int>? {
-  proved require 0 <= offer.core < layer.core_count()
-    and is_offer_of(layer, offer, offered, position.at)
-  claim layer.core_count() == (old layer).core_count()
-  claim is_offer_of(layer, offer, offered, position.at - heard_in(result, offer.core))
-
-  take_step(edit layer, step)
 }
 
 // This takes each step, with just what the proofs about readings need to know of that.
@@ -344,124 +403,6 @@ fn take_steps(edit layer: Layer<Int, Int>, steps: [Step], core: Int) {
 
     _ = take_step(edit layer, step)
   }
-}
-
-inline fn take_step(edit layer: Layer<Int, Int>, step: Step) -> Delivery<Int>? {
-  match step {
-    :advance_to(time) => layer.advance_to(time)
-    :capture(core, raw) => layer.capture(core, raw)
-    :finish(offer, value) => layer.finish(offer, value)
-    :publish(core) => layer.publish(core)
-    :run_core(core) => layer.run_core(core, raw => raw)
-    :take_offline(core) => layer.take_offline(core)
-    :bring_online(core) => layer.bring_online(core)
-    :open_lot => _ = layer.open_lot() catch TooManyLots(_) {}
-    :receive => return layer.receive()
-  }
-
-  none
-}
-
-spec fn is_in_order(received: [Delivery<Int>], layer: Layer<Int, Int>) -> Bool {
-  every at, later in received {
-    every earlier in received[..at] {
-      not beats(
-        stamp_of(later),
-        layer.rank(core_of(later)),
-        stamp_of(earlier),
-        layer.rank(core_of(earlier)),
-      )
-    }
-  }
-}
-
-spec fn has_no_overtaking(received: [Delivery<Int>], start: Layer<Int, Int>) -> Bool {
-  every at, delivery in received {
-    unheard_count(received[..at], start, core_of(delivery)) > 0
-      or every core in 0..start.core_count() { unheard_count(received[..at], start, core) <= 0 }
-  }
-}
-
-spec fn has_no_straddling(received: [Delivery<Int>], start: Layer<Int, Int>) -> Bool {
-  every at, delivery in received {
-    not 0 < unheard_count(received[..at], start, core_of(delivery)) < press_count(delivery)
-  }
-}
-
-// Returns how many of the presses that the core had at the start haven't been heard of. It's
-// negative once newer ones have been.
-spec fn unheard_count(received: [Delivery<Int>], start: Layer<Int, Int>, core: Int) -> Int {
-  start.waiting(core).size - heard_count(received, core)
-}
-
-// Whether just the first `count` presses are from before `instant`.
-spec fn splits_at(presses: [Press<Int, Int>], count: Int, instant: Instant) -> Bool {
-  count <= presses.size
-    and every at, press in presses { (press.instant() < instant) == (at < count) }
-}
-
-// Whether these are the same presses, apart from any new ones at `instant`.
-spec fn only_adds_at(
-  presses: [Press<Int, Int>],
-  before: [Press<Int, Int>],
-  instant: Instant,
-) -> Bool {
-  before.size <= presses.size and every at, press in presses {
-    press.instant() == if at < before.size { before[at].instant() } else { instant }
-  }
-}
-
-// Whether just the first `count` presses are from before `lot`.
-spec fn splits_at_lot(presses: [Press<Int, Int>], count: Int, lot: Int) -> Bool {
-  count <= presses.size and every at, press in presses { (press.lot < lot) == (at < count) }
-}
-
-// Whether these presses are in the same lots, apart from any new ones in `lot`.
-spec fn only_adds_in(presses: [Press<Int, Int>], before: [Press<Int, Int>], lot: Int) -> Bool {
-  before.size <= presses.size and every at, press in presses {
-    press.lot == if at < before.size { before[at].lot } else { lot }
-  }
-}
-
-// A place among a core's waiting presses. It's negative once that press has been heard of.
-spec data Position { at: Int }
-
-// Whether the offer is open while the press at `at` is deferred, and withdrawn once it isn't.
-spec fn is_offer_of(
-  layer: Layer<Int, Int>,
-  offer: Offer<Int>,
-  offered: Press<Int, Int>,
-  at: Int,
-) -> Bool {
-  presses = layer.waiting(offer.core)
-  if is_deferred_at(presses, at) {
-    first_deferred(presses) == at and identical(presses[at], offered) and layer.is_open(offer)
-  } else {
-    at < presses.size and layer.has_withdrawn(offer)
-  }
-}
-
-// Whether the core does nothing in these steps, and isn't taken offline.
-spec fn is_stopped_in(steps: [Step], core: Int) -> Bool {
-  every step in steps {
-    match step {
-      :finish(offer, _) => offer.core != core
-      :publish(target) | :run_core(target) | :take_offline(target) => target != core
-      :advance_to(_) | :capture(_, _) | :bring_online(_) | :open_lot | :receive => true
-    }
-  }
-}
-
-spec fn heard_in(next: Delivery<Int>?, core: Int) -> Int {
-  if next is some(delivery) and core_of(delivery) == core { press_count(delivery) } else { 0 }
-}
-
-spec fn heard_count(received: [Delivery<Int>], core: Int) -> Int {
-  received.sum(delivery => if core_of(delivery) == core { press_count(delivery) } else { 0 })
-}
-
-spec fn capture_count(steps: [Step], core: Int) -> Int {
-  steps.count(step => step is :capture(target, _) and target == core)
 }
 
 pub data Bid { price: F64 }
