@@ -4,6 +4,7 @@
 import cores
 import tasks
 import ../tasked { SharedLayer }
+import ./receiver { check_deliveries }
 
 const core_count = 4
 const burst_size = 1000
@@ -44,23 +45,13 @@ fn race(core: Int) {
 }
 
 fn check_the_race() {
-  var heard = [0; core_count]
-  while heard.sum() < core_count * presses_per_source {
-    match tasked.receive(Racing) {
-      some(:event(event)) => {
-        for core, earlier in event.value {
-          if heard[core] < earlier { panic("a press overtook one whose capture had returned") }
-        }
-
-        heard[event.core] += 1
-      }
-      some(:gap(gap)) => heard[gap.core] += gap.lost
-      none => panic("a press is missing")
+  press_count = core_count * presses_per_source
+  check_deliveries(Racing, core_count, :first_captured, press_count, (delivery, heard) => {
+    :event(event) = delivery else return
+    for core, earlier in event.value {
+      if heard[core] < earlier { panic("a press overtook one whose capture had returned") }
     }
-  }
-
-  Racing.close()
-  if tasked.receive(Racing) is not none { panic("more arrived than was pressed") }
+  })
 }
 
 fn main() {

@@ -5,6 +5,7 @@ import cores
 import tasks
 import ../firstpress { TieRule, TooManyLots }
 import ../tasked { SharedLayer }
+import ./receiver { check_deliveries }
 
 const core_count = 3
 const presses_per_core = 20_000
@@ -36,24 +37,17 @@ fn press(core: Int) {
   }
 }
 
-fn check_deliveries() {
-  var heard = [0; core_count]
-  while heard.sum() < core_count * presses_per_core {
-    match tasked.receive(Buttons) {
-      some(:event(event)) if event.value == heard[event.core] => heard[event.core] += 1
-      some(:gap(gap)) => {
-        for later in 1..gap.lost {
-          if Opened.has(gap.core, heard[gap.core] + later) { panic("a gap spans an opening") }
-        }
-
-        heard[gap.core] += gap.lost
+fn receive_presses(ties: TieRule) {
+  check_deliveries(Buttons, core_count, ties, core_count * presses_per_core, (delivery, heard) => {
+    match delivery {
+      :event(event) => if event.value != heard[event.core] {
+        panic("a press is missing or repeated")
       }
-      else => panic("a press is missing or repeated")
+      :gap(gap) => for later in 1..gap.lost {
+        if Opened.has(gap.core, heard[gap.core] + later) { panic("a gap spans an opening") }
+      }
     }
-  }
-
-  Buttons.close()
-  if tasked.receive(Buttons) is not none { panic("more arrived than was pressed") }
+  })
 }
 
 fn run_sale(ties: TieRule) {
@@ -64,7 +58,7 @@ fn run_sale(ties: TieRule) {
       } else if thread < 2 * core_count {
         press(thread - core_count)
       } else {
-        check_deliveries()
+        receive_presses(ties)
       }
     })
 

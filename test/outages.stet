@@ -4,6 +4,7 @@ import cores
 import tasks
 import ../firstpress { TieRule }
 import ../tasked { SharedLayer }
+import ./receiver { check_deliveries }
 
 const core_count = 4
 const presses_per_core = 20_000
@@ -29,23 +30,12 @@ fn press(core: Int) {
   }
 }
 
-fn check_deliveries(ties: TieRule) {
-  var heard = [0; core_count], last = (0, 0)
-  while heard.sum() < core_count * presses_per_core {
-    (stamp, core, count) = match tasked.receive(Buttons) {
-      some(:event(event)) if event.value == -heard[event.core] => (event.captured_at, event.core, 1)
-      some(:gap(gap)) => (gap.first_at, gap.core, gap.lost)
-      else => panic("a press is missing, or has another's result")
+fn receive_presses(ties: TieRule) {
+  check_deliveries(Buttons, core_count, ties, core_count * presses_per_core, (delivery, heard) => {
+    if delivery is :event(event) and event.value != -heard[event.core] {
+      panic("a press is missing, or has another's result")
     }
-
-    place = (stamp, if ties is :first_captured { 0 } else { core })
-    if place < last { panic("a delivery is out of order") }
-    last = place
-    heard[core] += count
-  }
-
-  Buttons.close()
-  if tasked.receive(Buttons) is not none { panic("more arrived than was pressed") }
+  })
 }
 
 fn run_sale(ties: TieRule) {
@@ -53,7 +43,7 @@ fn run_sale(ties: TieRule) {
     Buttons.take_offline(0)
     cores.each(2 * core_count, thread => {
       if thread == 0 {
-        check_deliveries(ties)
+        receive_presses(ties)
       } else if thread < core_count {
         run_core(thread)
       } else {

@@ -2,10 +2,13 @@
 
 import cores
 import tasks
+import ../firstpress { TieRule }
 import ../tasked { SharedLayer }
+import ./receiver { check_deliveries }
 
 const core_count = 3
 const presses_per_source = 100_000
+const ties = TieRule.lowest_core_first
 
 locked port Buttons = SharedLayer<Int, Int>
 
@@ -17,34 +20,25 @@ fn press(core: Int) {
   }
 }
 
-fn check_deliveries() {
-  var heard = [0; core_count], last = (0, 0), has_fine_stamp = false
-  while heard.sum() < 2 * presses_per_source {
-    (stamp, core, count) = match tasked.receive(Buttons) {
-      some(:event(event)) if event.value == heard[event.core] => (event.captured_at, event.core, 1)
-      some(:gap(gap)) => (gap.first_at, gap.core, gap.lost)
-      else => panic("a press is missing or repeated")
-    }
-
-    if (stamp, core) < last { panic("a delivery is out of order") }
-    last = (stamp, core)
-    if stamp % 1000 != 0 { has_fine_stamp = true }
-    heard[core] += count
-  }
+fn receive_presses() {
+  var has_fine_stamp = false
+  check_deliveries(Buttons, core_count, ties, 2 * presses_per_source, (delivery, heard) => {
+    :event(event) = delivery else return
+    if event.value != heard[event.core] { panic("a press is missing or repeated") }
+    if event.captured_at % 1000 != 0 { has_fine_stamp = true }
+  })
 
   // The simulator only has whole milliseconds, so no other test would notice a coarse clock.
   if not has_fine_stamp { panic("the stamps have no microseconds") }
-  Buttons.close()
-  if tasked.receive(Buttons) is not none { panic("more arrived than was pressed") }
 }
 
 fn main() {
-  with Buttons = SharedLayer<Int, Int>.new(core_count, 64, :lowest_core_first) {
+  with Buttons = SharedLayer<Int, Int>.new(core_count, 64, ties) {
     cores.each(core_count + 3, thread => {
       if thread < core_count {
         tasked.run_core(Buttons, thread, raw => raw)
       } else if thread == core_count {
-        check_deliveries()
+        receive_presses()
       } else {
         press(thread - core_count)
       }
