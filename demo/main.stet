@@ -19,25 +19,26 @@ table Buyer | core: Int {
   daan      | 3
 }
 
-data Lot { title: Text, presses: List<(Ticks, Buyer)>, busy_until: [Ticks; core_count] }
+// The selling of one lot, which gets a layer of its own.
+data Sale { title: Text, presses: List<(Ticks, Buyer)>, busy_until: [Ticks; core_count] }
 
-const lots: List<Lot> = [
-  Lot {
+const sales: List<Sale> = [
+  Sale {
     title: "Tulips: one press, and three idle cores to prod",
     presses: [(402, :cees)],
     busy_until: [0, 0, 0, 0],
   },
-  Lot {
+  Sale {
     title: "Roses: the first press is on a core that's busy until 900",
     presses: [(300, :bram), (312, :daan), (340, :anke)],
     busy_until: [0, 900, 0, 0],
   },
-  Lot {
+  Sale {
     title: "Peonies: a tie, which the lowest core wins",
     presses: [(250, :daan), (250, :bram)],
     busy_until: [0, 260, 0, 0],
   },
-  Lot {
+  Sale {
     title: "Lilies: a button chatters on a core that's busy until 700",
     presses: [
       (500, :cees),
@@ -50,20 +51,20 @@ const lots: List<Lot> = [
     ],
     busy_until: [0, 0, 700, 0],
   },
-  Lot {
+  Sale {
     title: "Freesias: core 1 has stopped, and the watchdog takes it offline at 1000",
     presses: [(310, :daan), (320, :bram), (345, :anke), (1200, :bram), (1300, :cees)],
     busy_until: [0, ticks_per_lot, 0, 0],
   },
 ]
 
-fn sell(lot: Lot) -> (List<Delivery<Buyer>>, Results) {
+fn sell(sale: Sale) -> (List<Delivery<Buyer>>, Results) {
   var layer = Layer<Buyer, Buyer>.new(core_count, depth, :lowest_core_first)
-  var busy_until = lot.busy_until, received = List<Delivery<Buyer>>()
+  var busy_until = sale.busy_until, received = List<Delivery<Buyer>>()
   var last_reading: Reading? = none
   for now in 0..ticks_per_lot {
     layer.advance_to(now)
-    for (time, buyer) in lot.presses {
+    for (time, buyer) in sale.presses {
       if time == now { layer.capture(buyer.core, buyer) }
     }
 
@@ -110,9 +111,9 @@ fn verdict(received: [Delivery<Buyer>]) -> Text {
 }
 
 fn main() {
-  for lot in lots {
-    (received, results) = sell(lot)
-    Console.print(lot.title)
+  for sale in sales {
+    (received, results) = sell(sale)
+    Console.print(sale.title)
     for delivery in received { Console.print("  {describe(delivery)}") }
     Console.print("  {verdict(received)} Delay added by ordering: {results.ordering}.\n")
   }
