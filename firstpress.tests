@@ -1,5 +1,6 @@
 import sim
 import tasks
+import ./helpers { Jammed, offline_gap, overflow_gap, settled, values_of }
 
 type Letters = Layer<Char, Char>
 
@@ -31,11 +32,23 @@ fn settle<Value: Plain>(edit layer: Layer<Value, Value>) {
   }
 }
 
-// Receives all that has been released. A gap is shown as its count.
-fn drain(edit layer: Letters) -> Text {
+fn settle_at<Value: Plain>(edit layer: Layer<Value, Value>, time: Ticks) {
+  layer.advance_to(time)
+  settle(edit layer)
+}
+
+// Receives all that has been released.
+fn drain<Value: Plain>(edit layer: Layer<Value, Value>) -> List<Delivery<Value>> {
+  var received = List<Delivery<Value>>()
+  while layer.receive() is some(next) { received.push(next) }
+  received
+}
+
+// Shows an event as its letter, and a gap as its count.
+fn spell(received: [Delivery<Char>]) -> Text {
   var text = ""
-  while layer.receive() is some(next) {
-    match next {
+  for delivery in received {
+    match delivery {
       :event(event) => text.push_char(event.value)
       :gap(gap) => text.add_int(gap.lost)
     }
@@ -51,10 +64,10 @@ test "the first press wins, though its core is busy" {
   press(edit layer, 11, 0, 'b')
   publish_all(edit layer, 400)
   expect layer.watermark(0) == 400 and layer.watermark(1) == 10
-  expect drain(edit layer) == ""
+  expect spell(drain(edit layer)) == ""
 
   layer.run_core(1, _ => 'A')
-  expect drain(edit layer) == "Ab"
+  expect spell(drain(edit layer)) == "Ab"
 }
 
 test "a tie goes by the declared rule, and one core's events keep their order" {
@@ -65,18 +78,18 @@ test "a tie goes by the declared rule, and one core's events keep their order" {
   }
 
   publish_all(edit layer, 6)
-  expect drain(edit layer) == expected
+  expect spell(drain(edit layer)) == expected
 }
 
 test "an event waits while a core that would win the tie can still capture in that tick" {
   var layer = Letters.new(2, 4, :lowest_core_first)
   press(edit layer, 5, 1, 'b')
   publish_all(edit layer, 5)
-  expect drain(edit layer) == ""
+  expect spell(drain(edit layer)) == ""
   press(edit layer, 5, 0, 'a')
-  expect drain(edit layer) == "a"
+  expect spell(drain(edit layer)) == "a"
   publish_all(edit layer, 6)
-  expect drain(edit layer) == "b"
+  expect spell(drain(edit layer)) == "b"
 }
 
 type Numbers = Layer<Int, Int>
@@ -88,20 +101,6 @@ fn four_tied_presses(ties: TieRule) -> Numbers {
   layer
 }
 
-fn receive_values(edit layer: Numbers) -> List<Int> {
-  var values = List<Int>()
-  while layer.receive() is some(next) {
-    :event(event) = next else panic("a gap")
-    values.push(event.value)
-  }
-
-  values
-}
-
-fn undelayed(core: Int, value: Int, time: Ticks) -> Delivery<Int> {
-  :event(Event { core, value, captured_at: time, processed_at: time, released_at: time })
-}
-
 test "under :first_captured, tied presses arrive in capture order and in their own tick" {
   var layer = four_tied_presses(:first_captured)
   for core in [0, 1] { layer.run_core(core, number => number) }
@@ -109,7 +108,7 @@ test "under :first_captured, tied presses arrive in capture order and in their o
 
   settle(edit layer)
   for (core, number) in [(2, 7), (0, 8), (2, 9), (1, 10)] {
-    expect layer.receive() == undelayed(core, number, 100)
+    expect layer.receive() == settled(core, number, 100, 100)
   }
 
   expect layer.receive() is none
@@ -119,10 +118,9 @@ test "under :first_captured, tied presses arrive in capture order and in their o
 test "under :lowest_core_first, the same presses go by core, and most wait for the next tick" {
   var layer = four_tied_presses(:lowest_core_first)
   settle(edit layer)
-  expect receive_values(edit layer) == [8]
-  layer.advance_to(101)
-  settle(edit layer)
-  expect receive_values(edit layer) == [10, 7, 9]
+  expect values_of(drain(edit layer)) == [8]
+  settle_at(edit layer, 101)
+  expect values_of(drain(edit layer)) == [10, 7, 9]
 }
 
 test "under :first_captured, a gap takes the place of its first loss within a tick" {
@@ -131,10 +129,10 @@ test "under :first_captured, a gap takes the place of its first loss within a ti
   layer.advance_to(time)
   for (core, number) in [(1, 1), (1, 2), (0, 3), (1, 4), (0, 5)] { layer.capture(core, number) }
   settle(edit layer)
-  expect layer.receive() == undelayed(1, 1, time)
-  expect layer.receive() == :gap(Gap { core: 1, lost: 2, first_at: time, last_at: time })
-  expect layer.receive() == undelayed(0, 3, time)
-  expect layer.receive() == :gap(Gap { core: 0, lost: 1, first_at: time, last_at: time })
+  expect layer.receive() == settled(1, 1, time, time)
+  expect layer.receive() == overflow_gap(1, 2, time, time)
+  expect layer.receive() == settled(0, 3, time, time)
+  expect layer.receive() == overflow_gap(0, 1, time, time)
   expect layer.receive() is none
 }
 
@@ -155,7 +153,7 @@ test "a gap takes the place of its first loss among the other cores' events" {
   layer.advance_to(5)
   layer.capture(0, 'y')
   publish_all(edit layer, 6)
-  expect drain(edit layer) == "ab2c"
+  expect spell(drain(edit layer)) == "ab2c"
 }
 
 test "a gap arrives though nothing follows it" {
@@ -177,7 +175,7 @@ test "the order holds at the end of the clock's range" {
   press(edit layer, last - 1, 1, 'b')
   press(edit layer, last - 1, 0, 'a')
   publish_all(edit layer, last)
-  expect drain(edit layer) == "ab"
+  expect spell(drain(edit layer)) == "ab"
 }
 
 test "idle cores are prodded together, and only while they hold something back" {
@@ -193,7 +191,7 @@ test "idle cores are prodded together, and only while they hold something back" 
   layer.advance_to(11)
   expect layer.duty(0) == :prodded
   layer.publish(0)
-  expect drain(edit layer) == "a" and layer.laggard() is none
+  expect spell(drain(edit layer)) == "a" and layer.laggard() is none
   for core in 0..3 { expect layer.duty(core) == :idle }
 }
 
@@ -204,7 +202,7 @@ test "a core's later interrupt needn't be processed for an earlier event to go" 
   layer.capture(0, 'b')
   expect layer.duty(0) == :prodded
   layer.publish(0)
-  expect drain(edit layer) == "a" and layer.duty(0) is :process(offer) and offer.raw == 'b'
+  expect spell(drain(edit layer)) == "a" and layer.duty(0) is :process(offer) and offer.raw == 'b'
 }
 
 test "a stopped core is the laggard, though it has the only press" {
@@ -218,8 +216,7 @@ test "a stopped core is the laggard, though it has the only press" {
   for _ in 0..20 { layer.capture(1, 'b') }
   expect layer.laggard() == 1
 
-  layer.advance_to(5001)
-  settle(edit layer)
+  settle_at(edit layer, 5001)
   expect layer.laggard() is none
 }
 
@@ -279,16 +276,6 @@ fn capture_at(edit layer: Numbers, time: Ticks, core: Int, number: Int) {
   layer.capture(core, number)
 }
 
-fn offline_gap(
-  core: Int,
-  lost: Int,
-  first_at: Ticks,
-  last_at: Ticks,
-  lot: Lot = 0,
-) -> Delivery<Int> {
-  :gap(Gap { core, lost, first_at, last_at, lost_offline: lost, lot })
-}
-
 test "taking a stopped core offline loses its unprocessed presses, and releases the rest" {
   var layer = Numbers.new(3, 8, :first_captured)
   capture_at(edit layer, 10, 1, 1)
@@ -299,7 +286,7 @@ test "taking a stopped core offline loses its unprocessed presses, and releases 
 
   layer.advance_to(50)
   for core in [0, 2] { layer.run_core(core, number => number) }
-  expect receive_values(edit layer) == [1] and layer.laggard() == 1
+  expect values_of(drain(edit layer)) == [1] and layer.laggard() == 1
 
   layer.advance_to(1000)
   layer.take_offline(1)
@@ -329,8 +316,8 @@ test "a result for a press that has been lost or finished changes nothing" {
 
   capture_at(edit layer, 6, 0, 8)
   layer.finish(eight, 999)
-  expect settle_and_receive(edit layer, 6)
-    == [offline_gap(0, 1, 0, 0), undelayed(0, 508, 5), undelayed(0, 8, 6)]
+  settle_at(edit layer, 6)
+  expect drain(edit layer) == [offline_gap(0, 1, 0, 0), settled(0, 508, 5, 5), settled(0, 8, 6, 6)]
 }
 
 test "a late result isn't given to a press with the same stamp and payload, or to a gap" {
@@ -344,7 +331,7 @@ test "a late result isn't given to a press with the same stamp and payload, or t
   layer.finish(lost, 'y')
   kept = take_offer(edit layer, 0)
   for letter in "Az".chars { layer.finish(kept, letter) }
-  expect drain(edit layer) == "1A1"
+  expect spell(drain(edit layer)) == "1A1"
 }
 
 test "an overflow and an outage make one gap, which tells them apart" {
@@ -358,7 +345,7 @@ test "an overflow and an outage make one gap, which tells them apart" {
   for number in [8, 9] { layer.capture(1, number) }
   settle(edit layer)
   expect layer.receive() == :gap(Gap { core: 1, lost: 4, first_at: 1, last_at: 5, lost_offline: 3 })
-  expect receive_values(edit layer) == [8, 9]
+  expect values_of(drain(edit layer)) == [8, 9]
   results = layer.results
   expect (results.events, results.gaps, results.lost, results.lost_offline) == (2, 1, 4, 3)
 }
@@ -378,9 +365,8 @@ test "an offline core can still win a tie, so what it could beat waits for the c
   settle(edit layer)
   layer.bring_online(0)
   layer.capture(0, 9)
-  layer.advance_to(21)
-  settle(edit layer)
-  expect receive_values(edit layer) == [9, 8]
+  settle_at(edit layer, 21)
+  expect values_of(drain(edit layer)) == [9, 8]
 }
 
 test "with every core offline, what was processed still arrives, and a capture is a gap at once" {
@@ -412,7 +398,7 @@ test "a thousand lots are sold without delay while a core is offline" {
     (time, core) = (50 + 100 * lot, [0, 2, 3][lot % 3])
     capture_at(edit layer, time, core, lot)
     settle(edit layer)
-    expect layer.receive() == undelayed(core, lot, time)
+    expect layer.receive() == settled(core, lot, time, time)
   }
 
   expect layer.results.events == 1000 and layer.results.ordering.longest == 0
@@ -421,35 +407,6 @@ test "a thousand lots are sold without delay while a core is offline" {
 fn open_lot_at(edit layer: Numbers, time: Ticks) {
   layer.advance_to(time)
   expect layer.open_lot().opened_at == time
-}
-
-fn settle_and_receive(edit layer: Numbers, time: Ticks) -> List<Delivery<Int>> {
-  layer.advance_to(time)
-  settle(edit layer)
-  var received = List<Delivery<Int>>()
-  while layer.receive() is some(next) { received.push(next) }
-  received
-}
-
-// This is an event that was processed and released at `settled_at`.
-fn settled(
-  core: Int,
-  value: Int,
-  captured_at: Ticks,
-  settled_at: Ticks,
-  lot: Lot = 0,
-) -> Delivery<Int> {
-  :event(Event { core, value, captured_at, processed_at: settled_at, released_at: settled_at, lot })
-}
-
-fn overflow_gap(
-  core: Int,
-  lost: Int,
-  first_at: Ticks,
-  last_at: Ticks,
-  lot: Lot = 0,
-) -> Delivery<Int> {
-  :gap(Gap { core, lost, first_at, last_at, lot })
 }
 
 test "an opening splits a run of losses, so that the new lot's first press is seen to be lost" {
@@ -468,7 +425,8 @@ test "an opening splits a run of losses, so that the new lot's first press is se
   }
 
   expected.push(settled(0, 9, 105, 110, lot: Int(has_opening)))
-  expect settle_and_receive(edit layer, 110) == expected
+  settle_at(edit layer, 110)
+  expect drain(edit layer) == expected
   results = layer.results
   expect (results.events, results.gaps, results.lost) == (3, if has_opening { 2 } else { 1 }, 3)
 }
@@ -482,7 +440,8 @@ test "a press that's lost when its core goes offline stays in the lot in which i
   layer.advance_to(70)
   layer.take_offline(1)
   capture_at(edit layer, 80, 1, 80)
-  expect settle_and_receive(edit layer, 80)
+  settle_at(edit layer, 80)
+  expect drain(edit layer)
     == [offline_gap(1, 2, 10, 20), settled(0, 7, 55, 80, lot: 1), offline_gap(1, 2, 60, 80, lot: 1)]
 }
 
@@ -494,8 +453,8 @@ test "within one tick, the order of the calls decides a press's lot" {
   open_lot_at(edit layer, 10)
   for number in [2, 3] { layer.capture(0, number) }
   layer.take_offline(0)
-  expect settle_and_receive(edit layer, 10)
-    == [offline_gap(0, 1, 10, 10), offline_gap(0, 2, 10, 10, lot: 1)]
+  settle_at(edit layer, 10)
+  expect drain(edit layer) == [offline_gap(0, 1, 10, 10), offline_gap(0, 2, 10, 10, lot: 1)]
 }
 
 test "an opening leaves the tie rule alone" {
@@ -505,7 +464,8 @@ test "an opening leaves the tie rule alone" {
   open_lot_at(edit layer, 10)
   layer.capture(1, 2)
   layer.capture(0, 7)
-  expect settle_and_receive(edit layer, 11)
+  settle_at(edit layer, 11)
+  expect drain(edit layer)
     == [settled(0, 7, 10, 11, lot: 1), offline_gap(1, 1, 10, 10), offline_gap(1, 1, 10, 10, lot: 1)]
 }
 
@@ -520,7 +480,8 @@ test "an opening isn't a delivery, and the earlier lot's presses still come firs
   capture_at(edit layer, 30, 0, 2)
   layer.run_core(0, number => number)
   expect layer.receive() is none and layer.laggard() == 1
-  expect settle_and_receive(edit layer, 40) == [
+  settle_at(edit layer, 40)
+  expect drain(edit layer) == [
     settled(1, 1, 10, 40, lot: 1),
     :event(Event { core: 0, value: 2, captured_at: 30, processed_at: 30, released_at: 40, lot: 2 }),
   ]
@@ -532,7 +493,8 @@ test "an opening ends the run of every core" {
   for (time, core) in [(5, 0), (10, 1), (20, 2)] { capture_at(edit layer, time, core, 7) }
   open_lot_at(edit layer, 50)
   for (time, core) in [(60, 2), (70, 1)] { capture_at(edit layer, time, core, 7) }
-  expect settle_and_receive(edit layer, 80) == [
+  settle_at(edit layer, 80)
+  expect drain(edit layer) == [
     settled(0, 7, 5, 80),
     offline_gap(1, 1, 10, 10),
     offline_gap(2, 1, 20, 20),
@@ -559,7 +521,8 @@ test "an opening that a core has no room for is refused, and ends no core's run"
   open_lot_at(edit layer, 12)
   layer.capture(0, 7)
   lot = 10 * (depth + 1)
-  expect settle_and_receive(edit layer, 13)[2 * depth..]
+  settle_at(edit layer, 13)
+  expect drain(edit layer)[2 * depth..]
     == [offline_gap(0, 2, 10, 11, lot), offline_gap(0, 1, 12, 12, lot + 1)]
 }
 
@@ -574,7 +537,8 @@ test "each event names its lot, though all share a stamp and a lot has no press"
   layer.capture(0, 9)
   for lot in 2..=3 { expect layer.open_lot() == Opening { lot, opened_at: 10 } }
   layer.capture(1, 5)
-  expect settle_and_receive(edit layer, time)
+  settle_at(edit layer, time)
+  expect drain(edit layer)
     == expected.map(((core, number, lot)) => settled(core, number, 10, time, lot))
 }
 
@@ -586,8 +550,8 @@ test "after a refused opening, presses still belong to the lot that's open" {
   expect layer.open_lot() fails TooManyLots { core: 0 }
   layer.capture(0, 3)
   layer.take_offline(0)
-  expect settle_and_receive(edit layer, 0)
-    == [offline_gap(0, 1, 0, 0, lot: 0), overflow_gap(0, 2, 0, 0, lot: 1)]
+  settle_at(edit layer, 0)
+  expect drain(edit layer) == [offline_gap(0, 1, 0, 0, lot: 0), overflow_gap(0, 2, 0, 0, lot: 1)]
   expect layer.open_lot().lot == 2
   layer.capture(0, 4)
   expect layer.receive() == offline_gap(0, 1, 0, 0, lot: 2)
@@ -670,8 +634,6 @@ test "an answer to a prod changes the reading within one tick, and another prod 
   expect press_and_read(edit layer, 500) == second
 }
 
-data Jammed {}
-
 fn jam_on_b(letter: Char) -> Char {
   if letter == 'b' { fail Jammed {} } else { letter }
 }
@@ -680,9 +642,9 @@ test "an interrupt whose processing fails keeps its place" {
   var layer = Letters.new(1, 4, :lowest_core_first)
   for letter in "abc".chars { layer.capture(0, letter) }
   expect layer.run_core(0, jam_on_b) fails Jammed {}
-  expect drain(edit layer) == "a"
+  expect spell(drain(edit layer)) == "a"
   layer.run_core(0, letter => letter)
-  expect drain(edit layer) == "bc"
+  expect spell(drain(edit layer)) == "bc"
 }
 
 test "ordering isn't blamed for a slow core's own work, or for a late receiver" {
@@ -694,7 +656,7 @@ test "ordering isn't blamed for a slow core's own work, or for a late receiver" 
   layer.advance_to(100)
   layer.run_core(1, letter => letter)
   layer.advance_to(1100)
-  expect drain(edit layer) == "ab"
+  expect spell(drain(edit layer)) == "ab"
   expect "{layer.results.deferral}" == "mean 45.0, longest 90"
   expect "{layer.results.ordering}" == "mean 42.5, longest 85"
   expect "{layer.results.pickup}" == "mean 1000.0, longest 1000"
@@ -704,7 +666,7 @@ test "the longest possible delays add up exactly" {
   var layer = Letters.new(2, 4, :lowest_core_first)
   for letter in "abc".chars { press(edit layer, 0, 1, letter) }
   publish_all(edit layer, Int.max_value())
-  expect drain(edit layer) == "abc"
+  expect spell(drain(edit layer)) == "abc"
   expect layer.results.ordering.total == 3 * i128(Int.max_value())
 }
 
@@ -713,7 +675,7 @@ test "running an idle core answers its prod" {
   press(edit layer, 10, 0, 'a')
   expect not layer.can_receive()
   layer.run_core(1, letter => letter)
-  expect layer.can_receive() and drain(edit layer) == "a"
+  expect layer.can_receive() and spell(drain(edit layer)) == "a"
 }
 
 test "each interrupt is processed once, in order, and a lost one isn't at all" {
@@ -724,7 +686,7 @@ test "each interrupt is processed once, in order, and a lost one isn't at all" {
     letter
   })
 
-  expect processed == "ab" and drain(edit layer) == "ab1"
+  expect processed == "ab" and spell(drain(edit layer)) == "ab1"
 }
 
 type Misuse =

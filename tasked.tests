@@ -1,5 +1,6 @@
 import sim
-import ./firstpress { Event, Gap, Lot }
+import ./firstpress { Event }
+import ./helpers { Jammed, events_of, offline_gap, values_of }
 
 locked port Buttons = SharedLayer<Int, Int>
 
@@ -21,9 +22,7 @@ fn receive_all() -> List<Delivery<Int>> {
   received
 }
 
-fn receive_events() -> List<Event<Int>> {
-  receive_all().map(delivery => if delivery is :event(event) { event } else { panic("a gap") })
-}
+fn receive_events() -> List<Event<Int>> { events_of(receive_all()) }
 
 test "the waiting task wakes with the first press, past a slow core and an idle one" {
   sim.set_max_delay(0ms)
@@ -267,7 +266,7 @@ test "a second task for a core is refused, and no press is repeated or lost" {
     )
 
     expect ran.sorted() == [false, true]
-    expect receive_events().map(event => event.value) == [7, 9]
+    expect values_of(receive_all()) == [7, 9]
   }
 }
 
@@ -285,7 +284,7 @@ test "another task can take over a core whose processing has failed or panicked"
     }
 
     run_core(Buttons, 0, raw => raw)
-    expect receive_events().map(event => event.value) == [7, 9]
+    expect values_of(receive_all()) == [7, 9]
   }
 }
 
@@ -312,12 +311,8 @@ test "naming a core that doesn't exist stops only the caller, and every press st
     Buttons.capture(2, 9)
     Buttons.close()
     run_cores()
-    expect receive_events().map(event => event.value) == [7, 9]
+    expect values_of(receive_all()) == [7, 9]
   }
-}
-
-fn offline_gap(core: Int, time: Ticks, lot: Lot = 0) -> Delivery<Int> {
-  :gap(Gap { core, lost: 1, first_at: time, last_at: time, lost_offline: 1, lot })
 }
 
 test "a result that comes after its press was lost is discarded, though the core is back" {
@@ -333,7 +328,7 @@ test "a result that comes after its press was lost is discarded, though the core
         Buttons.capture(0, 9)
         _ = tasks.sleep(10ms)
         Buttons.take_offline(1)
-        expect receive(Buttons) == offline_gap(1, 0)
+        expect receive(Buttons) == offline_gap(1, 1, 0, 0)
         expect receive(Buttons) is some(:event(event)) and event.value == 509
         expect not Buttons.is_online(1) and Buttons.watermark(1) == 10_000
 
@@ -393,7 +388,7 @@ test "a closed layer ends once its stuck core is taken offline" {
       },
     )
 
-    expect received == [offline_gap(1, 0)]
+    expect received == [offline_gap(1, 1, 0, 0)]
   }
 }
 
@@ -411,7 +406,7 @@ test "a closed layer outlasts an offline core's tie, with only a core's task or 
       },
     )
 
-    expect receive_all() == if has_core_task { [offline_gap(1, 1000)] } else { [] }
+    expect receive_all() == if has_core_task { [offline_gap(1, 1, 1000, 1000)] } else { [] }
     expect Buttons.results().lost_offline == 1
   }
 }
@@ -472,7 +467,7 @@ test "a core's task sleeps through an outage, and keeps a result that no outage 
       Buttons.close()
     })
 
-    expect received is [gap, :event(event)] and gap == offline_gap(1, 0) and event.value == 8
+    expect received is [gap, :event(event)] and gap == offline_gap(1, 1, 0, 0) and event.value == 8
     expect Buttons.results().deferral.longest == 50_000
   }
 }
@@ -545,12 +540,13 @@ test "a refused opening stops only its caller, and one can open once a gap has b
     }
 
     expect Buttons.open_lot() fails TooManyLots { core: 0 }
-    expect receive(Buttons) == offline_gap(0, 1000, lot: 1)
+    expect receive(Buttons) == offline_gap(0, 1, 1000, 1000, lot: 1)
     expect Buttons.open_lot() == Opening { lot: 3, opened_at: 2000 }
     Buttons.capture(0, 7)
     Buttons.close()
     expect Buttons.open_lot() fails :closed
-    expect receive_all() == [offline_gap(0, 2000, lot: 2), offline_gap(0, 2000, lot: 3)]
+    expect receive_all()
+      == [offline_gap(0, 1, 2000, 2000, lot: 2), offline_gap(0, 1, 2000, 2000, lot: 3)]
   }
 }
 
@@ -606,7 +602,7 @@ test "the watchdog lets a core work through a burst, and still catches one with 
           for number in 0..8 { Buttons.capture(1, number) }
           Buttons.close()
           if has_task {
-            expect receive_events().map(event => event.value) == [0, 1, 2, 3, 4, 5, 6, 7]
+            expect values_of(receive_all()) == [0, 1, 2, 3, 4, 5, 6, 7]
           } else {
             expect receive_all() is [:gap(gap)] and gap.lost == 8 and gap.lost_offline == 8
           }
@@ -655,8 +651,6 @@ test "a reading ends an offline core's tie, though nothing else has read the clo
     expect receive(Buttons) is some(:event(event)) and event.value == 7 and event.released_at == 1
   }
 }
-
-data Jammed {}
 
 test "a core whose press always fails looks stuck, and loses the next one too if it goes offline" {
   sim.set_max_delay(0ms)
