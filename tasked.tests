@@ -803,36 +803,6 @@ test "with the other cores idle, an event waits for nothing but the end of its t
   }
 }
 
-// A missed wake would strand a press. And every idle core answers a prod for each press, so if an
-// answer woke the others, the work would grow with the square of their number.
-test "a core is woken when it gets a duty, and not by another's answer to a prod" (
-  steps: List<Step>,
-) {
-  watched = each(0..3)
-  ties = each(TieRule.lowest_core_first, :first_captured)
-  with Buttons = SharedLayer<Int, Int>.new(3, 1, ties) {
-    for step in steps {
-      had_duty = Buttons.poll_chore(watched) is not none
-      Buttons.waker_of_core(watched).watch(watch => {
-        match step {
-          :tick => _ = tasks.sleep(1ms)
-          :capture(core) => Buttons.capture(core, 7)
-          :do_duty(core) => match next_chore(core) {
-            some(:process(offer)) => Buttons.finish(offer, offer.raw)
-            some(:answer_prod) => {
-              Buttons.publish(core)
-              expect not watch.was_woken()
-            }
-            else => _ = Buttons.poll_receipt()
-          }
-        }
-
-        expect had_duty or Buttons.poll_chore(watched) is none or watch.was_woken()
-      })
-    }
-  }
-}
-
 test "a core with no task gives equal readings, though a capture moves its watermark" (
   steps: List<Step>,
   stopped: Core,
@@ -844,7 +814,7 @@ test "a core with no task gives equal readings, though a capture moves its water
       match step {
         :tick => _ = tasks.sleep(1ms)
         :capture(core) => Buttons.capture(core, 7)
-        :do_duty(core) => if core != stopped { do_duty(core) }
+        :do_duty(core) => if core != stopped { _ = do_duty(core) }
       }
 
       reading = Buttons.reading()
@@ -856,13 +826,16 @@ test "a core with no task gives equal readings, though a capture moves its water
   }
 }
 
-// If the core has nothing to do, the receiver takes a step instead.
-fn do_duty(core: Int) {
-  match next_chore(core) {
+// Returns the core's chore. If it has nothing to do, the receiver takes a step instead.
+fn do_duty(core: Int) -> Chore<Int>? {
+  chore = next_chore(core)
+  match chore {
     some(:process(offer)) => Buttons.finish(offer, offer.raw)
     some(:answer_prod) => Buttons.publish(core)
     else => _ = Buttons.poll_receipt()
   }
+
+  chore
 }
 
 type Outage = step(Step) | take_offline(Core) | bring_online(Core) | open_lot | close
@@ -876,10 +849,10 @@ fn has_work(task: Core?) -> Bool {
   }
 }
 
-test "a core or the receiver is woken when it gets work, however cores go and come" (
-  steps: List<Outage>,
-  watched: Core?,
-) {
+// A missed wake would strand a press. And every idle core answers a prod for each press, so if an
+// answer woke the others, the work would grow with the square of their number. Once the layer is
+// closed, an answer may end it, which does wake them all.
+fn expect_wakes(steps: [Outage], watched: Core?) {
   ties = each(TieRule.lowest_core_first, :first_captured)
   with Buttons = SharedLayer<Int, Int>.new(3, 1, ties) {
     waker = if watched is some(core) {
@@ -888,17 +861,23 @@ test "a core or the receiver is woken when it gets work, however cores go and co
       Buttons.waker_of_receiver()
     }
 
+    var is_closed = false
     for step in steps {
       had_work = has_work(watched)
       waker.watch(watch => {
         match step {
           :step(:tick) => _ = tasks.sleep(1ms)
-          :step(:capture(core)) => Buttons.capture(core, 7) catch Stopped(_) {}
-          :step(:do_duty(core)) => do_duty(core)
+          :step(:capture(core)) => Buttons.capture(core, 7) catch Stopped(_) { expect is_closed }
+          :step(:do_duty(core)) => if do_duty(core) is some(:answer_prod) {
+            expect watched is none or is_closed or not watch.was_woken()
+          }
           :take_offline(core) => Buttons.take_offline(core)
           :bring_online(core) => Buttons.bring_online(core)
           :open_lot => _ = Buttons.open_lot() catch _ {}
-          :close => Buttons.close()
+          :close => {
+            Buttons.close()
+            is_closed = true
+          }
         }
 
         was_woken = watch.was_woken()
@@ -906,4 +885,17 @@ test "a core or the receiver is woken when it gets work, however cores go and co
       })
     }
   }
+}
+
+test "a core is woken when it gets a duty, and not by another's answer to a prod" (
+  steps: List<Step>,
+) {
+  expect_wakes(steps.map(step => Outage.step(step)), each(Core(0), 1, 2))
+}
+
+test "a core or the receiver is woken when it gets work, however cores go and come" (
+  steps: List<Outage>,
+  watched: Core?,
+) {
+  expect_wakes(steps, watched)
 }
