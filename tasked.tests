@@ -1,5 +1,5 @@
 import sim
-import ./firstpress { Event }
+import ./firstpress { Event, Lot }
 import ./helpers { Jammed, events_of, offline_gap, values_of }
 
 locked port Buttons = SharedLayer<Int, Int>
@@ -89,11 +89,29 @@ test "a core that no task runs is the laggard, until one does" {
   }
 }
 
+// The lot that was open at each of each core's presses, as the callers saw it. A task only gives
+// way when it waits, so none can come between a call and its entry here.
+type LotRecord { open: Lot = 0, of_presses: [List<Lot>; 3] = [[], [], []] }
+
+fn LotRecord.add_opening(edit self) -> Lot {
+  @open += 1
+  @open
+}
+
+fn LotRecord.add_press(edit self, core: Int) { @of_presses[core].push(@open) }
+
+fn LotRecord.of_press(self, core: Int, number: Int) -> Lot { @of_presses[core][number] }
+
+locked port Lots = LotRecord { add_opening, add_press, of_press }
+
+with Lots = LotRecord {}
+
 // Each core gets the numbers 0 to 5, from a task of its own.
 fn press_and_close() {
   tasks.each_index(3, core => {
     for number in 0..6 {
       Buttons.capture(core, number)
+      Lots.add_press(core)
       if number % 3 == 2 { _ = tasks.sleep(60ms) }
     }
   })
@@ -104,20 +122,25 @@ fn press_and_close() {
 test "order and counts hold however the tasks are scheduled" {
   with Buttons = new_layer(2) {
     (received, _, _) = simulate(only: [], () => tasks.all(receive_all, run_cores, press_and_close))
-    expect_order_and_counts(received)
+    expect_order_counts_and_lots(received)
   }
 }
 
-fn expect_order_and_counts(received: [Delivery<Int>]) {
+fn expect_order_counts_and_lots(received: [Delivery<Int>]) {
   var places = List<(Int, Int)>(), heard = [0; 3]
   for delivery in received {
     match delivery {
       :event(event) => {
         expect event.value == heard[event.core]
+        expect event.lot == Lots.of_press(event.core, event.value)
         heard[event.core] += 1
         places.push((event.captured_at, event.core))
       }
       :gap(gap) => {
+        for lost in 0..gap.lost {
+          expect gap.lot == Lots.of_press(gap.core, heard[gap.core] + lost)
+        }
+
         heard[gap.core] += gap.lost
         places.push((gap.first_at, gap.core))
       }
@@ -487,11 +510,11 @@ test "each result is its own press's, however cores go and come and tasks are sc
   with Buttons = new_layer(2) {
     (received, _, _, _) =
       simulate(only: [], () => tasks.all(receive_all, run_cores, press_and_close, go_and_come))
-    expect_order_and_counts(received)
+    expect_order_counts_and_lots(received)
   }
 }
 
-test "a gap from before an opening is stamped before its time, and the next one isn't" {
+test "the gaps on each side of an opening name their own lots, and their stamps agree" {
   with Buttons = SharedLayer<Int, Int>.new(2, 8, :first_captured) {
     _ = simulate(
       only: [],
@@ -501,7 +524,7 @@ test "a gap from before an opening is stamped before its time, and the next one 
           Buttons.take_offline(1)
           Buttons.capture(1, 7)
           _ = tasks.sleep(1ms)
-          opened_at = Buttons.open_lot().opened_at
+          opening = Buttons.open_lot()
           Buttons.capture(1, 8)
           Buttons.capture(0, 9)
           Buttons.close()
@@ -509,7 +532,8 @@ test "a gap from before an opening is stamped before its time, and the next one 
 
           expect receive_all() is [:gap(earlier), :gap(later), :event(event)]
             and (earlier.lost, later.lost, event.value) == (1, 1, 9)
-            and earlier.last_at < opened_at <= later.first_at
+            and (earlier.lot, opening.lot, later.lot, event.lot) == (0, 1, 1, 1)
+            and earlier.last_at < opening.opened_at <= later.first_at
         },
       ),
     )
@@ -556,6 +580,7 @@ fn open_lots() -> List<Ticks> {
   for _ in 0..4 {
     _ = tasks.sleep(25ms)
     opening = Buttons.open_lot() catch _ { continue }
+    expect opening.lot == Lots.add_opening()
     times.push(opening.opened_at)
   }
 
@@ -573,7 +598,9 @@ test "no gap spans an opening, however tasks press, open lots and take cores off
       ),
     )
 
-    expect_order_and_counts(received)
+    expect_order_counts_and_lots(received)
+
+    // The lots' numbers have been checked, and the stamps mustn't contradict them.
     for delivery in received {
       :gap(gap) = delivery else continue
       expect not openings.any(times => times.any(time => gap.first_at < time < gap.last_at))
