@@ -2,7 +2,16 @@ import sim
 import tasks
 import ./helpers { Jammed, offline_gap, overflow_gap, settled, values_of }
 
+// --- Helpers that several subjects use ---
+
 type Letters = Layer<Char, Char>
+
+type Numbers = Layer<Int, Int>
+
+fn capture_at(edit layer: Numbers, time: Ticks, core: Int, number: Int) {
+  layer.advance_to(time)
+  layer.capture(core, number)
+}
 
 // Returns what the core is offered, once it has answered any prod.
 fn take_offer<Value: Plain>(edit layer: Layer<Value, Value>, core: Int) -> Offer<Value> {
@@ -57,6 +66,8 @@ fn spell(received: [Delivery<Char>]) -> Text {
   text
 }
 
+// --- Order and ties ---
+
 test "the first press wins, though its core is busy" {
   var layer = Letters.new(2, 4, :lowest_core_first)
   layer.advance_to(10)
@@ -92,8 +103,6 @@ test "an event waits while a core that would win the tie can still capture in th
   expect spell(drain(edit layer)) == "b"
 }
 
-type Numbers = Layer<Int, Int>
-
 fn four_tied_presses(ties: TieRule) -> Numbers {
   var layer = Numbers.new(3, 8, ties)
   layer.advance_to(100)
@@ -123,25 +132,23 @@ test "under :lowest_core_first, the same presses go by core, and most wait for t
   expect values_of(drain(edit layer)) == [10, 7, 9]
 }
 
-test "under :first_captured, a gap takes the place of its first loss within a tick" {
-  time = each(0, 5, Int.max_value())
-  var layer = Numbers.new(2, 1, :first_captured)
-  layer.advance_to(time)
-  for (core, number) in [(1, 1), (1, 2), (0, 3), (1, 4), (0, 5)] { layer.capture(core, number) }
-  settle(edit layer)
-  expect layer.receive() == settled(1, 1, time, time)
-  expect layer.receive() == overflow_gap(1, 2, time, time)
-  expect layer.receive() == settled(0, 3, time, time)
-  expect layer.receive() == overflow_gap(0, 1, time, time)
-  expect layer.receive() is none
-}
-
 test "a ranking has to list each core once" {
   rankings: List<List<Int>> = [[], [0], [0, 0], [1, 2], [-1, 0], [0, 1, 2]]
   for cores in rankings {
     expect Letters.new(2, 1, :ranked(cores)) fails BadRanking { core_count: 2 }
   }
 }
+
+test "the order holds at the end of the clock's range" {
+  last = Int.max_value()
+  var layer = Letters.new(2, 2, :lowest_core_first)
+  press(edit layer, last - 1, 1, 'b')
+  press(edit layer, last - 1, 0, 'a')
+  publish_all(edit layer, last)
+  expect spell(drain(edit layer)) == "ab"
+}
+
+// --- Gaps ---
 
 test "a gap takes the place of its first loss among the other cores' events" {
   var layer = Letters.new(3, 1, :lowest_core_first)
@@ -154,6 +161,19 @@ test "a gap takes the place of its first loss among the other cores' events" {
   layer.capture(0, 'y')
   publish_all(edit layer, 6)
   expect spell(drain(edit layer)) == "ab2c"
+}
+
+test "under :first_captured, a gap takes the place of its first loss within a tick" {
+  time = each(0, 5, Int.max_value())
+  var layer = Numbers.new(2, 1, :first_captured)
+  layer.advance_to(time)
+  for (core, number) in [(1, 1), (1, 2), (0, 3), (1, 4), (0, 5)] { layer.capture(core, number) }
+  settle(edit layer)
+  expect layer.receive() == settled(1, 1, time, time)
+  expect layer.receive() == overflow_gap(1, 2, time, time)
+  expect layer.receive() == settled(0, 3, time, time)
+  expect layer.receive() == overflow_gap(0, 1, time, time)
+  expect layer.receive() is none
 }
 
 test "a gap arrives though nothing follows it" {
@@ -169,14 +189,7 @@ test "a gap arrives though nothing follows it" {
   expect layer.receive() is none
 }
 
-test "the order holds at the end of the clock's range" {
-  last = Int.max_value()
-  var layer = Letters.new(2, 2, :lowest_core_first)
-  press(edit layer, last - 1, 1, 'b')
-  press(edit layer, last - 1, 0, 'a')
-  publish_all(edit layer, last)
-  expect spell(drain(edit layer)) == "ab"
-}
+// --- Prods ---
 
 test "idle cores are prodded together, and only while they hold something back" {
   var layer = Letters.new(3, 4, :lowest_core_first)
@@ -204,6 +217,76 @@ test "a core's later interrupt needn't be processed for an earlier event to go" 
   layer.publish(0)
   expect spell(drain(edit layer)) == "a" and layer.duty(0) is :process(offer) and offer.raw == 'b'
 }
+
+test "running an idle core answers its prod" {
+  var layer = Letters.new(2, 4, :lowest_core_first)
+  press(edit layer, 10, 0, 'a')
+  expect not layer.can_receive()
+  layer.run_core(1, letter => letter)
+  expect layer.can_receive() and spell(drain(edit layer)) == "a"
+}
+
+// --- Processing and its results ---
+
+test "each interrupt is processed once, in order, and a lost one isn't at all" {
+  var layer = Letters.new(1, 2, :lowest_core_first), processed = ""
+  for letter in "abc".chars { layer.capture(0, letter) }
+  layer.run_core(0, letter => {
+    processed.push_char(letter)
+    letter
+  })
+
+  expect processed == "ab" and spell(drain(edit layer)) == "ab1"
+}
+
+fn jam_on_b(letter: Char) -> Char {
+  if letter == 'b' { fail Jammed {} } else { letter }
+}
+
+test "an interrupt whose processing fails keeps its place" {
+  var layer = Letters.new(1, 4, :lowest_core_first)
+  for letter in "abc".chars { layer.capture(0, letter) }
+  expect layer.run_core(0, jam_on_b) fails Jammed {}
+  expect spell(drain(edit layer)) == "a"
+  layer.run_core(0, letter => letter)
+  expect spell(drain(edit layer)) == "bc"
+}
+
+test "a result for a press that has been lost or finished changes nothing" {
+  var layer = Numbers.new(1, 8, :first_captured)
+  layer.capture(0, 7)
+  seven = take_offer(edit layer, 0)
+  layer.take_offline(0)
+  layer.finish(seven, 507)
+  layer.bring_online(0)
+
+  capture_at(edit layer, 5, 0, 8)
+  eight = take_offer(edit layer, 0)
+  layer.finish(seven, 507)
+  expect layer.duty(0) == :process(eight) and eight.raw == 8 and layer.watermark(0) == 0
+  layer.finish(eight, 508)
+
+  capture_at(edit layer, 6, 0, 8)
+  layer.finish(eight, 999)
+  settle_at(edit layer, 6)
+  expect drain(edit layer) == [offline_gap(0, 1, 0, 0), settled(0, 508, 5, 5), settled(0, 8, 6, 6)]
+}
+
+test "a late result isn't given to a press with the same stamp and payload, or to a gap" {
+  var layer = Letters.new(1, 1, :lowest_core_first)
+  layer.capture(0, 'a')
+  lost = take_offer(edit layer, 0)
+  layer.take_offline(0)
+  layer.bring_online(0)
+  layer.finish(lost, 'x')
+  for _ in 0..2 { layer.capture(0, 'a') }
+  layer.finish(lost, 'y')
+  kept = take_offer(edit layer, 0)
+  for letter in "Az".chars { layer.finish(kept, letter) }
+  expect spell(drain(edit layer)) == "1A1"
+}
+
+// --- The laggard ---
 
 test "a stopped core is the laggard, though it has the only press" {
   var layer = Letters.new(3, 8, :lowest_core_first)
@@ -271,10 +354,49 @@ test "under :ranked, the laggard is the first in the list of the cores that are 
   expect layer.receive() is some(:event(event)) and event.value == 7 and event.ordering_delay() == 1
 }
 
-fn capture_at(edit layer: Numbers, time: Ticks, core: Int, number: Int) {
-  layer.advance_to(time)
-  layer.capture(core, number)
+// --- Readings ---
+
+test "a finished press changes the reading within one tick, and presses that pile up don't" {
+  var layer = Numbers.new(2, 8, :first_captured)
+  expect layer.reading() is none
+  for number in 1..=3 { capture_at(edit layer, 10, 1, number) }
+  layer.publish(1)
+  first = layer.reading()
+  expect first?.core == 1 and layer.watermark(1) == 10
+
+  offer = take_offer(edit layer, 1)
+  layer.finish(offer, 1)
+  layer.run_core(0, number => number)
+  second = layer.reading()
+  expect second?.core == 1 and layer.watermark(1) == 10 and second != first
+
+  for number in 0..20 { capture_at(edit layer, 500, 1, number) }
+  layer.publish(1)
+  expect layer.reading() == second
+  settle(edit layer)
+  expect layer.reading() is none
 }
+
+fn press_and_read(edit layer: Numbers, time: Ticks) -> Reading? {
+  capture_at(edit layer, time, 1, 7)
+  layer.run_core(1, number => number)
+  layer.reading()
+}
+
+test "an answer to a prod changes the reading within one tick, and another prod doesn't" {
+  var layer = Numbers.new(2, 8, :first_captured)
+  capture_at(edit layer, 10, 1, 7)
+  settle(edit layer)
+  first = press_and_read(edit layer, 10)
+  expect first?.core == 0 and layer.watermark(0) == 10
+
+  layer.run_core(0, number => number)
+  second = press_and_read(edit layer, 10)
+  expect second?.core == 0 and layer.watermark(0) == 10 and second != first
+  expect press_and_read(edit layer, 500) == second
+}
+
+// --- Offline cores ---
 
 test "taking a stopped core offline loses its unprocessed presses, and releases the rest" {
   var layer = Numbers.new(3, 8, :first_captured)
@@ -298,40 +420,6 @@ test "taking a stopped core offline loses its unprocessed presses, and releases 
   layer.advance_to(2000)
   expect layer.duty(1) == :idle and layer.watermark(1) == 2000
   expect layer.is_online(0) and not layer.is_online(1)
-}
-
-test "a result for a press that has been lost or finished changes nothing" {
-  var layer = Numbers.new(1, 8, :first_captured)
-  layer.capture(0, 7)
-  seven = take_offer(edit layer, 0)
-  layer.take_offline(0)
-  layer.finish(seven, 507)
-  layer.bring_online(0)
-
-  capture_at(edit layer, 5, 0, 8)
-  eight = take_offer(edit layer, 0)
-  layer.finish(seven, 507)
-  expect layer.duty(0) == :process(eight) and eight.raw == 8 and layer.watermark(0) == 0
-  layer.finish(eight, 508)
-
-  capture_at(edit layer, 6, 0, 8)
-  layer.finish(eight, 999)
-  settle_at(edit layer, 6)
-  expect drain(edit layer) == [offline_gap(0, 1, 0, 0), settled(0, 508, 5, 5), settled(0, 8, 6, 6)]
-}
-
-test "a late result isn't given to a press with the same stamp and payload, or to a gap" {
-  var layer = Letters.new(1, 1, :lowest_core_first)
-  layer.capture(0, 'a')
-  lost = take_offer(edit layer, 0)
-  layer.take_offline(0)
-  layer.bring_online(0)
-  layer.finish(lost, 'x')
-  for _ in 0..2 { layer.capture(0, 'a') }
-  layer.finish(lost, 'y')
-  kept = take_offer(edit layer, 0)
-  for letter in "Az".chars { layer.finish(kept, letter) }
-  expect spell(drain(edit layer)) == "1A1"
 }
 
 test "an overflow and an outage make one gap, which tells them apart" {
@@ -404,9 +492,27 @@ test "a thousand lots are sold without delay while a core is offline" {
   expect layer.results.events == 1000 and layer.results.ordering.longest == 0
 }
 
+// --- Lots ---
+
 fn open_lot_at(edit layer: Numbers, time: Ticks) {
   layer.advance_to(time)
   expect layer.open_lot().opened_at == time
+}
+
+test "each event names its lot, though all share a stamp and a lot has no press" {
+  (ties, time, expected) = each(
+    (TieRule.first_captured, 10, [(1, 7, 0), (0, 9, 1), (1, 5, 3)]),
+    (TieRule.lowest_core_first, 11, [(0, 9, 1), (1, 7, 0), (1, 5, 3)]),
+  )
+  var layer = Numbers.new(2, 8, ties)
+  capture_at(edit layer, 10, 1, 7)
+  expect layer.open_lot() == Opening { lot: 1, opened_at: 10 }
+  layer.capture(0, 9)
+  for lot in 2..=3 { expect layer.open_lot() == Opening { lot, opened_at: 10 } }
+  layer.capture(1, 5)
+  settle_at(edit layer, time)
+  expect drain(edit layer)
+    == expected.map(((core, number, lot)) => settled(core, number, 10, time, lot))
 }
 
 test "an opening splits a run of losses, so that the new lot's first press is seen to be lost" {
@@ -503,6 +609,19 @@ test "an opening ends the run of every core" {
   ]
 }
 
+test "any number of lots can open while the receiver keeps up" {
+  var layer = Numbers.new(1, 1, :first_captured)
+  layer.take_offline(0)
+  layer.capture(0, 7)
+  for time in 1..=1000 {
+    open_lot_at(edit layer, time)
+    layer.capture(0, 7)
+    expect layer.receive() == offline_gap(0, 1, time - 1, time - 1, lot: time - 1)
+  }
+}
+
+// --- Refused openings ---
+
 test "an opening that a core has no room for is refused, and ends no core's run" {
   depth = each(1..=3)
   var layer = Numbers.new(3, depth, :ranked([2, 1, 0]))
@@ -524,22 +643,6 @@ test "an opening that a core has no room for is refused, and ends no core's run"
   settle_at(edit layer, 13)
   expect drain(edit layer)[2 * depth..]
     == [offline_gap(0, 2, 10, 11, lot), offline_gap(0, 1, 12, 12, lot + 1)]
-}
-
-test "each event names its lot, though all share a stamp and a lot has no press" {
-  (ties, time, expected) = each(
-    (TieRule.first_captured, 10, [(1, 7, 0), (0, 9, 1), (1, 5, 3)]),
-    (TieRule.lowest_core_first, 11, [(0, 9, 1), (1, 7, 0), (1, 5, 3)]),
-  )
-  var layer = Numbers.new(2, 8, ties)
-  capture_at(edit layer, 10, 1, 7)
-  expect layer.open_lot() == Opening { lot: 1, opened_at: 10 }
-  layer.capture(0, 9)
-  for lot in 2..=3 { expect layer.open_lot() == Opening { lot, opened_at: 10 } }
-  layer.capture(1, 5)
-  settle_at(edit layer, time)
-  expect drain(edit layer)
-    == expected.map(((core, number, lot)) => settled(core, number, 10, time, lot))
 }
 
 test "after a refused opening, presses still belong to the lot that's open" {
@@ -583,69 +686,7 @@ test "a refused opening names the core that's full, and not the stopped one that
   expect layer.open_lot().lot == 10
 }
 
-test "any number of lots can open while the receiver keeps up" {
-  var layer = Numbers.new(1, 1, :first_captured)
-  layer.take_offline(0)
-  layer.capture(0, 7)
-  for time in 1..=1000 {
-    open_lot_at(edit layer, time)
-    layer.capture(0, 7)
-    expect layer.receive() == offline_gap(0, 1, time - 1, time - 1, lot: time - 1)
-  }
-}
-
-test "a finished press changes the reading within one tick, and presses that pile up don't" {
-  var layer = Numbers.new(2, 8, :first_captured)
-  expect layer.reading() is none
-  for number in 1..=3 { capture_at(edit layer, 10, 1, number) }
-  layer.publish(1)
-  first = layer.reading()
-  expect first?.core == 1 and layer.watermark(1) == 10
-
-  offer = take_offer(edit layer, 1)
-  layer.finish(offer, 1)
-  layer.run_core(0, number => number)
-  second = layer.reading()
-  expect second?.core == 1 and layer.watermark(1) == 10 and second != first
-
-  for number in 0..20 { capture_at(edit layer, 500, 1, number) }
-  layer.publish(1)
-  expect layer.reading() == second
-  settle(edit layer)
-  expect layer.reading() is none
-}
-
-fn press_and_read(edit layer: Numbers, time: Ticks) -> Reading? {
-  capture_at(edit layer, time, 1, 7)
-  layer.run_core(1, number => number)
-  layer.reading()
-}
-
-test "an answer to a prod changes the reading within one tick, and another prod doesn't" {
-  var layer = Numbers.new(2, 8, :first_captured)
-  capture_at(edit layer, 10, 1, 7)
-  settle(edit layer)
-  first = press_and_read(edit layer, 10)
-  expect first?.core == 0 and layer.watermark(0) == 10
-
-  layer.run_core(0, number => number)
-  second = press_and_read(edit layer, 10)
-  expect second?.core == 0 and layer.watermark(0) == 10 and second != first
-  expect press_and_read(edit layer, 500) == second
-}
-
-fn jam_on_b(letter: Char) -> Char {
-  if letter == 'b' { fail Jammed {} } else { letter }
-}
-
-test "an interrupt whose processing fails keeps its place" {
-  var layer = Letters.new(1, 4, :lowest_core_first)
-  for letter in "abc".chars { layer.capture(0, letter) }
-  expect layer.run_core(0, jam_on_b) fails Jammed {}
-  expect spell(drain(edit layer)) == "a"
-  layer.run_core(0, letter => letter)
-  expect spell(drain(edit layer)) == "bc"
-}
+// --- Delays ---
 
 test "ordering isn't blamed for a slow core's own work, or for a late receiver" {
   var layer = Letters.new(2, 4, :lowest_core_first)
@@ -670,24 +711,7 @@ test "the longest possible delays add up exactly" {
   expect layer.results.ordering.total == 3 * i128(Int.max_value())
 }
 
-test "running an idle core answers its prod" {
-  var layer = Letters.new(2, 4, :lowest_core_first)
-  press(edit layer, 10, 0, 'a')
-  expect not layer.can_receive()
-  layer.run_core(1, letter => letter)
-  expect layer.can_receive() and spell(drain(edit layer)) == "a"
-}
-
-test "each interrupt is processed once, in order, and a lost one isn't at all" {
-  var layer = Letters.new(1, 2, :lowest_core_first), processed = ""
-  for letter in "abc".chars { layer.capture(0, letter) }
-  layer.run_core(0, letter => {
-    processed.push_char(letter)
-    letter
-  })
-
-  expect processed == "ab" and spell(drain(edit layer)) == "ab1"
-}
+// --- Misuse ---
 
 type Misuse =
   | set_clock_back
