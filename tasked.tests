@@ -2,7 +2,11 @@ import sim
 import ./firstpress { Event, Lot }
 import ./helpers { Jammed, events_of, offline_gap, values_of }
 
+// --- Helpers that several subjects use ---
+
 locked port Buttons = SharedLayer<Int, Int>
+
+type Core = Int where 0 <= it < 3
 
 fn new_layer(depth: Size) -> SharedLayer<Int, Int> {
   SharedLayer<Int, Int>.new(3, depth, :lowest_core_first)
@@ -23,6 +27,33 @@ fn receive_all() -> List<Delivery<Int>> {
 }
 
 fn receive_events() -> List<Event<Int>> { events_of(receive_all()) }
+
+// A test that takes a core's steps itself has no other task to give way to.
+fn next_chore(core: Int) -> Chore<Int>? {
+  chore = Buttons.poll_chore(core)
+  if chore is some(:give_way) { Buttons.poll_chore(core) } else { chore }
+}
+
+fn finish_next(core: Int) {
+  some(:process(offer)) = next_chore(core) else panic("the core has nothing to process")
+  Buttons.finish(offer, offer.raw)
+}
+
+type Step = tick | capture(Core) | do_duty(Core)
+
+// Returns the core's chore. If it has nothing to do, the receiver takes a step instead.
+fn do_duty(core: Int) -> Chore<Int>? {
+  chore = next_chore(core)
+  match chore {
+    some(:process(offer)) => Buttons.finish(offer, offer.raw)
+    some(:answer_prod) => Buttons.publish(core)
+    else => _ = Buttons.poll_receipt()
+  }
+
+  chore
+}
+
+// --- Order, stamps and room ---
 
 test "the waiting task wakes with the first press, past a slow core and an idle one" {
   sim.set_max_delay(0ms)
@@ -53,116 +84,6 @@ test "a core that's slow over a later press doesn't hold up an earlier one" {
   }
 }
 
-test "a wait that's cut short loses nothing" {
-  with Buttons = new_layer(4) {
-    Buttons.capture(2, 7)
-    _ = tasks.within(1s, () => { expect receive(Buttons) fails :canceled })
-    _ = tasks.within(1s, () => { expect run_core(Buttons, 2, raw => raw) fails :canceled })
-    expect Buttons.laggard() == 0
-
-    Buttons.close()
-    run_cores()
-    expect receive_all() is [:event(event)] and event.value == 7
-  }
-}
-
-test "a core that no task runs is the laggard, until one does" {
-  ties = each(TieRule.lowest_core_first, :ranked([1, 0]), :first_captured)
-  with Buttons = SharedLayer<Int, Int>.new(2, 8, ties) {
-    _ = tasks.all(
-      () => run_core(Buttons, 0, raw => raw),
-      () => {
-        Buttons.capture(1, 7)
-        _ = tasks.sleep(10ms)
-        expect Buttons.laggard() == 1
-
-        _ = tasks.all(
-          () => run_core(Buttons, 1, raw => raw),
-          () => {
-            expect receive(Buttons) is some(:event(event)) and event.value == 7
-            expect Buttons.laggard() is none
-            Buttons.close()
-          },
-        )
-      },
-    )
-  }
-}
-
-// The lot that was open at each of each core's presses, as the callers saw it. A task only gives
-// way when it waits, so none can come between a call and its entry here.
-type LotRecord { open: Lot = 0, of_presses: [List<Lot>; 3] = [[], [], []] }
-
-fn LotRecord.add_opening(edit self) -> Lot {
-  @open += 1
-  @open
-}
-
-fn LotRecord.add_press(edit self, core: Int) { @of_presses[core].push(@open) }
-
-fn LotRecord.of_press(self, core: Int, number: Int) -> Lot { @of_presses[core][number] }
-
-locked port Lots = LotRecord { add_opening, add_press, of_press }
-
-with Lots = LotRecord {}
-
-// Each core gets the numbers 0 to 5, from a task of its own.
-fn press_and_close() {
-  tasks.each_index(3, core => {
-    for number in 0..6 {
-      Buttons.capture(core, number)
-      Lots.add_press(core)
-      if number % 3 == 2 { _ = tasks.sleep(60ms) }
-    }
-  })
-
-  Buttons.close()
-}
-
-test "order and counts hold however the tasks are scheduled" {
-  with Buttons = new_layer(2) {
-    (received, _, _) = simulate(only: [], () => tasks.all(receive_all, run_cores, press_and_close))
-    expect_order_counts_and_lots(received)
-  }
-}
-
-fn expect_order_counts_and_lots(received: [Delivery<Int>]) {
-  var places = List<(Int, Int)>(), heard = [0; 3]
-  for delivery in received {
-    match delivery {
-      :event(event) => {
-        expect event.value == heard[event.core]
-        expect event.lot == Lots.of_press(event.core, event.value)
-        heard[event.core] += 1
-        places.push((event.captured_at, event.core))
-      }
-      :gap(gap) => {
-        for lost in 0..gap.lost {
-          expect gap.lot == Lots.of_press(gap.core, heard[gap.core] + lost)
-        }
-
-        heard[gap.core] += gap.lost
-        places.push((gap.first_at, gap.core))
-      }
-    }
-  }
-
-  expect places.is_sorted() and heard == [6, 6, 6]
-  expect Buttons.results().gaps == received.count(delivery => delivery is :gap(_))
-}
-
-test "an idle core that could win a tie lets an event go once the clock has moved" {
-  sim.set_max_delay(0ms)
-  with Buttons = new_layer(4) {
-    Buttons.capture(2, 7)
-    Buttons.close()
-    run_cores()
-
-    // The core sleeps for one tick, but the simulator rounds each sleep up to a millisecond.
-    expect receive(Buttons) is some(:event(event)) and event.ordering_delay() == 1000
-  }
-}
-
 test "a press is stamped when it's captured, though nothing else has read the clock" {
   sim.set_max_delay(0ms)
   with Buttons = new_layer(4) {
@@ -187,6 +108,18 @@ test "a shared layer settles a tie by the rule that it was given" {
   }
 
   expect SharedLayer<Int, Int>.new(2, 4, :ranked([1, 1])) fails BadRanking { core_count: 2 }
+}
+
+test "an idle core that could win a tie lets an event go once the clock has moved" {
+  sim.set_max_delay(0ms)
+  with Buttons = new_layer(4) {
+    Buttons.capture(2, 7)
+    Buttons.close()
+    run_cores()
+
+    // The core sleeps for one tick, but the simulator rounds each sleep up to a millisecond.
+    expect receive(Buttons) is some(:event(event)) and event.ordering_delay() == 1000
+  }
 }
 
 test "under :first_captured, a burst arrives in order though the clock stands still" {
@@ -217,16 +150,7 @@ test "a shared layer's core has room for exactly its depth" {
   }
 }
 
-// A test that takes a core's steps itself has no other task to give way to.
-fn next_chore(core: Int) -> Chore<Int>? {
-  chore = Buttons.poll_chore(core)
-  if chore is some(:give_way) { Buttons.poll_chore(core) } else { chore }
-}
-
-fn finish_next(core: Int) {
-  some(:process(offer)) = next_chore(core) else panic("the core has nothing to process")
-  Buttons.finish(offer, offer.raw)
-}
+// --- Delays ---
 
 // On a thread, time can pass between any two of a core's steps, so this takes them one at a time.
 test "each delay is measured up to the moment that it ends" {
@@ -248,6 +172,49 @@ test "each delay is measured up to the moment that it ends" {
   }
 }
 
+test "an event is released when the core that held it goes offline, and not when it's received" {
+  sim.set_max_delay(0ms)
+  with Buttons = SharedLayer<Int, Int>.new(2, 8, :first_captured) {
+    Buttons.capture(1, 7)
+    finish_next(1)
+    _ = tasks.sleep(10ms)
+    Buttons.take_offline(0)
+    _ = tasks.sleep(5ms)
+    expect receive(Buttons)
+      == :event(Event { core: 1, value: 7, captured_at: 0, processed_at: 0, released_at: 10_000 })
+    results = Buttons.results()
+    expect results.ordering.total == 10_000 and results.pickup.total == 5000
+  }
+}
+
+test "an offline core's tie lasts one tick, however late anyone looks" {
+  sim.set_max_delay(0ms)
+  with Buttons = SharedLayer<Int, Int>.new(2, 8, :lowest_core_first) {
+    Buttons.take_offline(0)
+    Buttons.capture(1, 7)
+    finish_next(1)
+    expect Buttons.laggard() == 0
+    _ = tasks.sleep(1s)
+    if each(false, true) { expect Buttons.laggard() is none }
+    expect receive(Buttons) is some(:event(event)) and event.ordering_delay() == 1
+  }
+}
+
+// --- Canceling, taking over a core, and misuse ---
+
+test "a wait that's cut short loses nothing" {
+  with Buttons = new_layer(4) {
+    Buttons.capture(2, 7)
+    _ = tasks.within(1s, () => { expect receive(Buttons) fails :canceled })
+    _ = tasks.within(1s, () => { expect run_core(Buttons, 2, raw => raw) fails :canceled })
+    expect Buttons.laggard() == 0
+
+    Buttons.close()
+    run_cores()
+    expect receive_all() is [:event(event)] and event.value == 7
+  }
+}
+
 test "a core that's canceled while it waits out a tie doesn't look as if it had finished" {
   sim.set_max_delay(0ms)
   with Buttons = new_layer(4) {
@@ -258,6 +225,15 @@ test "a core that's canceled while it waits out a tie doesn't look as if it had 
       () => { expect run_core(Buttons, 0, raw => raw) fails :canceled },
       () => { _ = tasks.sleep(0ms) },
     )
+  }
+}
+
+test "a task that's past its deadline is told so, and isn't taken for a second runner" {
+  with Buttons = new_layer(4) {
+    _ = tasks.within(1ms, () => {
+      _ = tasks.sleep(1s)
+      expect run_core(Buttons, 0, raw => raw) fails :canceled
+    })
   }
 }
 
@@ -311,15 +287,6 @@ test "another task can take over a core whose processing has failed or panicked"
   }
 }
 
-test "a task that's past its deadline is told so, and isn't taken for a second runner" {
-  with Buttons = new_layer(4) {
-    _ = tasks.within(1ms, () => {
-      _ = tasks.sleep(1s)
-      expect run_core(Buttons, 0, raw => raw) fails :canceled
-    })
-  }
-}
-
 test "naming a core that doesn't exist stops only the caller, and every press still arrives" {
   missing = each(Int.min_value(), -1, 3, Int.max_value())
   sim.allow_panics(1)
@@ -337,6 +304,8 @@ test "naming a core that doesn't exist stops only the caller, and every press st
     expect values_of(receive_all()) == [7, 9]
   }
 }
+
+// --- Offline cores ---
 
 test "a result that comes after its press was lost is discarded, though the core is back" {
   sim.set_max_delay(0ms)
@@ -382,6 +351,39 @@ test "an offline core needs no task, under any rule" {
         },
       ),
     )
+  }
+}
+
+test "a core's watermark follows the clock while it's offline, and stops once it's back" {
+  sim.set_max_delay(0ms)
+  with Buttons = SharedLayer<Int, Int>.new(2, 8, :first_captured) {
+    Buttons.take_offline(0)
+    _ = tasks.sleep(10ms)
+    expect Buttons.watermark(0) == 10_000
+    _ = tasks.sleep(10ms)
+    Buttons.bring_online(0)
+    _ = tasks.sleep(10ms)
+    expect Buttons.watermark(0) == 20_000
+  }
+}
+
+test "a core's task sleeps through an outage, and keeps a result that no outage touched" {
+  sim.set_max_delay(0ms)
+  with Buttons = new_layer(4) {
+    (received, _, _) = tasks.all(receive_all, run_cores, () => {
+      Buttons.take_offline(1)
+      Buttons.capture(1, 7)
+      _ = tasks.sleep(1h)
+      Buttons.bring_online(1)
+      Buttons.capture(1, 8)
+      _ = tasks.sleep(10ms)
+      Buttons.bring_online(1)
+      Buttons.take_offline(2)
+      Buttons.close()
+    })
+
+    expect received is [gap, :event(event)] and gap == offline_gap(1, 1, 0, 0) and event.value == 8
+    expect Buttons.results().deferral.longest == 50_000
   }
 }
 
@@ -434,83 +436,18 @@ test "a closed layer outlasts an offline core's tie, with only a core's task or 
   }
 }
 
-test "an offline core's tie lasts one tick, however late anyone looks" {
-  sim.set_max_delay(0ms)
-  with Buttons = SharedLayer<Int, Int>.new(2, 8, :lowest_core_first) {
-    Buttons.take_offline(0)
-    Buttons.capture(1, 7)
-    finish_next(1)
-    expect Buttons.laggard() == 0
-    _ = tasks.sleep(1s)
-    if each(false, true) { expect Buttons.laggard() is none }
-    expect receive(Buttons) is some(:event(event)) and event.ordering_delay() == 1
-  }
-}
+// --- Lots ---
 
-test "an event is released when the core that held it goes offline, and not when it's received" {
+test "a lot is sold to its own first press, and not to one from just before it opened" {
   sim.set_max_delay(0ms)
   with Buttons = SharedLayer<Int, Int>.new(2, 8, :first_captured) {
     Buttons.capture(1, 7)
-    finish_next(1)
-    _ = tasks.sleep(10ms)
-    Buttons.take_offline(0)
-    _ = tasks.sleep(5ms)
-    expect receive(Buttons)
-      == :event(Event { core: 1, value: 7, captured_at: 0, processed_at: 0, released_at: 10_000 })
-    results = Buttons.results()
-    expect results.ordering.total == 10_000 and results.pickup.total == 5000
-  }
-}
-
-test "a core's watermark follows the clock while it's offline, and stops once it's back" {
-  sim.set_max_delay(0ms)
-  with Buttons = SharedLayer<Int, Int>.new(2, 8, :first_captured) {
-    Buttons.take_offline(0)
-    _ = tasks.sleep(10ms)
-    expect Buttons.watermark(0) == 10_000
-    _ = tasks.sleep(10ms)
-    Buttons.bring_online(0)
-    _ = tasks.sleep(10ms)
-    expect Buttons.watermark(0) == 20_000
-  }
-}
-
-test "a core's task sleeps through an outage, and keeps a result that no outage touched" {
-  sim.set_max_delay(0ms)
-  with Buttons = new_layer(4) {
-    (received, _, _) = tasks.all(receive_all, run_cores, () => {
-      Buttons.take_offline(1)
-      Buttons.capture(1, 7)
-      _ = tasks.sleep(1h)
-      Buttons.bring_online(1)
-      Buttons.capture(1, 8)
-      _ = tasks.sleep(10ms)
-      Buttons.bring_online(1)
-      Buttons.take_offline(2)
-      Buttons.close()
-    })
-
-    expect received is [gap, :event(event)] and gap == offline_gap(1, 1, 0, 0) and event.value == 8
-    expect Buttons.results().deferral.longest == 50_000
-  }
-}
-
-// Core 0 never comes back. Core 1 is back before its processing returns, and core 2 joins in.
-fn go_and_come() {
-  Buttons.take_offline(0)
-  for core in [1, 2, 1] {
-    _ = tasks.sleep(20ms)
-    Buttons.take_offline(core)
-    _ = tasks.sleep(10ms)
-    Buttons.bring_online(core)
-  }
-}
-
-test "each result is its own press's, however cores go and come and tasks are scheduled" {
-  with Buttons = new_layer(2) {
-    (received, _, _, _) =
-      simulate(only: [], () => tasks.all(receive_all, run_cores, press_and_close, go_and_come))
-    expect_order_counts_and_lots(received)
+    expect Buttons.open_lot().lot == 1
+    if each(true, false) { _ = tasks.sleep(1ms) }
+    Buttons.capture(0, 9)
+    Buttons.close()
+    tasks.each_index(2, core => run_core(Buttons, core, raw => raw))
+    expect receive_events().map(event => (event.value, event.lot)) == [(7, 0), (9, 1)]
   }
 }
 
@@ -540,19 +477,6 @@ test "the gaps on each side of an opening name their own lots, and their stamps 
   }
 }
 
-test "a lot is sold to its own first press, and not to one from just before it opened" {
-  sim.set_max_delay(0ms)
-  with Buttons = SharedLayer<Int, Int>.new(2, 8, :first_captured) {
-    Buttons.capture(1, 7)
-    expect Buttons.open_lot().lot == 1
-    if each(true, false) { _ = tasks.sleep(1ms) }
-    Buttons.capture(0, 9)
-    Buttons.close()
-    tasks.each_index(2, core => run_core(Buttons, core, raw => raw))
-    expect receive_events().map(event => (event.value, event.lot)) == [(7, 0), (9, 1)]
-  }
-}
-
 test "a refused opening stops only its caller, and one can open once a gap has been received" {
   sim.set_max_delay(0ms)
   with Buttons = SharedLayer<Int, Int>.new(1, 1, :first_captured) {
@@ -574,37 +498,28 @@ test "a refused opening stops only its caller, and one can open once a gap has b
   }
 }
 
-// Returns the time of each opening that wasn't refused.
-fn open_lots() -> List<Ticks> {
-  var times = List<Ticks>()
-  for _ in 0..4 {
-    _ = tasks.sleep(25ms)
-    opening = Buttons.open_lot() catch _ { continue }
-    expect opening.lot == Lots.add_opening()
-    times.push(opening.opened_at)
-  }
+// --- The laggard, readings and the watchdog ---
 
-  times
-}
+test "a core that no task runs is the laggard, until one does" {
+  ties = each(TieRule.lowest_core_first, :ranked([1, 0]), :first_captured)
+  with Buttons = SharedLayer<Int, Int>.new(2, 8, ties) {
+    _ = tasks.all(
+      () => run_core(Buttons, 0, raw => raw),
+      () => {
+        Buttons.capture(1, 7)
+        _ = tasks.sleep(10ms)
+        expect Buttons.laggard() == 1
 
-test "no gap spans an opening, however tasks press, open lots and take cores offline" {
-  with Buttons = new_layer(2) {
-    (received, openings, _) = simulate(
-      only: [],
-      () => tasks.all(
-        receive_all,
-        () => tasks.map_index(2, _ => open_lots()),
-        () => tasks.all(run_cores, press_and_close, go_and_come),
-      ),
+        _ = tasks.all(
+          () => run_core(Buttons, 1, raw => raw),
+          () => {
+            expect receive(Buttons) is some(:event(event)) and event.value == 7
+            expect Buttons.laggard() is none
+            Buttons.close()
+          },
+        )
+      },
     )
-
-    expect_order_counts_and_lots(received)
-
-    // The lots' numbers have been checked, and the stamps mustn't contradict them.
-    for delivery in received {
-      :gap(gap) = delivery else continue
-      expect not openings.any(times => times.any(time => gap.first_at < time < gap.last_at))
-    }
   }
 }
 
@@ -708,6 +623,31 @@ test "a core whose press always fails looks stuck, and loses the next one too if
   }
 }
 
+test "a core with no task gives equal readings, though a capture moves its watermark" (
+  steps: List<Step>,
+  stopped: Core,
+) {
+  ties = each(TieRule.lowest_core_first, :first_captured)
+  with Buttons = SharedLayer<Int, Int>.new(3, 1, ties) {
+    var last: Reading? = none
+    for step in steps {
+      match step {
+        :tick => _ = tasks.sleep(1ms)
+        :capture(core) => Buttons.capture(core, 7)
+        :do_duty(core) => if core != stopped { _ = do_duty(core) }
+      }
+
+      reading = Buttons.reading()
+      expect reading?.core == Buttons.laggard()
+      if reading?.core != stopped { continue }
+      expect last is none or reading == last
+      last = reading
+    }
+  }
+}
+
+// --- Giving way ---
+
 test "an event doesn't sit through its own core's next press while an idle core could answer" {
   sim.set_max_delay(0ms)
   with Buttons = SharedLayer<Int, Int>.new(2, 8, :first_captured) {
@@ -789,9 +729,6 @@ test "a core that gives way waits for no stopped one, and skips a press that's l
   }
 }
 
-type Core = Int where 0 <= it < 3
-type Step = tick | capture(Core) | do_duty(Core)
-
 data Job { is_slow: Bool, follows_pause: Bool }
 
 test "with the other cores idle, an event waits for nothing but the end of its tick" (
@@ -830,40 +767,7 @@ test "with the other cores idle, an event waits for nothing but the end of its t
   }
 }
 
-test "a core with no task gives equal readings, though a capture moves its watermark" (
-  steps: List<Step>,
-  stopped: Core,
-) {
-  ties = each(TieRule.lowest_core_first, :first_captured)
-  with Buttons = SharedLayer<Int, Int>.new(3, 1, ties) {
-    var last: Reading? = none
-    for step in steps {
-      match step {
-        :tick => _ = tasks.sleep(1ms)
-        :capture(core) => Buttons.capture(core, 7)
-        :do_duty(core) => if core != stopped { _ = do_duty(core) }
-      }
-
-      reading = Buttons.reading()
-      expect reading?.core == Buttons.laggard()
-      if reading?.core != stopped { continue }
-      expect last is none or reading == last
-      last = reading
-    }
-  }
-}
-
-// Returns the core's chore. If it has nothing to do, the receiver takes a step instead.
-fn do_duty(core: Int) -> Chore<Int>? {
-  chore = next_chore(core)
-  match chore {
-    some(:process(offer)) => Buttons.finish(offer, offer.raw)
-    some(:answer_prod) => Buttons.publish(core)
-    else => _ = Buttons.poll_receipt()
-  }
-
-  chore
-}
+// --- Wakes ---
 
 type Outage = step(Step) | take_offline(Core) | bring_online(Core) | open_lot | close
 
@@ -925,4 +829,121 @@ test "a core or the receiver is woken when it gets work, however cores go and co
   watched: Core?,
 ) {
   expect_wakes(steps, watched)
+}
+
+// --- Whole sales, however the tasks are scheduled ---
+
+// The lot that was open at each of each core's presses, as the callers saw it. A task only gives
+// way when it waits, so none can come between a call and its entry here.
+type LotRecord { open: Lot = 0, of_presses: [List<Lot>; 3] = [[], [], []] }
+
+fn LotRecord.add_opening(edit self) -> Lot {
+  @open += 1
+  @open
+}
+
+fn LotRecord.add_press(edit self, core: Int) { @of_presses[core].push(@open) }
+
+fn LotRecord.of_press(self, core: Int, number: Int) -> Lot { @of_presses[core][number] }
+
+locked port Lots = LotRecord { add_opening, add_press, of_press }
+
+with Lots = LotRecord {}
+
+// Each core gets the numbers 0 to 5, from a task of its own.
+fn press_and_close() {
+  tasks.each_index(3, core => {
+    for number in 0..6 {
+      Buttons.capture(core, number)
+      Lots.add_press(core)
+      if number % 3 == 2 { _ = tasks.sleep(60ms) }
+    }
+  })
+
+  Buttons.close()
+}
+
+fn expect_order_counts_and_lots(received: [Delivery<Int>]) {
+  var places = List<(Int, Int)>(), heard = [0; 3]
+  for delivery in received {
+    match delivery {
+      :event(event) => {
+        expect event.value == heard[event.core]
+        expect event.lot == Lots.of_press(event.core, event.value)
+        heard[event.core] += 1
+        places.push((event.captured_at, event.core))
+      }
+      :gap(gap) => {
+        for lost in 0..gap.lost {
+          expect gap.lot == Lots.of_press(gap.core, heard[gap.core] + lost)
+        }
+
+        heard[gap.core] += gap.lost
+        places.push((gap.first_at, gap.core))
+      }
+    }
+  }
+
+  expect places.is_sorted() and heard == [6, 6, 6]
+  expect Buttons.results().gaps == received.count(delivery => delivery is :gap(_))
+}
+
+test "order and counts hold however the tasks are scheduled" {
+  with Buttons = new_layer(2) {
+    (received, _, _) = simulate(only: [], () => tasks.all(receive_all, run_cores, press_and_close))
+    expect_order_counts_and_lots(received)
+  }
+}
+
+// Core 0 never comes back. Core 1 is back before its processing returns, and core 2 joins in.
+fn go_and_come() {
+  Buttons.take_offline(0)
+  for core in [1, 2, 1] {
+    _ = tasks.sleep(20ms)
+    Buttons.take_offline(core)
+    _ = tasks.sleep(10ms)
+    Buttons.bring_online(core)
+  }
+}
+
+test "each result is its own press's, however cores go and come and tasks are scheduled" {
+  with Buttons = new_layer(2) {
+    (received, _, _, _) =
+      simulate(only: [], () => tasks.all(receive_all, run_cores, press_and_close, go_and_come))
+    expect_order_counts_and_lots(received)
+  }
+}
+
+// Returns the time of each opening that wasn't refused.
+fn open_lots() -> List<Ticks> {
+  var times = List<Ticks>()
+  for _ in 0..4 {
+    _ = tasks.sleep(25ms)
+    opening = Buttons.open_lot() catch _ { continue }
+    expect opening.lot == Lots.add_opening()
+    times.push(opening.opened_at)
+  }
+
+  times
+}
+
+test "no gap spans an opening, however tasks press, open lots and take cores offline" {
+  with Buttons = new_layer(2) {
+    (received, openings, _) = simulate(
+      only: [],
+      () => tasks.all(
+        receive_all,
+        () => tasks.map_index(2, _ => open_lots()),
+        () => tasks.all(run_cores, press_and_close, go_and_come),
+      ),
+    )
+
+    expect_order_counts_and_lots(received)
+
+    // The lots' numbers have been checked, and the stamps mustn't contradict them.
+    for delivery in received {
+      :gap(gap) = delivery else continue
+      expect not openings.any(times => times.any(time => gap.first_at < time < gap.last_at))
+    }
+  }
 }
