@@ -1,16 +1,40 @@
 # firstpress
 
-A deferred interrupt layer for Stet programs. It delivers events from several simulated cores in the
-order that they were captured, even when one core falls behind.
+This is a package for Stet programs. It takes in interrupts on several simulated processor cores,
+and delivers them to you in the order that they happened, even when one core falls behind.
 
-Add it with `stet add PATH/TO/THIS/FOLDER local/firstpress`.
+It was made for a flower auction with a falling price, where the first buyer to press a button wins.
+Each button is wired to one core, which notes the time of a press at once and processes it later. A
+busy core mustn't cost its buyer the flowers, so the package holds each result back until no core
+can have an earlier one. It uses a fixed amount of memory, and reports the delay that this added.
+
+## Words that this page uses
+- A *layer* is the value that you make and call. It has all the cores, and the one clock that they
+  share. The clock counts in *ticks*, and you choose how long a tick is.
+- A *press* is one interrupt. To *capture* it is to give it a *stamp*, which is the clock's time,
+  and to set it aside for its core to process. Two presses with the same stamp are a *tie*.
+- An *event* is a press that has been processed. A *gap* stands for presses that one core lost. A
+  *delivery* is either of those, and it's *released* once it's safe for you to receive it.
+- A core's *depth* is the number of presses that it has room for.
+- A core's *watermark* is a time before which it has nothing left to process. A *prod* asks a core
+  to *publish* a newer one, so that an idle core doesn't hold up the others. Answering a prod and
+  processing a press are a core's *duties*.
+- The *laggard* is the core that everything is waiting for. A *reading* shows whether it's getting
+  anything done, so that a *watchdog* of yours can take it *offline*, and stop waiting for it.
+- A *lot* is one batch of flowers that's up for sale. The layer numbers the lots, and tells you
+  which one each press was for.
+
+## Putting presses in order
+Add the package to your project with `stet add PATH/TO/THIS/FOLDER local/firstpress`. Then put this
+program in src/main.stet, and run it with `stet run src/main.stet`. It uses the tie rule
+`:first_captured`, which suits an auction because it favors no core.
 
 ```stet
 import local/firstpress { Layer }
 
 fn main() {
   // An interrupt carries a button's number, and processing turns that into a buyer's.
-  var layer = Layer<Int, Int>.new(core_count: 3, depth: 8, ties: :lowest_core_first)
+  var layer = Layer<Int, Int>.new(core_count: 3, depth: 8, ties: :first_captured)
   layer.advance_to(100)
   layer.capture(1, 7)  // The first press lands on core 1, which is busy.
   layer.advance_to(103)
@@ -19,7 +43,7 @@ fn main() {
 
   layer.advance_to(150)
   layer.run_core(1, button => 500 + button)
-  layer.run_core(2, button => 500 + button)  // Core 2 is idle, and only answers a prod.
+  layer.run_core(2, button => 500 + button)  // Core 2 is idle, but still has to answer a prod.
 
   while layer.receive() is some(delivery) {
     match delivery {
@@ -37,19 +61,87 @@ buyer 509, held for 47
 ordering delay: mean 23.5, longest 47
 ```
 
-The demo is a flower auction with a busy core, a tie, an overflow and a stopped core:
+Buyer 507 pressed first and arrives first, although buyer 509's press was processed 47 ticks sooner.
+A real program does the same things in a loop: it moves the clock, captures any presses, runs every
+core, and receives what has been released. If your cores are tasks or threads, see
+[With tasks or threads](#with-tasks-or-threads).
 
-    stet build demo/main.stet -o tmp/demo && tmp/demo
+## What's proved and what's tested
+These things are **proved** of a `Layer`, for any number of cores and any order of calls:
+- Deliveries arrive in the order of their stamps, and a tie goes by the rule that you chose.
+- You're given nothing while a core has an earlier press, or could still capture one.
+- No press vanishes or comes twice. Each is still waiting, has arrived, or was counted in one gap.
+- A result only goes to the press that it was made from, and each delivery names the right lot.
+- While a press hasn't been released, the layer names a laggard, and that core has a duty.
+- Two readings of a core differ if it finished a press or answered a prod between them. They're
+  equal if it's online and has stopped.
+- A layer allocates no memory after it's made.
+
+These things are **only tested**:
+- Everything arrives in the end if the cores do their duties. The proof only shows that there's
+  always a next step.
+- The delays that the layer reports are exact.
+- When several cores have a duty, the laggard is the one that's furthest behind.
+- The version for tasks and threads behaves as this page says. The `Layer` inside it is proved, but
+  the code around that is only proved not to panic in some of its calls.
+
+[The proofs and tests in detail](#the-proofs-and-tests-in-detail) has the exact statements and their
+limits. To check them yourself, run these two commands in this folder. The first runs the proofs,
+which take about ten minutes the first time. The second runs the tests, and every example here.
+
+    stet prove --thorough
+    stet test --thorough --scripts
+
+## The demo
+The demo is an auction with a busy core, a tie, a core that's full and one that has stopped. Run it
+in this folder. Each indented line that starts with a stamp is a delivery.
+
+```sh
+stet run demo/main.stet
+```
+```text
+Tulips: one press, and three idle cores to prod
+  402  cees, processed at 405, held for 5
+  Sold to cees for 260 cents. Delay added by ordering: mean 5.0, longest 5.
+
+Roses: the first press is on a core that's busy until 900
+  300  bram, processed at 905, held for 0
+  312  daan, processed at 315, held for 590
+  340  anke, processed at 340, held for 565
+  Sold to bram for 270 cents. Delay added by ordering: mean 385.0, longest 590.
+
+Peonies: a tie, which the lowest core wins
+  250  bram, processed at 265, held for 0
+  250  daan, processed at 250, held for 15
+  Sold to bram for 275 cents. Delay added by ordering: mean 7.5, longest 15.
+
+Lilies: a button chatters on a core that's busy until 700
+  500  cees, processed at 700, held for 0
+  502  cees, processed at 705, held for 0
+  504  cees, processed at 710, held for 0
+  505  anke, processed at 505, held for 205
+  506  GAP: core 2 lost 2, the last at 508
+  530  daan, processed at 530, held for 180
+  Sold to cees for 250 cents. Delay added by ordering: mean 77.0, longest 205.
+
+Freesias: core 1 has stopped, and the watchdog takes it offline at 1000
+  310  daan, processed at 310, held for 690
+  320  GAP: core 1 lost 1 (1 to being offline), the last at 320
+  345  anke, processed at 345, held for 655
+  1200  GAP: core 1 lost 1 (1 to being offline), the last at 1200
+  1300  cees, processed at 1300, held for 5
+  Sold to daan for 269 cents. Delay added by ordering: mean 450.0, longest 690.
+```
 
 ## How it works
-Each core has a fixed ring, and publishes a *watermark*: a time before which it has nothing left to
-process. A tournament tree compares the cores' oldest held events, using the watermark for a core
-that holds none. While the winner is an event, it's released. Once it's a watermark, everything
-waits, and each core whose stale watermark is in the way is prodded.
+Each core keeps its presses in a fixed ring. A tournament tree compares the cores' oldest held
+events, using the watermark for a core that holds none. While the winner is an event, it's released.
+Once it's a watermark, everything waits, and each core whose stale watermark is in the way is
+prodded.
 
 | Call | What it does |
 |-|-|
-| `advance_to(time)` | Moves the clock that the cores share. You choose how long a tick is. |
+| `advance_to(time)` | Moves the clock that the cores share. |
 | `capture(core, raw)` | Stamps an interrupt and defers it. Payloads are plain values. |
 | `duty(core)` | Says what the core should do: `:prodded`, `:process(offer)`, `:await_tick` or `:idle`. |
 | `publish(core)` | Answers a prod. Call it before slow work too, to hold the others up less. |
@@ -61,6 +153,11 @@ waits, and each core whose stale watermark is in the way is prodded.
 | `reading()` | Names the laggard, in a value that changes whenever that core gets something done. |
 | `take_offline(core)`, `bring_online(core)`, `is_online(core)` | Stop waiting for a core, bring it back, and ask which it is. |
 | `results` | Counts events, gaps, losses and `lost_offline`, and splits delay into `deferral`, `ordering` and `pickup`. |
+
+An *offer* names the press that a core should process next, and `offer.raw` is what it carries. A
+core is told `:await_tick` when it could still win a tie, and only a move of the clock will help.
+In `results`, `deferral` runs from a press's capture until it's processed, `ordering` from then
+until it's released, and `pickup` from then until you receive it.
 
 - **Overflow.** A core has room for `depth` interrupts that haven't been received, and loses any
   newer ones. An unbroken run of losses arrives as one `Gap`, in the place of the first. The
@@ -129,8 +226,7 @@ a press was lost at 100, so offer the lot again
   which `laggard` names.
 
 ## Choosing a tie rule
-Presses with the same stamp are a tie. Under every rule, one core's presses keep their order, and a
-stamp is the clock's time at capture.
+Under every rule, one core's presses keep their order, and a stamp is the clock's time at capture.
 
 - **`:first_captured`** delivers them in the order of their captures, whichever cores they're on.
   Choose it when no core should be favored, as in an auction. Nothing waits for the clock: no core
@@ -172,8 +268,9 @@ To use it, put `may use Clock, tasks` below this package's entry in your package
 - Any task may take a core offline or bring it back, even after `close`, and never waits for its
   `process`. A result whose press was lost is discarded, even if the core is back by then.
 - Before its next press, a core lets the idle cores on its thread answer the prods for its last, and
-  the receiver take what that releases. After a press that took a millisecond or more, it gives
-  every task that's ready a turn. It never waits for an answer.
+  the receiver take what that releases. It also gives every task that's ready a turn if a
+  millisecond or more passed between its last two finishes, whether it was working or idle. It never
+  waits for an answer.
 - Any task may open a lot.
 - After `close`, `capture` and `open_lot` fail, and everything from before it is still delivered.
 - An offline core needs no task. If it has one, that sleeps until the core is back. A core that you
@@ -199,7 +296,7 @@ fn sell() {
   Buttons.capture(0, 9)
   Buttons.close()
   match tasked.receive(Buttons) {
-    some(:event(first)) => Console.print("sold to buyer {first.value}")  // This is 507.
+    some(:event(first)) => Console.print("sold to buyer {first.value}")
     some(:gap(_)) | none => Console.print("offer it again")
   }
 }
@@ -209,6 +306,9 @@ fn main() {
     _ = tasks.all(sell, run_cores)
   }
 }
+```
+```text
+sold to buyer 507
 ```
 
 ### A watchdog
@@ -285,7 +385,7 @@ much as an idle one does: with 1,023 of 1,024 offline, a lone press took 50 µs 
 `open_lot` looks at every core. Each core has `3 * depth + 2` slots, of 56 bytes with Int payloads,
 and `depth` of those are only there for the gaps of earlier lots.
 
-## What's proved and what's tested
+## The proofs and tests in detail
 **Proved** of a `Layer`, for any number of cores, any depth and tie rule, and any order of calls,
 including `take_offline`, `bring_online` and `open_lot`:
 - **Order.** Deliveries arrive in the order of their stamps. A tie goes by the declared rule, and
@@ -328,8 +428,8 @@ including `take_offline`, `bring_online` and `open_lot`:
 - **A proper call returns.** After `new`, no method loops forever. None panics, unless it fails a
   run-time check (below) or a running count or total overflows. No event has a negative delay.
 
-The claims are on `Layer`'s methods in firstpress.stet, in words that press.stet defines. Those
-about whole schedules, panics and allocation are in proved.stet.
+The claims are on `Layer`'s methods in firstpress.stet and progress.stet, in words that press.stet
+defines. Those about whole schedules of calls, panics and allocation are in proved.stet.
 
 Of `tasked`, it's proved that `capture`, `close`, `take_offline`, `bring_online`, `open_lot`,
 `laggard`, `reading` and `watermark` don't panic, unless the system's monotonic clock goes back or a
@@ -362,3 +462,14 @@ and with a record of the presses, under both `:ranked` and `:first_captured`. So
 which cores go and come, and every such schedule of five steps. With openings, so are random ones,
 and every seven-step schedule of one small core under `:first_captured`. So are random ones in which
 results come late or twice. In all of them, each step's reading is checked too.
+
+## Where things are
+| Where | What's there |
+|-|-|
+| firstpress.stet, progress.stet | `Layer`, and the rule for what changes a reading. |
+| tasked.stet, giving_way.stet | `SharedLayer`, and the rule for when a core lets other tasks run. |
+| merge.stet, lane.stet, ring.stet | The merging of the cores, one core's watermark, and its memory. |
+| The .tests files | Each module's tests, by subject. helpers.tests has what they share. |
+| schedules/ | The plain model, and the schedules that are compared with it. |
+| test/ | Scripts, which try real threads, the real clock, large sizes and this page's examples. |
+| NOTES.md | The rules that must always hold, and some finer ones that this page leaves out. |
