@@ -465,8 +465,11 @@ pub fn Layer.receive(edit self) -> Delivery<Value>? {
 }
 
 // Publishes the core's watermark. `act` says why, which decides whether that counts as progress.
-internal fn Layer.publish_as(edit self, core: Int, act: Act) {
+internal inline fn Layer.publish_as(edit self, core: Int, act: Act) {
   require 0 <= core < @core_count()
+
+  // Presses that pile up on a stopped core don't make it look alive.
+  claim if act is :published_by_capture { @counts == old @counts }
 
   @record(core, act)
   @merge.publish(@rank_of_core[core], @instant())

@@ -30,7 +30,8 @@ internal table Act     | is_progress: Bool {
   published_by_capture | false
 }
 
-internal fn Layer.record(edit self, core: Int, act: Act) {
+// This and `publish_as` are inline so that the prover sees which callers can overflow the count.
+internal inline fn Layer.record(edit self, core: Int, act: Act) {
   require 0 <= core < @core_count()
 
   if act.is_progress { count_one(edit @counts[core].progress) }
