@@ -123,8 +123,6 @@ pub fn run_any_schedule(edit layer: Layer<Int, Int>, steps: [Step]) -> List<Deli
 
   var received = List<Delivery<Int>>()
   for done, step in steps {
-    invariant every core in 0..start.core_count() { layer.rank(core) == start.rank(core) }
-
     // What has arrived is in order, and ahead of all that's still to come.
     invariant is_in_order(received, start)
     invariant every earlier in received {
@@ -395,8 +393,6 @@ fn take_steps(edit layer: Layer<Int, Int>, steps: [Step], core: Int) {
   }
 
   for step in steps {
-    invariant layer.core_count() == start.core_count()
-      and layer.activity(core) >= start.activity(core)
     invariant if start.is_online(core) and is_stopped_in(steps, core) {
       layer.is_online(core) and layer.activity(core) == start.activity(core)
     }
